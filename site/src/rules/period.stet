@@ -1,0 +1,59 @@
+// Kinds of day, and periods within them.
+import time { TimeOfDay }
+
+pub const minutes_a_day = 1440
+
+// A service day runs from 04:00 to 04:00, so that the last buses of a Saturday night count as
+// Saturday's, and two kinds of day never share a moment.
+const day_begins_at = 4 * 60
+
+pub table Day | label: Str  | phrase: Str {
+  weekday     | "Weekdays"  | "on weekdays"
+  saturday    | "Saturdays" | "on Saturdays"
+  sunday      | "Sundays"   | "on Sundays"
+}
+
+// Minutes since the service day began.
+pub type Minute = Int where 0 <= it <= minutes_a_day
+
+// A period includes its start and leaves out its end.
+pub data Period { day: Day, start: Minute, end: Minute } where start < end
+
+// Returns none unless `from` comes before `to` within one service day.
+pub fn Period.between(day: Day, from: TimeOfDay, to: TimeOfDay) -> Period? {
+  start = minute_of(from)
+  end = if minute_of(to) == 0 { minutes_a_day } else { minute_of(to) }
+  if start < end { Period { day, start, end } } else { none }
+}
+
+pub fn Period.minutes(self) -> Int { @end - @start }
+
+pub fn Period.has(self, day: Day, minute: Int) -> Bool { @day == day and @start <= minute < @end }
+
+pub fn Period.overlaps(self, other: Period) -> Bool {
+  claim result == any minute in @start..@end { other.has(@day, minute) }
+
+  @day == other.day and @start < other.end and other.start < @end
+}
+
+pub fn Period.hours(self) -> Text { "{clock(@start)}–{clock(@end)}" }
+
+pub fn minute_of(time_of_day: TimeOfDay) -> Minute {
+  (time_of_day.hour * 60 + time_of_day.minute - day_begins_at).floor_mod(minutes_a_day)
+}
+
+pub fn time_of(minute: Minute) -> TimeOfDay {
+  TimeOfDay.from_ms_since_midnight((minute + day_begins_at) % minutes_a_day * 60_000)
+}
+
+pub fn clock(minute: Minute) -> Text {
+  "{time_of(minute).hour.zero_pad(2)}:{time_of(minute).minute.zero_pad(2)}"
+}
+
+// Reads a period that's written in the source, such as "06:00-09:30".
+pub fn Period.written(day: Day, hours: Str) -> Period {
+  (from, some(to)) = hours.cut('-') else panic("a period has two times")
+  start = TimeOfDay.parse(from) else panic("a period starts with a time")
+  end = TimeOfDay.parse(to) else panic("a period ends with a time")
+  Period.between(day, start, end) else panic("a period ends after it starts")
+}
