@@ -1,0 +1,84 @@
+// All that a planner enters, and the ways to change it.
+import json { Json }
+import ./assumptions { Assumptions }
+import ./line { Gap, Line }
+import ./route { Color, Route, Timetable, color_count, name_key }
+
+pub data Service { route: Route, timetable: Timetable }
+
+// `gone` means that the route or the line isn't there any more, as when another tab changed it.
+pub type Refusal = name_taken | gone
+
+// A route is known by its name, so no two have the same.
+pub type Plan {
+  pub title: Text,
+  pub assumptions: Assumptions,
+  pub readonly services: List<Service>,
+}
+  // allow(slow-guard): A city has a few hundred routes at most.
+  claim every later in 0..@services.size {
+    every earlier in 0..later { @services[earlier].route.name != @services[later].route.name }
+  }
+
+pub Plan is Json
+
+pub fn Plan.new(title: Str) -> Plan { Plan { title, assumptions: Assumptions {}, services: [] } }
+
+pub fn Plan.add_route(edit self, route: Route) {
+  if @services.any(other => are_alike(other.route.name, route.name)) { fail Refusal.name_taken }
+  @services.push(Service { route, timetable: Timetable() })
+}
+
+pub fn Plan.change_route(edit self, name: Str, route: Route) {
+  position = @position_of(name)
+  for at, other in @services {
+    if at != position and are_alike(other.route.name, route.name) { fail Refusal.name_taken }
+  }
+
+  @services[position].route = route
+}
+
+pub fn Plan.remove_route(edit self, name: Str) { _ = @services.remove(@position_of(name)) }
+
+// Adds lines to a route, in place of `replaced` if that's given. It adds all of them or none.
+pub fn Plan.put_lines(edit self, name: Str, lines: [Line], replaced: Line? = none) {
+  claim if fails { identical(self, old self) }
+
+  position = @position_of(name)
+  var timetable = @services[position].timetable
+  if replaced is some(line) and not timetable.remove(line) { fail Refusal.gone }
+  for line in lines { timetable.add(line) }
+  @services[position].timetable = timetable
+}
+
+pub fn Plan.remove_line(edit self, name: Str, line: Line) { @put_lines(name, [], replaced: line) }
+
+pub fn Plan.set_gap(edit self, name: Str, line: Line, gap: Gap) {
+  position = @position_of(name)
+  if not @services[position].timetable.set_gap(line, gap) { fail Refusal.gone }
+}
+
+// The color that the fewest routes have.
+pub fn Plan.next_color(self) -> Color {
+  colors = List.filled_by(color_count, index => index + 1)
+  colors.min_by(color => @services.count(service => service.route.color == color))
+    else panic("there are colors")
+}
+
+// Each terminal once, as it was first spelled.
+pub fn Plan.terminals(self) -> List<Text> {
+  var seen = Set<Text>(), terminals = List<Text>()
+  for service in @services {
+    for terminal in [service.route.from, service.route.to] {
+      if seen.add(name_key(terminal)) { terminals.push(terminal) }
+    }
+  }
+
+  terminals
+}
+
+fn Plan.position_of(self, name: Str) -> Size {
+  @services.find_where(service => service.route.name == name) else fail Refusal.gone
+}
+
+fn are_alike(name: Str, other: Str) -> Bool { name_key(name) == name_key(other) }

@@ -1,0 +1,60 @@
+// A route, and the lines that say when it runs.
+import json { Json }
+import text_search
+import unicode
+import ./line { Gap, Line }
+
+pub const color_count = 8
+
+pub type Tenths = Decimal(1)
+pub type Distance = Tenths where 0.1 <= it <= 999.9, "Give kilometers from 0.1 to 999.9."
+pub type Color = Int where 1 <= it <= color_count
+
+// `distance` is the kilometers there and back.
+pub data Route { name: Text, from: Text, to: Text, distance: Distance, color: Color = 1 }
+
+pub fn Route.terminals(self) -> Text { "{@from} – {@to}" }
+
+// Planners who type "Zócalo" and "zocalo " mean the same place, so names are compared by this.
+pub fn name_key(name: Str) -> Text {
+  unicode.trim(text_search.fold(name)).words().list().join(" ")
+}
+
+// `other` is the line that's in the way.
+pub data Overlap { other: Line }
+
+// A route has only one frequency at any moment, so no service is paid for twice.
+pub type Timetable { pub readonly lines: List<Line> }
+  // allow(slow-guard): A route has a few lines for each kind of day.
+  claim every later in 0..@lines.size {
+    every earlier in 0..later { not @lines[earlier].period.overlaps(@lines[later].period) }
+  }
+
+pub Timetable is Json
+
+pub fn Timetable.new() -> Timetable { Timetable { lines: [] } }
+
+pub fn Timetable.add(edit self, line: Line) {
+  claim fails == any other in old @lines { other.period.overlaps(line.period) }
+  claim @lines == if succeeds { old @lines + [line] } else { old @lines }
+
+  for other in @lines {
+    if other.period.overlaps(line.period) { fail Overlap { other } }
+  }
+
+  @lines.push(line)
+}
+
+// Returns false if there's no such line.
+pub fn Timetable.remove(edit self, line: Line) -> Bool {
+  position = @lines.find(line) else return false
+  _ = @lines.remove(position)
+  true
+}
+
+// Returns false if there's no such line.
+pub fn Timetable.set_gap(edit self, line: Line, gap: Gap) -> Bool {
+  position = @lines.find(line) else return false
+  @lines[position].gap = gap
+  true
+}
