@@ -1,0 +1,48 @@
+// A run is a line together with all that's needed to give it buses.
+import ./line { Line, RestRule, buses_for }
+import ./plan { Plan }
+import ./route { Route, name_key }
+
+pub type Run {
+  pub readonly route: Route,
+  pub line: Line,
+  pub readonly rest_rule: RestRule,
+
+  // The keys of the route's terminals, which are compared far more often than they change.
+  from_key: Text,
+  to_key: Text,
+}
+  claim @from_key == name_key(@route.from) and @to_key == name_key(@route.to)
+
+pub fn Run.new(route: Route, line: Line, rest_rule: RestRule) -> Run {
+  Run { route, line, rest_rule, from_key: name_key(route.from), to_key: name_key(route.to) }
+}
+
+pub fn runs_of(plan: Plan) -> List<Run> {
+  plan.services.flat_map(service => {
+    service.timetable.lines.map(line => Run(service.route, line, plan.assumptions.rest))
+  })
+}
+
+pub fn Run.rest(self) -> Int { @rest_rule.after(@line.round_trip) }
+
+pub fn Run.cycle(self) -> Int { @line.round_trip + @rest() }
+
+pub fn Run.buses_alone(self) -> Int { buses_for(@cycle(), @line.gap) }
+
+pub fn Run.shared_terminal(self, other: Run) -> Text? {
+  claim (result is not none) == share_a_terminal(@route, other.route)
+
+  if other.ends_at(@from_key) { return @route.from }
+  if other.ends_at(@to_key) { return @route.to }
+  none
+}
+
+fn Run.ends_at(self, key: Str) -> Bool { @from_key == key or @to_key == key }
+
+pub spec fn share_a_terminal(one: Route, other: Route) -> Bool {
+  name_key(one.from) == name_key(other.from)
+    or name_key(one.from) == name_key(other.to)
+    or name_key(one.to) == name_key(other.from)
+    or name_key(one.to) == name_key(other.to)
+}
