@@ -2,7 +2,7 @@
 import ./line { Gap, Line, RoundTrip }
 import ./period { Day, Period }
 import ./plan { Plan }
-import ./route { Distance, Route }
+import ./route { Distance, Overlap, Route }
 
 pub fn a_route(name: Str, from: Str, to: Str, distance: Distance = 20) -> Route {
   Route { name, from, to, distance }
@@ -17,6 +17,37 @@ pub fn a_plan(services: [(Route, List<Line>)]) -> Plan {
   for (route, lines) in services {
     plan.add_route(Route { ..route, color: plan.next_color() })
     plan.put_lines(route.name, lines)
+  }
+
+  plan
+}
+
+pub type OneOfFour = Int where 0 <= it <= 3
+pub type ShortTrip = Int where 10 <= it <= 100
+
+// A line to generate. It has few choices, so that lines often meet and match.
+pub data Entry {
+  route: OneOfFour,
+  day: OneOfFour,
+  hours: OneOfFour,
+  gap: OneOfFour,
+  round_trip: ShortTrip,
+}
+
+pub fn plan_from(entries: [Entry]) -> Plan {
+  var plan = a_plan([
+    (a_route("0", "Centro", "Norte", distance: 12.3), []),
+    (a_route("1", "Sur", "Centro", distance: 7.7), []),
+    (a_route("2", "Norte", "Sur", distance: 31), []),
+    (a_route("3", "Sur", "Playa", distance: 0.1), []),
+  ])
+  for entry in entries {
+    hours = ["04:00-09:00", "06:30-14:05", "09:00-04:00", "14:05-20:00"][entry.hours]
+    day = [Day.weekday, :weekday, :saturday, :sunday][entry.day]
+    line = a_line(hours, entry.round_trip, [10, 12, 20, 20][entry.gap], day: day)
+
+    // A line that overlaps an earlier one is refused, as it is on the page.
+    plan.put_lines("{entry.route}", [line]) catch Overlap(_) { continue }
   }
 
   plan

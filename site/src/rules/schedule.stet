@@ -1,0 +1,102 @@
+// Which buses are out at each moment of the week, and the busiest of those moments.
+import ./circuit { Circuit, circuits_for }
+import ./period { Day, Minute, Period, minutes_a_day }
+import ./run { Run }
+
+// A stretch of a day in which no line starts or ends.
+pub data Span { period: Period, circuits: List<Circuit> }
+
+pub fn Span.buses(self) -> Int { @circuits.sum(circuit => circuit.buses) }
+
+pub type Schedule { pub readonly runs: List<Run>, pub readonly spans: List<Span> }
+  claim every span in @spans { serves(span, @runs) }
+  claim every day: Day {
+    every minute in 0..minutes_a_day {
+      any span in @spans { span.period.has(day, minute) }
+    }
+  }
+
+pub fn Schedule.new(runs: [Run]) -> Schedule {
+  spans = spans_of(runs, :weekday) + spans_of(runs, :saturday) + spans_of(runs, :sunday)
+  Schedule { runs, spans }
+}
+
+pub fn Schedule.busiest(self) -> Span {
+  @spans.max_by(span => span.buses()) else panic("every day has a span")
+}
+
+// A bus that's free after one period serves any route in another, so the fleet is sized by the
+// busiest moment, and not by adding up each route's own.
+pub fn Schedule.fleet(self) -> Int {
+  claim every span in @spans { span.circuits.sum(circuit => circuit.buses) <= result }
+  claim any span in @spans { span.circuits.sum(circuit => circuit.buses) == result }
+
+  @busiest().buses()
+}
+
+pub fn span_over(runs: [Run], period: Period) -> Span {
+  Span { period, circuits: circuits_for(running(runs, period.day, period.start)) }
+}
+
+fn running(runs: [Run], day: Day, minute: Int) -> List<Run> {
+  runs.filter(run => run.line.period.has(day, minute))
+}
+
+// Cuts a whole day into spans, in order.
+fn spans_of(runs: [Run], day: Day) -> List<Span> {
+  claim every span in result { serves(span, runs) }
+  claim every minute in 0..minutes_a_day {
+    any span in result { span.period.has(day, minute) }
+  }
+
+  var spans = List<Span>(), start: Minute = 0
+  while start < minutes_a_day {
+    invariant every span in spans { serves(span, runs) }
+
+    end = next_change(runs, day, start)
+    prove every minute in start..end {
+      identical(running(runs, day, minute), running(runs, day, start))
+    } by {
+      filter_same(
+        runs,
+        run => run.line.period.has(day, minute),
+        run => run.line.period.has(day, start),
+      )
+    }
+
+    spans.push(span_over(runs, Period { day, start, end }))
+    start = end
+  }
+
+  spans
+}
+
+// At each of its minutes, the span has buses for just the lines that are running.
+spec fn serves(span: Span, runs: [Run]) -> Bool {
+  every minute in span.period.start..span.period.end {
+    is_permutation(
+      span.circuits.flat_map(circuit => circuit.runs()),
+      running(runs, span.period.day, minute),
+    )
+  }
+}
+
+fn next_change(runs: [Run], day: Day, after: Minute) -> Minute {
+  proved require after < minutes_a_day
+  claim result > after
+  claim every run in runs {
+    every minute in after..result {
+      run.line.period.has(day, minute) == run.line.period.has(day, after)
+    }
+  }
+
+  var next: Minute = minutes_a_day
+  for run in runs {
+    period = run.line.period
+    if period.day != day { continue }
+    if after < period.start < next { next = period.start }
+    if after < period.end < next { next = period.end }
+  }
+
+  next
+}
