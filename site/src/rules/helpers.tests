@@ -22,6 +22,22 @@ pub fn a_plan(services: [(Route, List<Line>)]) -> Plan {
   plan
 }
 
+// A plan that's small enough to price by hand. With rest, the round trips take 45, 45, 66 and 55
+// minutes. On weekdays N and S are paired on 9 buses for 3 hours, and then N has 4 for 7 hours. On
+// Sundays S has 2 for 10 hours.
+pub fn small_town() -> Plan {
+  a_plan([
+    (
+      a_route("N", "Centro", "Norte", distance: 12.5),
+      [a_line("06:00-09:00", 40, 10), a_line("09:00-16:00", 60, 20)],
+    ),
+    (
+      a_route("S", "Centro", "Sur", distance: 10),
+      [a_line("06:00-09:00", 40, 10), a_line("08:00-18:00", 50, 30, day: :sunday)],
+    ),
+  ])
+}
+
 pub type OneOfFour = Int where 0 <= it <= 3
 pub type ShortTrip = Int where 10 <= it <= 100
 
