@@ -1,0 +1,16 @@
+// How figures are written on the page.
+
+pub fn buses(count: Int) -> Text { count.with_noun("bus", "buses") }
+
+pub fn pesos(amount: Int) -> Text { "${amount.with_commas()}" }
+
+// A sum as people say it, to the nearest hundredth of a million once it's that large.
+pub fn round_pesos(amount: Int) -> Text {
+  if amount < 1_000_000 { return pesos(amount) }
+  hundredths = (amount + 5_000) / 10_000
+  "{pesos(hundredths / 100)}.{(hundredths % 100).zero_pad(2)} M"
+}
+
+expect round_pesos(999_999) == "$999,999"
+expect round_pesos(1_045_000) == "$1.05 M"
+expect round_pesos(1_999_995_000) == "$2,000.00 M"
