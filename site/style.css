@@ -3,10 +3,20 @@
 /* Rosa mexicano, on warm paper. Each view has the rest of its styles beside it. */
 @palette { color: #c8146e; gray: warm }
 
-:root { --radius: 0.55rem; }
+:root {
+  --radius: 0.55rem;
+  --route-1: #d6247c;
+  --route-2: #f5a623;
+  --route-3: #0b7f86;
+  --route-4: #9bcf53;
+  --route-5: #5b4bc9;
+  --route-6: #c9491c;
+  --route-7: #62b8ee;
+  --route-8: #85624a;
+}
 
 @media screen {
-  body { background: light-dark(#f7f2e9, #171513); }
+  html, body { background: light-dark(#f7f2e9, #171513); }
 }
 
 .page {
@@ -17,3 +27,61 @@
   margin-inline: auto;
   padding: 1rem clamp(0.6rem, 2.5vw, 2rem) 4rem;
 }
+
+.panel {
+  display: flex;
+  flex-direction: column;
+  gap: 0.75rem;
+  min-width: 0;
+  padding: clamp(0.75rem, 2vw, 1.25rem);
+  border: 1px solid var(--border);
+  border-radius: 0.9rem;
+  background: var(--card);
+}
+
+.panel > header {
+  display: flex;
+  flex-wrap: wrap;
+  align-items: start;
+  justify-content: space-between;
+  gap: 0.5rem 1rem;
+}
+
+.panel > header > hgroup { flex: 1 1 12rem; }
+
+.route-badge {
+  display: inline-block;
+  flex: none;
+  min-width: 2.1rem;
+  max-width: 10rem;
+  padding: 0.05rem 0.4rem;
+  overflow: hidden;
+  border-radius: 0.35rem;
+  background: var(--route);
+  color: var(--on-route);
+  font-weight: 700;
+  text-align: center;
+  text-overflow: ellipsis;
+  vertical-align: middle;
+  white-space: nowrap;
+  print-color-adjust: exact;
+}
+
+/* Routes' colors are dark and light by turns, so that neighbors differ by more than hue. */
+.color-1 { --route: var(--route-1); --on-route: white; }
+.color-2 { --route: var(--route-2); --on-route: #15120f; }
+.color-3 { --route: var(--route-3); --on-route: white; }
+.color-4 { --route: var(--route-4); --on-route: #15120f; }
+.color-5 { --route: var(--route-5); --on-route: white; }
+.color-6 { --route: var(--route-6); --on-route: white; }
+.color-7 { --route: var(--route-7); --on-route: #15120f; }
+.color-8 { --route: var(--route-8); --on-route: white; }
+
+.partner-1 { --partner: var(--route-1); }
+.partner-2 { --partner: var(--route-2); }
+.partner-3 { --partner: var(--route-3); }
+.partner-4 { --partner: var(--route-4); }
+.partner-5 { --partner: var(--route-5); }
+.partner-6 { --partner: var(--route-6); }
+.partner-7 { --partner: var(--route-7); }
+.partner-8 { --partner: var(--route-8); }

@@ -1,6 +1,9 @@
 // How figures are written on the page.
+import ./rules/run { Run }
 
 pub fn buses(count: Int) -> Text { count.with_noun("bus", "buses") }
+
+pub fn route_names(runs: [Run]) -> Text { runs.map(run => run.route.name).join(" + ") }
 
 pub fn pesos(amount: Int) -> Text { "${amount.with_commas()}" }
 

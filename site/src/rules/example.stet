@@ -35,7 +35,7 @@ pub fn example_plan() -> Plan {
     line(:saturday, "08:00-18:00", 54, 30),
   ])
   add(edit plan, "R5", "Central de Autobuses", "Parque Industrial", 26.5, [
-    line(:weekday, "05:00-06:30", 70, 20),
+    line(:weekday, "05:00-06:30", 70, 30),
     line(:weekday, "13:00-15:30", 80, 15),
     line(:weekday, "21:30-23:30", 64, 20),
   ])

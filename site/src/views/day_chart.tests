@@ -1,0 +1,47 @@
+import test_tabs { BrowserTab, css }
+import ../page { open_with }
+import ../rules/helpers { a_line, small_town }
+
+with test_tabs
+
+// Measures each block as drawn: its hours since 04:00, and the buses at its bottom and its top.
+fn measure_blocks(tab: BrowserTab, hours: F64, fleet: F64) -> List<Text> {
+  plot = tab.bounding_box(css(".plot"))
+  tab.bounding_boxes(css(".block")).map(box => {
+    (left, bottom) = (box.x - plot.x, plot.y + plot.height - box.y - box.height)
+    across = [left, left + box.width].map(x => (x / plot.width * hours).to_fixed(0))
+    up = [bottom, bottom + box.height].map(y => (y / plot.height * fleet).to_fixed(0))
+    "hours {across.join("-")}, buses {up.join("-")}"
+  })
+}
+
+test "each block is drawn at its hours, as tall as its buses, and on top of the others" {
+  var plan = small_town()
+  plan.put_lines("S", [a_line("12:00-01:00", 50, 30)])
+  tab = open_with(plan)
+  expect measure_blocks(tab, 22.0, 9.0) == [
+    "hours 2-5, buses 0-9",
+    "hours 5-12, buses 0-4",
+    "hours 8-12, buses 4-6",
+    "hours 12-21, buses 0-2",
+  ]
+  expect tab.texts(css(".block")) == ["N + S", "N", "S", "S"]
+}
+
+test "the cursor starts at the peak, and counts the buses wherever it's put" {
+  tab = open_with(small_town())
+  expect tab.texts(css(".cursor")) == ["06:00 · 9"]
+  tab.type("Time of day", "300")
+  expect tab.texts(css(".cursor")) == ["09:00 · 4"]
+  tab.type("Time of day", "1200")
+  expect tab.texts(css(".cursor")) == ["23:59 · 0"]
+}
+
+test "each kind of day has its own peak" {
+  tab = open_with(small_town())
+  expect tab.is_visible("The peak is 9 buses, at 06:00–09:00, and it sizes the fleet.")
+  tab.click("Sundays")
+  expect tab.is_visible("The peak is 2 buses, at 08:00–18:00, out of a fleet of 9.")
+  tab.click("Saturdays")
+  expect tab.is_visible("Nothing runs on Saturdays yet.") and tab.count(css(".block")) == 0
+}

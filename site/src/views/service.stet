@@ -1,0 +1,43 @@
+// The main screen: one kind of day, with its buses and its lines.
+import ../desk
+import ../rules/period { Day }
+import ../viewing
+import ../wording
+import ./day_chart { DayChart }
+
+pub view Service() {
+  <section class="panel day">
+    <header>
+      <hgroup>
+        <h2>"Buses on the road"</h2>
+        <p class="peak">{peak_sentence()}</p>
+      </hgroup>
+      <DayPicker/>
+    </header>
+    <DayChart/>
+    <small class="muted">
+      "Stripes are two routes that share their buses. Drag across the chart to see any moment."
+    </small>
+  </section>
+}
+
+fn peak_sentence() -> Text {
+  (needed, fleet) = (viewing.peak.buses(), desk.budget.fleet)
+  if needed == 0 { return "Nothing runs {viewing.day.phrase} yet." }
+  peak = "The peak is {wording.buses(needed)}, at {viewing.peak.period.hours()}"
+  if needed == fleet {
+    "{peak}, and it sizes the fleet."
+  } else {
+    "{peak}, out of a fleet of {fleet}."
+  }
+}
+
+view DayPicker() {
+  <div class="segmented" role="group" aria-label="Kind of day">
+    for day in Day.all {
+      <button aria-pressed={day == viewing.day} on.click={viewing.show_day(day)}>
+        {day.label}
+      </button>
+    }
+  </div>
+}
