@@ -1,5 +1,6 @@
 // A run is a line together with all that's needed to give it buses.
 import ./line { Line, RestRule, buses_for }
+import ./period { Period }
 import ./plan { Plan }
 import ./route { Route, name_key }
 
@@ -23,6 +24,11 @@ pub fn runs_of(plan: Plan) -> List<Run> {
     service.timetable.lines.map(line => Run(service.route, line, plan.assumptions.rest))
   })
 }
+
+// No two runs of a plan have the same route and period.
+pub data RunId { route: Text, period: Period }
+
+pub fn Run.id(self) -> RunId { RunId { route: @route.name, period: @line.period } }
 
 pub fn Run.rest(self) -> Int { @rest_rule.after(@line.round_trip) }
 

@@ -1,0 +1,31 @@
+import ./helpers { Entry, a_line, a_route, plan_from, small_town }
+import ./plan { Plan }
+import ./run { runs_of }
+
+fn shares(plan: Plan) -> List<Share> {
+  shares_of(Schedule(runs_of(plan)), Budget.of_plan(plan), plan.assumptions)
+}
+
+test "each line of a pair is charged for four and a half buses" {
+  // That's 4.5 buses × 3 hours × 254 days × 1.12.
+  expect shares(small_town()).map(share => share.paid_hours) == [3_841, 7_965, 3_840, 1_322]
+  expect shares(small_town()).map(share => share.kilometers) == [60_008, 70_009, 48_006, 12_390]
+}
+
+test "a pairing is told once, though another route starts and stops during it" {
+  var plan = small_town()
+  plan.add_route(a_route("E", "Este", "Oeste"))
+  plan.put_lines("E", [a_line("07:00-08:00", 30, 30)])
+  pairings = shares(plan)[0].pairings
+  expect pairings.map(it => "{it.partner.name} {it.period.hours()}") == ["S 06:00–09:00"]
+}
+
+test "the shares add up to the budget" (entries: List<Entry>, assumptions: Assumptions) {
+  var plan = plan_from(entries)
+  plan.assumptions = assumptions
+  (budget, all) = (Budget.of_plan(plan), shares(plan))
+  expect all.sum(share => share.paid_hours) == budget.paid_hours
+  expect all.sum(share => share.kilometers) == budget.kilometers
+  expect all.sum(share => share.cost) + cost_of(budget, [:buses, :spares]) + budget.overhead
+    == budget.total
+}
