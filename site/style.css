@@ -29,6 +29,7 @@
 }
 
 .panel {
+  --background: var(--card);
   display: flex;
   flex-direction: column;
   gap: 0.75rem;

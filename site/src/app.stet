@@ -1,15 +1,38 @@
 // Price a Bus Service: routes and frequencies go in, and buses, hours and pesos come out.
-import icons { Icon }
 import site
+import widgets/shortcuts { Command }
+import widgets/tooltips
+import ./desk
 import ./views/service { Service }
+import ./views/toolbar { Toolbar }
 import ./views/totals { Totals }
 
 const config = site.Config { base: "./" }
 
+type Shortcut = undo | redo
+
+live commands = [
+  Command { id: Shortcut.undo, label: "Undo", keys: "mod+z" },
+  Command { id: Shortcut.redo, label: "Redo", keys: "mod+shift+z" },
+]
+
 view Page() {
-  <div class="page">
-    <h1><Icon name={icons.bus_front}/>"Price a Bus Service"</h1>
+  var listener = shortcuts.Listener()
+
+  <div
+    class="page"
+    on.keydown={if @listener.press(event, @commands) is some(shortcut) { follow(shortcut) }}
+  >
+    <Toolbar/>
     <Totals/>
     <Service/>
+    <tooltips.Tooltips/>
   </div>
+}
+
+fn follow(shortcut: Shortcut) {
+  match shortcut {
+    :undo => desk.undo()
+    :redo => desk.redo()
+  }
 }

@@ -1,12 +1,64 @@
 // The plan that's open, which is saved in the browser, and all that follows from it.
 import storage
-import ./rules/budget { Budget }
+import extra/undo { History }
+import ./rules/budget { Budget, Difference }
 import ./rules/example { example_plan }
-import ./rules/run { runs_of }
+import ./rules/ledger { shares_of }
+import ./rules/line { Gap }
+import ./rules/plan { Plan }
+import ./rules/run { Run, runs_of }
 import ./rules/schedule { Schedule }
 
-live store = storage.slot("plan", example_plan())
+live store = storage.slot("plan", example_plan(), on.outside_change: forget_history())
+
+var history = History<Plan>.new(max_steps: 200)
+var budget_before: Budget? = none
 
 pub live plan = @store.value
 pub live schedule = Schedule(runs_of(@plan))
 pub live budget = Budget(@schedule, @plan.assumptions)
+pub live shares = shares_of(@schedule, @budget, @plan.assumptions)
+
+// What the latest change did to the totals.
+pub live last_change: Difference = @budget.minus(@budget_before else @budget)
+
+pub live can_undo = @history.can_undo()
+pub live can_redo = @history.can_redo()
+
+// Makes a change as one step that can be undone.
+fn change<E>(make_change: pure fn(edit Plan) fails E) fails E {
+  before = @store.change(plan => {
+    untouched = copy plan
+    make_change(edit plan)
+    untouched
+  })
+
+  if before == @plan { return }
+  @budget_before = Budget.of_plan(before)
+  @history.record(before)
+}
+
+pub fn undo() {
+  var version = copy @plan
+  if @history.undo(edit version) { return_to(version) }
+}
+
+pub fn redo() {
+  var version = copy @plan
+  if @history.redo(edit version) { return_to(version) }
+}
+
+fn return_to(plan: Plan) {
+  @budget_before = @budget
+  @store.set(plan)
+}
+
+// Once another tab has changed the plan, Undo here would erase its work.
+fn forget_history() {
+  @history.clear()
+  @budget_before = none
+}
+
+pub fn set_title(title: Str) { change(plan => plan.title = title) }
+
+pub fn set_gap(run: Run, gap: Gap) { change(plan => plan.set_gap(run.route.name, run.line, gap)) }

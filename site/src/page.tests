@@ -14,3 +14,11 @@ pub fn open_with(plan: Plan) -> BrowserTab {
 pub fn totals(tab: BrowserTab) -> List<Text> { tab.texts(css(".totals .figure")) }
 
 pub const small_town_totals: List<Text> = ["9", "16,968", "190,413", "$9.30 M"]
+
+// The rows of the tables that match `selector`, with a bar between the cells that have text.
+pub fn rows(tab: BrowserTab, selector: Str) -> List<Text> {
+  count = tab.count(css("{selector} tbody tr:has(td)"))
+  if count == 0 { return [] }
+  cells = tab.texts(css("{selector} tbody td"))
+  cells.chunks(cells.size / count).map(row => row.filter(cell => cell != "").join(" | "))
+}

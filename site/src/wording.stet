@@ -5,6 +5,14 @@ pub fn buses(count: Int) -> Text { count.with_noun("bus", "buses") }
 
 pub fn route_names(runs: [Run]) -> Text { runs.map(run => run.route.name).join(" + ") }
 
+pub fn line_name(run: Run) -> Text { "{run.route.name}, {run.line.period.hours()}" }
+
+pub fn number(count: Int) -> Text { count.with_commas() }
+
+pub fn signed(change: Int, write: fn(Int) -> Text) -> Text {
+  if change < 0 { "−{write(-change)}" } else { "+{write(change)}" }
+}
+
 pub fn pesos(amount: Int) -> Text { "${amount.with_commas()}" }
 
 // A sum as people say it, to the nearest hundredth of a million once it's that large.

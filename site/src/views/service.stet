@@ -4,8 +4,14 @@ import ../rules/period { Day }
 import ../viewing
 import ../wording
 import ./day_chart { DayChart }
+import ./route_card { RouteCard }
 
 pub view Service() {
+  <DayPanel/>
+  for service in desk.plan.services key service.route.name { <RouteCard route={service.route}/> }
+}
+
+view DayPanel() {
   <section class="panel day">
     <header>
       <hgroup>

@@ -31,9 +31,12 @@ dd { margin: 0; font-variant-numeric: tabular-nums; white-space: nowrap; }
   text-shadow: 0 0 14px #ffb52e55;
 }
 
+.change { color: white; font-size: 0.85rem; font-weight: 600; }
+.change.less { color: #8fe3a3; }
+
 @media (width < 44rem) {
   .totals { top: 0.25rem; grid-template-columns: 1fr 1fr; column-gap: 0.5rem; padding: 0.5rem 0.75rem; }
-  dt { font-size: 0.72rem; }
+  dt, .change { font-size: 0.72rem; }
 }
 
 @media (height < 30rem) {

@@ -1,0 +1,102 @@
+// A route, and its lines for the day that's showing.
+import fields
+import icons { Icon }
+import extra/data_table { column }
+import ../desk
+import ../rules/ledger { Share }
+import ../rules/line { Gap }
+import ../rules/route { Route }
+import ../rules/run { Run }
+import ../viewing
+import ../wording
+import ./badge { Badge }
+
+// A route has one line at a time, so the start tells a day's lines apart.
+data Row { start: Int }
+Row is fields.Fields
+
+live columns = [
+  column("period", "Period", has_data: false),
+  column("trip", "Round trip", has_data: false),
+  column("gap", "A bus every", has_data: false),
+  column("buses", "Buses", cell_class: "wrap", has_data: false),
+  column("cost", "To run, a year", numeric: true, has_data: false),
+]
+
+pub view RouteCard(route: Route) {
+  live shares = desk.shares.filter(
+    share => share.run.route.name == route.name and share.run.line.period.day == viewing.day
+  )
+  live rows =
+    @shares.map(share => Row { start: share.run.line.period.start }).sorted_by(row => row.start)
+  live table = data_table.table(@rows, row => "{row.start}", @columns, is_paged: false)
+
+  <section class="panel route color-{route.color}" aria-label="Route {route.name}">
+    <div class="about">
+      <h3><Badge route={route}/><span>{route.from}<br/>{route.to}</span></h3>
+      <small class="muted">"{route.distance} km there and back"</small>
+    </div>
+    if @rows.is_empty() {
+      <p class="muted no-lines">"{route.name} doesn’t run {viewing.day.phrase}."</p>
+    } else {
+      <data_table.Table table={@table} label="Lines of {route.name}" class="lines">
+        view cell(row, field) {
+          share = @shares.first_where(it => it.run.line.period.start == row.start) else return
+          <Cell share={share} field={field}/>
+        }
+      </data_table.Table>
+    }
+  </section>
+}
+
+view Cell(share: Share, field: Str) {
+  run = share.run
+
+  match field {
+    "period" => <strong>{run.line.period.hours()}</strong>
+    "trip" => <span>
+      "{run.line.round_trip} min " <small class="muted">"+ {run.rest()} rest"</small>
+    </span>
+    "gap" => <GapStepper run={run}/>
+    "buses" => <Buses share={share}/>
+    else => "{wording.pesos(share.cost)}"
+  }
+}
+
+view Buses(share: Share) {
+  <span class="buses">
+    <strong>"{share.run.buses_alone()}"</strong>
+    for pairing in share.pairings key pairing.period.start {
+      " "
+      <span class="badge success" data-tip="Together, the two routes need one bus fewer.">
+        "saves 1 with {pairing.partner.name}"
+        if pairing.period != share.run.line.period { ", {pairing.period.hours()}" }
+      </span>
+    }
+  </span>
+}
+
+view GapStepper(run: Run) {
+  live shorter = Gap.of(run.line.gap - 1)
+  live longer = Gap.of(run.line.gap + 1)
+
+  <span class="stepper">
+    <button
+      class="icon small"
+      aria-label="Shorten the gap of {wording.line_name(run)}"
+      disabled={@shorter is none}
+      on.click={desk.set_gap(run, @shorter else return)}
+    >
+      <Icon name={icons.minus}/>
+    </button>
+    <strong>"{run.line.gap} min"</strong>
+    <button
+      class="icon small"
+      aria-label="Lengthen the gap of {wording.line_name(run)}"
+      disabled={@longer is none}
+      on.click={desk.set_gap(run, @longer else return)}
+    >
+      <Icon name={icons.plus}/>
+    </button>
+  </span>
+}

@@ -1,0 +1,49 @@
+import test_tabs { css, open_tab }
+import ../page { open_with, rows, small_town_totals, totals }
+import ../rules/helpers { a_line, a_plan, a_route, small_town }
+
+with test_tabs
+
+test "each line shows its rest, its buses, its pairing and its cost" {
+  tab = open_with(small_town())
+  expect rows(tab, ".lines") == [
+    "06:00–09:00 | 40 min + 5 rest | 10 min | 5 saves 1 with S | $1,246,960",
+    "09:00–16:00 | 60 min + 6 rest | 20 min | 4 | $1,785,850",
+    "06:00–09:00 | 40 min + 5 rest | 10 min | 5 saves 1 with N | $1,070,536",
+  ]
+  tab.click("Sundays")
+  expect rows(tab, ".lines") == ["08:00–18:00 | 50 min + 5 rest | 30 min | 2 | $307,686"]
+  expect tab.is_visible("N doesn’t run on Sundays.")
+}
+
+test "a longer gap can break a pair and cost a bus, and Undo brings it back" {
+  tab = open_with(small_town())
+  expect tab.is_disabled("Undo") and tab.count(css(".totals .change")) == 0
+  tab.click("Lengthen the gap of S, 06:00–09:00")
+  expect totals(tab)[0] == "10"
+
+  // That's one more bus for 3 hours, and one trip fewer, on each of 254 days.
+  expect tab.texts(css(".totals .change")) == ["+1", "+854", "−2,667", "+$498,878"]
+  tab.click("Undo")
+  expect totals(tab) == small_town_totals
+  tab.click("Redo")
+  expect totals(tab)[0] == "10"
+  tab.press("ctrl+z")
+  expect totals(tab) == small_town_totals
+}
+
+test "a gap can't go below a minute" {
+  tab = open_with(a_plan([(a_route("A", "Centro", "Sur"), [a_line("06:00-09:00", 40, 2)])]))
+  tab.click("Shorten the gap of A, 06:00–09:00")
+  expect tab.is_disabled("Shorten the gap of A, 06:00–09:00") and totals(tab)[0] == "45"
+}
+
+test "two tabs keep each other's changes, and Undo can't erase the other's" {
+  first = open_with(small_town())
+  second = open_tab("/")
+  first.click("Shorten the gap of N, 09:00–16:00")
+  second.click("Shorten the gap of N, 09:00–16:00")
+  expect first.is_visible("18 min") and first.is_disabled("Undo")
+  first.reload()
+  expect first.is_visible("18 min")
+}
