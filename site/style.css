@@ -50,6 +50,8 @@
 
 .panel > header > hgroup { flex: 1 1 12rem; }
 
+.field-pair { display: grid; grid-template-columns: repeat(2, minmax(0, 1fr)); align-items: end; gap: 0.75rem; }
+
 .route-badge {
   display: inline-block;
   flex: none;

@@ -1,8 +1,10 @@
 // Price a Bus Service: routes and frequencies go in, and buses, hours and pesos come out.
 import site
 import widgets/shortcuts { Command }
+import widgets/toasts
 import widgets/tooltips
 import ./desk
+import ./views/editor { Editor }
 import ./views/service { Service }
 import ./views/toolbar { Toolbar }
 import ./views/totals { Totals }
@@ -26,6 +28,8 @@ view Page() {
     <Toolbar/>
     <Totals/>
     <Service/>
+    <Editor/>
+    <toasts.ToastList/>
     <tooltips.Tooltips/>
   </div>
 }

@@ -1,10 +1,11 @@
 // The plan that's open, which is saved in the browser, and all that follows from it.
 import storage
 import extra/undo { History }
+import widgets/toasts
 import ./rules/budget { Budget, Difference }
 import ./rules/example { example_plan }
 import ./rules/ledger { shares_of }
-import ./rules/line { Gap }
+import ./rules/line { Gap, Line }
 import ./rules/plan { Plan }
 import ./rules/run { Run, runs_of }
 import ./rules/schedule { Schedule }
@@ -62,3 +63,22 @@ fn forget_history() {
 pub fn set_title(title: Str) { change(plan => plan.title = title) }
 
 pub fn set_gap(run: Run, gap: Gap) { change(plan => plan.set_gap(run.route.name, run.line, gap)) }
+
+pub fn put_lines(route: Str, lines: [Line], replaced: Line?) {
+  change(plan => plan.put_lines(route, lines, replaced: replaced))
+}
+
+pub fn remove_line(run: Run) { change(plan => plan.remove_line(run.route.name, run.line)) }
+
+// Says what has just been done, in a toast whose button takes back that change and no other.
+pub action announce(news: Text) {
+  restart if running
+
+  announced = copy @plan
+  if not await toasts.show_with_button(news, "Undo that") { return }
+  if @plan == announced {
+    undo()
+  } else {
+    toasts.show("The plan has changed since then. Undo, at the top, goes back a step at a time.")
+  }
+}

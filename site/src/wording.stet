@@ -1,4 +1,5 @@
 // How figures are written on the page.
+import ./rules/budget { Difference }
 import ./rules/run { Run }
 
 pub fn buses(count: Int) -> Text { count.with_noun("bus", "buses") }
@@ -22,6 +23,22 @@ pub fn round_pesos(amount: Int) -> Text {
   "{pesos(hundredths / 100)}.{(hundredths % 100).zero_pad(2)} M"
 }
 
+pub fn fleet_change(change: Int) -> Text {
+  if change == 0 { return "no extra bus" }
+  if change < 0 { "{buses(-change)} fewer" } else { change.with_noun("more bus", "more buses") }
+}
+
+pub fn cost_change(change: Int) -> Text {
+  if change == 0 { return "no extra cost" }
+  "{round_pesos(change.abs())} {if change < 0 { "less" } else { "more" }} a year"
+}
+
+pub fn effect(change: Difference) -> Text {
+  "{fleet_change(change.fleet)}, and {cost_change(change.total)}"
+}
+
+expect effect(Difference { fleet: -1, total: -500 }) == "1 bus fewer, and $500 less a year"
+expect effect(Difference { fleet: 2 }) == "2 more buses, and no extra cost"
 expect round_pesos(999_999) == "$999,999"
 expect round_pesos(1_045_000) == "$1.05 M"
 expect round_pesos(1_999_995_000) == "$2,000.00 M"

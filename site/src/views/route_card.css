@@ -7,6 +7,7 @@
 
 .about { display: flex; flex-direction: column; gap: 0.4rem; padding-block: 0.5rem; }
 h3 { display: flex; align-items: start; gap: 0.6rem; line-height: 1.5; overflow-wrap: anywhere; }
+.buttons { display: flex; gap: 0.2rem; }
 .no-lines { align-self: center; }
 
 .stepper, .buses { display: inline-flex; align-items: center; gap: 0.2rem 0.4rem; }

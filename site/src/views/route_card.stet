@@ -10,6 +10,7 @@ import ../rules/run { Run }
 import ../viewing
 import ../wording
 import ./badge { Badge }
+import ./editor
 
 // A route has one line at a time, so the start tells a day's lines apart.
 data Row { start: Int }
@@ -21,6 +22,7 @@ live columns = [
   column("gap", "A bus every", has_data: false),
   column("buses", "Buses", cell_class: "wrap", has_data: false),
   column("cost", "To run, a year", numeric: true, has_data: false),
+  data_table.actions_column("Change or remove", width: 88),
 ]
 
 pub view RouteCard(route: Route) {
@@ -35,6 +37,7 @@ pub view RouteCard(route: Route) {
     <div class="about">
       <h3><Badge route={route}/><span>{route.from}<br/>{route.to}</span></h3>
       <small class="muted">"{route.distance} km there and back"</small>
+      <RouteButtons route={route}/>
     </div>
     if @rows.is_empty() {
       <p class="muted no-lines">"{route.name} doesn’t run {viewing.day.phrase}."</p>
@@ -49,6 +52,40 @@ pub view RouteCard(route: Route) {
   </section>
 }
 
+view RouteButtons(route: Route) {
+  <div class="buttons">
+    <button
+      class="small"
+      aria-label="Add a line to {route.name}"
+      on.click={editor.open(:line(route, none))}
+    >
+      <Icon name={icons.plus}/>"Add a line"
+    </button>
+  </div>
+}
+
+view LineButtons(run: Run) {
+  fn remove() {
+    desk.remove_line(run)
+    desk.announce("Removed {wording.line_name(run)}.")
+  }
+
+  <div class="buttons">
+    <IconButton
+      icon={icons.pencil}
+      label="Change {wording.line_name(run)}"
+      on.click={editor.open(:line(run.route, run.line))}
+    />
+    <IconButton icon={icons.trash_2} label="Remove {wording.line_name(run)}" on.click={remove()}/>
+  </div>
+}
+
+view IconButton(icon: icons.Drawing, label: Str, on.click) {
+  <button class="ghost icon small" aria-label={label} data-tip={label} on.click={on.click()}>
+    <Icon name={icon}/>
+  </button>
+}
+
 view Cell(share: Share, field: Str) {
   run = share.run
 
@@ -59,7 +96,8 @@ view Cell(share: Share, field: Str) {
     </span>
     "gap" => <GapStepper run={run}/>
     "buses" => <Buses share={share}/>
-    else => "{wording.pesos(share.cost)}"
+    "cost" => "{wording.pesos(share.cost)}"
+    else => <LineButtons run={run}/>
   }
 }
 
