@@ -7,6 +7,7 @@ import ./rules/example { example_plan }
 import ./rules/ledger { shares_of }
 import ./rules/line { Gap, Line }
 import ./rules/plan { Plan }
+import ./rules/route { Route }
 import ./rules/run { Run, runs_of }
 import ./rules/schedule { Schedule }
 
@@ -69,6 +70,15 @@ pub fn put_lines(route: Str, lines: [Line], replaced: Line?) {
 }
 
 pub fn remove_line(run: Run) { change(plan => plan.remove_line(run.route.name, run.line)) }
+
+pub fn put_route(route: Route, replaced: Route?) {
+  change(plan => match replaced {
+    some(earlier) => plan.change_route(earlier.name, route)
+    none => plan.add_route(route)
+  })
+}
+
+pub fn remove_route(name: Str) { change(plan => plan.remove_route(name)) }
 
 // Says what has just been done, in a toast whose button takes back that change and no other.
 pub action announce(news: Text) {

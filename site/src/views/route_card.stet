@@ -53,6 +53,12 @@ pub view RouteCard(route: Route) {
 }
 
 view RouteButtons(route: Route) {
+  fn remove() {
+    lines = desk.schedule.runs.count(run => run.route == route)
+    desk.remove_route(route.name)
+    desk.announce("Removed route {route.name} and its {lines.with_noun("line", "lines")}.")
+  }
+
   <div class="buttons">
     <button
       class="small"
@@ -61,6 +67,12 @@ view RouteButtons(route: Route) {
     >
       <Icon name={icons.plus}/>"Add a line"
     </button>
+    <IconButton
+      icon={icons.pencil}
+      label="Change route {route.name}"
+      on.click={editor.open(:route(route))}
+    />
+    <IconButton icon={icons.trash_2} label="Remove route {route.name}" on.click={remove()}/>
   </div>
 }
 

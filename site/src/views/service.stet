@@ -1,14 +1,35 @@
 // The main screen: one kind of day, with its buses and its lines.
+import icons { Icon }
 import ../desk
 import ../rules/period { Day }
 import ../viewing
 import ../wording
 import ./day_chart { DayChart }
+import ./editor
 import ./route_card { RouteCard }
 
 pub view Service() {
+  if desk.plan.services.is_empty() {
+    <section class="panel empty">
+      <Icon name={icons.route}/>
+      <h2>"Start with a route"</h2>
+      <p>"Give its terminals and its length. Then add a line for each period in which it runs."</p>
+      <AddRoute/>
+    </section>
+    return
+  }
   <DayPanel/>
+  <header class="row routes-heading">
+    <h2>"Routes and their lines {viewing.day.phrase}"</h2>
+    <AddRoute/>
+  </header>
   for service in desk.plan.services key service.route.name { <RouteCard route={service.route}/> }
+}
+
+view AddRoute() {
+  <button class="primary" on.click={editor.open(:route(none))}>
+    <Icon name={icons.plus}/>"Add a route"
+  </button>
 }
 
 view DayPanel() {
