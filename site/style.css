@@ -16,8 +16,10 @@
 }
 
 @media screen {
-  html, body { background: light-dark(#f7f2e9, #171513); }
+  html, body { background: light-dark(#f3ece0, #0c0b0a); }
 }
+
+h1, h2, h3, p { margin: 0; }
 
 .page {
   display: flex;
@@ -29,7 +31,6 @@
 }
 
 .panel {
-  --background: var(--card);
   display: flex;
   flex-direction: column;
   gap: 0.75rem;
@@ -37,7 +38,7 @@
   padding: clamp(0.75rem, 2vw, 1.25rem);
   border: 1px solid var(--border);
   border-radius: 0.9rem;
-  background: var(--card);
+  background: var(--background);
 }
 
 .panel > header {

@@ -14,6 +14,7 @@ pub live peak = @spans.max_by(span => span.buses()) else panic("every day has a 
 
 // The chart stops at midnight, or at the next even hour after the day's last line.
 pub live day_end: Minute = max(midnight, @service_end.ceil_div(120) * 120)
+live service_start = @spans.first_where(span => span.buses() > 0)?.period.start else 0
 live service_end = @spans.last_where(span => span.buses() > 0)?.period.end else 0
 
 pub live minute: Minute = min(@picked else @peak.period.start, @day_end - 1)
@@ -24,3 +25,8 @@ pub live span =
 pub fn show_day(day: Day) { (@day, @picked) = (day, none) }
 
 pub fn pick(minute: Minute) { @picked = minute }
+
+// Moves on a minute, and goes back to the day's first bus after its last.
+pub fn advance() {
+  @picked = if @minute + 1 < @service_end { @minute + 1 } else { @service_start }
+}

@@ -47,8 +47,12 @@
   white-space: nowrap;
 }
 
-@container (width < 3.4rem) or (height < 1.1rem) {
+@container (width < 1.8rem) or (height < 1.1rem) {
   .block span { opacity: 0; }
+}
+
+@container (width < 3.3rem) {
+  .paired span { opacity: 0; }
 }
 
 .cursor { top: -0.5rem; bottom: 0; border-left: 2px solid var(--foreground); margin-left: -1px; }

@@ -44,6 +44,7 @@ view Buses(block: Block) {
 
   <div
     class="block color-{@circuit.first.route.color} partner-{@partner.route.color}"
+    class.paired={@circuit.second is not none}
     class.countable={@top <= 70}
     style.left="{percent(block.start, viewing.day_end)}%"
     style.width="{percent(block.end - block.start, viewing.day_end)}%"

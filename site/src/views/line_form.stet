@@ -70,7 +70,7 @@ pub view LineForm(route: Route, replaced: Line?, on.close) {
 }
 
 view When(edit entry: LineEntry) {
-  <div class="row" role="group" aria-label="Days">
+  <div class="row days" role="group" aria-label="Days">
     for day in Day.all {
       <label>
         <input

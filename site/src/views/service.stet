@@ -6,6 +6,7 @@ import ../viewing
 import ../wording
 import ./day_chart { DayChart }
 import ./editor
+import ./moment { MomentPanel }
 import ./route_card { RouteCard }
 
 pub view Service() {
@@ -18,7 +19,10 @@ pub view Service() {
     </section>
     return
   }
-  <DayPanel/>
+  <div class="overview">
+    <DayPanel/>
+    <MomentPanel/>
+  </div>
   <header class="row routes-heading">
     <h2>"Routes and their lines {viewing.day.phrase}"</h2>
     <AddRoute/>

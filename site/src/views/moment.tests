@@ -1,0 +1,47 @@
+import test_tabs { BrowserTab, css, wait }
+import ../page { open_with }
+import ../rules/helpers { small_town }
+
+with test_tabs
+
+// How far along the track each bus in a lane is drawn, in percent.
+fn measure_lane(tab: BrowserTab, lane: Str) -> List<Int> {
+  track = tab.bounding_box(css(".track"))
+  middles = tab.bounding_boxes(css(".bus.{lane}")).map(box => box.x + box.width / 2.0 - track.x)
+  middles.map(x => (x / track.width * 100.0).round().to_int_clamped(-999, 999)).sorted()
+}
+
+test "a pair is drawn round its shared terminal, with its nine buses ten minutes apart" {
+  tab = open_with(small_town())
+  expect tab.texts(css(".terminals span")) == ["Norte", "Centro", "Sur"]
+  expect tab.is_visible("40 + 5 rest + 40 + 5 rest = 90 min. Apart, they’d take 10.")
+  expect tab.texts(css(".moment .title strong")) == ["9 buses"]
+  tab.type("Time of day", "130")
+  tab.click("Play the day")
+  wait(250ms)
+  tab.click("Pause")
+
+  // The buses left 2, 12, 22 … 82 minutes ago, and cover 2.5% of the track in a minute.
+  expect measure_lane(tab, "resting") == [50]
+  expect measure_lane(tab, "leftward")[..2] == [20, 45]
+  expect measure_lane(tab, "rightward")[..2] == [5, 30]
+  expect tab.count(css(".bus")) == 9
+}
+
+test "at midday one route is out, and the other buses are parked" {
+  tab = open_with(small_town())
+  tab.type("Time of day", "300")
+  expect tab.is_visible("4 buses out, 5 parked") and tab.is_visible("60 + 6 rest = 66 min.")
+  expect measure_lane(tab, "rightward") == [0, 67]
+  expect measure_lane(tab, "leftward") == [67] and measure_lane(tab, "resting") == [0]
+}
+
+test "playing goes round from the last bus to the first, until it's paused" {
+  tab = open_with(small_town())
+  tab.type("Time of day", "715")
+  tab.click("Play the day")
+  wait(1050ms)
+  tab.click("Pause")
+  wait(5s)
+  expect tab.is_visible("At 06:05")
+}
