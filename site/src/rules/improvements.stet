@@ -1,0 +1,101 @@
+// Finds the lines that could run more often with no extra bus.
+import ./assumptions { Assumptions }
+import ./budget { Budget, Difference }
+import ./line { Gap, buses_for }
+import ./period { Day }
+import ./proposal { Proposal }
+import ./run { Run }
+import ./schedule { Schedule, span_over }
+
+// Where the buses for a shorter gap come from, cheapest first. A new pair leaves a bus over.
+pub type Source = new_pair | same_buses | parked_buses | new_buses
+
+pub data Improvement { proposal: Proposal, source: Source, change: Difference }
+
+// Each is priced by itself, since two may want the same parked bus.
+pub fn improvements_on(day: Day, schedule: Schedule, assumed: Assumptions) -> List<Improvement> {
+  claim every found in result {
+    Schedule(found.proposal.applied_to(schedule.runs)).fleet() <= schedule.fleet()
+  }
+
+  before = Budget(schedule, assumed)
+  var improvements = List<Improvement>()
+  for (proposal, source) in groups_on(day, schedule).flat_map(group => search(group, schedule)) {
+    // The search only looks at some spans, so the whole week has the last word.
+    after = proposal.budget(schedule.runs, assumed)
+    if after.fleet <= before.fleet {
+      improvements.push(Improvement { proposal, source, change: after.minus(before) })
+    }
+  }
+
+  improvements
+}
+
+// Each line, and also each pair, since a pair only lasts if both of its lines change together.
+fn groups_on(day: Day, schedule: Schedule) -> List<List<Run>> {
+  var groups = List<List<Run>>()
+  for run in schedule.runs {
+    if run.line.period.day == day { groups.push([run]) }
+  }
+
+  for span in schedule.spans {
+    for circuit in span.circuits {
+      if span.period.day != day or circuit.second is none { continue }
+      if not groups.has(circuit.runs()) { groups.push(circuit.runs()) }
+    }
+  }
+
+  groups
+}
+
+// A shorter gap can need fewer buses, if it makes a new pair. So gaps are tried one by one.
+fn search(group: [Run], schedule: Schedule) -> List<(Proposal, Source)> {
+  var found = List<(Proposal, Source)>(), best = group[0].line.gap
+  for source in [Source.new_pair, :same_buses, :parked_buses] {
+    gaps = if source is :parked_buses {
+      next_gaps_below(best)
+    } else {
+      gaps_within_reach(group, best)
+    }
+
+    best =
+      gaps.first_where(gap => source_for(Proposal(group, gap), schedule) == source) else continue
+    is_needless_pair = group.size > 1
+      and group.all(run => Int(source_for(Proposal([run], best), schedule)) <= Int(source))
+    if not is_needless_pair { found.push((Proposal(group, best), source)) }
+  }
+
+  found
+}
+
+// Shortest first. Each line can save one bus by a new pairing, and no more.
+fn gaps_within_reach(group: [Run], limit: Gap) -> List<Gap> {
+  gaps_below(limit).filter(gap => {
+    group.all(run => buses_for(run.cycle(), gap) <= run.buses_alone() + group.size)
+  })
+}
+
+// A Sunday's parked buses might run one route every two minutes, which nobody wants. So this begins
+// with the next gap that divides the hour, then the longer ones, and only then the shorter ones.
+fn next_gaps_below(limit: Gap) -> List<Gap> {
+  gaps = gaps_below(limit)
+  round = gaps.find_last_where(gap => 60 % gap == 0) else return []
+  gaps[round..] + gaps[..round].reversed()
+}
+
+fn gaps_below(limit: Gap) -> List<Gap> { List.filled_by(limit - 1, index => Gap(index + 1)) }
+
+fn source_for(proposal: Proposal, schedule: Schedule) -> Source {
+  fleet = schedule.fleet()
+  runs = proposal.applied_to(schedule.runs)
+  var source = Source.same_buses
+  for span in schedule.spans {
+    if not proposal.runs.any(run => run.line.period.overlaps(span.period)) { continue }
+    buses = span_over(runs, span.period).buses()
+    if buses > fleet { return :new_buses }
+    if buses > span.buses() { source = :parked_buses }
+    if buses < span.buses() and source is :same_buses { source = :new_pair }
+  }
+
+  source
+}

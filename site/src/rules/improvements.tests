@@ -1,0 +1,64 @@
+import ./helpers { Entry, a_line, a_plan, a_route, plan_from, small_town }
+import ./line { Line }
+import ./plan { Plan }
+import ./run { runs_of }
+
+fn improvements(plan: Plan, day: Day = :weekday) -> List<Improvement> {
+  improvements_on(day, Schedule(runs_of(plan)), plan.assumptions)
+}
+
+fn told(plan: Plan, day: Day = :weekday) -> List<Text> {
+  improvements(plan, day: day).map(it => {
+    "{it.proposal.runs.map(run => run.route.name).join("+")} {it.proposal.gap} {it.source.name}"
+  })
+}
+
+fn north_and_south(north: Line, south: Line) -> Plan {
+  a_plan([(a_route("N", "Centro", "Norte"), [north]), (a_route("S", "Centro", "Sur"), [south])])
+}
+
+test "slack is used up, and then parked buses reach the next round gap" {
+  expect told(small_town()) == ["N 17 same_buses", "N 15 parked_buses"]
+  expect told(small_town(), day: :sunday) == ["S 28 same_buses", "S 20 parked_buses"]
+  expect told(small_town(), day: :saturday) == []
+}
+
+test "a pair is improved together, where either line alone would lose the bus that they save" {
+  line = a_line("06:00-09:00", 40, 20)
+  expect told(north_and_south(line, line)) == ["N+S 18 same_buses"]
+}
+
+test "matching a neighbor's gap can free a bus" {
+  plan = north_and_south(a_line("06:00-09:00", 40, 10), a_line("06:00-09:00", 40, 11))
+  expect improvements(plan).any(it => it.proposal.gap == 10 and it.change.fleet == -1)
+}
+
+test "a bus every minute can't be improved" {
+  line = a_line("06:00-09:00", 40, 1)
+  expect told(north_and_south(line, line)) == []
+}
+
+test "adopting an improvement does just what it said" (entries: [Entry; 10]) {
+  plan = plan_from(entries)
+  for found in improvements(plan) {
+    var improved = copy plan
+    found.proposal.adopt(edit improved)
+    expect improved != plan and found.change.fleet <= 0
+    expect Budget.of_plan(improved).minus(Budget.of_plan(plan)) == found.change
+    if found.source is not :parked_buses { expect found.change.paid_hours <= 0 }
+  }
+}
+
+test "every line that could run more often with no extra bus is listed" (entries: [Entry; 8]) {
+  plan = plan_from(entries)
+  fleet = Budget.of_plan(plan).fleet
+  listed = Day.all.flat_map(day => improvements(plan, day: day))
+  for run in runs_of(plan) {
+    if listed.any(it => it.proposal.runs == [run]) { continue }
+    for gap in 1..run.line.gap {
+      var changed = copy plan
+      changed.set_gap(run.route.name, run.line, gap)
+      expect Budget.of_plan(changed).fleet > fleet
+    }
+  }
+}
