@@ -30,6 +30,8 @@ h1, h2, h3, p { margin: 0; }
   padding: 1rem clamp(0.6rem, 2.5vw, 2rem) 4rem;
 }
 
+.screen { display: flex; flex-direction: column; gap: 1rem; margin: 0; padding: 0; }
+
 .panel {
   display: flex;
   flex-direction: column;

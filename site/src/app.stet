@@ -1,15 +1,24 @@
 // Price a Bus Service: routes and frequencies go in, and buses, hours and pesos come out.
 import site
 import widgets/shortcuts { Command }
+import widgets/tabs
 import widgets/toasts
 import widgets/tooltips
 import ./desk
 import ./views/editor { Editor }
+import ./views/no_extra_bus { NoExtraBus }
 import ./views/service { Service }
 import ./views/toolbar { Toolbar }
 import ./views/totals { Totals }
 
 const config = site.Config { base: "./" }
+
+table Screen   | label: Str {
+  service      | "Service"
+  no_extra_bus | "No extra bus"
+}
+
+var screen = Screen.service
 
 type Shortcut = undo | redo
 
@@ -27,11 +36,29 @@ view Page() {
   >
     <Toolbar/>
     <Totals/>
-    <Service/>
+    <Screens/>
     <Editor/>
     <toasts.ToastList/>
     <tooltips.Tooltips/>
   </div>
+}
+
+view Screens() {
+  <tabs.Tabs
+    id="screens"
+    aria-label="Screens"
+    items={Screen.all}
+    selected={@screen}
+    on.select={@screen = value}
+  >
+    view label(item) { {item.label} }
+  </tabs.Tabs>
+  <tabs.Panel id="screens" class="screen">
+    match @screen {
+      :service => <Service/>
+      :no_extra_bus => <NoExtraBus/>
+    }
+  </tabs.Panel>
 }
 
 fn follow(shortcut: Shortcut) {

@@ -7,6 +7,7 @@ import ./rules/example { example_plan }
 import ./rules/ledger { shares_of }
 import ./rules/line { Gap, Line }
 import ./rules/plan { Plan }
+import ./rules/proposal { Proposal }
 import ./rules/route { Route }
 import ./rules/run { Run, runs_of }
 import ./rules/schedule { Schedule }
@@ -79,6 +80,11 @@ pub fn put_route(route: Route, replaced: Route?) {
 }
 
 pub fn remove_route(name: Str) { change(plan => plan.remove_route(name)) }
+
+pub fn adopt(proposal: Proposal, name: Str) {
+  change(plan => proposal.adopt(edit plan))
+  announce("Adopted {name}.")
+}
 
 // Says what has just been done, in a toast whose button takes back that change and no other.
 pub action announce(news: Text) {

@@ -11,6 +11,7 @@ pub fn line_name(run: Run) -> Text { "{run.route.name}, {run.line.period.hours()
 pub fn number(count: Int) -> Text { count.with_commas() }
 
 pub fn signed(change: Int, write: fn(Int) -> Text) -> Text {
+  if change == 0 { return write(0) }
   if change < 0 { "−{write(-change)}" } else { "+{write(change)}" }
 }
 

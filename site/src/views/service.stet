@@ -1,10 +1,10 @@
 // The main screen: one kind of day, with its buses and its lines.
 import icons { Icon }
 import ../desk
-import ../rules/period { Day }
 import ../viewing
 import ../wording
 import ./day_chart { DayChart }
+import ./day_picker { DayPicker }
 import ./editor
 import ./moment { MomentPanel }
 import ./route_card { RouteCard }
@@ -61,14 +61,4 @@ fn peak_sentence() -> Text {
   } else {
     "{peak}, out of a fleet of {fleet}."
   }
-}
-
-view DayPicker() {
-  <div class="segmented" role="group" aria-label="Kind of day">
-    for day in Day.all {
-      <button aria-pressed={day == viewing.day} on.click={viewing.show_day(day)}>
-        {day.label}
-      </button>
-    }
-  </div>
 }

@@ -1,0 +1,112 @@
+// The list of shorter gaps that the fleet can already run.
+import fields
+import extra/data_table { column }
+import ../desk
+import ../rules/improvements { Improvement, improvements_on }
+import ../rules/proposal { Proposal }
+import ../viewing
+import ../wording { signed }
+import ./badge { Badge }
+import ./day_picker { DayPicker }
+
+pub view NoExtraBus() {
+  live found = improvements_on(viewing.day, desk.schedule, desk.plan.assumptions)
+
+  <section class="panel">
+    <header>
+      <hgroup>
+        <h2>"Shorter waits {viewing.day.phrase}, with no extra bus"</h2>
+        <p>
+          "Each fits the fleet of {desk.budget.fleet} by itself. Adopt one, and the rest are worked out again."
+        </p>
+      </hgroup>
+      <DayPicker/>
+    </header>
+    <Group
+      title="With the buses that are already out"
+      improvements={@found.filter(it => it.source is not :parked_buses)}
+    >
+      "These use up slack at the terminal, or make a new pair. Drivers keep their full rest, and no more hours are paid."
+    </Group>
+    <Group
+      title="With buses that would be parked"
+      improvements={@found.filter(it => it.source is :parked_buses)}
+    >
+      "These put buses to work outside the peak, so they take more driver hours."
+    </Group>
+  </section>
+}
+
+// The fields that the table sorts by.
+data Row { position: Int, name: Text, gap: Int, hours: Int, cost: Int }
+Row is fields.Fields
+
+live columns = [
+  column("name", "Line", cell_class: "wrap"),
+  column("gap", "A bus every", width: 170),
+  column("hours", "Paid hours a year", width: 170),
+  column("cost", "Cost a year", width: 170),
+  data_table.actions_column("Adopt", width: 110),
+]
+
+view Group(title: Str, improvements: List<Improvement>, children: view()) {
+  live rows =
+    List.filled_by(improvements.size, position => row_for(improvements[position], position))
+  live table =
+    data_table.table(@rows, row => row.name, @columns, default_sort: "cost", is_paged: false)
+
+  <hgroup class="group">
+    <h3>{title}</h3>
+    <p>children()</p>
+  </hgroup>
+  if improvements.is_empty() {
+    <p>"There are none {viewing.day.phrase}."</p>
+    return
+  }
+  <data_table.Table table={@table} label={title} class="improvements">
+    view cell(row, field) {
+      improvement = improvements.get(row.position) else return
+      <Cell improvement={improvement} field={field}/>
+    }
+  </data_table.Table>
+}
+
+fn row_for(improvement: Improvement, position: Int) -> Row {
+  (proposal, change) = (improvement.proposal, improvement.change)
+  Row {
+    position,
+    name: name_of(proposal),
+    gap: proposal.gap,
+    hours: change.paid_hours,
+    cost: change.total,
+  }
+}
+
+fn name_of(proposal: Proposal) -> Text {
+  "{proposal.runs.map(wording.line_name).join(" and ")} every {proposal.gap} min"
+}
+
+view Cell(improvement: Improvement, field: Str) {
+  (proposal, change) = (improvement.proposal, improvement.change)
+
+  match field {
+    "name" => <span class="names">
+      for run in proposal.runs key run.route.name {
+        <span><Badge route={run.route}/>" {run.line.period.hours()} "</span>
+      }
+      if change.fleet < 0 {
+        <span class="badge success">{wording.fleet_change(change.fleet)}</span>
+      }
+    </span>
+    "gap" => <span>"{proposal.runs[0].line.gap} → " <strong>"{proposal.gap} min"</strong></span>
+    "hours" => "{signed(change.paid_hours, wording.number)}"
+    "cost" => <span class.success={change.total < 0}>{signed(change.total, wording.pesos)}</span>
+    else => <button
+      class="small"
+      aria-label="Adopt {name_of(proposal)}"
+      on.click={desk.adopt(proposal, name_of(proposal))}
+    >
+      "Adopt"
+    </button>
+  }
+}

@@ -1,0 +1,41 @@
+import test_tabs { css }
+import ../page { open_with, rows, small_town_totals, totals }
+import ../rules/helpers { a_line, a_plan, a_route, small_town }
+
+with test_tabs
+
+test "improvements are listed with their price, for the day that's chosen" {
+  tab = open_with(small_town())
+  tab.click("No extra bus")
+
+  // These are 4 and 7 more trips of 12.5 km a weekday, and the second has a fifth bus for 7 hours.
+  expect rows(tab, ".improvements") == [
+    "N 09:00–16:00 | 20 → 17 min | 0 | +$211,706 | Adopt",
+    "N 09:00–16:00 | 20 → 15 min | +1,992 | +$574,861 | Adopt",
+  ]
+  tab.click("Saturdays")
+  expect tab.count(css("p", text: "There are none on Saturdays.")) == 2
+}
+
+test "adopting one costs what it said, keeps the fleet, and takes it off the list" {
+  tab = open_with(small_town())
+  tab.click("No extra bus")
+  tab.double_click("Adopt N, 09:00–16:00 every 17 min")
+  expect totals(tab)[..2] == small_town_totals[..2]
+  expect tab.texts(css(".totals .change")) == ["+13,335", "+$211,706"]
+  expect rows(tab, ".improvements") == ["N 09:00–16:00 | 17 → 15 min | +1,992 | +$363,155 | Adopt"]
+}
+
+test "both lines of a pair change in one step" {
+  line = a_line("06:00-09:00", 40, 20)
+  tab = open_with(a_plan([
+    (a_route("N", "Centro", "Norte"), [line]),
+    (a_route("S", "Centro", "Sur"), [line]),
+  ]))
+  tab.click("No extra bus")
+  tab.click("Adopt N, 06:00–09:00 and S, 06:00–09:00 every 18 min")
+  tab.click("Service")
+  expect tab.texts(css(".stepper strong")) == ["18 min", "18 min"] and totals(tab)[0] == "5"
+  tab.click("Undo")
+  expect tab.texts(css(".stepper strong")) == ["20 min", "20 min"]
+}
