@@ -68,3 +68,20 @@ pub fn plan_from(entries: [Entry]) -> Plan {
 
   plan
 }
+
+// Forty routes from five hubs, with six lines each, whose periods and gaps seldom line up.
+pub fn big_city() -> Plan {
+  a_plan(List.filled_by(40, number => {
+    (trip, past) = (45 + number * 7 % 60, (number % 4 * 15).zero_pad(2))
+    gap = [8, 10, 12, 15, 20][number / 3 % 5]
+    lines: List<Line> = [
+      a_line("05:{past}-09:00", trip + 10, gap),
+      a_line("09:00-16:{past}", trip, gap * 2),
+      a_line("16:{past}-20:00", trip + 12, gap),
+      a_line("20:00-23:{past}", trip - 8, gap * 3),
+      a_line("06:{past}-22:00", trip, gap * 2, day: :saturday),
+      a_line("07:{past}-21:00", trip - 5, gap * 3, day: :sunday),
+    ]
+    (a_route("{number}", "Hub {number % 5}", "Colonia {number}"), lines)
+  }))
+}
