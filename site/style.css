@@ -30,6 +30,10 @@ h1, h2, h3, p { margin: 0; }
   padding: 1rem clamp(0.6rem, 2.5vw, 2rem) 4rem;
 }
 
+.screen-bar { display: flex; flex-wrap: wrap; align-items: center; justify-content: space-between; gap: 0.5rem 2rem; }
+.screen-bar [role="tablist"] { margin: 0; }
+.screen-bar [role="tab"] { font-size: 1rem; }
+.usual-question { text-align: start; white-space: normal; }
 .screen { display: flex; flex-direction: column; gap: 1rem; margin: 0; padding: 0; }
 
 .panel {

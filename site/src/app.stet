@@ -5,16 +5,20 @@ import widgets/tabs
 import widgets/toasts
 import widgets/tooltips
 import ./desk
+import ./rules/proposal { Proposal }
 import ./views/editor { Editor }
 import ./views/no_extra_bus { NoExtraBus }
 import ./views/service { Service }
 import ./views/toolbar { Toolbar }
 import ./views/totals { Totals }
+import ./views/what_if { WhatIf, usual_gap }
+import ./wording
 
 const config = site.Config { base: "./" }
 
 table Screen   | label: Str {
   service      | "Service"
+  what_if      | "What if?"
   no_extra_bus | "No extra bus"
 }
 
@@ -44,21 +48,41 @@ view Page() {
 }
 
 view Screens() {
-  <tabs.Tabs
-    id="screens"
-    aria-label="Screens"
-    items={Screen.all}
-    selected={@screen}
-    on.select={@screen = value}
-  >
-    view label(item) { {item.label} }
-  </tabs.Tabs>
+  <div class="screen-bar">
+    <tabs.Tabs
+      id="screens"
+      aria-label="Screens"
+      items={Screen.all}
+      selected={@screen}
+      on.select={@screen = value}
+    >
+      view label(item) { {item.label} }
+    </tabs.Tabs>
+    if @screen is :service { <UsualQuestion/> }
+  </div>
   <tabs.Panel id="screens" class="screen">
     match @screen {
       :service => <Service/>
+      :what_if => <WhatIf/>
       :no_extra_bus => <NoExtraBus/>
     }
   </tabs.Panel>
+}
+
+// The answer that most people come for is on the first screen.
+view UsualQuestion() {
+  live proposal = Proposal(desk.schedule.runs, usual_gap)
+  live change = desk.budget_with(@proposal).minus(desk.budget)
+
+  fn explore() {
+    what_if.ask_the_usual()
+    @screen = :what_if
+  }
+
+  if @proposal.runs.is_empty() { return }
+  <button class="link usual-question" on.click={explore()}>
+    "A bus {wording.every_gap(usual_gap)} on every line? It takes {wording.effect(@change)}."
+  </button>
 }
 
 fn follow(shortcut: Shortcut) {

@@ -28,6 +28,10 @@ pub live last_change: Difference = @budget.minus(@budget_before else @budget)
 pub live can_undo = @history.can_undo()
 pub live can_redo = @history.can_redo()
 
+pub fn budget_with(proposal: Proposal) -> Budget {
+  proposal.budget(@schedule.runs, @plan.assumptions)
+}
+
 // Makes a change as one step that can be undone.
 fn change<E>(make_change: pure fn(edit Plan) fails E) fails E {
   before = @store.change(plan => {

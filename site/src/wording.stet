@@ -8,6 +8,10 @@ pub fn route_names(runs: [Run]) -> Text { runs.map(run => run.route.name).join("
 
 pub fn line_name(run: Run) -> Text { "{run.route.name}, {run.line.period.hours()}" }
 
+pub fn every_gap(gap: Int) -> Text {
+  if gap == 1 { "every minute" } else { "every {gap} minutes" }
+}
+
 pub fn number(count: Int) -> Text { count.with_commas() }
 
 pub fn signed(change: Int, write: fn(Int) -> Text) -> Text {

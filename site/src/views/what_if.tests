@@ -1,0 +1,61 @@
+import test_tabs { BrowserTab, css, role }
+import ../page { open_with, small_town_totals, totals }
+import ../rules/helpers { small_town }
+
+with test_tabs
+
+fn ask() -> BrowserTab {
+  tab = open_with(small_town())
+  tab.click("What if?")
+  tab
+}
+
+fn answer(tab: BrowserTab) -> Text { tab.texts(css(".answer h3"))[0] }
+
+// At ten minutes, N's midday takes 7 buses and 42 trips, and S's Sunday 6 buses and 60 trips.
+const ten_minute_totals: List<Text> = ["9", "25,586", "285,201", "$11.69 M"]
+
+test "the ten-minute question is answered without changing the plan, until it's adopted" {
+  tab = ask()
+  expect answer(tab) == "It would take no extra bus, and $2.39 M more a year."
+  expect tab.texts(css(".stats dd:not(.muted)")) == ten_minute_totals
+  expect tab.texts(css(".stats dd.muted"))
+    == ["as now", "from 16,968", "from 190,413", "from $9.30 M"]
+  expect totals(tab) == small_town_totals
+  tab.click("Put this in the plan")
+  expect totals(tab) == ten_minute_totals
+    and tab.is_visible("Adopted a bus every 10 minutes on 2 lines.")
+  expect answer(tab) == "Nothing more." and tab.is_disabled("Put this in the plan")
+}
+
+test "the question can be about some routes and days" {
+  tab = ask()
+  tab.type("Minutes between buses", "5")
+  tab.type("Routes", "S")
+  tab.click(role(:option, "S"))
+  expect answer(tab).starts_with("It would take 5 more buses")
+  tab.type("Days", "Sundays")
+  expect answer(tab).starts_with("It would take 2 more buses")
+  tab.type("Days", "Saturdays")
+  expect answer(tab) == "There are no lines to change."
+}
+
+test "the first screen's answer leads to the same question, whatever was asked last" {
+  tab = ask()
+  tab.type("Days", "Sundays")
+  tab.click("Service")
+  tab.click("A bus every 10 minutes on every line? It takes no extra bus, and $2.39 M more a year.")
+  expect answer(tab) == "It would take no extra bus, and $2.39 M more a year."
+}
+
+test "each bar is as tall as its price, and picks its gap" {
+  tab = ask()
+  expect tab.texts(css(".bars small"))[..4]
+    == ["9 more buses", "6 more buses", "3 more buses", "no extra bus"]
+  prices = tab.texts(css(".bars strong"))
+  expect (prices[0], prices[3], prices[7]) == ("+$14.01 M", "+$2.39 M", "$0")
+  bars = tab.bounding_boxes(css(".bar"))
+  expect (bars[3].height / bars[0].height).to_fixed(2) == "0.17"
+  tab.click(css(".bars button:first-child"))
+  expect tab.is_visible("every 5 minutes")
+}
