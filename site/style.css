@@ -95,3 +95,8 @@ h1, h2, h3, p { margin: 0; }
 .partner-6 { --partner: var(--route-6); }
 .partner-7 { --partner: var(--route-7); }
 .partner-8 { --partner: var(--route-8); }
+
+@media print {
+  .screen-only { display: none !important; }
+  .page, .screen { display: block; padding: 0; }
+}

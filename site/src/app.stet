@@ -6,6 +6,7 @@ import widgets/toasts
 import widgets/tooltips
 import ./desk
 import ./rules/proposal { Proposal }
+import ./views/budget_sheet { BudgetSheet }
 import ./views/editor { Editor }
 import ./views/no_extra_bus { NoExtraBus }
 import ./views/service { Service }
@@ -20,6 +21,7 @@ table Screen   | label: Str {
   service      | "Service"
   what_if      | "What if?"
   no_extra_bus | "No extra bus"
+  budget       | "Budget"
 }
 
 var screen = Screen.service
@@ -48,7 +50,7 @@ view Page() {
 }
 
 view Screens() {
-  <div class="screen-bar">
+  <div class="screen-bar screen-only">
     <tabs.Tabs
       id="screens"
       aria-label="Screens"
@@ -65,6 +67,7 @@ view Screens() {
       :service => <Service/>
       :what_if => <WhatIf/>
       :no_extra_bus => <NoExtraBus/>
+      :budget => <BudgetSheet/>
     }
   </tabs.Panel>
 }

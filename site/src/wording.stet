@@ -1,4 +1,5 @@
 // How figures are written on the page.
+import ./rules/assumptions { Pesos }
 import ./rules/budget { Difference }
 import ./rules/run { Run }
 
@@ -21,11 +22,16 @@ pub fn signed(change: Int, write: fn(Int) -> Text) -> Text {
 
 pub fn pesos(amount: Int) -> Text { "${amount.with_commas()}" }
 
+pub fn price(price: Pesos) -> Text { with_two_places(price.units) }
+
+fn with_two_places(hundredths: Int) -> Text {
+  "{pesos(hundredths / 100)}.{(hundredths % 100).zero_pad(2)}"
+}
+
 // A sum as people say it, to the nearest hundredth of a million once it's that large.
 pub fn round_pesos(amount: Int) -> Text {
   if amount < 1_000_000 { return pesos(amount) }
-  hundredths = (amount + 5_000) / 10_000
-  "{pesos(hundredths / 100)}.{(hundredths % 100).zero_pad(2)} M"
+  "{with_two_places((amount + 5_000) / 10_000)} M"
 }
 
 pub fn fleet_change(change: Int) -> Text {

@@ -100,3 +100,20 @@ fn next_change(runs: [Run], day: Day, after: Minute) -> Minute {
 
   next
 }
+
+// The buses that it would take if each route kept its own all week.
+pub fn Schedule.fleet_without_reuse(self) -> Int {
+  var peaks = Map<Text, Int>()
+  for run in @runs {
+    peaks[run.route.name] = max(run.buses_alone(), peaks.get(run.route.name) else 0)
+  }
+
+  peaks.values().sum()
+}
+
+pub fn Schedule.fleet_without_pairs(self) -> Int {
+  @spans
+      .map(span => span.buses() + span.circuits.count(circuit => circuit.second is not none))
+      .max()
+    else panic("every day has a span")
+}

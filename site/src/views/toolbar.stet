@@ -3,7 +3,7 @@ import icons { Icon }
 import ../desk
 
 pub view Toolbar() {
-  <header class="toolbar">
+  <header class="toolbar screen-only">
     <h1><span class="logo"><Icon name={icons.bus_front}/></span>"Price a Bus Service"</h1>
     <input
       aria-label="Title of the plan"

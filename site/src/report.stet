@@ -1,0 +1,73 @@
+// The rows of the yearly budget.
+import fields
+import ./rules/assumptions { Assumptions, Pesos }
+import ./rules/budget { Budget }
+import ./rules/ledger { Share }
+import ./rules/plan { Plan }
+
+pub data CostRow {
+  item: Text,
+  quantity: Int? = none,
+  unit: Text = "",
+  price: Pesos? = none,
+  amount: Int,
+}
+
+pub CostRow is fields.Fields
+
+pub fn cost_rows(budget: Budget, assumed: Assumptions) -> List<CostRow> {
+  var rows = budget.charges.map(charge => CostRow {
+    item: charge.item.label,
+    quantity: charge.quantity,
+    unit: if charge.quantity == 1 { charge.item.unit } else { charge.item.units },
+    price: charge.price,
+    amount: charge.amount(),
+  })
+
+  rows.push(CostRow { item: "Administration, {assumed.overhead}%", amount: budget.overhead })
+  rows.push(CostRow { item: "Total for the year", amount: budget.total })
+  rows
+}
+
+pub data LineRow {
+  route: Text,
+  days: Text,
+  period: Text,
+  round_trip: Int,
+  rest: Int,
+  gap: Int,
+  buses: Int,
+  paired_with: Text,
+  paid_hours: Int,
+  kilometers: Int,
+  running_cost: Int,
+}
+
+pub LineRow is fields.Fields
+
+// By route, and then by day and time.
+pub fn line_rows(plan: Plan, shares: [Share]) -> List<LineRow> {
+  plan.services.flat_map(service => {
+    own = shares.filter(share => share.run.route == service.route)
+    own
+      .sorted_by(share => (Int(share.run.line.period.day), share.run.line.period.start))
+      .map(line_row)
+  })
+}
+
+fn line_row(share: Share) -> LineRow {
+  (run, line) = (share.run, share.run.line)
+  LineRow {
+    route: run.route.name,
+    days: line.period.day.label,
+    period: line.period.hours(),
+    round_trip: line.round_trip,
+    rest: run.rest(),
+    gap: line.gap,
+    buses: run.buses_alone(),
+    paired_with: share.pairings.map(it => "{it.partner.name} {it.period.hours()}").join("; "),
+    paid_hours: share.paid_hours,
+    kilometers: share.kilometers,
+    running_cost: share.cost,
+  }
+}

@@ -1,0 +1,46 @@
+import test_tabs { css }
+import ../page { open_with, rows }
+import ../rules/helpers { a_line, a_route, small_town }
+import ../rules/plan { Plan }
+
+with test_tabs
+
+test "the sheet has the budget that was worked out by hand" {
+  tab = open_with(small_town())
+  tab.type("Title of the plan", " Plan 2027 ")
+  tab.click("Budget")
+  expect tab.texts(css(".sheet h2")) == ["Plan 2027"]
+  expect rows(tab, ".costs") == [
+    "Drivers on the road | 15,150 hours | $95.00 | $1,439,250",
+    "Drivers’ other paid time | 1,818 hours | $95.00 | $172,710",
+    "Fuel | 190,413 km | $10.50 | $1,999,337",
+    "Upkeep and tires | 190,413 km | $4.20 | $799,735",
+    "Buses in service | 9 buses | $420,000.00 | $3,780,000",
+    "Spare buses | 1 bus | $420,000.00 | $420,000",
+    "Administration, 8% | $688,883",
+    "Total for the year | $9,299,915",
+  ]
+  expect rows(tab, ".ledger") == [
+    "N | Weekdays | 06:00–09:00 | 40 + 5 | 10 | *5 | 3,841 | 60,008 | $1,246,960",
+    "N | Weekdays | 09:00–16:00 | 60 + 6 | 20 | 4 | 7,965 | 70,009 | $1,785,850",
+    "S | Weekdays | 06:00–09:00 | 40 + 5 | 10 | *5 | 3,840 | 48,006 | $1,070,536",
+    "S | Sundays | 08:00–18:00 | 50 + 5 | 30 | 2 | 1,322 | 12,390 | $307,686",
+  ]
+  expect tab.has_text(css(".basis"), "254 weekdays, 52 Saturdays, and 59 Sundays")
+}
+
+test "the fleet is explained from each route's peak down to the buses that are paid for" {
+  var plan = small_town()
+  plan.add_route(a_route("E", "Este", "Oeste"))
+  plan.put_lines("E", [a_line("12:00-14:00", 40, 15)])
+  tab = open_with(plan)
+  tab.click("Budget")
+  expect tab.is_visible("The busiest time is 06:00–09:00 on weekdays, with 9 buses out.")
+  expect tab.texts(css(".stats dd")) == ["13", "−3", "−1", "+1", "10"]
+}
+
+test "an empty plan has a budget of nothing, and no busiest time" {
+  tab = open_with(Plan(""))
+  tab.click("Budget")
+  expect rows(tab, ".costs")[7] == "Total for the year | $0" and tab.count(css(".stats")) == 0
+}
