@@ -57,6 +57,12 @@ h1, h2, h3, p { margin: 0; }
 
 .panel > header > hgroup { flex: 1 1 12rem; }
 
+.budget { display: grid; grid-template-columns: minmax(0, 1fr); align-items: start; gap: 1rem; }
+
+@media screen and (width >= 68rem) {
+  .budget { grid-template-columns: minmax(0, 1fr) 21rem; }
+}
+
 .field-pair { display: grid; grid-template-columns: repeat(2, minmax(0, 1fr)); align-items: end; gap: 0.75rem; }
 
 .route-badge {
@@ -98,5 +104,5 @@ h1, h2, h3, p { margin: 0; }
 
 @media print {
   .screen-only { display: none !important; }
-  .page, .screen { display: block; padding: 0; }
+  .page, .screen, .budget { display: block; padding: 0; }
 }

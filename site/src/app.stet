@@ -6,6 +6,7 @@ import widgets/toasts
 import widgets/tooltips
 import ./desk
 import ./rules/proposal { Proposal }
+import ./views/assumptions_form { AssumptionsForm }
 import ./views/budget_sheet { BudgetSheet }
 import ./views/editor { Editor }
 import ./views/no_extra_bus { NoExtraBus }
@@ -67,7 +68,7 @@ view Screens() {
       :service => <Service/>
       :what_if => <WhatIf/>
       :no_extra_bus => <NoExtraBus/>
-      :budget => <BudgetSheet/>
+      :budget => <div class="budget"><BudgetSheet/><AssumptionsForm/></div>
     }
   </tabs.Panel>
 }

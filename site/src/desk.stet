@@ -2,6 +2,7 @@
 import storage
 import extra/undo { History }
 import widgets/toasts
+import ./rules/assumptions { Assumptions }
 import ./rules/budget { Budget, Difference }
 import ./rules/example { example_plan }
 import ./rules/ledger { shares_of }
@@ -67,6 +68,8 @@ fn forget_history() {
 }
 
 pub fn set_title(title: Str) { change(plan => plan.title = title) }
+
+pub fn assume(make_change: pure fn(edit Assumptions)) { change(plan => make_change(edit plan.assumptions)) }
 
 pub fn set_gap(run: Run, gap: Gap) { change(plan => plan.set_gap(run.route.name, run.line, gap)) }
 
