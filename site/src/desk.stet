@@ -69,7 +69,9 @@ fn forget_history() {
 
 pub fn set_title(title: Str) { change(plan => plan.title = title) }
 
-pub fn assume(make_change: pure fn(edit Assumptions)) { change(plan => make_change(edit plan.assumptions)) }
+pub fn assume(make_change: pure fn(edit Assumptions)) {
+  change(plan => make_change(edit plan.assumptions))
+}
 
 pub fn set_gap(run: Run, gap: Gap) { change(plan => plan.set_gap(run.route.name, run.line, gap)) }
 

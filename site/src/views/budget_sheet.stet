@@ -1,6 +1,6 @@
 // The yearly budget, laid out to be printed.
 import icons { Icon }
-import extra/data_table { column }
+import extra/data_table { Query, column }
 import ../desk
 import ../report { CostRow, LineRow, cost_rows, line_rows }
 import ../rules/assumptions { Assumptions }
@@ -86,8 +86,17 @@ view Lines() {
     column("running_cost", "To run"),
   ]
   live rows = line_rows(desk.plan, desk.shares)
-  live table =
-    data_table.table(@rows, row => "{row.days} {row.period} {row.route}", @columns, is_paged: false)
+
+  // One page has every row, so that they're all printed.
+  var sort = ""
+  live query = Query { sort: @sort, page_size: max(1, @rows.size) }
+  live table = data_table.table(
+    @rows,
+    row => "{row.days} {row.period} {row.route}",
+    @columns,
+    @query,
+    on.query: @sort = value.sort,
+  )
 
   <hgroup>
     <h3>"Line by line"</h3>
