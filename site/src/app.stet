@@ -1,5 +1,6 @@
 // Price a Bus Service: routes and frequencies go in, and buses, hours and pesos come out.
 import site
+import widgets/dialog
 import widgets/shortcuts { Command }
 import widgets/tabs
 import widgets/toasts
@@ -42,9 +43,15 @@ view Page() {
     on.keydown={if @listener.press(event, @commands) is some(shortcut) { follow(shortcut) }}
   >
     <Toolbar/>
+    if desk.is_unreadable {
+      <p class="alert warning" role="alert">
+        "The plan that this browser kept couldn’t be read, so this is the example."
+      </p>
+    }
     <Totals/>
     <Screens/>
     <Editor/>
+    <dialog.ConfirmDialog/>
     <toasts.ToastList/>
     <tooltips.Tooltips/>
   </div>

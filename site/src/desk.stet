@@ -19,6 +19,8 @@ var history = History<Plan>.new(max_steps: 200)
 var budget_before: Budget? = none
 
 pub live plan = @store.value
+pub live title: Text = if @plan.title == "" { "Bus service" } else { @plan.title }
+pub live is_unreadable = @store.is_unreadable
 pub live schedule = Schedule(runs_of(@plan))
 pub live budget = Budget(@schedule, @plan.assumptions)
 pub live shares = shares_of(@schedule, @budget, @plan.assumptions)
@@ -64,6 +66,11 @@ fn return_to(plan: Plan) {
 // Once another tab has changed the plan, Undo here would erase its work.
 fn forget_history() {
   @history.clear()
+  @budget_before = none
+}
+
+pub fn start_with(other: Plan) {
+  change(plan => plan = copy other)
   @budget_before = none
 }
 

@@ -1,4 +1,5 @@
-// The rows of the yearly budget.
+// The rows of the yearly budget, for the printed sheet and for a spreadsheet.
+import csv
 import fields
 import ./rules/assumptions { Assumptions, Pesos }
 import ./rules/budget { Budget }
@@ -13,7 +14,7 @@ pub data CostRow {
   amount: Int,
 }
 
-pub CostRow is fields.Fields
+pub CostRow is fields.Fields, csv.Csv
 
 pub fn cost_rows(budget: Budget, assumed: Assumptions) -> List<CostRow> {
   var rows = budget.charges.map(charge => CostRow {
@@ -43,7 +44,7 @@ pub data LineRow {
   running_cost: Int,
 }
 
-pub LineRow is fields.Fields
+pub LineRow is fields.Fields, csv.Csv
 
 // By route, and then by day and time.
 pub fn line_rows(plan: Plan, shares: [Share]) -> List<LineRow> {
@@ -70,4 +71,19 @@ fn line_row(share: Share) -> LineRow {
     kilometers: share.kilometers,
     running_cost: share.cost,
   }
+}
+
+// Both tables, one under the other. The mark at the start tells Excel that it's UTF-8.
+pub fn spreadsheet(costs: [CostRow], lines: [LineRow]) -> Text {
+  "\u{feff}{as_csv(costs)}\r\n{as_csv(lines)}"
+}
+
+fn as_csv<T: csv.Csv>(rows: [T]) -> Text {
+  var writer = csv.Writer.for_people(',')
+  writer.write_header<T>()
+  for row in rows {
+    writer.write_record(row) catch _ { panic("a row has only plain cells") }
+  }
+
+  writer.take_text()
 }

@@ -2,20 +2,25 @@
 import icons { Icon }
 import extra/data_table { Query, column }
 import ../desk
-import ../report { CostRow, LineRow, cost_rows, line_rows }
+import ../report { CostRow, LineRow, cost_rows, line_rows, spreadsheet }
 import ../rules/assumptions { Assumptions }
 import ../wording { number, pesos, signed }
+import ./plan_files { download }
+
+live costs = cost_rows(desk.budget, desk.plan.assumptions)
+live lines = line_rows(desk.plan, desk.shares)
 
 pub view BudgetSheet() {
   <article class="panel sheet">
     <header>
       <hgroup>
         <p class="kicker">"Yearly budget, in Mexican pesos"</p>
-        <h2>
-          if desk.plan.title == "" { "Bus service" } else { {desk.plan.title} }
-        </h2>
+        <h2>{desk.title}</h2>
       </hgroup>
       <div class="row screen-only">
+        <button on.click={download(spreadsheet(@costs, @lines), "csv")}>
+          <Icon name={icons.sheet}/>"Spreadsheet"
+        </button>
         <button class="primary" on.click={Window.print()}>
           <Icon name={icons.printer}/>"Print"
         </button>
@@ -37,8 +42,7 @@ view Costs() {
     column("price", "Each", sortable: false),
     column("amount", "A year", sortable: false),
   ]
-  live rows = cost_rows(desk.budget, desk.plan.assumptions)
-  live table = data_table.table(@rows, row => row.item, @columns)
+  live table = data_table.table(@costs, row => row.item, @columns)
 
   <data_table.Table table={@table} label="Costs" class="costs">
     view cell(row, field) { {cost_cell(row, field)} }
@@ -85,13 +89,12 @@ view Lines() {
     column("kilometers", "Km"),
     column("running_cost", "To run"),
   ]
-  live rows = line_rows(desk.plan, desk.shares)
 
   // One page has every row, so that they're all printed.
   var sort = ""
-  live query = Query { sort: @sort, page_size: max(1, @rows.size) }
+  live query = Query { sort: @sort, page_size: max(1, @lines.size) }
   live table = data_table.table(
-    @rows,
+    @lines,
     row => "{row.days} {row.period} {row.route}",
     @columns,
     @query,

@@ -44,3 +44,13 @@ test "an empty plan has a budget of nothing, and no busiest time" {
   tab.click("Budget")
   expect rows(tab, ".costs")[7] == "Total for the year | $0" and tab.count(css(".stats")) == 0
 }
+
+test "the spreadsheet has the same figures, as plain numbers" {
+  tab = open_with(small_town())
+  tab.click("Budget")
+  tab.click("Spreadsheet")
+  written = tab.downloads()[0].body.utf8_lossy().replace(`"`, "").lines()
+  expect written.has("Fuel,190413,km,10.50,1999337")
+    and written.has("Total for the year,,,,9299915")
+  expect written.has("N,Weekdays,06:00–09:00,40,5,10,5,S 06:00–09:00,3841,60008,1246960")
+}

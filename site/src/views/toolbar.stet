@@ -1,6 +1,7 @@
 // The page's name, the plan's title, and the buttons that act on the whole plan.
 import icons { Icon }
 import ../desk
+import ./plan_files { PlanButtons }
 
 pub view Toolbar() {
   <header class="toolbar screen-only">
@@ -30,6 +31,7 @@ pub view Toolbar() {
       >
         <Icon name={icons.redo_2}/>
       </button>
+      <PlanButtons/>
     </div>
   </header>
 }

@@ -1,0 +1,41 @@
+import test_tabs { css, open_blank_tab, open_tab }
+import ../page { open_with, small_town_totals, totals }
+import ../rules/helpers { small_town }
+
+with test_tabs
+
+test "a saved copy opens on another computer" {
+  office = open_with(small_town())
+  office.click("Save a copy")
+  saved = office.downloads()[0]
+  expect saved.name == "Test plan.json"
+  home = open_tab("/", browser: "home")
+  home.add_file(saved.name, "application/json", saved.body)
+  home.type(css("input[type=file]"), saved.name)
+  expect totals(home) == small_town_totals and home.count(css(".totals .change")) == 0
+}
+
+test "a file that isn't a plan is refused, and the plan stays" {
+  tab = open_with(small_town())
+  tab.add_file("notes.json", "application/json", `{"title":"Notes"}`.bytes)
+  tab.type(css("input[type=file]"), "notes.json")
+  expect tab.is_visible("notes.json isn’t a plan that this page can read.")
+  expect totals(tab) == small_town_totals
+}
+
+test "someone's own plan is replaced only if they agree, and Undo brings it back" {
+  tab = open_with(small_town())
+  for step in ["New", "An empty plan", "Cancel"] { tab.click(step) }
+  expect totals(tab) == small_town_totals
+  for step in ["New", "An empty plan", "Replace"] { tab.click(step) }
+  expect tab.is_visible("Start with a route")
+  tab.click("Undo")
+  expect totals(tab) == small_town_totals
+}
+
+test "the page says so if what the browser kept can't be read" {
+  tab = open_blank_tab()
+  tab.store(:local, "plan", "damaged")
+  tab.visit("/")
+  expect tab.has_text(css(".alert"), "couldn’t be read")
+}
