@@ -2,6 +2,7 @@
 import fields
 import extra/data_table { column }
 import ../desk
+import ../rules/chart { percent }
 import ../rules/improvements { Improvement, improvements_on }
 import ../rules/proposal { Proposal }
 import ../viewing
@@ -32,7 +33,7 @@ pub view NoExtraBus() {
       title="With buses that would be parked"
       improvements={@found.filter(it => it.source is :parked_buses)}
     >
-      "These put buses to work outside the peak, so they take more driver hours."
+      "These put buses to work outside the peak, and each of those needs a driver."
     </Group>
   </section>
 }
@@ -43,9 +44,16 @@ Row is fields.Fields
 
 live columns = [
   column("name", "Line", cell_class: "wrap"),
-  column("gap", "A bus every", width: 170),
-  column("hours", "Paid hours a year", width: 170),
-  column("cost", "Cost a year", width: 170),
+  column(
+    "departures",
+    "An hour’s departures",
+    width: 220,
+    cell_class: "wide-only",
+    has_data: false,
+  ),
+  column("gap", "A bus every", width: 130),
+  column("hours", "Paid hours a year", width: 160),
+  column("cost", "Cost a year", width: 140),
   data_table.actions_column("Adopt", width: 110),
 ]
 
@@ -94,10 +102,15 @@ view Cell(improvement: Improvement, field: Str) {
       for run in proposal.runs key run.route.name {
         <span><Badge route={run.route}/>" {run.line.period.hours()} "</span>
       }
+      if proposal.runs is [run] { <small class="muted">{run.route.terminals()}</small> }
       if change.fleet < 0 {
         <span class="badge success">{wording.fleet_change(change.fleet)}</span>
       }
     </span>
+    "departures" => <div class="color-{proposal.runs[0].route.color}" aria-hidden="true">
+      <Departures gap={proposal.runs[0].line.gap} class="now"/>
+      <Departures gap={proposal.gap} class="proposed"/>
+    </div>
     "gap" => <span>"{proposal.runs[0].line.gap} → " <strong>"{proposal.gap} min"</strong></span>
     "hours" => "{signed(change.paid_hours, wording.number)}"
     "cost" => <span class.success={change.total < 0}>{signed(change.total, wording.pesos)}</span>
@@ -109,4 +122,10 @@ view Cell(improvement: Improvement, field: Str) {
       "Adopt"
     </button>
   }
+}
+
+view Departures(gap: Int, ...div) {
+  <div class="departures" ...>
+    for departure in 0..=60 / gap { <span style.left="{percent(departure * gap, 60)}%"></span> }
+  </div>
 }

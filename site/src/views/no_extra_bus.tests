@@ -10,9 +10,10 @@ test "improvements are listed with their price, for the day that's chosen" {
 
   // These are 4 and 7 more trips of 12.5 km a weekday, and the second has a fifth bus for 7 hours.
   expect rows(tab, ".improvements") == [
-    "N 09:00–16:00 | 20 → 17 min | 0 | +$211,706 | Adopt",
-    "N 09:00–16:00 | 20 → 15 min | +1,992 | +$574,861 | Adopt",
+    "N 09:00–16:00 Centro – Norte | 20 → 17 min | 0 | +$211,706 | Adopt",
+    "N 09:00–16:00 Centro – Norte | 20 → 15 min | +1,992 | +$574,861 | Adopt",
   ]
+  expect (tab.count(css(".now span")), tab.count(css(".proposed span"))) == (4 + 4, 4 + 5)
   tab.click("Saturdays")
   expect tab.count(css("p", text: "There are none on Saturdays.")) == 2
 }
@@ -23,7 +24,8 @@ test "adopting one costs what it said, keeps the fleet, and takes it off the lis
   tab.double_click("Adopt N, 09:00–16:00 every 17 min")
   expect totals(tab)[..2] == small_town_totals[..2]
   expect tab.texts(css(".totals .change")) == ["+13,335", "+$211,706"]
-  expect rows(tab, ".improvements") == ["N 09:00–16:00 | 17 → 15 min | +1,992 | +$363,155 | Adopt"]
+  expect rows(tab, ".improvements")
+    == ["N 09:00–16:00 Centro – Norte | 17 → 15 min | +1,992 | +$363,155 | Adopt"]
 }
 
 test "both lines of a pair change in one step" {
