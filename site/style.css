@@ -15,6 +15,9 @@
   --route-8: #85624a;
 }
 
+/* The totals stay at the top of the window, and mustn't cover what gets the focus. */
+html { scroll-padding-top: 8rem; }
+
 @media screen {
   html, body { background: light-dark(#f3ece0, #0c0b0a); }
 }
@@ -33,7 +36,7 @@ h1, h2, h3, p { margin: 0; }
 .screen-bar { display: flex; flex-wrap: wrap; align-items: center; justify-content: space-between; gap: 0.5rem 2rem; }
 .screen-bar [role="tablist"] { margin: 0; }
 .screen-bar [role="tab"] { font-size: 1rem; }
-.usual-question { text-align: start; white-space: normal; }
+.usual-question { max-width: 100%; text-align: start; white-space: normal; }
 .screen { display: flex; flex-direction: column; gap: 1rem; margin: 0; padding: 0; }
 
 .panel {
@@ -103,6 +106,7 @@ h1, h2, h3, p { margin: 0; }
 .partner-8 { --partner: var(--route-8); }
 
 @media print {
-  .screen-only { display: none !important; }
+  .screen-only, .page:has(.sheet) .totals { display: none !important; }
   .page, .screen, .budget { display: block; padding: 0; }
+  .screen > * { margin-block: 0.75rem; }
 }

@@ -1,6 +1,6 @@
 import test_tabs { css, open_tab }
 import ./page { open_with, small_town_totals, totals }
-import ./rules/helpers { big_city, small_town }
+import ./rules/helpers { a_line, a_plan, a_route, big_city, small_town }
 
 with test_tabs
 
@@ -21,4 +21,37 @@ test "a city of 240 lines can be changed, searched and listed in full" {
   tab.click("Budget")
   expect tab.count(css(".ledger tbody tr")) == 240
     and not tab.overflows_horizontally(css(".ledger"))
+}
+
+test "every screen fits a phone and a tablet" {
+  tab = open_tab("/")
+  width = each(360, 800)
+  tab.resize(width, 740)
+  for item in Screen.all {
+    tab.click(item.label)
+    expect not tab.overflows_horizontally(css("html"))
+    for box in tab.bounding_boxes(css("td button, .toolbar button")) {
+      expect box.x + box.width <= F64(width)
+    }
+  }
+}
+
+test "every screen copes with the longest trip and the highest prices" {
+  set_time_limit(120s)
+  var plan =
+    a_plan([(a_route("A", "Centro", "Centro", distance: 999.9), [a_line("04:00-04:00", 720, 1)])])
+  plan.assumptions.rest.percent = 100
+  plan.assumptions.wage_per_hour = 10_000
+  plan.assumptions.fuel_per_km = 10_000
+  plan.assumptions.bus_per_year = 100_000_000
+  tab = open_with(plan)
+  for item in Screen.all { tab.click(item.label) }
+  expect totals(tab)[0] == "1,440"
+}
+
+test "no screen breaks under random use" {
+  set_time_limit(180s)
+  tab = open_with(small_town())
+  tab.click(Screen.all[each(0..4)].label)
+  tab.run_random_steps(60)
 }

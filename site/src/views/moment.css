@@ -2,11 +2,16 @@ ul {
   display: grid;
   flex: 1;
   align-content: start;
-  gap: 0.9rem;
+  gap: 0.75rem;
   margin: 0;
   padding: 0;
   overflow-y: auto;
   list-style: none;
+
+  /* A shadow along the bottom shows that there's more, until the list's end covers it. */
+  background:
+    linear-gradient(transparent, var(--background) 50%) bottom / 100% 2.5rem no-repeat local,
+    linear-gradient(transparent, #8885) bottom / 100% 1rem no-repeat;
 }
 
 .title { display: flex; flex-wrap: wrap; align-items: center; gap: 0.35rem; }
@@ -38,4 +43,4 @@ ul {
 .terminals span { flex: 1; text-align: center; }
 .terminals span:first-child { text-align: start; }
 .terminals span:last-child { text-align: end; }
-.sum { font-size: 0.72rem; }
+.sum { display: block; font-size: 0.72rem; }

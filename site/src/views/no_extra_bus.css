@@ -12,3 +12,9 @@
   border: 4px solid;
   border-radius: 50%;
 }
+
+/* On a tablet or on paper, the picture makes way for the figures. */
+@media (width < 66rem) {
+  .improvements :global(table) { min-width: 0; table-layout: auto; }
+  .improvements :global(tr > :nth-child(2)) { display: none; }
+}

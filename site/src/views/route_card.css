@@ -16,13 +16,18 @@ h3 { display: flex; align-items: start; gap: 0.6rem; line-height: 1.5; overflow-
 .buses strong { min-width: 1.1rem; }
 
 /* Every route's table has the same widths, so that they read as one. */
-@media (width >= 44rem) {
+@media (width >= 60rem) {
   .lines :global(th:nth-child(1)) { width: 8.5rem; }
   .lines :global(th:nth-child(2)) { width: 10.5rem; }
   .lines :global(th:nth-child(3)) { width: 10rem; }
   .lines :global(th:nth-child(5)) { width: 8.5rem; }
 }
 
-@media (width < 68rem) {
+@media (width < 60rem) {
+  .lines :global(table) { min-width: 0; table-layout: auto; }
+  .buses .badge { max-width: 100%; height: auto; white-space: normal; }
+}
+
+@media (width < 75rem) {
   .route { grid-template-columns: minmax(0, 1fr); }
 }

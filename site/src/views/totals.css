@@ -42,3 +42,9 @@ dd { margin: 0; font-variant-numeric: tabular-nums; white-space: nowrap; }
 @media (height < 30rem) {
   .totals { position: static; }
 }
+
+@media print {
+  .totals { position: static; background: none; box-shadow: none; }
+  dt, .figure { color: black; text-shadow: none; }
+  .change { display: none; }
+}

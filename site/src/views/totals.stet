@@ -5,7 +5,7 @@ import ../wording { number, round_pesos, signed }
 pub view Totals() {
   (now, change) = (desk.budget, desk.last_change)
 
-  <dl class="totals screen-only" aria-label="Totals">
+  <dl class="totals" aria-label="Totals">
     <Total label="Buses at the peak" figure={now.fleet} change={change.fleet} write={number}/>
     <Total
       label="Paid driver hours a year"
