@@ -12,5 +12,6 @@ h3 { font-size: 1.05rem; }
 @media print {
   .sheet { display: block; padding: 0; border: 0; background: none; }
   .sheet > * { margin-bottom: 0.75rem; }
+  .ledger :global(th svg) { display: none; }
   dt, .ledger :global(table) { font-size: 0.72rem; }
 }

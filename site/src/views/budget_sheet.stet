@@ -129,5 +129,6 @@ fn basis(assumed: Assumptions) -> Text {
     + "Saturdays, and {assumed.days_a_year(:sunday)} Sundays and holidays. "
     + "Rest is {assumed.rest.percent}% of a round trip, and at least {assumed.rest.minimum} min. "
     + "Other paid time adds {assumed.extra_time}% to the hours, empty running adds "
-    + "{assumed.empty_running}% to the kilometers, and spares add {assumed.spares}% to the fleet."
+    + "{assumed.empty_running}% to the kilometers, and spares add {assumed.spares}% to the fleet. "
+    + "A bus counts as free for any route as soon as its period ends."
 }
