@@ -20,6 +20,15 @@ pub fn Run.new(route: Route, line: Line, rest_rule: RestRule) -> Run {
 }
 
 pub fn runs_of(plan: Plan) -> List<Run> {
+  claim result.size == plan.services.sum(service => service.timetable.lines.size)
+  claim every service in plan.services {
+    every line in service.timetable.lines {
+      any run in result {
+        run.route == service.route and run.line == line and run.rest_rule == plan.assumptions.rest
+      }
+    }
+  }
+
   plan.services.flat_map(service => {
     service.timetable.lines.map(line => Run(service.route, line, plan.assumptions.rest))
   })
@@ -34,7 +43,12 @@ pub fn Run.rest(self) -> Int { @rest_rule.after(@line.round_trip) }
 
 pub fn Run.cycle(self) -> Int { @line.round_trip + @rest() }
 
-pub fn Run.buses_alone(self) -> Int { buses_for(@cycle(), @line.gap) }
+pub fn Run.buses_alone(self) -> Int {
+  spec trip_and_rest = @line.round_trip + @rest_rule.after(@line.round_trip)
+  claim (result - 1) * @line.gap < trip_and_rest <= result * @line.gap
+
+  buses_for(@cycle(), @line.gap)
+}
 
 pub fn Run.shared_terminal(self, other: Run) -> Text? {
   claim (result is not none) == share_a_terminal(@route, other.route)

@@ -17,6 +17,8 @@ pub type Schedule { pub readonly runs: List<Run>, pub readonly spans: List<Span>
   }
 
 pub fn Schedule.new(runs: [Run]) -> Schedule {
+  claim result.runs == runs
+
   spans = spans_of(runs, :weekday) + spans_of(runs, :saturday) + spans_of(runs, :sunday)
   Schedule { runs, spans }
 }
@@ -34,11 +36,32 @@ pub fn Schedule.fleet(self) -> Int {
   @busiest().buses()
 }
 
+// Nobody waits for a bus that wasn't counted. At any minute of any line, some circuit drives it,
+// with enough buses that one is back and rested for each departure.
+pub proof fn no_line_is_stranded(schedule: Schedule, run: Run, span: Span, minute: Int) {
+  require schedule.runs.has(run) and run.line.period.start <= minute < run.line.period.end
+  require schedule.spans.has(span) and span.period.has(run.line.period.day, minute)
+  claim any circuit in span.circuits {
+    (circuit.first == run or circuit.second == run)
+      and circuit.buses * run.line.gap >= run.line.round_trip + run.rest_rule.minimum
+  }
+
+  prove serves(span, schedule.runs)
+  prove running(schedule.runs, span.period.day, minute).has(run)
+  prove span.circuits.flat_map(circuit => circuit.runs()).has(run)
+  prove any circuit in span.circuits { circuit.runs().has(run) }
+}
+
 pub fn span_over(runs: [Run], period: Period) -> Span {
   Span { period, circuits: circuits_for(running(runs, period.day, period.start)) }
 }
 
 fn running(runs: [Run], day: Day, minute: Int) -> List<Run> {
+  claim every run in runs {
+    result.has(run)
+      == (run.line.period.day == day and run.line.period.start <= minute < run.line.period.end)
+  }
+
   runs.filter(run => run.line.period.has(day, minute))
 }
 
