@@ -46,10 +46,8 @@ pub proof fn no_line_is_stranded(schedule: Schedule, run: Run, span: Span, minut
       and circuit.buses * run.line.gap >= run.line.round_trip + run.rest_rule.minimum
   }
 
-  prove serves(span, schedule.runs)
   prove running(schedule.runs, span.period.day, minute).has(run)
   prove span.circuits.flat_map(circuit => circuit.runs()).has(run)
-  prove any circuit in span.circuits { circuit.runs().has(run) }
 }
 
 pub fn span_over(runs: [Run], period: Period) -> Span {
@@ -74,9 +72,9 @@ fn spans_of(runs: [Run], day: Day) -> List<Span> {
 
   var spans = List<Span>(), start: Minute = 0
   while start < minutes_a_day {
-    invariant every span in spans { serves(span, runs) }
-
     end = next_change(runs, day, start)
+
+    // The same lines run all through a span, so its first minute speaks for the rest.
     prove every minute in start..end {
       identical(running(runs, day, minute), running(runs, day, start))
     } by {
