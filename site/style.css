@@ -33,7 +33,14 @@ h1, h2, h3, p { margin: 0; }
   padding: 1rem clamp(0.6rem, 2.5vw, 2rem) 4rem;
 }
 
-.screen-bar { display: flex; flex-wrap: wrap; align-items: center; justify-content: space-between; gap: 0.5rem 2rem; }
+.screen-bar {
+  display: flex;
+  flex-wrap: wrap;
+  align-items: center;
+  justify-content: space-between;
+  gap: 0.5rem 2rem;
+}
+
 .screen-bar [role="tablist"] { margin: 0; }
 .screen-bar [role="tab"] { font-size: 1rem; }
 .usual-question { max-width: 100%; text-align: start; white-space: normal; }
@@ -66,7 +73,12 @@ h1, h2, h3, p { margin: 0; }
   .budget { grid-template-columns: minmax(0, 1fr) 21rem; }
 }
 
-.field-pair { display: grid; grid-template-columns: repeat(2, minmax(0, 1fr)); align-items: end; gap: 0.75rem; }
+.field-pair {
+  display: grid;
+  grid-template-columns: repeat(2, minmax(0, 1fr));
+  align-items: end;
+  gap: 0.75rem;
+}
 
 .route-badge {
   display: inline-block;

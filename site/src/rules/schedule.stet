@@ -8,6 +8,9 @@ pub data Span { period: Period, circuits: List<Circuit> }
 
 pub fn Span.buses(self) -> Int { @circuits.sum(circuit => circuit.buses) }
 
+fn Span.pairs(self) -> Int { @circuits.count(circuit => circuit.second is not none) }
+
+// Every minute of every kind of day is in a span.
 pub type Schedule { pub readonly runs: List<Run>, pub readonly spans: List<Span> }
   claim every span in @spans { serves(span, @runs) }
   claim every day: Day {
@@ -133,8 +136,5 @@ pub fn Schedule.fleet_without_reuse(self) -> Int {
 }
 
 pub fn Schedule.fleet_without_pairs(self) -> Int {
-  @spans
-      .map(span => span.buses() + span.circuits.count(circuit => circuit.second is not none))
-      .max()
-    else panic("every day has a span")
+  @spans.map(span => span.buses() + span.pairs()).max() else panic("every day has a span")
 }

@@ -3,4 +3,12 @@ h3 { margin-top: 0.9rem; }
 
 label { display: grid; grid-template-columns: 1fr 8.5rem; align-items: center; }
 input { min-width: 0; text-align: end; font-variant-numeric: tabular-nums; }
-.unit { flex: none; align-self: center; width: 1.8rem; color: var(--muted-foreground); font-size: 0.75rem; }
+
+.unit {
+  flex: none;
+  align-self: center;
+  width: 1.8rem;
+  color: var(--muted-foreground);
+  font-size: 0.75rem;
+}
+

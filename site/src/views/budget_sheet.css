@@ -7,7 +7,13 @@ h3 { font-size: 1.05rem; }
 .basis { font-size: 0.8rem; }
 
 .costs :global(tbody tr:last-child td) { font-size: 1.1rem; font-weight: 700; }
-.stats { display: grid; grid-template-columns: repeat(auto-fit, minmax(7.5rem, 1fr)); gap: 1rem; break-inside: avoid; }
+
+.stats {
+  display: grid;
+  grid-template-columns: repeat(auto-fit, minmax(7.5rem, 1fr));
+  gap: 1rem;
+  break-inside: avoid;
+}
 
 @media print {
   .sheet { display: block; padding: 0; border: 0; background: none; }

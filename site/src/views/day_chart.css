@@ -15,7 +15,14 @@
 
 .bus-tick { right: 100%; translate: -0.45rem 50%; color: var(--muted-foreground); }
 .hour-tick { top: 100%; translate: -50% 0.3rem; color: var(--muted-foreground); }
-.fleet-line { top: 0; right: 0; padding: 0.1rem 0.5rem; background: var(--muted); font-weight: 700; }
+
+.fleet-line {
+  top: 0;
+  right: 0;
+  padding: 0.1rem 0.5rem;
+  background: var(--muted);
+  font-weight: 700;
+}
 
 .block {
   --stripes: repeating-linear-gradient(135deg, var(--route) 0 9px, var(--partner) 9px 18px);
@@ -70,7 +77,17 @@
 }
 
 /* An unseen slider covers the plot, and gives the cursor its dragging, touch and keys. */
-input { inset: 0; width: 100%; height: 100%; margin: 0; opacity: 0; cursor: ew-resize; appearance: none; }
+
+input {
+  inset: 0;
+  width: 100%;
+  height: 100%;
+  margin: 0;
+  opacity: 0;
+  cursor: ew-resize;
+  appearance: none;
+}
+
 input::-webkit-slider-thumb { width: 1px; height: 15rem; appearance: none; }
 input::-moz-range-thumb { width: 1px; border: 0; }
 

@@ -47,17 +47,16 @@ action open_file(file: File) {
 action start_with(plan: Plan) {
   skip if running
 
-  if desk.plan != example_plan() and desk.plan != Plan("") {
-    detail = "This browser keeps one plan. To keep this one as well, save a copy first."
-    if not await dialog.confirm(
-      "Replace your plan?",
-      detail: detail,
-      accept: "Replace",
-      is_destructive: true,
-    ) {
-      return
-    }
-  }
+  is_untouched = desk.plan == example_plan() or desk.plan == Plan("")
+  if is_untouched or await agrees_to_replace() { desk.start_with(plan) }
+}
 
-  desk.start_with(plan)
+fn agrees_to_replace() -> Bool {
+  detail = "This browser keeps one plan. To keep this one as well, save a copy first."
+  await dialog.confirm(
+    "Replace your plan?",
+    detail: detail,
+    accept: "Replace",
+    is_destructive: true,
+  )
 }

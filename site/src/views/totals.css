@@ -35,7 +35,13 @@ dd { margin: 0; font-variant-numeric: tabular-nums; white-space: nowrap; }
 .change.less { color: #8fe3a3; }
 
 @media (width < 44rem) {
-  .totals { top: 0.25rem; grid-template-columns: 1fr 1fr; column-gap: 0.5rem; padding: 0.5rem 0.75rem; }
+  .totals {
+    top: 0.25rem;
+    grid-template-columns: 1fr 1fr;
+    column-gap: 0.5rem;
+    padding: 0.5rem 0.75rem;
+  }
+
   dt, .change { font-size: 0.72rem; }
 }
 
