@@ -45,3 +45,19 @@ test "each kind of day has its own peak" {
   tab.click("Saturdays")
   expect tab.is_visible("Nothing runs on Saturdays yet.") and tab.count(css(".block")) == 0
 }
+
+test "the axes' labels line up with the blocks, and a pair has both routes' colors" {
+  tab = open_with(small_town())
+  expect tab.texts(css(".block.color-1.partner-2")) == ["N + S"]
+  midday = tab.bounding_box(css(".block.color-1.partner-1"))
+  hour = tab.bounding_box(css(".hour-tick", text: "16:00"))
+  count = tab.bounding_box(css(".bus-tick", text: "4"))
+  expect (hour.x + hour.width / 2.0 - midday.x - midday.width).abs() < 1.0
+  expect (count.y + count.height / 2.0 - midday.y).abs() < 1.0
+}
+
+test "a quiet day is drawn against the whole fleet" {
+  tab = open_with(small_town())
+  tab.click("Sundays")
+  expect tab.is_visible("Fleet: 9") and measure_blocks(tab, 20.0, 9.0) == ["hours 4-14, buses 0-2"]
+}

@@ -41,3 +41,12 @@ test "both lines of a pair change in one step" {
   tab.click("Undo")
   expect tab.texts(css(".stepper strong")) == ["20 min", "20 min"]
 }
+
+test "an improvement that frees a bus comes first, and says so" {
+  var plan = small_town()
+  plan.set_gap("S", a_line("06:00-09:00", 40, 10), 11)
+  tab = open_with(plan)
+  tab.click("No extra bus")
+  expect rows(tab, ".improvements")[0]
+    .ends_with("1 bus fewer | 11 → 10 min | −854 | −$498,878 | Adopt")
+}

@@ -47,3 +47,16 @@ test "two tabs keep each other's changes, and Undo can't erase the other's" {
   first.reload()
   expect first.is_visible("18 min")
 }
+
+test "lines are in order of time, and a pairing for part of a line gives its hours" {
+  var plan = small_town()
+  plan.put_lines("S", [a_line("12:00-13:00", 40, 20), a_line("05:00-06:00", 40, 30)])
+  tab = open_with(plan)
+  expect tab.texts(css(".buses")) == [
+    "5 saves 1 with S",
+    "4 saves 1 with S, 12:00–13:00",
+    "2",
+    "5 saves 1 with N",
+    "3 saves 1 with N",
+  ]
+}
