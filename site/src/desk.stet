@@ -7,13 +7,14 @@ import ./rules/budget { Budget, Difference }
 import ./rules/example { example_plan }
 import ./rules/ledger { shares_of }
 import ./rules/line { Gap, Line }
-import ./rules/plan { Plan }
+import ./rules/plan { Plan, read_plan }
 import ./rules/proposal { Proposal }
 import ./rules/route { Route }
 import ./rules/run { Run, runs_of }
 import ./rules/schedule { Schedule }
 
-live store = storage.slot("plan", example_plan(), on.outside_change: forget_history())
+live store =
+  storage.slot("plan", example_plan(), from_text: read_plan, on.outside_change: forget_history())
 
 var history = History<Plan>.new(max_steps: 200)
 var budget_before: Budget? = none

@@ -7,7 +7,7 @@ import ./route { Color, Route, Timetable, color_count, name_key }
 pub data Service { route: Route, timetable: Timetable }
 
 // `gone` means that the route or the line isn't there any more, as when another tab changed it.
-pub type Refusal = name_taken | gone
+pub type Refusal = blank | name_taken | gone
 
 // A route is known by its name, so no two have the same.
 pub type Plan {
@@ -24,12 +24,38 @@ pub Plan is Json
 
 pub fn Plan.new(title: Str) -> Plan { Plan { title, assumptions: Assumptions {}, services: [] } }
 
+// Reads a saved plan, which anyone may have edited by hand. Plan's own claims are tested as it's
+// decoded, and this adds the rest of what the forms refuse.
+pub fn read_plan(saved: Str) -> Plan? {
+  claim if result is some(plan) { is_well_named(plan.services) }
+
+  plan = try json.try_decode<Plan>(saved)
+  var seen = Set<Text>()
+  for service in plan.services {
+    if service.route.has_a_blank() or not seen.add(name_key(service.route.name)) { return none }
+  }
+
+  plan
+}
+
+// Every route has a name and two terminals, and no two names differ only in their spelling.
+spec fn is_well_named(services: [Service]) -> Bool {
+  services.all(service => not service.route.has_a_blank())
+    and services.all_distinct(service => name_key(service.route.name))
+}
+
 pub fn Plan.add_route(edit self, route: Route) {
+  claim if is_well_named(old @services) { is_well_named(@services) }
+
+  if route.has_a_blank() { fail Refusal.blank }
   if @services.any(other => are_alike(other.route.name, route.name)) { fail Refusal.name_taken }
   @services.push(Service { route, timetable: Timetable() })
 }
 
 pub fn Plan.change_route(edit self, name: Str, route: Route) {
+  claim if is_well_named(old @services) { is_well_named(@services) }
+
+  if route.has_a_blank() { fail Refusal.blank }
   position = @position_of(name)
   for at, other in @services {
     if at != position and are_alike(other.route.name, route.name) { fail Refusal.name_taken }

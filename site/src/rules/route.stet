@@ -15,6 +15,13 @@ pub data Route { name: Text, from: Text, to: Text, distance: Distance, color: Co
 
 pub fn Route.terminals(self) -> Text { "{@from} – {@to}" }
 
+// Blanks all have the same key, so two blank terminals would count as one place.
+pub fn Route.has_a_blank(self) -> Bool {
+  claim result == [@name, @from, @to].any(name => name_key(name) == "")
+
+  name_key(@name) == "" or name_key(@from) == "" or name_key(@to) == ""
+}
+
 // Planners who type "Zócalo" and "zocalo " mean the same place, so names are compared by this.
 pub fn name_key(name: Str) -> Text {
   unicode.trim(text_search.fold(name)).words().list().join(" ")

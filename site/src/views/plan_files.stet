@@ -8,7 +8,7 @@ import widgets/menus { Menu, MenuItem }
 import widgets/toasts
 import ../desk
 import ../rules/example { example_plan }
-import ../rules/plan { Plan }
+import ../rules/plan { Plan, read_plan }
 
 pub view PlanButtons() {
   <Menu class="ghost">
@@ -37,7 +37,7 @@ action open_file(file: File) {
   restart if running
 
   text = await Files.read_text(file)
-  match json.try_decode<Plan>(text else "") {
+  match read_plan(text else "") {
     some(plan) => start_with(plan)
     none => toasts.show("{Files.name(file)} isn’t a plan that this page can read.", kind: :error)
   }

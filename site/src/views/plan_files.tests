@@ -1,3 +1,4 @@
+import json
 import test_tabs { css, open_blank_tab, open_tab }
 import ../page { open_with, small_town_totals, totals }
 import ../rules/helpers { small_town }
@@ -38,4 +39,29 @@ test "the page says so if what the browser kept can't be read" {
   tab.store(:local, "plan", "damaged")
   tab.visit("/")
   expect tab.has_text(css(".alert"), "couldn’t be read")
+}
+
+// With Centro blanked out, N and S used to be paired on 9 buses, though they shared no terminal.
+const edited_by_hand: List<Text> = [
+  json.encode(small_town()).replace("Centro", ""),
+  json.encode(small_town()).replace(`"name":"S"`, `"name":"n"`),
+]
+
+test "a file with blank terminals, or with routes N and n, is refused" {
+  tab = open_tab("/")
+  before = totals(tab)
+  tab.add_file("edited.json", "application/json", edited_by_hand[each(0, 1)].bytes)
+  tab.type(css("input[type=file]"), "edited.json")
+  expect tab.is_visible("edited.json isn’t a plan that this page can read.")
+  expect totals(tab) == before
+}
+
+test "if the browser kept such a plan, it isn't priced, and its text is put aside" {
+  edited = edited_by_hand[each(0, 1)]
+  tab = open_blank_tab()
+  tab.store(:local, "plan", edited)
+  tab.visit("/")
+  expect tab.has_text(css(".alert"), "couldn’t be read") and totals(tab)[0] == "26"
+  tab.click("Remove route R5")
+  expect tab.stored(:local, "plan.unread") == edited
 }

@@ -23,13 +23,9 @@ pub view RouteForm(replaced: Route?, on.add: Route, on.close) {
       color: replaced?.color else desk.plan.next_color(),
     }
 
-    if route.name == "" or route.from == "" or route.to == "" {
-      @problem = "A route needs a name and two terminals."
-      return
-    }
-
     desk.put_route(route, replaced) catch refusal {
       @problem = match refusal {
+        :blank => "A route needs a name and two terminals."
         :name_taken => "Another route is already called {route.name}."
         :gone => "This was changed in another tab. Cancel, and start again."
       }

@@ -33,6 +33,14 @@ test "a name that's blank or taken is refused" {
   expect tab.is_visible("Another route is already called n.")
 }
 
+test "a terminal that's blank, or only an accent, is refused" {
+  tab = open_with(small_town())
+  tab.click("Change route S")
+  tab.type(each("One terminal", "The other terminal"), each(" ", "\u{301}"))
+  tab.press_in("Number or short name", "enter")
+  expect tab.is_visible("A route needs a name and two terminals.")
+}
+
 test "moving a terminal parts a pair, and picking the shared one joins it again" {
   tab = open_with(small_town())
   tab.click("Change route S")
