@@ -21,6 +21,16 @@ test "routes with no terminal in common, or different gaps, aren't paired" {
   expect buses([a_run("A", "Centro", "Norte", 36, 10), a_run("B", "Centro", "Sur", 36, 20)]) == 8
 }
 
+test "two blank terminals aren't a shared one" {
+  blank = each("", " ", "\u{301}")
+  expect buses([a_run("A", "", "Norte", 40, 10), a_run("B", "Sur", blank, 40, 10)]) == 10
+}
+
+test "terminals whose names are only similar aren't a shared one" {
+  other = each("Sector 1", "Sector 2 Sur", "Sector", "Sector 22")
+  expect buses([a_run("A", "Sector 2", "Norte", 40, 10), a_run("B", other, "Sur", 40, 10)]) == 10
+}
+
 test "a pair in the middle of a chain doesn't block the two at its ends" {
   chain = [
     a_run("B", "2", "3", 40, 10),

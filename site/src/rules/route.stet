@@ -15,7 +15,7 @@ pub data Route { name: Text, from: Text, to: Text, distance: Distance, color: Co
 
 pub fn Route.terminals(self) -> Text { "{@from} – {@to}" }
 
-// Blanks all have the same key, so two blank terminals would count as one place.
+// A lone accent is as blank as a space, since neither counts when names are compared.
 pub fn Route.has_a_blank(self) -> Bool {
   claim result == [@name, @from, @to].any(name => name_key(name) == "")
 

@@ -58,11 +58,16 @@ pub fn Run.shared_terminal(self, other: Run) -> Text? {
   none
 }
 
-fn Run.ends_at(self, key: Str) -> Bool { @from_key == key or @to_key == key }
+fn Run.ends_at(self, key: Str) -> Bool { key != "" and (@from_key == key or @to_key == key) }
 
 pub spec fn share_a_terminal(one: Route, other: Route) -> Bool {
-  name_key(one.from) == name_key(other.from)
-    or name_key(one.from) == name_key(other.to)
-    or name_key(one.to) == name_key(other.from)
-    or name_key(one.to) == name_key(other.to)
+  are_one_place(one.from, other.from)
+    or are_one_place(one.from, other.to)
+    or are_one_place(one.to, other.from)
+    or are_one_place(one.to, other.to)
+}
+
+// A blank names no place, so two routes can't meet there.
+spec fn are_one_place(terminal: Str, other: Str) -> Bool {
+  name_key(terminal) != "" and name_key(terminal) == name_key(other)
 }
