@@ -25,6 +25,10 @@ pub data Assumptions {
 }
 
 pub fn Assumptions.days_a_year(self, day: Day) -> Int {
+  // The weekdays are what's left of the year (see every_day_is_counted).
+  claim if day is :saturday { result == 52 }
+  claim if day is :sunday { result == 52 + @holidays }
+
   match day {
     :weekday => weekdays_a_year - @holidays
     :saturday => weeks_a_year

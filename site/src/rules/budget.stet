@@ -40,13 +40,31 @@ pub fn Budget.new(schedule: Schedule, assumed: Assumptions) -> Budget {
   // No moment needs a bus that isn't paid for.
   claim every span in schedule.spans { span.buses() <= result.fleet }
   claim result.fleet == schedule.fleet()
-  claim result.charges.has(Charge {
-    item: :buses,
-    quantity: result.fleet,
-    price: assumed.bus_per_year,
-  })
+  claim result.spares == share_rounded_up(result.fleet, assumed.spares)
 
+  // A driver is paid for all the time that a bus is out, and each departure is a whole round trip.
+  spec on_the_road = minutes_out(schedule, assumed).ceil_div(60)
+  spec other_time = share_rounded_up(on_the_road, assumed.extra_time)
+  spec in_service = tenths_driven(schedule, assumed).ceil_div(10)
+  claim result.paid_hours == on_the_road + other_time
+  claim result.kilometers == in_service + share_rounded_up(in_service, assumed.empty_running)
+
+  // Each item is charged once, at the planner's own price.
+  claim result.charges.size == 6
+    and result.charges[0].is_for(:driving, on_the_road, assumed.wage_per_hour)
+    and result.charges[1].is_for(:extra_time, other_time, assumed.wage_per_hour)
+    and result.charges[2].is_for(:fuel, result.kilometers, assumed.fuel_per_km)
+    and result.charges[3].is_for(:upkeep, result.kilometers, assumed.upkeep_per_km)
+    and result.charges[4].is_for(:buses, result.fleet, assumed.bus_per_year)
+    and result.charges[5].is_for(:spares, result.spares, assumed.bus_per_year)
+
+  claim result.overhead
+    == share_rounded_up(result.charges.sum(charge => charge.amount()), assumed.overhead)
   claim result.total == result.charges.sum(charge => charge.amount()) + result.overhead
+
+  // Whatever is entered, the city isn't left short of what the service uses.
+  claim result.paid_hours * 60 >= minutes_out(schedule, assumed)
+  claim result.kilometers * 10 >= tenths_driven(schedule, assumed)
 
   fleet = schedule.fleet()
   spares = part_of(fleet, assumed.spares)
@@ -67,6 +85,29 @@ pub fn Budget.new(schedule: Schedule, assumed: Assumptions) -> Budget {
   overhead = part_of(subtotal, assumed.overhead)
   paid_hours = road_hours + extra_hours
   Budget { fleet, spares, paid_hours, kilometers, charges, overhead, total: subtotal + overhead }
+}
+
+spec fn minutes_out(schedule: Schedule, assumed: Assumptions) -> Int {
+  schedule.spans.sum(span => {
+    minutes = (span.period.end - span.period.start) * assumed.days_a_year(span.period.day)
+    span.circuits.sum(circuit => circuit.buses) * minutes
+  })
+}
+
+spec fn tenths_driven(schedule: Schedule, assumed: Assumptions) -> Int {
+  schedule.runs.sum(run => {
+    run.line.departures() * run.route.distance.units * assumed.days_a_year(run.line.period.day)
+  })
+}
+
+spec fn share_rounded_up(whole: Int, percent: Int) -> Int {
+  claim (result - 1) * 100 < whole * percent <= result * 100
+
+  (whole * percent + 99).floor_div(100)
+}
+
+spec fn Charge.is_for(self, item: Item, quantity: Int, price: Pesos) -> Bool {
+  @item == item and @quantity == quantity and @price == price
 }
 
 pub fn yearly_minutes(span: Span, assumed: Assumptions) -> Int {

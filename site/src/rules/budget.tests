@@ -1,4 +1,4 @@
-import ./helpers { small_town }
+import ./helpers { port_town, small_town }
 
 test "a small town's budget is the one worked out by hand" {
   budget = Budget.of_plan(small_town())
@@ -9,6 +9,17 @@ test "a small town's budget is the one worked out by hand" {
   expect budget.charges.map(charge => charge.amount())
     == [1_439_250, 172_710, 1_999_337, 799_735, 3_780_000, 420_000]
   expect (budget.paid_hours, budget.overhead, budget.total) == (16_968, 688_883, 9_299_915)
+}
+
+test "a port town's budget, at its own prices, is the one worked out by hand" {
+  budget = Budget.of_plan(port_town())
+
+  // The minutes are 10 × 205 × 250 + 3 × 330 × 52 + 2 × 600 × 63 = 639,580, and then 17% of that.
+  // The kilometers are 21 × 28 × 250 + 14 × 11.3 × 52 + 14 × 16.7 × 63 = 169,955.8, plus 9%.
+  expect budget.charges.map(charge => charge.quantity) == [10_660, 1_813, 185_253, 185_253, 10, 4]
+  expect budget.charges.map(charge => charge.amount())
+    == [1_315_977, 223_815, 2_421_257, 613_187, 5_150_005, 2_060_002]
+  expect (budget.paid_hours, budget.overhead, budget.total) == (12_473, 1_531_952, 13_316_195)
 }
 
 test "a holiday takes a day from the weekdays and gives it to the Sundays" {

@@ -1,5 +1,6 @@
 // Short ways to write a plan in a test.
-import ./line { Gap, Line, RoundTrip }
+import ./assumptions { Assumptions }
+import ./line { Gap, Line, RestRule, RoundTrip }
 import ./period { Day, Period }
 import ./plan { Plan }
 import ./route { Distance, Overlap, Route }
@@ -36,6 +37,38 @@ pub fn small_town() -> Plan {
       [a_line("06:00-09:00", 40, 10), a_line("08:00-18:00", 50, 30, day: :sunday)],
     ),
   ])
+}
+
+// No figure here is a starting one, and no two are the same, so a mix-up changes the budget.
+pub const own_assumptions = Assumptions {
+  rest: RestRule { minimum: 7, percent: 15 },
+  wage_per_hour: 123.45,
+  extra_time: 17,
+  fuel_per_km: 13.07,
+  upkeep_per_km: 3.31,
+  empty_running: 9,
+  bus_per_year: 515_000.50,
+  spares: 35,
+  overhead: 13,
+  holidays: 11,
+}
+
+// A second plan to price by hand, with its own prices and with service on every kind of day. With
+// rest, the round trips take 44, 71, 54 and 58 minutes. On weekdays M and P are paired on 10 buses
+// for 205 minutes. M has 3 for 330 minutes of a Saturday night, and P has 2 for 10 hours on Sundays.
+pub fn port_town() -> Plan {
+  var plan = a_plan([
+    (
+      a_route("M", "Muelle", "Mercado", distance: 11.3),
+      [a_line("20:00-01:30", 61, 25, day: :saturday), a_line("06:00-09:25", 37, 10)],
+    ),
+    (
+      a_route("P", "Playa", "Muelle", distance: 16.7),
+      [a_line("06:00-09:25", 46, 10), a_line("08:00-18:00", 50, 45, day: :sunday)],
+    ),
+  ])
+  plan.assumptions = own_assumptions
+  plan
 }
 
 pub type OneOfFour = Int where 0 <= it <= 3
