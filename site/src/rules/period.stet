@@ -21,6 +21,12 @@ pub data Period { day: Day, start: Minute, end: Minute } where start < end
 
 // Returns none unless `from` comes before `to` within one service day.
 pub fn Period.between(day: Day, from: TimeOfDay, to: TimeOfDay) -> Period? {
+  spec last_minute = (minute_of(to) - 1).floor_mod(1440)
+  claim (result is not none) == (minute_of(from) <= last_minute)
+  claim if result is some(period) {
+    period.day == day and period.start == minute_of(from) and period.end == last_minute + 1
+  }
+
   start = minute_of(from)
   end = if minute_of(to) == 0 { minutes_a_day } else { minute_of(to) }
   if start < end { Period { day, start, end } } else { none }
@@ -39,6 +45,9 @@ pub fn Period.overlaps(self, other: Period) -> Bool {
 pub fn Period.hours(self) -> Text { "{clock(@start)}–{clock(@end)}" }
 
 pub fn minute_of(time_of_day: TimeOfDay) -> Minute {
+  spec hour = if time_of_day.hour < 4 { time_of_day.hour + 24 } else { time_of_day.hour }
+  claim result == (hour - 4) * 60 + time_of_day.minute
+
   (time_of_day.hour * 60 + time_of_day.minute - day_begins_at).floor_mod(minutes_a_day)
 }
 

@@ -10,7 +10,7 @@ pub fn Span.buses(self) -> Int { @circuits.sum(circuit => circuit.buses) }
 
 fn Span.pairs(self) -> Int { @circuits.count(circuit => circuit.second is not none) }
 
-// Every minute of every kind of day is in a span.
+// Every minute of every kind of day is in exactly one span, so none is paid for twice.
 pub type Schedule { pub readonly runs: List<Run>, pub readonly spans: List<Span> }
   claim every span in @spans { serves(span, @runs) }
   claim every day: Day {
@@ -18,6 +18,7 @@ pub type Schedule { pub readonly runs: List<Run>, pub readonly spans: List<Span>
       any span in @spans { span.period.has(day, minute) }
     }
   }
+  claim are_apart(@spans)
 
 pub fn Schedule.new(runs: [Run]) -> Schedule {
   claim result.runs == runs
@@ -68,7 +69,8 @@ fn running(runs: [Run], day: Day, minute: Int) -> List<Run> {
 
 // Cuts a whole day into spans, in order.
 fn spans_of(runs: [Run], day: Day) -> List<Span> {
-  claim every span in result { serves(span, runs) }
+  claim every span in result { span.period.day == day and serves(span, runs) }
+  claim are_apart(result)
   claim every minute in 0..minutes_a_day {
     any span in result { span.period.has(day, minute) }
   }
@@ -102,6 +104,12 @@ spec fn serves(span: Span, runs: [Run]) -> Bool {
       span.circuits.flat_map(circuit => circuit.runs()),
       running(runs, span.period.day, minute),
     )
+  }
+}
+
+spec fn are_apart(spans: [Span]) -> Bool {
+  every later in 0..spans.size {
+    every earlier in 0..later { not spans[earlier].period.overlaps(spans[later].period) }
   }
 }
 
