@@ -1,4 +1,5 @@
-import ./helpers { Entry, a_line, a_route, plan_from, small_town }
+import ./assumptions { Holidays }
+import ./helpers { Entry, a_line, a_route, own_assumptions, plan_from, small_town }
 import ./plan { Plan }
 import ./run { runs_of }
 
@@ -28,4 +29,37 @@ test "the shares add up to the budget" (entries: List<Entry>, assumptions: Assum
   expect all.sum(share => share.kilometers) == budget.kilometers
   expect all.sum(share => share.cost) + cost_of(budget, [:buses, :spares]) + budget.overhead
     == budget.total
+}
+
+// True if `share` is `weight / whole` of `total`, rounded one way or the other.
+fn is_in_proportion(share: Int, total: Int, weight: Int, whole: Int) -> Bool {
+  if whole == 0 { share == 0 } else { (share * whole - total * weight).abs() < whole }
+}
+
+test "each line's hours follow its buses, and its kilometers its trips" (
+  entries: [Entry; 12],
+  holidays: Holidays,
+) {
+  var plan = plan_from(entries)
+  plan.assumptions = Assumptions { ..own_assumptions, holidays }
+  (budget, all) = (Budget.of_plan(plan), shares(plan))
+  var times = List<Int>(), distances = List<Int>()
+  for share in all {
+    line = share.run.line
+    days = [261 - holidays, 52, 52 + holidays][Int(line.period.day)]
+    paired = share.pairings.sum(pairing => pairing.period.minutes())
+    times.push((2 * share.run.buses_alone() * line.period.minutes() - paired) * days)
+    distances.push(line.departures() * share.run.route.distance.units * days)
+  }
+
+  // The pairings that are told account for all the hours that the budget saves.
+  expect times.sum().ceil_div(120) == budget.charges[0].quantity
+  for at, share in all {
+    expect is_in_proportion(share.paid_hours, budget.paid_hours, times[at], times.sum())
+    expect is_in_proportion(share.kilometers, budget.kilometers, distances[at], distances.sum())
+
+    // In cents. Rounding is worth at most an hour, a kilometer and four pesos.
+    priced = share.paid_hours * 12_345 + share.kilometers * 1_638
+    expect (share.cost * 100 - priced).abs() <= 12_345 + 1_638 + 400
+  }
 }
