@@ -79,7 +79,29 @@ pub fn Plan.put_lines(edit self, name: Str, lines: [Line], replaced: Line? = non
 
 pub fn Plan.remove_line(edit self, name: Str, line: Line) { @put_lines(name, [], replaced: line) }
 
+pub spec fn Plan.has_line(self, name: Str, line: Line) -> Bool {
+  any service in @services {
+    service.route.name == name and service.timetable.lines.has(line)
+  }
+}
+
 pub fn Plan.set_gap(edit self, name: Str, line: Line, gap: Gap) {
+  claim succeeds == (old self).has_line(name, line)
+
+  // Nothing changes but that line's gap.
+  claim @title == old @title and @assumptions == old @assumptions
+  claim @services.size == old @services.size
+  claim every at in 0..@services.size {
+    (route, lines) = ((old @services)[at].route, (old @services)[at].timetable.lines)
+    @services[at].route == route
+      and @services[at].timetable.lines.size == lines.size
+      and every index in 0..lines.size {
+        is_chosen = route.name == name and lines[index] == line
+        @services[at].timetable.lines[index]
+          == if is_chosen { Line { ..line, gap } } else { lines[index] }
+      }
+  }
+
   position = @position_of(name)
   if not @services[position].timetable.set_gap(line, gap) { fail Refusal.gone }
 }

@@ -1,9 +1,9 @@
 // A proposal to run some lines more often.
 import ./assumptions { Assumptions }
 import ./budget { Budget }
-import ./line { Gap }
-import ./plan { Plan }
-import ./run { Run }
+import ./line { Gap, Line }
+import ./plan { Plan, Service }
+import ./run { Run, runs_of }
 import ./schedule { Schedule }
 
 // Nobody waits longer for a bus because of one.
@@ -12,10 +12,27 @@ pub type Proposal { pub readonly runs: List<Run>, pub readonly gap: Gap }
 
 // Lines that already run that often are left alone.
 pub fn Proposal.new(runs: [Run], gap: Gap) -> Proposal {
+  claim result.gap == gap
+  claim every run in runs { result.runs.has(run) == (gap < run.line.gap) }
+  claim every run in result.runs { runs.has(run) }
+
   Proposal { runs: runs.filter(run => gap < run.line.gap), gap }
 }
 
+// What's to become of a line of the named route. Pricing and adopting are both held to this.
+spec fn outcome(chosen: [Run], gap: Gap, name: Str, line: Line) -> Line {
+  is_chosen = any run in chosen { run.route.name == name and run.line.period == line.period }
+  if is_chosen { Line { ..line, gap } } else { line }
+}
+
 pub fn Proposal.applied_to(self, runs: [Run]) -> List<Run> {
+  claim result.size == runs.size
+  claim every at in 0..runs.size {
+    result[at].line == outcome(@runs, @gap, runs[at].route.name, runs[at].line)
+      and result[at].route == runs[at].route
+      and result[at].rest_rule == runs[at].rest_rule
+  }
+
   var changed: List<Run> = runs
   for edit run in changed {
     if @runs.any(chosen => chosen.id() == run.id()) { run.line.gap = @gap }
@@ -28,6 +45,33 @@ pub fn Proposal.budget(self, runs: [Run], assumed: Assumptions) -> Budget {
   Budget(Schedule(@applied_to(runs)), assumed)
 }
 
+// It changes all of the lines, or none if one of them has gone.
 pub fn Proposal.adopt(self, edit plan: Plan) {
-  for run in @runs { plan.set_gap(run.route.name, run.line, @gap) }
+  claim if succeeds {
+    have_gap(@runs, @gap, old plan.services, plan.services)
+  } else {
+    identical(plan, old plan)
+  }
+
+  claim plan.title == old plan.title and plan.assumptions == old plan.assumptions
+
+  var adopted = plan
+  for at, run in @runs {
+    invariant have_gap(@runs[..at], @gap, plan.services, adopted.services)
+
+    adopted.set_gap(run.route.name, run.line, @gap)
+  }
+
+  plan = adopted
+}
+
+spec fn have_gap(chosen: [Run], gap: Gap, before: [Service], after: [Service]) -> Bool {
+  after.size == before.size and every at in 0..before.size {
+    (route, lines) = (before[at].route, before[at].timetable.lines)
+    after[at].route == route
+      and after[at].timetable.lines.size == lines.size
+      and every index in 0..lines.size {
+        after[at].timetable.lines[index] == outcome(chosen, gap, route.name, lines[index])
+      }
+  }
 }

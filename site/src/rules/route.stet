@@ -61,6 +61,12 @@ pub fn Timetable.remove(edit self, line: Line) -> Bool {
 
 // Returns false if there's no such line.
 pub fn Timetable.set_gap(edit self, line: Line, gap: Gap) -> Bool {
+  claim result == (old @lines).has(line)
+  claim @lines.size == old @lines.size
+  claim every at in 0..@lines.size {
+    @lines[at] == if (old @lines)[at] == line { Line { ..line, gap } } else { (old @lines)[at] }
+  }
+
   position = @lines.find(line) else return false
   @lines[position].gap = gap
   true
