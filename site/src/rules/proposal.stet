@@ -1,9 +1,9 @@
 // A proposal to run some lines more often.
 import ./assumptions { Assumptions }
 import ./budget { Budget }
-import ./line { Gap, Line }
+import ./line { Gap, Line, RestRule }
 import ./plan { Plan, Service }
-import ./run { Run, runs_of }
+import ./run { Run, Terms, runs_of, terms_of }
 import ./schedule { Schedule }
 
 // Nobody waits longer for a bus because of one.
@@ -45,6 +45,11 @@ pub fn Proposal.budget(self, runs: [Run], assumed: Assumptions) -> Budget {
   Budget(Schedule(@applied_to(runs)), assumed)
 }
 
+// Each of its lines is in the plan, and is named only once.
+pub spec fn Proposal.fits(self, plan: Plan) -> Bool {
+  @runs.all(run => plan.has_line(run.route.name, run.line)) and @runs.all_distinct(run => run.id())
+}
+
 // It changes all of the lines, or none if one of them has gone.
 pub fn Proposal.adopt(self, edit plan: Plan) {
   claim if succeeds {
@@ -55,6 +60,12 @@ pub fn Proposal.adopt(self, edit plan: Plan) {
 
   claim plan.title == old plan.title and plan.assumptions == old plan.assumptions
 
+  // The plan that's adopted is the one that was priced.
+  claim if succeeds { runs_of(plan) == @applied_to(runs_of(old plan)) }
+
+  // It isn't refused without cause.
+  claim if @fits(old plan) { succeeds }
+
   var adopted = plan
   for at, run in @runs {
     invariant have_gap(@runs[..at], @gap, plan.services, adopted.services)
@@ -62,6 +73,7 @@ pub fn Proposal.adopt(self, edit plan: Plan) {
     adopted.set_gap(run.route.name, run.line, @gap)
   }
 
+  proof terms_follow(@runs, @gap, plan.services, adopted.services, plan.assumptions.rest)
   plan = adopted
 }
 
@@ -73,5 +85,22 @@ spec fn have_gap(chosen: [Run], gap: Gap, before: [Service], after: [Service]) -
       and every index in 0..lines.size {
         after[at].timetable.lines[index] == outcome(chosen, gap, route.name, lines[index])
       }
+  }
+}
+
+// Changing the lines route by route is the same as changing them all in one list.
+proof fn terms_follow(
+  chosen: [Run],
+  gap: Gap,
+  before: [Service],
+  after: [Service],
+  rest: RestRule,
+) {
+  require have_gap(chosen, gap, before, after)
+  claim terms_of(after, rest) == terms_of(before, rest)
+    .map(it => Terms { ..it, line: outcome(chosen, gap, it.route.name, it.line) })
+
+  if before.size > 0 {
+    terms_follow(chosen, gap, before[..before.size - 1], after[..after.size - 1], rest)
   }
 }

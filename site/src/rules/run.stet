@@ -1,7 +1,7 @@
 // A run is a line together with all that's needed to give it buses.
 import ./line { Line, RestRule, buses_for }
 import ./period { Period }
-import ./plan { Plan }
+import ./plan { Plan, Service }
 import ./route { Route, name_key }
 
 pub type Run {
@@ -20,6 +20,7 @@ pub fn Run.new(route: Route, line: Line, rest_rule: RestRule) -> Run {
 }
 
 pub fn runs_of(plan: Plan) -> List<Run> {
+  claim result.map(run => run.terms()) == terms_of(plan.services, plan.assumptions.rest)
   claim result.size == plan.services.sum(service => service.timetable.lines.size)
   claim every service in plan.services {
     every line in service.timetable.lines {
@@ -32,6 +33,19 @@ pub fn runs_of(plan: Plan) -> List<Run> {
   plan.services.flat_map(service => {
     service.timetable.lines.map(line => Run(service.route, line, plan.assumptions.rest))
   })
+}
+
+// All that tells one run from another.
+pub spec data Terms { route: Route, line: Line, rest_rule: RestRule }
+
+pub spec fn Run.terms(self) -> Terms { Terms { route: @route, line: @line, rest_rule: @rest_rule } }
+
+pub spec fn terms_of(services: [Service], rest_rule: RestRule) -> [Terms] {
+  services.flat_map(service => service.timetable.lines.map(line => Terms {
+    route: service.route,
+    line,
+    rest_rule,
+  }))
 }
 
 // No two runs of a plan have the same route and period.
