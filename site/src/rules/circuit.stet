@@ -40,6 +40,8 @@ pub fn Circuit.paired(first: Run, second: Run) -> Circuit? {
 }
 
 pub fn Circuit.runs(self) -> List<Run> {
+  claim result.size <= 2 and result.get(0) == @first and result.get(1) == @second
+
   if @second is some(second) { [@first, second] } else { [@first] }
 }
 

@@ -3,9 +3,10 @@ import ./assumptions { Assumptions }
 import ./budget { Budget, Difference }
 import ./line { Gap, buses_for }
 import ./period { Day }
+import ./plan { Plan }
 import ./proposal { Proposal }
-import ./run { Run }
-import ./schedule { Schedule, span_over }
+import ./run { Run, runs_of }
+import ./schedule { Schedule, no_line_is_invented, span_over }
 
 // Where the buses for a shorter gap come from, cheapest first. A new pair leaves a bus over.
 pub type Source = new_pair | same_buses | parked_buses | new_buses
@@ -16,6 +17,16 @@ pub data Improvement { proposal: Proposal, source: Source, change: Difference }
 pub fn improvements_on(day: Day, schedule: Schedule, assumed: Assumptions) -> List<Improvement> {
   claim every found in result {
     Schedule(found.proposal.applied_to(schedule.runs)).fleet() <= schedule.fleet()
+  }
+
+  // Each is about some of the schedule's own lines, so its gap is shorter than they have now.
+  claim every found in result {
+    not found.proposal.runs.is_empty() and found.proposal.runs.all(run => schedule.runs.has(run))
+  }
+
+  claim every found in result {
+    found.change == Budget(Schedule(found.proposal.applied_to(schedule.runs)), assumed)
+      .minus(Budget(schedule, assumed))
   }
 
   before = Budget(schedule, assumed)
@@ -31,15 +42,43 @@ pub fn improvements_on(day: Day, schedule: Schedule, assumed: Assumptions) -> Li
   improvements
 }
 
+// Nothing calls this. It follows a planner from the list to the new budget, so that the promise is
+// proved from end to end. It can't be a lemma, since adopting edits the plan.
+pub fn adopting_keeps_the_promise(take plan: Plan, day: Day, position: Int) -> Bool {
+  claim if succeeds { result }
+
+  before = Budget.of_plan(plan)
+  listed = improvements_on(day, Schedule(runs_of(plan)), plan.assumptions)
+  chosen = listed.get(position) else return true
+  chosen.proposal.adopt(edit plan)
+  after = Budget.of_plan(plan)
+  after.fleet <= before.fleet
+    and chosen.change == Difference {
+      fleet: after.fleet - before.fleet,
+      paid_hours: after.paid_hours - before.paid_hours,
+      kilometers: after.kilometers - before.kilometers,
+      total: after.total - before.total,
+    }
+}
+
 // Each line, and also each pair, since a pair only lasts if both of its lines change together.
 fn groups_on(day: Day, schedule: Schedule) -> List<List<Run>> {
+  claim every group in result { group.all(run => schedule.runs.has(run)) }
+
   var groups = List<List<Run>>()
   for run in schedule.runs {
+    invariant groups.all(group => group.all(it => schedule.runs.has(it)))
+
     if run.line.period.day == day { groups.push([run]) }
   }
 
   for span in schedule.spans {
+    invariant groups.all(group => group.all(it => schedule.runs.has(it)))
+
     for circuit in span.circuits {
+      invariant groups.all(group => group.all(it => schedule.runs.has(it)))
+
+      proof no_line_is_invented(schedule, span, circuit)
       if span.period.day != day or circuit.second is none { continue }
       if not groups.has(circuit.runs()) { groups.push(circuit.runs()) }
     }
@@ -50,8 +89,15 @@ fn groups_on(day: Day, schedule: Schedule) -> List<List<Run>> {
 
 // A shorter gap can need fewer buses, if it makes a new pair. So gaps are tried one by one.
 fn search(group: [Run], schedule: Schedule) -> List<(Proposal, Source)> {
+  claim every it in result {
+    not it.0.runs.is_empty() and it.0.runs.all(run => group.has(run))
+  }
+
   var found = List<(Proposal, Source)>(), best = group[0].line.gap
   for source in [Source.new_pair, :same_buses, :parked_buses] {
+    invariant best <= group[0].line.gap
+    invariant found.all(it => not it.0.runs.is_empty() and it.0.runs.all(run => group.has(run)))
+
     gaps = if source is :parked_buses {
       next_gaps_below(best)
     } else {
@@ -60,6 +106,7 @@ fn search(group: [Run], schedule: Schedule) -> List<(Proposal, Source)> {
 
     best =
       gaps.first_where(gap => source_for(Proposal(group, gap), schedule) == source) else continue
+    prove Proposal(group, best).runs.has(group[0])
     is_needless_pair = group.size > 1
       and group.all(run => Int(source_for(Proposal([run], best), schedule)) <= Int(source))
     if not is_needless_pair { found.push((Proposal(group, best), source)) }
@@ -70,6 +117,8 @@ fn search(group: [Run], schedule: Schedule) -> List<(Proposal, Source)> {
 
 // Shortest first. Each line can save one bus by a new pairing, and no more.
 fn gaps_within_reach(group: [Run], limit: Gap) -> List<Gap> {
+  claim every gap in result { gap < limit }
+
   gaps_below(limit).filter(gap => {
     group.all(run => buses_for(run.cycle(), gap) <= run.buses_alone() + group.size)
   })
@@ -78,6 +127,8 @@ fn gaps_within_reach(group: [Run], limit: Gap) -> List<Gap> {
 // A Sunday's parked buses might run one route every two minutes, which nobody wants. So this begins
 // with the next gap that divides the hour, then the longer ones, and only then the shorter ones.
 fn next_gaps_below(limit: Gap) -> List<Gap> {
+  claim every gap in result { gap < limit }
+
   gaps = gaps_below(limit)
   round = gaps.find_last_where(gap => 60 % gap == 0) else return []
   gaps[round..] + gaps[..round].reversed()

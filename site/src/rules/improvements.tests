@@ -38,9 +38,10 @@ test "a bus every minute can't be improved" {
   expect told(north_and_south(line, line)) == []
 }
 
-test "adopting an improvement does just what it said" (entries: [Entry; 10]) {
-  plan = plan_from(entries)
-  for found in improvements(plan) {
+test "adopting an improvement does just what it said" (entries: [Entry; 10], assumed: Assumptions) {
+  var plan = plan_from(entries)
+  plan.assumptions = each(Assumptions {}, assumed)
+  for found in Day.all.flat_map(day => improvements(plan, day: day)) {
     var improved = copy plan
     found.proposal.adopt(edit improved)
     expect improved != plan and found.change.fleet <= 0

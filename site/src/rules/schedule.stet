@@ -54,6 +54,17 @@ pub proof fn no_line_is_stranded(schedule: Schedule, run: Run, span: Span, minut
   prove span.circuits.flat_map(circuit => circuit.runs()).has(run)
 }
 
+// Nobody pays for buses on a line that isn't in the plan.
+pub proof fn no_line_is_invented(schedule: Schedule, span: Span, circuit: Circuit) {
+  require schedule.spans.has(span) and span.circuits.has(circuit)
+  claim every run in circuit.runs() { schedule.runs.has(run) }
+
+  prove every run in circuit.runs() { span.circuits.flat_map(it => it.runs()).has(run) }
+  prove every run in circuit.runs() {
+    running(schedule.runs, span.period.day, span.period.start).has(run)
+  }
+}
+
 pub fn span_over(runs: [Run], period: Period) -> Span {
   Span { period, circuits: circuits_for(running(runs, period.day, period.start)) }
 }
@@ -63,6 +74,8 @@ fn running(runs: [Run], day: Day, minute: Int) -> List<Run> {
     result.has(run)
       == (run.line.period.day == day and run.line.period.start <= minute < run.line.period.end)
   }
+
+  claim every run in result { result.count_of(run) == runs.count_of(run) }
 
   runs.filter(run => run.line.period.has(day, minute))
 }
