@@ -29,6 +29,9 @@ The brief leaves these open. This is what the page does today.
 - **When is a bus free?** It counts for exactly its line's period, and can then serve any route. No
   time is set aside to finish a last trip or to cross town, so a tight handover may take more buses
   on the street than it does here. Lengthen a period to allow for that.
+- **What does a very short line need?** It gets the buses that would keep its frequency all day, even
+  if it ends before its first bus has come round. A line of 06:30–07:00, with a round trip of 90 and
+  a gap of 10, has 3 departures and is given 10 buses, each paid for that half hour.
 - **What do things cost?** The starting prices are examples, and come from no real city.
 - **Which language?** The page is in English, as the brief is. Its planners may want Spanish.
 
@@ -39,7 +42,7 @@ calls that return. It isn't proved that nothing panics.
 
 | Proved | Only tested |
 |-|-|
-| **Each route gets enough whole buses** to keep its frequency with a full rest after each round trip, and one fewer wouldn't do. The same holds for a pair. Rest is the chosen share of the trip, rounded up, and at least the chosen minimum. | |
+| **Each route gets enough whole buses** to keep its frequency with a full rest after each round trip. The count is the trip and its rest divided by the gap, rounded up, and likewise for a pair. One fewer wouldn't do **if the line runs alone and lasts long enough for its first bus to come round, rested.** The proof stops there: a shorter line, or a pair that's together for less than its lap, may get more buses than it has departures. Rest is the chosen share of the trip, rounded up, and at least the chosen minimum. | |
 | **The fleet is sized by the busiest moment.** At every minute of every kind of day, each line that's running is counted once. No minute needs more than the fleet, and some minute needs all of it. | Turning clock times into those minutes. |
 | **Routes are paired only when they share a terminal and a frequency,** and the pair needs exactly one bus fewer. | That no other way of pairing saves more, against a search of every way for eight routes. Which spellings name the same terminal. |
 | A route's lines never overlap, and no two routes have exactly the same name. | That a saved plan which breaks these is refused. |

@@ -38,6 +38,12 @@ test "a pair lasts only while both of its lines run" {
   expect spans_of(staggered, :weekday).map(span => span.buses()) == [0, 5, 9, 5, 0]
 }
 
+// Three buses would do. README.md has this among its open questions.
+test "a line that ends before its first bus is back still gets a whole lap's buses" {
+  short = a_line("06:30-07:00", 90, 10)
+  expect short.departures() == 3 and Schedule(runs([short], [])).fleet() == 10
+}
+
 test "a plan with no lines needs no buses" { expect Schedule([]).fleet() == 0 }
 
 test "a day's spans follow one another, with no minute twice" (entries: [Entry; 12], day: Day) {
