@@ -53,6 +53,7 @@ pub fn Plan.add_route(edit self, route: Route) {
 }
 
 pub fn Plan.change_route(edit self, name: Str, route: Route) {
+  claim @services.map(it => it.timetable) == (old @services).map(it => it.timetable)
   claim if is_well_named(old @services) { is_well_named(@services) }
 
   if route.has_a_blank() { fail Refusal.blank }
@@ -64,11 +65,30 @@ pub fn Plan.change_route(edit self, name: Str, route: Route) {
   @services[position].route = route
 }
 
-pub fn Plan.remove_route(edit self, name: Str) { _ = @services.remove(@position_of(name)) }
+pub fn Plan.remove_route(edit self, name: Str) {
+  claim every service in old @services { @services.has(service) == (service.route.name != name) }
+  claim if is_well_named(old @services) { is_well_named(@services) }
+
+  _ = @services.remove(@position_of(name))
+}
 
 // Adds lines to a route, in place of `replaced` if that's given. It adds all of them or none.
 pub fn Plan.put_lines(edit self, name: Str, lines: [Line], replaced: Line? = none) {
   claim if fails { identical(self, old self) }
+
+  // No other line is lost, and none is made up.
+  claim @services.size == old @services.size
+  claim every at in 0..@services.size {
+    (before, after) = ((old @services)[at], @services[at])
+    if succeeds and before.route.name == name {
+      after.route == before.route and every line: Line {
+        is_kept = before.timetable.lines.has(line) and replaced != line
+        after.timetable.lines.has(line) == (is_kept or lines.has(line))
+      }
+    } else {
+      after == before
+    }
+  }
 
   position = @position_of(name)
   var timetable = @services[position].timetable

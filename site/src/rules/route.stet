@@ -54,6 +54,11 @@ pub fn Timetable.add(edit self, line: Line) {
 
 // Returns false if there's no such line.
 pub fn Timetable.remove(edit self, line: Line) -> Bool {
+  claim result == (old @lines).has(line)
+  claim every other: Line {
+    @lines.has(other) == (other != line and (old @lines).has(other))
+  }
+
   position = @lines.find(line) else return false
   _ = @lines.remove(position)
   true
