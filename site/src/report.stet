@@ -17,6 +17,14 @@ pub data CostRow {
 pub CostRow is fields.Fields, csv.Csv
 
 pub fn cost_rows(budget: Budget, assumed: Assumptions) -> List<CostRow> {
+  // Each charge has a row, and then come administration and the total.
+  claim result.map(row => row.amount)
+    == budget.charges.map(charge => charge.amount()) + [budget.overhead, budget.total]
+  claim every at in 0..budget.charges.size {
+    (row, charge) = (result[at], budget.charges[at])
+    row.item == charge.item.label and row.quantity == charge.quantity and row.price == charge.price
+  }
+
   var rows = budget.charges.map(charge => CostRow {
     item: charge.item.label,
     quantity: charge.quantity,

@@ -54,7 +54,7 @@ pub const own_assumptions = Assumptions {
 }
 
 // A second plan to price by hand, with its own prices and with service on every kind of day. With
-// rest, the round trips take 44, 71, 54 and 58 minutes. On weekdays M and P are paired on 10 buses
+// rest, the round trips take 71, 44, 53 and 58 minutes. On weekdays M and P are paired on 10 buses
 // for 205 minutes. M has 3 for 330 minutes of a Saturday night, and P has 2 for 10 hours on
 // Sundays.
 pub fn port_town() -> Plan {

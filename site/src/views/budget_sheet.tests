@@ -1,6 +1,6 @@
 import test_tabs { css }
 import ../page { open_with, rows }
-import ../rules/helpers { a_line, a_route, small_town }
+import ../rules/helpers { a_line, a_route, port_town, small_town }
 import ../rules/plan { Plan }
 
 with test_tabs
@@ -29,6 +29,36 @@ test "the sheet has the budget that was worked out by hand" {
   expect tab.has_text(css(".basis"), "254 weekdays, 52 Saturdays, and 59 Sundays")
 }
 
+test "the sheet has a planner's own prices, and states each of their assumptions" {
+  tab = open_with(port_town())
+  tab.click("Budget")
+  expect rows(tab, ".costs") == [
+    "Drivers on the road | 10,660 hours | $123.45 | $1,315,977",
+    "Drivers’ other paid time | 1,813 hours | $123.45 | $223,815",
+    "Fuel | 185,253 km | $13.07 | $2,421,257",
+    "Upkeep and tires | 185,253 km | $3.31 | $613,187",
+    "Buses in service | 10 buses | $515,000.50 | $5,150,005",
+    "Spare buses | 4 buses | $515,000.50 | $2,060,002",
+    "Administration, 13% | $1,531,952",
+    "Total for the year | $13,316,195",
+  ]
+  expect tab.texts(css(".stats dd")) == ["11", "0", "−1", "+4", "14"]
+  expect tab.texts(css(".ledger th")).join(" | ")
+    == "Route | Days | Period | Trip + rest | Gap | Buses | Hours | Km | To run"
+  expect rows(tab, ".ledger") == [
+    "M | Weekdays | 06:00–09:25 | 37 + 7 | 10 | *5 | 4,498 | 64,665 | $1,614,438",
+    "M | Saturdays | 20:00–01:30 | 61 + 10 | 25 | 3 | 1,004 | 8,967 | $270,815",
+    "P | Weekdays | 06:00–09:25 | 46 + 7 | 10 | *6 | 5,497 | 95,566 | $2,243,993",
+    "P | Sundays | 08:00–18:00 | 50 + 8 | 45 | 2 | 1,474 | 16,055 | $444,990",
+  ]
+  expect tab.texts(css(".basis")) == [
+    "The year has 250 weekdays, 52 Saturdays, and 63 Sundays and holidays. Rest is 15% of a round "
+      + "trip, and at least 7 min. Other paid time adds 17% to the hours, empty running adds 9% to "
+      + "the kilometers, and spares add 35% to the fleet. A bus counts as free for any route as "
+      + "soon as its period ends.",
+  ]
+}
+
 test "the fleet is explained from each route's peak down to the buses that are paid for" {
   var plan = small_town()
   plan.add_route(a_route("E", "Este", "Oeste"))
@@ -53,4 +83,27 @@ test "the spreadsheet has the same figures, as plain numbers" {
   expect written.has("Fuel,190413,km,10.50,1999337")
     and written.has("Total for the year,,,,9299915")
   expect written.has("N,Weekdays,06:00–09:00,40,5,10,5,S 06:00–09:00,3841,60008,1246960")
+}
+
+test "the spreadsheet has every row, at a planner's own prices" {
+  tab = open_with(port_town())
+  tab.click("Budget")
+  tab.click("Spreadsheet")
+  expect tab.downloads()[0].body.utf8_lossy().replace(`"`, "").lines() == [
+    "item,quantity,unit,price,amount",
+    "Drivers on the road,10660,hours,123.45,1315977",
+    "Drivers’ other paid time,1813,hours,123.45,223815",
+    "Fuel,185253,km,13.07,2421257",
+    "Upkeep and tires,185253,km,3.31,613187",
+    "Buses in service,10,buses,515000.50,5150005",
+    "Spare buses,4,buses,515000.50,2060002",
+    "Administration, 13%,,,,1531952",
+    "Total for the year,,,,13316195",
+    "",
+    "route,days,period,round_trip,rest,gap,buses,paired_with,paid_hours,kilometers,running_cost",
+    "M,Weekdays,06:00–09:25,37,7,10,5,P 06:00–09:25,4498,64665,1614438",
+    "M,Saturdays,20:00–01:30,61,10,25,3,,1004,8967,270815",
+    "P,Weekdays,06:00–09:25,46,7,10,6,M 06:00–09:25,5497,95566,2243993",
+    "P,Sundays,08:00–18:00,50,8,45,2,,1474,16055,444990",
+  ]
 }

@@ -1,6 +1,6 @@
 import test_tabs { css }
 import ../page { open_with, rows, small_town_totals, totals }
-import ../rules/helpers { a_line, a_plan, a_route, small_town }
+import ../rules/helpers { a_line, a_plan, a_route, port_town, small_town }
 
 with test_tabs
 
@@ -26,6 +26,18 @@ test "adopting one costs what it said, keeps the fleet, and takes it off the lis
   expect tab.texts(css(".totals .change")) == ["+13,335", "+$211,706"]
   expect rows(tab, ".improvements")
     == ["N 09:00–16:00 Centro – Norte | 17 → 15 min | +1,992 | +$363,155 | Adopt"]
+}
+
+test "an improvement is quoted and adopted at the planner's own prices" {
+  tab = open_with(port_town())
+  tab.click("No extra bus")
+  tab.click("Sundays")
+
+  // That's 7 more trips of 16.7 km, on each of 63 days.
+  expect rows(tab, ".improvements")[0]
+    == "P 08:00–18:00 Playa – Muelle | 45 → 29 min | 0 | +$148,576 | Adopt"
+  tab.click("Adopt P, 08:00–18:00 every 29 min")
+  expect tab.texts(css(".totals .change")) == ["+8,027", "+$148,576"]
 }
 
 test "both lines of a pair change in one step" {

@@ -1,6 +1,6 @@
 import test_tabs { BrowserTab, css, role }
 import ../page { open_with, small_town_totals, totals }
-import ../rules/helpers { small_town }
+import ../rules/helpers { port_town, small_town }
 
 with test_tabs
 
@@ -26,6 +26,17 @@ test "the ten-minute question is answered without changing the plan, until it's 
   expect totals(tab) == ten_minute_totals
     and tab.is_visible("Adopted a bus every 10 minutes on 2 lines.")
   expect answer(tab) == "Nothing more." and tab.is_disabled("Put this in the plan")
+}
+
+test "the answer is at the planner's own prices" {
+  tab = open_with(port_town())
+  tab.click("What if?")
+
+  // M's Saturday takes 8 buses and 33 trips, and P's Sunday 6 buses and 60 trips.
+  quoted: List<Text> = ["10", "17,094", "250,174", "$15.16 M"]
+  expect tab.texts(css(".stats dd:not(.muted)")) == quoted
+  tab.click("Put this in the plan")
+  expect totals(tab) == quoted
 }
 
 test "the question can be about some routes and days" {
