@@ -20,4 +20,7 @@ h3 { font-size: 1.05rem; }
   .sheet > * { margin-bottom: 0.75rem; }
   .ledger :global(th svg) { display: none; }
   dt, .ledger :global(table) { font-size: 0.72rem; }
+
+  /* Paper doesn't scroll, so a long name has to break before it pushes the figures off. */
+  .ledger :global(td:first-child) { overflow-wrap: anywhere; }
 }

@@ -1,0 +1,64 @@
+// The budget with its print styles. test/print.mjs checks how it's split into sheets of paper.
+import test_tabs { BrowserTab, css }
+import ../page { open_with }
+import ../rules/helpers { a_line, a_plan, a_route, port_town }
+import ../rules/plan { Plan }
+
+with test_tabs
+
+// A4 is narrower than Letter. This is its width in pixels, inside margins of a centimeter.
+const paper_width = 718
+
+fn show_on_paper(tab: BrowserTab) {
+  tab.resize(paper_width, 1000)
+  tab.set_printing(true)
+}
+
+test "the printout has all that the sheet says, and nothing else" {
+  tab = open_with(port_town())
+  tab.click("Remove route P")
+  tab.click("Budget")
+  expect tab.is_visible("Undo that")
+  sheet = tab.texts(css(".sheet :is(h2, h3, p, th, td, dt, dd)")).filter(text => text != "")
+  show_on_paper(tab)
+
+  // The brackets mark the headings that are buttons.
+  expect tab.screen().replace("[", "").replace("]", "") == "at /\n{sheet.join(" ")}"
+}
+
+fn one_route(name: Str) -> Plan {
+  var plan =
+    a_plan([(a_route(name, "Centro", "Sur"), [a_line("05:00-23:00", 180, 2, day: :saturday)])])
+  plan.title = name
+  plan
+}
+
+fn dearest() -> Plan {
+  var plan = a_plan([
+    (a_route("Periférico", "Centro", "Sur", distance: 999.9), [a_line("04:00-04:00", 720, 1)]),
+  ])
+  plan.assumptions.rest.percent = 100
+  plan.assumptions.wage_per_hour = 10_000
+  plan.assumptions.fuel_per_km = 10_000
+  plan.assumptions.bus_per_year = 100_000_000
+  plan
+}
+
+test "no figure is cut off, or pushed over the paper's edge by a long name" {
+  set_time_limit(120s)
+  tab = open_with(
+    each(
+      port_town(),
+      one_route("Circuito Ciudad Universitaria – Central de Autobuses por Periférico"),
+      one_route("Troncal".repeat(20)),
+      dearest(),
+    )
+  )
+  tab.click("Budget")
+  show_on_paper(tab)
+  for box in tab.bounding_boxes(css(".sheet :is(h2, p, th, td, dd)")) {
+    expect box.x >= 0.0 and (box.x + box.width).round() <= F64(paper_width)
+  }
+
+  expect not tab.overflows_horizontally(css(".sheet :is(h2, p, th, td, dd)"))
+}
