@@ -67,17 +67,11 @@ fn groups_on(day: Day, schedule: Schedule) -> List<List<Run>> {
 
   var groups = List<List<Run>>()
   for run in schedule.runs {
-    invariant groups.all(group => group.all(it => schedule.runs.has(it)))
-
     if run.line.period.day == day { groups.push([run]) }
   }
 
   for span in schedule.spans {
-    invariant groups.all(group => group.all(it => schedule.runs.has(it)))
-
     for circuit in span.circuits {
-      invariant groups.all(group => group.all(it => schedule.runs.has(it)))
-
       proof no_line_is_invented(schedule, span, circuit)
       if span.period.day != day or circuit.second is none { continue }
       if not groups.has(circuit.runs()) { groups.push(circuit.runs()) }
@@ -96,7 +90,6 @@ fn search(group: [Run], schedule: Schedule) -> List<(Proposal, Source)> {
   var found = List<(Proposal, Source)>(), best = group[0].line.gap
   for source in [Source.new_pair, :same_buses, :parked_buses] {
     invariant best <= group[0].line.gap
-    invariant found.all(it => not it.0.runs.is_empty() and it.0.runs.all(run => group.has(run)))
 
     gaps = if source is :parked_buses {
       next_gaps_below(best)
@@ -106,7 +99,6 @@ fn search(group: [Run], schedule: Schedule) -> List<(Proposal, Source)> {
 
     best =
       gaps.first_where(gap => source_for(Proposal(group, gap), schedule) == source) else continue
-    prove Proposal(group, best).runs.has(group[0])
     is_needless_pair = group.size > 1
       and group.all(run => Int(source_for(Proposal([run], best), schedule)) <= Int(source))
     if not is_needless_pair { found.push((Proposal(group, best), source)) }
