@@ -1,6 +1,6 @@
 import test_tabs { BrowserTab, css, open_tab, role }
 import ../page { open_with, rows, small_town_totals, totals }
-import ../rules/helpers { small_town }
+import ../rules/helpers { port_town, small_town }
 
 with test_tabs
 
@@ -23,6 +23,20 @@ test "a midday line reuses the morning's buses, and costs what the form said" {
   ]
   tab.click("Save line")
   expect totals(tab) == ["9", "18,391", "206,415", "$9.70 M"]
+}
+
+test "the form's quote has the planner's own rest and prices" {
+  tab = open_with(port_town())
+  tab.click("Add a line to P")
+  tab.type("From", "12:00")
+  tab.type("Until", "13:00")
+  tab.type("Round trip, in minutes", "53")
+
+  // That's 7 buses for an hour and 6 trips of 16.7 km, on 250 days.
+  expect tab.texts(css(".outcome p")) == [
+    "With 8 min of rest after each trip, this line takes 7 buses by itself.",
+    "For the whole plan: no extra bus, and $790,936 more a year.",
+  ]
 }
 
 test "a line that overlaps another, runs backward or has no day is refused with the reason" {
