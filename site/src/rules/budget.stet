@@ -69,6 +69,11 @@ pub fn Budget.new(schedule: Schedule, assumed: Assumptions) -> Budget {
   fleet = schedule.fleet()
   spares = part_of(fleet, assumed.spares)
   bus_minutes = schedule.spans.sum(span => span.buses() * yearly_minutes(span, assumed))
+
+  // Without these steps, the claims on hours take a long search.
+  prove every span in schedule.spans { span.buses() == span.circuits.sum(circuit => circuit.buses) }
+  prove bus_minutes == minutes_out(schedule, assumed)
+
   road_hours = bus_minutes.ceil_div(60)
   extra_hours = part_of(road_hours, assumed.extra_time)
   service_km = schedule.runs.sum(run => yearly_tenths_of_km(run, assumed)).ceil_div(10)
