@@ -42,8 +42,8 @@ pub fn improvements_on(day: Day, schedule: Schedule, assumed: Assumptions) -> Li
   improvements
 }
 
-// Nothing calls this. It follows a planner from the list to the new budget, so that the promise is
-// proved from end to end. It can't be a lemma, since adopting edits the plan.
+// The page doesn't call this. It follows a planner from the list to the new budget, so that the
+// promise is proved from end to end. It can't be a lemma, since adopting edits the plan.
 pub fn adopting_keeps_the_promise(take plan: Plan, day: Day, position: Int) -> Bool {
   claim if succeeds { result }
 

@@ -33,6 +33,11 @@ test "matching a neighbor's gap can free a bus" {
   expect improvements(plan).any(it => it.proposal.gap == 10 and it.change.fleet == -1)
 }
 
+test "the promise is about something, since a listed improvement can be adopted" {
+  expect improvements(small_town()).size == 2
+  expect adopting_keeps_the_promise(small_town(), :weekday, each(0, 1))
+}
+
 test "a bus every minute can't be improved" {
   line = a_line("06:00-09:00", 40, 1)
   expect told(north_and_south(line, line)) == []

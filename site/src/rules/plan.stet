@@ -45,6 +45,10 @@ spec fn is_well_named(services: [Service]) -> Bool {
 }
 
 pub fn Plan.add_route(edit self, route: Route) {
+  spec is_taken = any other in old @services { name_key(other.route.name) == name_key(route.name) }
+  claim fails == (route.has_a_blank() or is_taken)
+  claim if succeeds { @services.last()?.route == route }
+  claim every service in old @services { @services.has(service) }
   claim if is_well_named(old @services) { is_well_named(@services) }
 
   if route.has_a_blank() { fail Refusal.blank }
@@ -53,6 +57,11 @@ pub fn Plan.add_route(edit self, route: Route) {
 }
 
 pub fn Plan.change_route(edit self, name: Str, route: Route) {
+  claim if succeeds {
+    @services.map(it => it.route)
+      == (old @services).map(it => if it.route.name == name { route } else { it.route })
+  }
+
   claim @services.map(it => it.timetable) == (old @services).map(it => it.timetable)
   claim if is_well_named(old @services) { is_well_named(@services) }
 
