@@ -4,10 +4,11 @@ What would it cost to run a bus every ten minutes? This page answers in whole bu
 hours, kilometers and pesos a year. It runs in the browser, with no server. It's written in Stet,
 whose pages are experimental, and it has only been tried in Chromium.
 
-    stet run --watch    # serves it at http://127.0.0.1:8080, and needs Node 22.15 or later
-    stet test           # runs the tests, which need Chromium
-    stet prove          # proves the claims
-    stet release        # writes the site to site/dist
+    stet run --watch     # serves it at http://127.0.0.1:8080, and needs Node 22.15 or later
+    stet test            # runs the tests, which need Chromium
+    stet test --scripts  # also prints a budget to PDF, and reads it back
+    stet prove           # proves the claims
+    stet release         # writes the site to site/dist
 
 ## Using it
 
@@ -40,17 +41,29 @@ The brief leaves these open. This is what the page does today.
 The rules are in site/src/rules, which has no state and no views. A proof covers every input, for
 calls that return. It isn't proved that nothing panics.
 
-| Proved | Only tested |
+| Proved | Where the proof stops |
 |-|-|
-| **Each route gets enough whole buses** to keep its frequency with a full rest after each round trip. The count is the trip and its rest divided by the gap, rounded up, and likewise for a pair. One fewer wouldn't do **if the line runs alone and lasts long enough for its first bus to come round, rested.** The proof stops there: a shorter line, or a pair that's together for less than its lap, may get more buses than it has departures. Rest is the chosen share of the trip, rounded up, and at least the chosen minimum. | |
-| **The fleet is sized by the busiest moment.** At every minute of every kind of day, each line that's running is counted once. No minute needs more than the fleet, and some minute needs all of it. | Turning clock times into those minutes. |
-| **Routes are paired only when they share a terminal and a frequency,** and the pair needs exactly one bus fewer. | That no other way of pairing saves more, against a search of every way for eight routes. Which spellings name the same terminal. |
-| A route's lines never overlap, and no two routes have exactly the same name. | That a saved plan which breaks these is refused. |
-| The budget charges for the whole fleet, each charge is its quantity times its price to the nearest peso, and the total is the charges plus administration. The year has 365 days. | Hours, kilometers, spares, administration and each line's share, against a budget that was worked out by hand. |
-| A listed improvement offers a gap that's shorter than its lines have now. That it needs no extra bus is checked on every call, by working out the week again, and it's proved that none skips that check. | That every line which can be improved is listed, and that adopting one costs what it said. |
+| **Each route gets enough whole buses** to keep its frequency with a full rest after each round trip. The count is the trip and its rest divided by the gap, rounded up, and likewise for a pair. Rest is the chosen share of the trip, rounded up, and at least the chosen minimum. | It covers a line's own period, and not the handover to the next (see Open questions). |
+| One bus fewer wouldn't do, **if the line runs alone and lasts long enough for its first bus to come round,** rested. | A shorter line, or a pair that's together for less than its lap, may get more buses than it has departures. |
+| **The fleet is sized by the busiest moment.** At every minute of every kind of day, each line that's running is counted once. No minute is given more than the fleet, and some minute is given all of it. Clock times become the right minutes. | Writing minutes back as clock times is only tested, and so are the sheet's figures for buses reused and saved. |
+| **Routes are paired only when they share a terminal and a frequency,** and the pair gets exactly one bus fewer. A blank terminal is never a shared one. | That no other way of pairing saves more is only tested, against a search of every way for eight routes. So is which spellings are alike, or blank. |
+| **The budget is right at any prices.** Hours, kilometers, spares and administration follow the rules below. No minute is paid for twice, and the year has 365 days. Each item is charged once, at the planner's price, to the nearest peso, and the total is the charges plus administration. The rows of costs have those figures. | Each line's share of the budget is only tested. So is that the page hands these rules the planner's prices. |
+| A route's lines never overlap. Adding, changing or removing a line or a route loses no other. | That a valid line, or a valid change to a route, is accepted is only tested. |
+| A saved plan is refused if a name or a terminal is blank, or if two routes' names are alike, as "A" and "a" are. Adding or changing a route can't bring either about. | Numbers' limits and overlapping lines are checked each time that a plan is read. That a good plan reads back is only tested, and so is that both Open and the browser's copy go through the check. |
+| **Adopt changes the chosen lines' gaps and nothing else,** all of them or none, and gives just the lines that were priced. | That the What if? screen picks the lines that were asked for is only tested. |
+| A listed improvement offers a shorter gap on lines of the plan. That it needs no extra bus is checked on every call, by working out the week again. It's proved that none skips that check, and that **once it's adopted, the fleet is no larger and the cost changes by just what was listed.** | That's for the plan that it was listed for, and the page lists afresh after each change. It's only tested that every line which can be improved is listed, that Adopt accepts each one, and that those in the first list add no hours. |
 
-All that the page shows is only tested. Page tests read back its figures and lists, and measure its
-drawings. The printout was checked by eye.
+The rest is only tested.
+
+- **Whole budgets** are compared with a plain version that walks through the week a minute at a
+  time, on generated plans and prices. Two are worked out by hand, and one of those has Saturday
+  service and none of the starting prices.
+- **All that the page shows.** Page tests read back its figures, its lists and the spreadsheet, and
+  measure its drawings.
+- **The printout.** In its print styles, the budget has the sheet and nothing else, and fits the
+  paper with long names and the highest prices. test/print.mjs prints 240 lines to PDF, on Letter
+  and A4, and reads it back: every row is there once and whole, under its headings, in dark ink.
+  Other browsers, and real printers, haven't been tried.
 
 ## Other rules that you'll notice
 
@@ -63,7 +76,10 @@ drawings. The printout was checked by eye.
 - Spares, other paid time, empty running and administration are rounded up.
 - Only two routes share buses at a time, and only while both lines run. Each line is credited with
   half of the bus hours that they save.
-- Names are compared without regard to case, accents or extra spaces.
+- Names are compared without regard to case, accents or extra spaces. One that has nothing else,
+  such as a lone accent, is blank.
+- If the browser's own copy of a plan is refused, the page says so and opens the example. At the
+  next change, the refused text is put aside in the browser's storage, under "plan.unread".
 - "No extra bus" means that the fleet doesn't grow. More trips still cost fuel, and each improvement
   is priced by itself. One that uses parked buses goes to the next gap that divides the hour, if that
   fits, and not to the shortest that there could be.
