@@ -73,6 +73,8 @@ pub fn Budget.new(schedule: Schedule, assumed: Assumptions) -> Budget {
   // Without these steps, the claims on hours take a long search.
   prove every span in schedule.spans { span.buses() == span.circuits.sum(circuit => circuit.buses) }
   prove bus_minutes == minutes_out(schedule, assumed)
+  prove every span in schedule.spans { span.buses() >= 0 and yearly_minutes(span, assumed) >= 0 }
+  prove bus_minutes >= 0
 
   road_hours = bus_minutes.ceil_div(60)
   extra_hours = part_of(road_hours, assumed.extra_time)
