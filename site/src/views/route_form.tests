@@ -69,3 +69,16 @@ test "a route that another tab has removed can't be saved" {
   tab.click("Save route")
   expect tab.is_visible("This was changed in another tab. Cancel, and start again.")
 }
+
+test "an open form doesn't undo what another tab has done to its route" {
+  tab = open_with(small_town())
+  tab.click("Change route S")
+  other = open_tab("/")
+  other.click("Change route S")
+  other.type("Kilometers, there and back", "33")
+  other.click("Save route")
+  tab.type("Number or short name", "S2")
+  tab.click("Save route")
+  expect other.texts(css(".about small")) == ["12.5 km there and back", "33.0 km there and back"]
+  expect tab.is_visible("This was changed in another tab. Cancel, and start again.")
+}
