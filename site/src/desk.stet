@@ -91,7 +91,7 @@ pub fn remove_line(run: Run) { change(plan => plan.remove_line(run.route.name, r
 
 pub fn put_route(route: Route, replaced: Route?) {
   change(plan => match replaced {
-    some(earlier) => plan.change_route(earlier.name, route)
+    some(earlier) => plan.change_route(earlier, route)
     none => plan.add_route(route)
   })
 }

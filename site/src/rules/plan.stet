@@ -56,17 +56,27 @@ pub fn Plan.add_route(edit self, route: Route) {
   @services.push(Service { route, timetable: Timetable() })
 }
 
-pub fn Plan.change_route(edit self, name: Str, route: Route) {
+// `replaced` is the route as the planner saw it.
+pub fn Plan.change_route(edit self, replaced: Route, route: Route) {
+  // Nothing is overwritten that the planner hasn't seen.
   claim if succeeds {
     @services.map(it => it.route)
-      == (old @services).map(it => if it.route.name == name { route } else { it.route })
+      == (old @services).map(it => if it.route == replaced { route } else { it.route })
+  } else {
+    identical(self, old self)
   }
 
+  spec is_as_seen = any it in old @services { it.route == replaced }
+  spec is_taken = any it in old @services {
+    it.route != replaced and name_key(it.route.name) == name_key(route.name)
+  }
+
+  claim succeeds == (is_as_seen and not route.has_a_blank() and not is_taken)
   claim @services.map(it => it.timetable) == (old @services).map(it => it.timetable)
   claim if is_well_named(old @services) { is_well_named(@services) }
 
   if route.has_a_blank() { fail Refusal.blank }
-  position = @position_of(name)
+  position = @position_of(replaced.name)
   for at, other in @services {
     if at != position and are_alike(other.route.name, route.name) { fail Refusal.name_taken }
   }

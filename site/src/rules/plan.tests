@@ -33,9 +33,10 @@ test "what has gone can't be changed" {
 
 test "a route keeps its lines when it's renamed, but can't take another's name" {
   var plan = two_routes()
+  first = two_routes().services[0].route
   expect plan.add_route(a_route("b", "Este", "Oeste")) fails Refusal.name_taken
-  expect plan.change_route("A", a_route("b", "Este", "Oeste")) fails Refusal.name_taken
-  plan.change_route("A", a_route("a", "Este", "Oeste"))
+  expect plan.change_route(first, a_route("b", "Este", "Oeste")) fails Refusal.name_taken
+  plan.change_route(first, a_route("a", "Este", "Oeste"))
   expect plan.services[0].route.name == "a" and plan.services[0].timetable.lines == [morning]
 }
 
