@@ -76,7 +76,7 @@ pub fn Plan.change_route(edit self, replaced: Route, route: Route) {
   claim if is_well_named(old @services) { is_well_named(@services) }
 
   if route.has_a_blank() { fail Refusal.blank }
-  position = @position_of(replaced.name)
+  position = @services.find_where(service => service.route == replaced) else fail Refusal.gone
   for at, other in @services {
     if at != position and are_alike(other.route.name, route.name) { fail Refusal.name_taken }
   }
