@@ -1,4 +1,4 @@
-import test_tabs { css }
+import test_tabs { BrowserTab, css, open_tab }
 import ./page { open_with }
 import ./rules/helpers { small_town }
 
@@ -11,4 +11,34 @@ test "a toast doesn't take back the second of two changes that cancel out" {
   tab.click("Lengthen the gap of N, 09:00–16:00")
   tab.click("Undo that")
   expect tab.texts(css(".stepper strong")) == ["20 min", "10 min"]
+}
+
+fn saved_plan(tab: BrowserTab) -> Plan? { read_plan(try tab.stored(:local, "plan")) }
+
+type Step = shorten | lengthen | undo | redo
+
+fn take_step(tab: BrowserTab, step: Step) {
+  match step {
+    :shorten => tab.click("Shorten the gap of N, 09:00–16:00")
+    :lengthen => tab.click("Lengthen the gap of N, 09:00–16:00")
+    :undo => tab.press("ctrl+z")
+    :redo => tab.press("ctrl+shift+z")
+  }
+}
+
+test "whatever either tab does next, a toast takes back its own change, or says that it can't" {
+  set_time_limit(180s)
+  tab = open_with(small_town())
+  tab.click("Remove route S")
+  announced = saved_plan(tab)
+  working = if each(true, false) { tab } else { open_tab("/") }
+  for step in [each(Step.shorten, :undo), each(Step.all)] { take_step(working, step) }
+
+  latest = saved_plan(tab)
+  tab.click("Undo that")
+  if tab.has_text(css("body"), "has changed since") {
+    expect saved_plan(tab) == latest
+  } else {
+    expect latest == announced and saved_plan(tab) == small_town()
+  }
 }
