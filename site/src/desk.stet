@@ -19,6 +19,9 @@ live store =
 var history = History<Plan>.new(max_steps: 200)
 var budget_before: Budget? = none
 
+// Counts the history's moves, since an equal plan may have another step behind it.
+var moves = 0
+
 pub live plan = @store.value
 pub live title: Text = if @plan.title == "" { "Bus service" } else { @plan.title }
 pub live is_unreadable = @store.is_unreadable
@@ -47,6 +50,7 @@ fn change<E>(make_change: pure fn(edit Plan) fails E) fails E {
   if before == @plan { return }
   @budget_before = Budget.of_plan(before)
   @history.record(before)
+  @moves += 1
 }
 
 pub fn undo() {
@@ -62,11 +66,13 @@ pub fn redo() {
 fn return_to(plan: Plan) {
   @budget_before = @budget
   @store.set(plan)
+  @moves += 1
 }
 
 // Once another tab has changed the plan, Undo here would erase its work.
 fn forget_history() {
   @history.clear()
+  @moves += 1
   @budget_before = none
 }
 
@@ -107,9 +113,9 @@ pub fn adopt(proposal: Proposal, name: Str) {
 pub action announce(news: Text) {
   restart if running
 
-  announced = copy @plan
+  announced = @moves
   if not await toasts.show_with_button(news, "Undo that") { return }
-  if @plan == announced {
+  if @moves == announced {
     undo()
   } else {
     toasts.show("The plan has changed since then. Undo, at the top, goes back a step at a time.")

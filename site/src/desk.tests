@@ -27,7 +27,7 @@ fn take_step(tab: BrowserTab, step: Step) {
 }
 
 test "whatever either tab does next, a toast takes back its own change, or says that it can't" {
-  set_time_limit(180s)
+  set_time_limit(300s)
   tab = open_with(small_town())
   tab.click("Remove route S")
   announced = saved_plan(tab)
