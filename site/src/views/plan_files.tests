@@ -65,3 +65,11 @@ test "if the browser kept such a plan, it isn't priced, and its text is put asid
   tab.click("Remove route R5")
   expect tab.stored(:local, "plan.unread") == edited
 }
+
+test "a plan that the browser kept, and that's now refused, can be downloaded" {
+  tab = open_blank_tab()
+  tab.store(:local, "plan", edited_by_hand[0])
+  tab.visit("/")
+  tab.click("Download it")
+  expect tab.downloads()[0].body.utf8_lossy() == edited_by_hand[0]
+}
