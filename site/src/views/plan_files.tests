@@ -73,3 +73,21 @@ test "a plan that the browser kept, and that's now refused, can be downloaded" {
   tab.click("Download it")
   expect tab.downloads()[0].body.utf8_lossy() == edited_by_hand[0]
 }
+
+test "whatever couldn't be read is on offer, through changes and reloads, until it's discarded" {
+  set_time_limit(120s)
+  good = json.encode(small_town())
+  kept = each(edited_by_hand[1], good.first_bytes(300), good.replace("weekday", "sábado"))
+  tab = open_blank_tab()
+  tab.store(:local, "plan", kept)
+  tab.visit("/")
+  for step in ["Remove route R5", "Download it"] { tab.click(step) }
+  tab.reload()
+  for step in ["Discard it", "Cancel", "Download it"] { tab.click(step) }
+  expect tab.downloads().map(file => file.body.utf8_lossy()) == [kept, kept]
+
+  for step in ["Discard it", "Discard"] { tab.click(step) }
+  expect not tab.is_visible("Download it")
+  tab.reload()
+  expect not tab.is_visible("Download it") and tab.count(css(".route")) == 4
+}
