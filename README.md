@@ -78,8 +78,8 @@ The rest is only tested.
   half of the bus hours that they save.
 - Names are compared without regard to case, accents or extra spaces. One that has nothing else,
   such as a lone accent, is blank.
-- If the browser's own copy of a plan is refused, the page says so and opens the example. At the
-  next change, the refused text is put aside in the browser's storage, under "plan.unread".
+- If the browser's own copy of a plan is refused, the page says so and opens the example. It offers
+  the latest refused text as a download, until that's discarded.
 - "No extra bus" means that the fleet doesn't grow. More trips still cost fuel, and each improvement
   is priced by itself. One that uses parked buses goes to the next gap that divides the hour, if that
   fits, and not to the shortest that there could be.

@@ -11,6 +11,7 @@ import ./views/assumptions_form { AssumptionsForm }
 import ./views/budget_sheet { BudgetSheet }
 import ./views/editor { Editor }
 import ./views/no_extra_bus { NoExtraBus }
+import ./views/plan_files { UnreadPlan }
 import ./views/service { Service }
 import ./views/toolbar { Toolbar }
 import ./views/totals { Totals }
@@ -43,11 +44,7 @@ view Page() {
     on.keydown={if @listener.press(event, @commands) is some(shortcut) { follow(shortcut) }}
   >
     <Toolbar/>
-    if desk.is_unreadable {
-      <p class="alert warning" role="alert">
-        "The plan that this browser kept couldn’t be read, so this is the example."
-      </p>
-    }
+    <UnreadPlan/>
     <Totals/>
     <Screens/>
     <Editor/>

@@ -16,6 +16,13 @@ import ./rules/schedule { Schedule }
 live store =
   storage.slot("plan", example_plan(), from_text: read_plan, on.outside_change: forget_history())
 
+// At its next save, the slot above moves any text that it couldn't read to this key.
+live put_aside = storage.slot("plan.unread", "", from_text: read_as_is, to_text: write_as_is)
+
+fn read_as_is(text: Str) -> Text? { text }
+
+fn write_as_is(text: Text) -> Text { text }
+
 var history = History<Plan>.new(max_steps: 200)
 var budget_before: Budget? = none
 
@@ -25,6 +32,7 @@ var moves = 0
 pub live plan = @store.value
 pub live title: Text = if @plan.title == "" { "Bus service" } else { @plan.title }
 pub live is_unreadable = @store.is_unreadable
+pub live has_put_aside = @put_aside.value != ""
 pub live schedule = Schedule(runs_of(@plan))
 pub live budget = Budget(@schedule, @plan.assumptions)
 pub live shares = shares_of(@schedule, @budget, @plan.assumptions)
@@ -38,6 +46,12 @@ pub live can_redo = @history.can_redo()
 pub fn budget_with(proposal: Proposal) -> Budget {
   proposal.budget(@schedule.runs, @plan.assumptions)
 }
+
+pub fn unread_text() -> Text? {
+  if @is_unreadable { Storage.get(:local, "plan") } else { @put_aside.found }
+}
+
+pub fn discard_put_aside() { @put_aside.set("") }
 
 // Makes a change as one step that can be undone.
 fn change<E>(make_change: pure fn(edit Plan) fails E) fails E {

@@ -29,6 +29,37 @@ pub view PlanButtons() {
   </button>
 }
 
+// A plan that can't be read is still someone's work, and a text editor can often mend it.
+pub view UnreadPlan() {
+  fn download_it() {
+    text = desk.unread_text() else return
+    Files.download(File([text], "Unread plan.json"))
+  }
+
+  if not desk.is_unreadable and not desk.has_put_aside { return }
+  <div class="alert warning screen-only" role="alert">
+    <div class="row">
+      if desk.is_unreadable {
+        <p>"The plan that this browser kept couldn’t be read, so this is the example."</p>
+      } else {
+        <p>"This browser still has an earlier plan that couldn’t be read."</p>
+      }
+      <button class="small" on.click={download_it()}>"Download it"</button>
+      if not desk.is_unreadable {
+        <button class="small" on.click={discard_unread()}>"Discard it"</button>
+      }
+    </div>
+  </div>
+}
+
+action discard_unread() {
+  skip if running
+
+  if await dialog.confirm("Discard the earlier plan?", accept: "Discard", is_destructive: true) {
+    desk.discard_put_aside()
+  }
+}
+
 pub fn download(contents: Text, extension: Str) {
   Files.download(File([contents], "{desk.title}.{extension}"))
 }
