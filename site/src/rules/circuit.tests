@@ -31,6 +31,15 @@ test "terminals whose names are only similar aren't a shared one" {
   expect buses([a_run("A", "Sector 2", "Norte", 40, 10), a_run("B", other, "Sur", 40, 10)]) == 10
 }
 
+test "Cañada and Canadá aren't one terminal" {
+  expect buses([a_run("A", "Cañada", "Norte", 40, 10), a_run("B", "Canadá", "Sur", 40, 10)]) == 10
+}
+
+test "a terminal that was pasted with an invisible mark is still the same one" {
+  pasted = "Centro\u{200b}"
+  expect buses([a_run("A", "Centro", "Norte", 40, 10), a_run("B", pasted, "Sur", 40, 10)]) == 9
+}
+
 test "a pair in the middle of a chain doesn't block the two at its ends" {
   chain = [
     a_run("B", "2", "3", 40, 10),
