@@ -76,8 +76,8 @@ The rest is only tested.
 - Spares, other paid time, empty running and administration are rounded up.
 - Only two routes share buses at a time, and only while both lines run. Each line is credited with
   half of the bus hours that they save.
-- Names are compared without regard to case, accents or extra spaces. One that has nothing else,
-  such as a lone accent, is blank.
+- Names are compared without regard to case, accents, extra spaces or invisible marks. One that has
+  nothing else, such as a lone accent, is blank. Ñ is a letter of its own, so Peña isn't Pena.
 - If the browser's own copy of a plan is refused, the page says so and opens the example. It offers
   the latest refused text as a download, until that's discarded.
 - "No extra bus" means that the fleet doesn't grow. More trips still cost fuel, and each improvement

@@ -23,8 +23,11 @@ pub fn Route.has_a_blank(self) -> Bool {
 }
 
 // Planners who type "Zócalo" and "zocalo " mean the same place, so names are compared by this.
+// But ñ is a letter of its own, and "Cañada" isn't "Canadá".
 pub fn name_key(name: Str) -> Text {
-  unicode.trim(text_search.fold(name)).words().list().join(" ")
+  visible = unicode.split_where(name, unicode.is_default_ignorable).join("")
+  parts = unicode.nfc(visible).replace("Ñ", "ñ").split_text("ñ").list().map(text_search.fold)
+  unicode.trim(parts.join("ñ")).words().list().join(" ")
 }
 
 // `other` is the line that's in the way.

@@ -1,4 +1,5 @@
 // The dialog that adds or changes a route.
+import text_search
 import unicode
 import widgets/combobox { Combobox }
 import widgets/dialog
@@ -62,8 +63,9 @@ pub view RouteForm(replaced: Route?, on.add: Route, on.close) {
 }
 
 view TerminalField(label: Str, edit text: Text) {
+  // The search takes n for ñ, so someone who types "pena" is offered the Peña that's there.
   live known =
-    desk.plan.terminals().filter(terminal => name_key(terminal).contains(name_key(@text)))
+    desk.plan.terminals().filter(it => text_search.contains(name_key(it), name_key(@text)))
 
   <label>
     {label}

@@ -1,6 +1,6 @@
 import test_tabs { BrowserTab, css, open_tab, role }
 import ../page { open_with, small_town_totals, totals }
-import ../rules/helpers { small_town }
+import ../rules/helpers { a_plan, a_route, small_town }
 import ../rules/plan { Plan }
 
 with test_tabs
@@ -52,6 +52,13 @@ test "moving a terminal parts a pair, and picking the shared one joins it again"
   tab.click(role(:option, "Centro"))
   tab.click("Save route")
   expect totals(tab) == small_town_totals
+}
+
+test "a terminal with an ñ is offered to someone who types an n" {
+  tab = open_with(a_plan([(a_route("A", "La Peña", "Sur"), [])]))
+  tab.click("Add a route")
+  tab.type("One terminal", each("pena", "PEÑ"))
+  expect tab.texts(role(:option)) == ["La Peña"]
 }
 
 test "a route is removed with its lines of every day" {
