@@ -42,3 +42,10 @@ test "whatever either tab does next, a toast takes back its own change, or says 
     expect latest == announced and saved_plan(tab) == small_town()
   }
 }
+
+test "a title that's typed just before a reload is kept" {
+  tab = open_with(small_town())
+  tab.type("Title of the plan", "Plan 2027")
+  tab.reload()
+  expect tab.value("Title of the plan") == "Plan 2027"
+}
