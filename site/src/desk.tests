@@ -49,3 +49,18 @@ test "a title that's typed just before a reload is kept" {
   tab.reload()
   expect tab.value("Title of the plan") == "Plan 2027"
 }
+
+test "each field that has no Save button keeps what's typed when its tab is closed" {
+  set_time_limit(300s)
+  var tab = open_with(small_town())
+  tab.click("Budget")
+  labels = tab.texts(css("aside label > span:first-child")) + ["Title of the plan"]
+  expect labels.size == tab.count(css("input:not([type=file])"))
+  for label in labels {
+    tab.type(label, "37")
+    tab.close()
+    tab = open_tab("/")
+    tab.click("Budget")
+    expect tab.value(label).to_float() == 37.0
+  }
+}
