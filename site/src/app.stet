@@ -1,4 +1,5 @@
 // Price a Bus Service: routes and frequencies go in, and buses, hours and pesos come out.
+import browser
 import site
 import widgets/dialog
 import widgets/shortcuts { Command }
@@ -35,6 +36,14 @@ live commands = [
   Command { id: Shortcut.undo, label: "Undo", keys: "mod+z" },
   Command { id: Shortcut.redo, label: "Redo", keys: "mod+shift+z" },
 ]
+
+// A title or a price is saved when its field loses the focus, which it doesn't as a page closes.
+task leave_the_field_with_the_page {
+  loop {
+    await Window.wait_for(["beforeunload", "pagehide"])
+    if document.active_element?.as<HTMLInputElement>() is some(field) { field.blur() }
+  }
+}
 
 view Page() {
   var listener = shortcuts.Listener()
