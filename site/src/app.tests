@@ -1,4 +1,4 @@
-import test_tabs { css, open_tab }
+import test_tabs { css, open_tab, wait }
 import ./page { open_with, small_town_totals, totals }
 import ./rules/helpers { a_line, a_plan, a_route, big_city, small_town }
 
@@ -54,4 +54,12 @@ test "no screen breaks under random use" {
   tab = open_with(small_town())
   tab.click(Screen.all[each(0..4)].label)
   tab.run_random_steps(60)
+}
+
+test "the keyboard can find out what the small figures beside the totals are" {
+  tab = open_with(small_town())
+  tab.press_in("Lengthen the gap of S, 06:00–09:00", "enter")
+  tab.press_in("Save a copy", "tab")
+  wait(1s)
+  expect tab.is_visible("From your latest change")
 }
