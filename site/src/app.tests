@@ -63,3 +63,13 @@ test "the keyboard can find out what the small figures beside the totals are" {
   wait(1s)
   expect tab.is_visible("From your latest change")
 }
+
+test "on every screen, whatever has a tooltip can be reached with Tab" {
+  tab = open_tab("/")
+  tab.click("Shorten the gap of R1, 05:30–09:00")
+  for item in Screen.all {
+    tab.click(item.label)
+    expect tab.count(css("[data-tip], [title]"))
+      == tab.count(css(`[data-tip]:is(button, [tabindex="0"])`))
+  }
+}
