@@ -59,7 +59,9 @@ test "no screen breaks under random use" {
 test "the keyboard can find out what the small figures beside the totals are" {
   tab = open_with(small_town())
   tab.press_in("Lengthen the gap of S, 06:00–09:00", "enter")
-  tab.press_in("Save a copy", "tab")
+  tab.focus("Save a copy")
+  wait(1s)  // The page has to scroll back to the top first.
+  tab.press("tab")
   wait(1s)
   expect tab.is_visible("From your latest change")
 }

@@ -33,7 +33,7 @@ view Total(label: Str, figure: Int, change: Int, write: fn(Int) -> Text) {
     <dt>{label}</dt>
     <dd class="figure">{write(figure)}</dd>
     if change != 0 {
-      <dd class="change" class.less={change < 0} data-tip="From your latest change">
+      <dd class="change" class.less={change < 0} tabindex="0" data-tip="From your latest change">
         {signed(change, write)}
       </dd>
     }
