@@ -32,11 +32,9 @@ pub fn improvements_on(day: Day, schedule: Schedule, assumed: Assumptions) -> Li
   before = Budget(schedule, assumed)
   var improvements = List<Improvement>()
   for (proposal, source) in groups_on(day, schedule).flat_map(group => search(group, schedule)) {
-    // The search only looks at some spans, so the whole week has the last word.
     after = proposal.budget(schedule.runs, assumed)
-    if after.fleet <= before.fleet {
-      improvements.push(Improvement { proposal, source, change: after.minus(before) })
-    }
+    if after.fleet > before.fleet { panic("the search counts every bus that a proposal takes") }
+    improvements.push(Improvement { proposal, source, change: after.minus(before) })
   }
 
   improvements

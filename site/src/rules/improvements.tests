@@ -68,3 +68,25 @@ test "every line that could run more often with no extra bus is listed" (entries
     }
   }
 }
+
+test "the search finds a proposal's buses where the whole week does" (entries: [Entry; 12]) {
+  schedule = Schedule(runs_of(plan_from(entries)))
+  for group in groups_on(:weekday, schedule) {
+    for gap in [9, 10, 12, 18] {
+      proposal = Proposal(group, gap)
+      after = Schedule(proposal.applied_to(schedule.runs))
+      more =
+        List.filled_by(after.spans.size, at => after.spans[at].buses() - schedule.spans[at].buses())
+      expect source_for(proposal, schedule)
+        == if after.fleet() > schedule.fleet() {
+          Source.new_buses
+        } else if more.any(buses => buses > 0) {
+          :parked_buses
+        } else if more.any(buses => buses < 0) {
+          :new_pair
+        } else {
+          :same_buses
+        }
+    }
+  }
+}
