@@ -128,11 +128,15 @@ fn gaps_below(limit: Gap) -> List<Gap> { List.filled_by(limit - 1, index => Gap(
 
 fn source_for(proposal: Proposal, schedule: Schedule) -> Source {
   fleet = schedule.fleet()
-  runs = proposal.applied_to(schedule.runs)
+
+  // Lines pair only at the same gap, so those at any other gap keep the buses that they have.
+  gaps = proposal.runs.map(run => run.line.gap) + [proposal.gap]
+  affected = proposal.applied_to(schedule.runs.filter(run => gaps.has(run.line.gap)))
   var source = Source.same_buses
   for span in schedule.spans {
     if not proposal.runs.any(run => run.line.period.overlaps(span.period)) { continue }
-    buses = span_over(runs, span.period).buses()
+    kept = span.circuits.sum(it => if gaps.has(it.first.line.gap) { 0 } else { it.buses })
+    buses = kept + span_over(affected, span.period).buses()
     if buses > fleet { return :new_buses }
     if buses > span.buses() { source = :parked_buses }
     if buses < span.buses() and source is :same_buses { source = :new_pair }
