@@ -118,7 +118,11 @@ view Buses(share: Share) {
     <strong>"{share.run.buses_alone()}"</strong>
     for pairing in share.pairings key pairing.period.start {
       " "
-      <span class="badge success" tabindex="0" data-tip="Together, the two routes need one bus fewer.">
+      <span
+        class="badge success"
+        tabindex="0"
+        data-tip="Together, the two routes need one bus fewer."
+      >
         "saves 1 with {pairing.partner.name}"
         if pairing.period != share.run.line.period { ", {pairing.period.hours()}" }
       </span>
