@@ -47,8 +47,17 @@ spec fn is_well_named(services: [Service]) -> Bool {
 pub fn Plan.add_route(edit self, route: Route) {
   spec is_taken = any other in old @services { name_key(other.route.name) == name_key(route.name) }
   claim fails == (route.has_a_blank() or is_taken)
-  claim if succeeds { @services.last()?.route == route }
+  claim if succeeds {
+    @services.size == old @services.size + 1
+      and @services.last() is some(added)
+      and added.route == route
+      and added.timetable.lines.is_empty()
+  } else {
+    identical(self, old self)
+  }
+
   claim every service in old @services { @services.has(service) }
+  claim @title == old @title and @assumptions == old @assumptions
   claim if is_well_named(old @services) { is_well_named(@services) }
 
   if route.has_a_blank() { fail Refusal.blank }
@@ -73,6 +82,7 @@ pub fn Plan.change_route(edit self, replaced: Route, route: Route) {
 
   claim succeeds == (is_as_seen and not route.has_a_blank() and not is_taken)
   claim @services.map(it => it.timetable) == (old @services).map(it => it.timetable)
+  claim @title == old @title and @assumptions == old @assumptions
   claim if is_well_named(old @services) { is_well_named(@services) }
 
   if route.has_a_blank() { fail Refusal.blank }
@@ -86,6 +96,8 @@ pub fn Plan.change_route(edit self, replaced: Route, route: Route) {
 
 pub fn Plan.remove_route(edit self, name: Str) {
   claim every service in old @services { @services.has(service) == (service.route.name != name) }
+  claim every service in @services { (old @services).has(service) }
+  claim @title == old @title and @assumptions == old @assumptions
   claim if is_well_named(old @services) { is_well_named(@services) }
 
   _ = @services.remove(@position_of(name))
@@ -94,6 +106,7 @@ pub fn Plan.remove_route(edit self, name: Str) {
 // Adds lines to a route, in place of `replaced` if that's given. It adds all of them or none.
 pub fn Plan.put_lines(edit self, name: Str, lines: [Line], replaced: Line? = none) {
   claim if fails { identical(self, old self) }
+  claim @title == old @title and @assumptions == old @assumptions
 
   // No other line is lost, and none is made up.
   claim @services.size == old @services.size
