@@ -42,7 +42,7 @@ pub fn Budget.new(schedule: Schedule, assumed: Assumptions) -> Budget {
   claim result.fleet == schedule.fleet()
   claim result.spares == share_rounded_up(result.fleet, assumed.spares)
 
-  // A driver is paid for all the time that a bus is out, and each departure is a whole round trip.
+  // A driver is paid while a bus is counted, and each departure is a whole round trip.
   spec on_the_road = minutes_out(schedule, assumed).ceil_div(60)
   spec other_time = share_rounded_up(on_the_road, assumed.extra_time)
   spec in_service = tenths_driven(schedule, assumed).ceil_div(10)
@@ -62,7 +62,7 @@ pub fn Budget.new(schedule: Schedule, assumed: Assumptions) -> Budget {
     == share_rounded_up(result.charges.sum(charge => charge.amount()), assumed.overhead)
   claim result.total == result.charges.sum(charge => charge.amount()) + result.overhead
 
-  // Whatever is entered, the city isn't left short of what the service uses.
+  // Whatever is entered, the lines' periods and their trips' kilometers are paid for in full.
   claim result.paid_hours * 60 >= minutes_out(schedule, assumed)
   claim result.kilometers * 10 >= tenths_driven(schedule, assumed)
 

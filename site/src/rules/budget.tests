@@ -1,4 +1,4 @@
-import ./helpers { port_town, small_town }
+import ./helpers { a_line, a_plan, a_route, port_town, small_town }
 
 test "a small town's budget is the one worked out by hand" {
   budget = Budget.of_plan(small_town())
@@ -26,6 +26,12 @@ test "a holiday takes a day from the weekdays and gives it to the Sundays" {
   var plan = small_town()
   plan.assumptions.holidays += 1
   expect Budget.of_plan(plan).charges[0].quantity == 15_150 - 55 + 20
+}
+
+// Its two trips take 108 minutes. README.md has this among its open questions.
+test "a driver's pay stops with the period, even in the middle of a trip" {
+  plan = a_plan([(a_route("N", "Centro", "Norte"), [a_line("06:00-07:30", 54, 60)])])
+  expect Budget.of_plan(plan).charges[0].quantity == 90 * 254 / 60
 }
 
 test "an empty plan costs nothing" { expect Budget.of_plan(Plan("Empty")).total == 0 }

@@ -40,8 +40,8 @@ pub fn Schedule.fleet(self) -> Int {
   @busiest().buses()
 }
 
-// Nobody waits for a bus that wasn't counted. At any minute of any line, some circuit drives it,
-// with enough buses that one is back and rested for each departure.
+// At any minute of any line, some circuit drives it, with enough buses that one is back and rested
+// for each departure. This takes those buses to be back from any earlier period's trips.
 pub proof fn no_line_is_stranded(schedule: Schedule, run: Run, span: Span, minute: Int) {
   require schedule.runs.has(run) and run.line.period.start <= minute < run.line.period.end
   require schedule.spans.has(span) and span.period.has(run.line.period.day, minute)

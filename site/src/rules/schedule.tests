@@ -44,6 +44,13 @@ test "a line that ends before its first bus is back still gets a whole lap's bus
   expect short.departures() == 3 and Schedule(runs([short], [])).fleet() == 10
 }
 
+// At 09:40, six of N's buses are still busy, and nine of S's.
+// README.md has this among its open questions.
+test "a bus is counted as free when its period ends, even in the middle of a trip" {
+  handover = runs([a_line("06:00-09:00", 120, 15)], [a_line("09:00-12:00", 40, 5)])
+  expect Schedule(handover).fleet() == 9
+}
+
 test "a plan with no lines needs no buses" { expect Schedule([]).fleet() == 0 }
 
 test "a day's spans follow one another, with no minute twice" (entries: [Entry; 12], day: Day) {
