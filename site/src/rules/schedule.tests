@@ -45,10 +45,9 @@ test "a line that ends before its first bus is back still gets a whole lap's bus
 }
 
 // At 09:40, six of N's buses are still busy, and nine of S's.
-// README.md has this among its open questions.
-test "a bus is counted as free when its period ends, even in the middle of a trip" {
+test "a bus isn't free for another route until it's back and rested" {
   handover = runs([a_line("06:00-09:00", 120, 15)], [a_line("09:00-12:00", 40, 5)])
-  expect Schedule(handover).fleet() == 9
+  expect Schedule(handover).fleet() == 15
 }
 
 test "a plan with no lines needs no buses" { expect Schedule([]).fleet() == 0 }
