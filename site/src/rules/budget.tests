@@ -28,10 +28,10 @@ test "a holiday takes a day from the weekdays and gives it to the Sundays" {
   expect Budget.of_plan(plan).charges[0].quantity == 15_150 - 55 + 20
 }
 
-// Its two trips take 108 minutes. README.md has this among its open questions.
-test "a driver's pay stops with the period, even in the middle of a trip" {
+// Each of its two trips takes an hour, with its rest.
+test "a driver is paid to finish a trip and its rest after the period ends" {
   plan = a_plan([(a_route("N", "Centro", "Norte"), [a_line("06:00-07:30", 54, 60)])])
-  expect Budget.of_plan(plan).charges[0].quantity == 90 * 254 / 60
+  expect Budget.of_plan(plan).charges[0].quantity == 120 * 254 / 60
 }
 
 test "an empty plan costs nothing" { expect Budget.of_plan(Plan("Empty")).total == 0 }
