@@ -38,10 +38,8 @@ test "a pair lasts only while both of its lines run" {
   expect spans_of(staggered, :weekday).map(span => span.buses()) == [0, 5, 9, 5, 0]
 }
 
-// Three buses would do. README.md has this among its open questions.
-test "a line that ends before its first bus is back still gets a whole lap's buses" {
-  short = a_line("06:30-07:00", 90, 10)
-  expect short.departures() == 3 and Schedule(runs([short], [])).fleet() == 10
+test "a line that ends before its first bus is back gets one bus for each departure" {
+  expect Schedule(runs([a_line("06:30-07:00", 90, 10)], [])).fleet() == 3
 }
 
 // At 09:40, six of N's buses are still busy, and nine of S's.
