@@ -103,6 +103,36 @@ pub fn plan_from(entries: [Entry]) -> Plan {
   plan
 }
 
+pub type ShortWhile = Int where 1 <= it <= 150
+
+// A short line to generate, for what happens where lines begin and end.
+pub data Piece {
+  route: OneOfFour,
+  day: OneOfFour,
+  start: OneOfFour,
+  minutes: ShortWhile,
+  gap: OneOfFour,
+  round_trip: ShortTrip,
+}
+
+// Each line follows its route's last, at once or after a break, or comes at the end of the day.
+// The first ones start at 04:00, when the night's buses are still out.
+pub fn plan_in_pieces(pieces: [Piece]) -> Plan {
+  var plan = plan_from([]), reached = Map<(Int, Day), Int>()
+  for piece in pieces {
+    day = [Day.weekday, :weekday, :saturday, :sunday][piece.day]
+    after = reached.get((piece.route, day)) else 0
+    start = [after, after, after + 7, max(after, 1340)][piece.start]
+    if start >= 1440 { continue }
+    period = Period { day, start, end: min(start + piece.minutes, 1440) }
+    line = Line { period, round_trip: piece.round_trip, gap: [20, 20, 24, 60][piece.gap] }
+    plan.put_lines("{piece.route}", [line])
+    reached[(piece.route, day)] = period.end
+  }
+
+  plan
+}
+
 // Forty routes from five hubs, with six lines each, whose periods and gaps seldom line up.
 pub fn big_city() -> Plan {
   a_plan(List.filled_by(40, number => {
