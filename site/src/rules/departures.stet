@@ -1,0 +1,102 @@
+// When a line's buses leave.
+import ./line { Gap, Line }
+import ./run { Run }
+
+// A bus is busy from the minute that it leaves until it's back and has rested.
+pub data Trip { leaves: Int, rested: Int } where leaves < rested
+
+pub fn Trip.is_busy(self, minute: Int) -> Bool { @leaves <= minute < @rested }
+
+data Departure { minute: Int, gap: Gap }
+
+// `latest` is the route's last departure before the period ends. It's an earlier line's if this one
+// is too short to send a bus.
+pub type Departures {
+  pub readonly run: Run,
+  pub readonly first: Int,
+  pub readonly count: Int,
+  latest: Departure,
+}
+  // The line keeps its frequency from the start of its period to the end, and no further.
+  claim @run.line.period.start <= @first < @run.line.period.start + @run.line.gap
+  claim @count >= 0
+  claim @first + (@count - 1) * @run.line.gap < @run.line.period.end
+  claim @first + @count * @run.line.gap >= @run.line.period.end
+  claim @latest.minute < @run.line.period.end
+
+// `previous` is the route's line before this one, on the same day.
+pub fn Departures.new(run: Run, previous: read Departures?) -> Departures {
+  claim result.run == run
+  claim result.first == first_due(run.line, previous)
+  claim if result.count > 0 {
+    result.latest.minute == result.first + (result.count - 1) * run.line.gap
+      and result.latest.gap == run.line.gap
+  } else {
+    previous?.latest == result.latest
+  }
+
+  (period, gap) = (run.line.period, run.line.gap)
+  var first: Int = period.start
+  if previous is some(earlier) and earlier.run.line.period.end == period.start {
+    first = max(first, earlier.latest.minute + min(gap, earlier.latest.gap))
+    if first >= period.end {
+      return Departures { run, first, count: 0, latest: earlier.latest }
+    }
+  }
+
+  count = (period.end - first).ceil_div(gap)
+  Departures { run, first, count, latest: Departure { minute: first + (count - 1) * gap, gap } }
+}
+
+// With no break, the first bus leaves as soon as either gap has passed.
+spec fn first_due(line: Line, previous: read Departures?) -> Int {
+  earlier = previous else return line.period.start
+  if earlier.run.line.period.end != line.period.start { return line.period.start }
+  left = earlier.latest.minute
+  max(line.period.start, min(left + line.gap, left + earlier.latest.gap))
+}
+
+pub fn Departures.trips(self) -> List<Trip> {
+  claim result.size == @count
+  claim every at, trip in result {
+    trip.leaves == @first + at * @run.line.gap
+      and trip.rested
+        == trip.leaves + @run.line.round_trip + @run.rest_rule.after(@run.line.round_trip)
+  }
+
+  cycle = @run.cycle()
+  List.filled_by(@count, at => {
+    leaves = @first + at * @run.line.gap
+    Trip { leaves, rested: leaves + cycle }
+  })
+}
+
+// The minute by which both its period and its last rest are over.
+pub fn Departures.finish(self) -> Int {
+  end = @run.line.period.end
+  if @count == 0 {
+    end
+  } else {
+    max(end, @first + (@count - 1) * @run.line.gap + @run.cycle())
+  }
+}
+
+// Takes one route's lines on one kind of day, and puts them in order of time.
+pub fn departures_of(runs: [Run]) -> List<Departures> {
+  claim is_permutation(result.map(line => line.run), runs)
+  claim follow_one_another(result)
+
+  var lines = List<Departures>()
+  for run in runs.sorted_by(it => it.line.period.start) {
+    lines.push(Departures(run, lines.last()))
+  }
+
+  lines
+}
+
+pub spec fn follow_one_another(lines: [Departures]) -> Bool {
+  every at, line in lines {
+    line == Departures(line.run, lines.get(at - 1))
+      and (at == 0 or lines[at - 1].run.line.period.start <= line.run.line.period.start)
+  }
+}
