@@ -81,6 +81,14 @@ pub fn Departures.finish(self) -> Int {
   }
 }
 
+pub fn Departures.is_in_period(self, minute: Int) -> Bool {
+  @run.line.period.start <= minute < @run.line.period.end
+}
+
+pub fn Departures.is_under_way(self, minute: Int) -> Bool {
+  @run.line.period.start <= minute < @finish()
+}
+
 // Takes one route's lines on one kind of day, and puts them in order of time.
 pub fn departures_of(runs: [Run]) -> List<Departures> {
   claim is_permutation(result.map(line => line.run), runs)

@@ -3,8 +3,11 @@ import time { TimeOfDay }
 
 pub const minutes_a_day = 1440
 
+// A trip and its rest take a day at most, so every bus is free by the end of the next one.
+pub const minutes_counted = 2 * minutes_a_day
+
 // A service day runs from 04:00 to 04:00, so that the last buses of a Saturday night count as
-// Saturday's, and two kinds of day never share a moment.
+// Saturday's.
 const day_begins_at = 4 * 60
 
 pub table Day | label: Str  | phrase: Str {
@@ -44,6 +47,15 @@ pub fn Period.overlaps(self, other: Period) -> Bool {
 
 pub fn Period.hours(self) -> Text { "{clock(@start)}–{clock(@end)}" }
 
+// Unlike a period, a stretch can go on past the end of its day.
+pub data Stretch { start: Int, end: Int } where 0 <= start < end <= minutes_counted
+
+pub fn Stretch.has(self, minute: Int) -> Bool { @start <= minute < @end }
+
+pub fn Stretch.overlaps(self, other: Stretch) -> Bool { @start < other.end and other.start < @end }
+
+pub fn Stretch.hours(self) -> Text { "{clock(@start)}–{clock(@end)}" }
+
 pub fn minute_of(time_of_day: TimeOfDay) -> Minute {
   spec hour = if time_of_day.hour < 4 { time_of_day.hour + 24 } else { time_of_day.hour }
   claim result == (hour - 4) * 60 + time_of_day.minute
@@ -51,11 +63,11 @@ pub fn minute_of(time_of_day: TimeOfDay) -> Minute {
   (time_of_day.hour * 60 + time_of_day.minute - day_begins_at).floor_mod(minutes_a_day)
 }
 
-pub fn time_of(minute: Minute) -> TimeOfDay {
+pub fn time_of(minute: Size) -> TimeOfDay {
   TimeOfDay.from_ms_since_midnight((minute + day_begins_at) % minutes_a_day * 60_000)
 }
 
-pub fn clock(minute: Minute) -> Text {
+pub fn clock(minute: Size) -> Text {
   "{time_of(minute).hour.zero_pad(2)}:{time_of(minute).minute.zero_pad(2)}"
 }
 
