@@ -71,6 +71,8 @@ pub fn Departures.trips(self) -> List<Trip> {
   })
 }
 
+pub fn Departures.tenths_of_km(self) -> Int { @count * @run.route.distance.units }
+
 // The minute by which both its period and its last rest are over.
 pub fn Departures.finish(self) -> Int {
   end = @run.line.period.end

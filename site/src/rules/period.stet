@@ -54,6 +54,8 @@ pub fn Stretch.has(self, minute: Int) -> Bool { @start <= minute < @end }
 
 pub fn Stretch.overlaps(self, other: Stretch) -> Bool { @start < other.end and other.start < @end }
 
+pub fn Stretch.covers(self, other: Stretch) -> Bool { @start <= other.start and other.end <= @end }
+
 pub fn Stretch.hours(self) -> Text { "{clock(@start)}–{clock(@end)}" }
 
 pub fn minute_of(time_of_day: TimeOfDay) -> Minute {

@@ -1,0 +1,89 @@
+// Two routes that share their buses for a while, and need one fewer.
+import ./line { buses_for }
+import ./matching { matches_among }
+import ./period { Stretch }
+import ./roster { Window }
+import ./run { Run, share_a_terminal }
+
+pub type Pair { pub readonly first: Run, pub readonly second: Run, pub readonly stretch: Stretch }
+  claim save_a_bus(@first, @second)
+
+// Lines are paired only when they share a terminal and a frequency, and one bus fewer is just
+// enough to keep that frequency, with a full rest after each round trip.
+spec fn save_a_bus(first: Run, second: Run) -> Bool {
+  (buses, gap) = (first.buses_alone() + second.buses_alone() - 1, first.line.gap)
+  share_a_terminal(first.route, second.route)
+    and second.line.gap == gap
+    and (buses - 1) * gap < trip_and_rest(first) + trip_and_rest(second) <= buses * gap
+}
+
+spec fn trip_and_rest(run: Run) -> Int {
+  run.line.round_trip + run.rest_rule.after(run.line.round_trip)
+}
+
+// Each line by itself is rounded up to whole buses. A pair is rounded up only once.
+pub fn can_pair(first: Run, second: Run) -> Bool {
+  claim result == save_a_bus(first, second)
+
+  if first.line.gap != second.line.gap or first.shared_terminal(second) is none { return false }
+  together = buses_for(first.cycle() + second.cycle(), first.line.gap)
+  together < first.buses_alone() + second.buses_alone()
+}
+
+pub fn Pair.has_route(self, name: Str) -> Bool {
+  @first.route.name == name or @second.route.name == name
+}
+
+// Makes as many pairs as there can be, at each minute. Taking the first that fits can block two
+// others, so this asks for a maximum matching, and then checks each match that it gets.
+pub fn pairs_among(windows: [Frozen<Window>]) -> List<Pair> {
+  var pairs = List<Pair>(), paired_until = Map<Text, Int>()
+  for found in matches_among(windows.map(window => window.stretch), links_among(windows)) {
+    pair = pair_in(windows[found.one].value, windows[found.other].value, found.stretch)
+      else panic("a match is between linked windows, while both are open")
+    for name in [pair.first.route.name, pair.second.route.name] {
+      if pair.stretch.start < (paired_until.get(name) else 0) {
+        panic("a route has one window at a time")
+      }
+
+      paired_until[name] = pair.stretch.end
+    }
+
+    pairs.push(pair)
+  }
+
+  pairs
+}
+
+fn pair_in(one: Window, other: Window, stretch: Stretch) -> Pair? {
+  if not one.stretch.covers(stretch) or not other.stretch.covers(stretch) { return none }
+  for first in one.runs {
+    for second in other.runs {
+      if can_pair(first, second) { return Pair { first, second, stretch } }
+    }
+  }
+
+  none
+}
+
+// For each window, the others that it could pair with at some minute.
+pub fn links_among(windows: [Frozen<Window>]) -> List<List<Size>> {
+  var links = List.filled(windows.size, List<Size>())
+  var by_gap = Map<Int, List<(Size, Size)>>()
+  for at, window in windows {
+    for position, run in window.runs {
+      edit earlier = by_gap.get_or_insert(run.line.gap, [])
+      for (other, its_position) in earlier {
+        if window.stretch.overlaps(windows[other].stretch)
+            and can_pair(windows[other].runs[its_position], run) {
+          links[at].push(other)
+          links[other].push(at)
+        }
+      }
+
+      earlier.push((at, position))
+    }
+  }
+
+  links
+}

@@ -1,0 +1,46 @@
+// The buses that one kind of day sends out, until the last of them has rested.
+import ./pair { Pair, pairs_among }
+import ./period { minutes_counted }
+import ./roster { Roster }
+import ./run { Run }
+
+// `buses` has a count for each minute, and `unpaired` what that would be with no pairs.
+pub type Workday {
+  pub readonly runs: List<Run>,
+  pub readonly rosters: List<Frozen<Roster>>,
+  pub readonly pairs: List<Pair>,
+  pub readonly unpaired: List<i32>,
+  pub readonly buses: List<i32>,
+}
+
+// Takes every route's lines on one kind of day.
+pub fn Workday.new(runs: [Run]) -> Workday {
+  add_up(runs, by_route(runs).map(group => Frozen.of(Roster(group))))
+}
+
+fn by_route(runs: [Run]) -> List<List<Run>> { runs.group_by(run => run.route.name).values() }
+
+fn add_up(runs: [Run], take rosters: List<Frozen<Roster>>) -> Workday {
+  var unpaired = List.filled(minutes_counted, i32(0))
+  for roster in rosters {
+    for minute, count in roster.buses { unpaired[minute] += count }
+  }
+
+  pairs = pairs_among(rosters.flat_map(roster => roster.windows))
+  var buses = copy unpaired
+  for pair in pairs {
+    for minute in pair.stretch.start..pair.stretch.end { buses[minute] -= 1 }
+  }
+
+  Workday { runs, rosters, pairs, unpaired, buses }
+}
+
+// A pair can be counted for fewer minutes than its trips take, and those are still paid in full.
+pub fn Workday.paid_minutes(self) -> Int {
+  worked = @rosters.sum(roster => roster.lines.sum(line => line.count * line.run.cycle()))
+  max(@buses.sum(count => Int(count)), worked)
+}
+
+pub fn Workday.tenths_of_km(self) -> Int {
+  @rosters.sum(roster => roster.lines.sum(line => line.tenths_of_km()))
+}
