@@ -4,8 +4,8 @@ import ./rules/helpers { a_line, a_plan, a_route, big_city, small_town }
 
 with test_tabs
 
-test "a first visit shows the example, whose morning pairs take 15 and 11 buses" {
-  expect totals(open_tab("/"))[0] == "26"
+test "a first visit shows the example, whose morning pairs take 15 and 11 buses, and R5 one" {
+  expect totals(open_tab("/"))[0] == "27"
 }
 
 test "the totals are those of the saved plan" {

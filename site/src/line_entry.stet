@@ -5,6 +5,8 @@ import ./rules/line { Gap, Line, RoundTrip }
 import ./rules/period { Day, Period, time_of }
 import ./rules/plan { Plan, Refusal }
 import ./rules/route { Overlap }
+import ./rules/run { runs_of }
+import ./rules/schedule { Schedule }
 
 pub data LineEntry {
   days: List<Day>,
@@ -14,7 +16,11 @@ pub data LineEntry {
   gap: Gap? = none,
 }
 
-pub type Outcome = unfinished | refused(reason: Text) | ready(lines: List<Line>, budget: Budget)
+// `buses` is what the first of the lines would show.
+pub type Outcome =
+  | unfinished
+  | refused(reason: Text)
+  | ready(lines: List<Line>, buses: Int, budget: Budget)
 
 pub fn LineEntry.of_line(line: Line) -> LineEntry {
   var entry = LineEntry { days: [line.period.day], round_trip: line.round_trip, gap: line.gap }
@@ -48,7 +54,11 @@ pub fn LineEntry.outcome(self, take plan: Plan, route: Str, replaced: Line?) -> 
     })
   }
 
-  :ready(lines, Budget.of_plan(plan))
+  schedule = Schedule(runs_of(plan))
+  run = schedule.runs.first_where(it => it.route.name == route and it.line == lines[0])
+    else panic("the line has been added")
+  buses = schedule.workday(run.line.period.day).roster_of(run).buses_shown(run)
+  :ready(lines, buses, Budget(schedule, plan.assumptions))
 }
 
 fn explain(route: Str, taken: Period) -> Text {

@@ -13,7 +13,7 @@ pub fn open_with(plan: Plan) -> BrowserTab {
 // The buses, hours, kilometers and cost at the top of the page.
 pub fn totals(tab: BrowserTab) -> List<Text> { tab.texts(css(".totals .figure")) }
 
-pub const small_town_totals: List<Text> = ["9", "16,968", "190,413", "$9.30 M"]
+pub const small_town_totals: List<Text> = ["9", "16,907", "190,413", "$9.29 M"]
 
 // The rows of the tables that match `selector`, with a bar between the cells that have text.
 pub fn rows(tab: BrowserTab, selector: Str) -> List<Text> {

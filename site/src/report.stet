@@ -73,8 +73,8 @@ fn line_row(share: Share) -> LineRow {
     round_trip: line.round_trip,
     rest: run.rest(),
     gap: line.gap,
-    buses: run.buses_alone(),
-    paired_with: share.pairings.map(it => "{it.partner.name} {it.period.hours()}").join("; "),
+    buses: share.buses,
+    paired_with: share.pairings.map(it => "{it.partner.name} {it.stretch.hours()}").join("; "),
     paid_hours: share.paid_hours,
     kilometers: share.kilometers,
     running_cost: share.cost,

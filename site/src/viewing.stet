@@ -1,6 +1,6 @@
 // The day and the moment that the planner is looking at.
 import ./desk
-import ./rules/period { Day, Minute }
+import ./rules/period { Day, Minute, minutes_a_day }
 
 const midnight = 20 * 60
 
@@ -9,18 +9,16 @@ pub var day = Day.weekday
 // Until a time is picked, the page follows the day's busiest moment.
 var picked: Minute? = none
 
-pub live spans = desk.schedule.spans.filter(span => span.period.day == @day)
-pub live peak = @spans.max_by(span => span.buses()) else panic("every day has a span")
+live counts = List.filled_by(minutes_a_day, minute => desk.schedule.buses_at(@day, minute))
+pub live peak = desk.schedule.peak_on(@day)
 
-// The chart stops at midnight, or at the next even hour after the day's last line.
+// The chart stops at midnight, or at the next even hour after the day's last bus.
 pub live day_end: Minute = max(midnight, @service_end.ceil_div(120) * 120)
-live service_start = @spans.first_where(span => span.buses() > 0)?.period.start else 0
-live service_end = @spans.last_where(span => span.buses() > 0)?.period.end else 0
+live service_start = @counts.find_where(count => count > 0) else 0
+live service_end = @counts.find_last_where(count => count > 0).map(last => last + 1) else 0
 
 pub live minute: Minute = min(@picked else @peak.period.start, @day_end - 1)
-
-pub live span =
-  @spans.first_where(span => span.period.has(@day, @minute)) else panic("every minute has a span")
+pub live buses = @counts[@minute]
 
 pub fn show_day(day: Day) { (@day, @picked) = (day, none) }
 

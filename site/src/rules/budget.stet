@@ -1,9 +1,10 @@
 // What a schedule takes in a year, and what that costs.
 import ./assumptions { Assumptions, Pesos }
 import ./line { Percent }
+import ./period { Day, minutes_a_day }
 import ./plan { Plan }
-import ./run { Run, runs_of }
-import ./schedule { Schedule, Span }
+import ./run { runs_of }
+import ./schedule { Schedule }
 
 pub table Item | label: Str                 | unit: Str | units: Str {
   driving      | "Drivers on the road"      | "hour"    | "hours"
@@ -38,7 +39,10 @@ pub fn Budget.of_plan(plan: Plan) -> Budget { Budget(Schedule(runs_of(plan)), pl
 
 pub fn Budget.new(schedule: Schedule, assumed: Assumptions) -> Budget {
   // No moment needs a bus that isn't paid for.
-  claim every span in schedule.spans { span.buses() <= result.fleet }
+  claim every day: Day {
+    every minute in 0..minutes_a_day { schedule.buses_at(day, minute) <= result.fleet }
+  }
+
   claim result.fleet == schedule.fleet()
   claim result.spares == share_rounded_up(result.fleet, assumed.spares)
 
@@ -62,23 +66,17 @@ pub fn Budget.new(schedule: Schedule, assumed: Assumptions) -> Budget {
     == share_rounded_up(result.charges.sum(charge => charge.amount()), assumed.overhead)
   claim result.total == result.charges.sum(charge => charge.amount()) + result.overhead
 
-  // Whatever is entered, the lines' periods and their trips' kilometers are paid for in full.
+  // Whatever is entered, the buses' minutes and their trips' kilometers are paid for in full.
   claim result.paid_hours * 60 >= minutes_out(schedule, assumed)
   claim result.kilometers * 10 >= tenths_driven(schedule, assumed)
 
   fleet = schedule.fleet()
   spares = part_of(fleet, assumed.spares)
-  bus_minutes = schedule.spans.sum(span => span.buses() * yearly_minutes(span, assumed))
-
-  // Without these steps, the claims on hours take a long search.
-  prove every span in schedule.spans { span.buses() == span.circuits.sum(circuit => circuit.buses) }
-  prove bus_minutes == minutes_out(schedule, assumed)
-  prove every span in schedule.spans { span.buses() >= 0 and yearly_minutes(span, assumed) >= 0 }
-  prove bus_minutes >= 0
-
+  bus_minutes = Day.all.sum(day => schedule.workday(day).paid_minutes() * assumed.days_a_year(day))
   road_hours = bus_minutes.ceil_div(60)
   extra_hours = part_of(road_hours, assumed.extra_time)
-  service_km = schedule.runs.sum(run => yearly_tenths_of_km(run, assumed)).ceil_div(10)
+  tenths = Day.all.sum(day => schedule.workday(day).tenths_of_km() * assumed.days_a_year(day))
+  service_km = tenths.ceil_div(10)
   kilometers = service_km + part_of(service_km, assumed.empty_running)
   charges: List<Charge> = [
     Charge { item: :driving, quantity: road_hours, price: assumed.wage_per_hour },
@@ -95,16 +93,11 @@ pub fn Budget.new(schedule: Schedule, assumed: Assumptions) -> Budget {
 }
 
 spec fn minutes_out(schedule: Schedule, assumed: Assumptions) -> Int {
-  schedule.spans.sum(span => {
-    minutes = (span.period.end - span.period.start) * assumed.days_a_year(span.period.day)
-    span.circuits.sum(circuit => circuit.buses) * minutes
-  })
+  Day.all.sum(day => schedule.workday(day).paid_minutes() * assumed.days_a_year(day))
 }
 
 spec fn tenths_driven(schedule: Schedule, assumed: Assumptions) -> Int {
-  schedule.runs.sum(run => {
-    run.line.departures() * run.route.distance.units * assumed.days_a_year(run.line.period.day)
-  })
+  Day.all.sum(day => schedule.workday(day).tenths_of_km() * assumed.days_a_year(day))
 }
 
 spec fn share_rounded_up(whole: Int, percent: Int) -> Int {
@@ -115,14 +108,6 @@ spec fn share_rounded_up(whole: Int, percent: Int) -> Int {
 
 spec fn Charge.is_for(self, item: Item, quantity: Int, price: Pesos) -> Bool {
   @item == item and @quantity == quantity and @price == price
-}
-
-pub fn yearly_minutes(span: Span, assumed: Assumptions) -> Int {
-  span.period.minutes() * assumed.days_a_year(span.period.day)
-}
-
-pub fn yearly_tenths_of_km(run: Run, assumed: Assumptions) -> Int {
-  run.line.departures() * run.route.distance.units * assumed.days_a_year(run.line.period.day)
 }
 
 // It's rounded up, since nobody can buy part of a spare bus.

@@ -71,6 +71,12 @@ pub fn Departures.trips(self) -> List<Trip> {
   })
 }
 
+pub fn Departures.busy_at(self, minute: Int) -> List<Trip> {
+  @trips().filter(trip => trip.is_busy(minute))
+}
+
+pub fn Departures.busy_minutes(self) -> Int { @count * @run.cycle() }
+
 pub fn Departures.tenths_of_km(self) -> Int { @count * @run.route.distance.units }
 
 // The minute by which both its period and its last rest are over.
@@ -89,6 +95,18 @@ pub fn Departures.is_in_period(self, minute: Int) -> Bool {
 
 pub fn Departures.is_under_way(self, minute: Int) -> Bool {
   @run.line.period.start <= minute < @finish()
+}
+
+// One bus fewer wouldn't do, if the line lasts long enough for its first bus to come round: the
+// last bus has a departure to make while the first is still away.
+pub proof fn every_bus_is_needed(line: Departures) {
+  spec run = line.run
+  spec lap = run.line.round_trip + run.rest_rule.after(run.line.round_trip)
+  spec last_leaves = line.first + (run.buses_alone() - 1) * run.line.gap
+
+  require line.first + lap <= run.line.period.end
+
+  claim run.buses_alone() <= line.count and last_leaves < line.first + lap
 }
 
 // Takes one route's lines on one kind of day, and puts them in order of time.

@@ -24,8 +24,7 @@ pub fn a_plan(services: [(Route, List<Line>)]) -> Plan {
 }
 
 // A plan that's small enough to price by hand. With rest, the round trips take 45, 45, 66 and 55
-// minutes. On weekdays N and S are paired on 9 buses for 3 hours, and then N has 4 for 7 hours. On
-// Sundays S has 2 for 10 hours.
+// minutes. On weekdays N and S are paired on 9 buses, and then N has 4. On Sundays S has 2.
 pub fn small_town() -> Plan {
   a_plan([
     (
@@ -54,9 +53,8 @@ pub const own_assumptions = Assumptions {
 }
 
 // A second plan to price by hand, with its own prices and with service on every kind of day. With
-// rest, the round trips take 71, 44, 53 and 58 minutes. On weekdays M and P are paired on 10 buses
-// for 205 minutes. M has 3 for 330 minutes of a Saturday night, and P has 2 for 10 hours on
-// Sundays.
+// rest, the round trips take 71, 44, 53 and 58 minutes. On weekdays M and P are paired on 10 buses.
+// M has 3 on a Saturday night, and P has 2 on Sundays.
 pub fn port_town() -> Plan {
   var plan = a_plan([
     (

@@ -2,14 +2,13 @@
 import ./assumptions { Assumptions }
 import ./budget { Budget, Difference }
 import ./line { Gap, buses_for }
+import ./pair { can_pair }
 import ./period { Day }
 import ./plan { Plan }
 import ./proposal { Proposal }
 import ./run { Run, runs_of }
-import ./schedule { Schedule, no_line_is_invented, span_over }
-
-// Where the buses for a shorter gap come from, cheapest first. A new pair leaves a bus over.
-pub type Source = new_pair | same_buses | parked_buses | new_buses
+import ./schedule { Schedule }
+import ./trial { Source, Trials }
 
 pub data Improvement { proposal: Proposal, source: Source, change: Difference }
 
@@ -30,8 +29,9 @@ pub fn improvements_on(day: Day, schedule: Schedule, assumed: Assumptions) -> Li
   }
 
   before = Budget(schedule, assumed)
+  trials = Trials(schedule, day)
   var improvements = List<Improvement>()
-  for (proposal, source) in groups_on(day, schedule).flat_map(group => search(group, schedule)) {
+  for (proposal, source) in groups_on(day, schedule).flat_map(group => search(group, trials)) {
     after = proposal.budget(schedule.runs, assumed)
     if after.fleet > before.fleet { panic("the search counts every bus that a proposal takes") }
     improvements.push(Improvement { proposal, source, change: after.minus(before) })
@@ -68,19 +68,13 @@ fn groups_on(day: Day, schedule: Schedule) -> List<List<Run>> {
     if run.line.period.day == day { groups.push([run]) }
   }
 
-  for span in schedule.spans {
-    for circuit in span.circuits {
-      proof no_line_is_invented(schedule, span, circuit)
-      if span.period.day != day or circuit.second is none { continue }
-      if not groups.has(circuit.runs()) { groups.push(circuit.runs()) }
-    }
-  }
+  for pair in schedule.workday(day).pairs { groups.push_unique([pair.first, pair.second]) }
 
   groups
 }
 
 // A shorter gap can need fewer buses, if it makes a new pair. So gaps are tried one by one.
-fn search(group: [Run], schedule: Schedule) -> List<(Proposal, Source)> {
+fn search(group: [Run], trials: Trials) -> List<(Proposal, Source)> {
   claim every it in result {
     not it.0.runs.is_empty() and it.0.runs.all(run => group.has(run))
   }
@@ -95,11 +89,15 @@ fn search(group: [Run], schedule: Schedule) -> List<(Proposal, Source)> {
       gaps_within_reach(group, best)
     }
 
-    best =
-      gaps.first_where(gap => source_for(Proposal(group, gap), schedule) == source) else continue
-    is_needless_pair = group.size > 1
-      and group.all(run => Int(source_for(Proposal([run], best), schedule)) <= Int(source))
-    if not is_needless_pair { found.push((Proposal(group, best), source)) }
+    for gap in gaps {
+      needed = trials.source_for(Proposal(group, gap))
+      if Int(needed) > Int(source) { continue }
+      is_needless_pair = group.size > 1
+        and group.all(run => Int(trials.source_for(Proposal([run], gap))) <= Int(needed))
+      if not is_needless_pair { found.push((Proposal(group, gap), needed)) }
+      best = gap
+      break
+    }
   }
 
   found
@@ -125,22 +123,3 @@ fn next_gaps_below(limit: Gap) -> List<Gap> {
 }
 
 fn gaps_below(limit: Gap) -> List<Gap> { List.filled_by(limit - 1, index => Gap(index + 1)) }
-
-fn source_for(proposal: Proposal, schedule: Schedule) -> Source {
-  fleet = schedule.fleet()
-
-  // Lines pair only at the same gap, so those at any other gap keep the buses that they have.
-  gaps = proposal.runs.map(run => run.line.gap) + [proposal.gap]
-  affected = proposal.applied_to(schedule.runs.filter(run => gaps.has(run.line.gap)))
-  var source = Source.same_buses
-  for span in schedule.spans {
-    if not proposal.runs.any(run => run.line.period.overlaps(span.period)) { continue }
-    kept = span.circuits.sum(it => if gaps.has(it.first.line.gap) { 0 } else { it.buses })
-    buses = kept + span_over(affected, span.period).buses()
-    if buses > fleet { return :new_buses }
-    if buses > span.buses() { source = :parked_buses }
-    if buses < span.buses() and source is :same_buses { source = :new_pair }
-  }
-
-  source
-}

@@ -1,4 +1,4 @@
-import ./helpers { Entry, a_line, a_plan, a_route, plan_from, small_town }
+import ./helpers { Entry, Piece, a_line, a_plan, a_route, plan_from, plan_in_pieces, small_town }
 import ./line { Line }
 import ./plan { Plan }
 import ./run { runs_of }
@@ -43,20 +43,26 @@ test "a bus every minute can't be improved" {
   expect told(north_and_south(line, line)) == []
 }
 
-test "adopting an improvement does just what it said" (entries: [Entry; 10], assumed: Assumptions) {
-  var plan = plan_from(entries)
+test "adopting an improvement does just what it said" (
+  entries: [Entry; 10],
+  pieces: [Piece; 10],
+  assumed: Assumptions,
+) {
+  var plan = each(plan_from(entries), plan_in_pieces(pieces))
   plan.assumptions = each(Assumptions {}, assumed)
   for found in Day.all.flat_map(day => improvements(plan, day: day)) {
     var improved = copy plan
     found.proposal.adopt(edit improved)
     expect improved != plan and found.change.fleet <= 0
     expect Budget.of_plan(improved).minus(Budget.of_plan(plan)) == found.change
-    if found.source is not :parked_buses { expect found.change.paid_hours <= 0 }
   }
 }
 
-test "every line that could run more often with no extra bus is listed" (entries: [Entry; 8]) {
-  plan = plan_from(entries)
+test "every line that could run more often with no extra bus is listed" (
+  entries: [Entry; 8],
+  pieces: [Piece; 12],
+) {
+  plan = each(plan_from(entries), plan_in_pieces(pieces))
   fleet = Budget.of_plan(plan).fleet
   listed = Day.all.flat_map(day => improvements(plan, day: day))
   for run in runs_of(plan) {
@@ -65,28 +71,6 @@ test "every line that could run more often with no extra bus is listed" (entries
       var changed = copy plan
       changed.set_gap(run.route.name, run.line, gap)
       expect Budget.of_plan(changed).fleet > fleet
-    }
-  }
-}
-
-test "the search finds a proposal's buses where the whole week does" (entries: [Entry; 12]) {
-  schedule = Schedule(runs_of(plan_from(entries)))
-  for group in groups_on(:weekday, schedule) {
-    for gap in [9, 10, 12, 18] {
-      proposal = Proposal(group, gap)
-      after = Schedule(proposal.applied_to(schedule.runs))
-      more =
-        List.filled_by(after.spans.size, at => after.spans[at].buses() - schedule.spans[at].buses())
-      expect source_for(proposal, schedule)
-        == if after.fleet() > schedule.fleet() {
-          Source.new_buses
-        } else if more.any(buses => buses > 0) {
-          :parked_buses
-        } else if more.any(buses => buses < 0) {
-          :new_pair
-        } else {
-          :same_buses
-        }
     }
   }
 }

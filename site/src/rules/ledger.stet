@@ -1,27 +1,38 @@
 // Each line's share of the budget. The buses themselves aren't shared out, since all routes use
 // them.
 import ./assumptions { Assumptions }
-import ./budget { Budget, Item, yearly_minutes, yearly_tenths_of_km }
-import ./period { Period }
+import ./budget { Budget, Item }
+import ./period { Day, Stretch }
+import ./roster { Roster }
 import ./route { Route }
 import ./run { Run, RunId }
 import ./schedule { Schedule }
+import ./workday { Workday }
 
-pub data Pairing { partner: Route, period: Period }
+pub data Pairing { partner: Route, stretch: Stretch }
 
-// `cost` is for drivers, fuel and upkeep.
-pub data Share { run: Run, pairings: List<Pairing>, paid_hours: Int, kilometers: Int, cost: Int }
+// `buses` is before pairing, and `cost` is for drivers, fuel and upkeep.
+pub data Share {
+  run: Run,
+  buses: Int,
+  pairings: List<Pairing>,
+  paid_hours: Int,
+  kilometers: Int,
+  cost: Int,
+}
 
 pub fn shares_of(schedule: Schedule, budget: Budget, assumed: Assumptions) -> List<Share> {
-  usages = usages_of(schedule, assumed)
-  by_time = usages.map(usage => usage.half_bus_minutes)
-  by_distance = schedule.runs.map(run => yearly_tenths_of_km(run, assumed))
+  by_day = Day.all.map(day => usages_of(schedule.workday(day)))
+  usages = schedule.runs.map(run => by_day[Int(run.line.period.day)][run.id()])
+  by_time = usages.map(it => it.half_bus_minutes * assumed.days_a_year(it.day))
+  by_distance = usages.map(it => it.tenths_of_km * assumed.days_a_year(it.day))
   hours = split(budget.paid_hours, by_time)
   wages = split(cost_of(budget, [:driving, :extra_time]), by_time)
   kilometers = split(budget.kilometers, by_distance)
   running = split(cost_of(budget, [:fuel, :upkeep]), by_distance)
   List.filled_by(usages.size, at => Share {
     run: schedule.runs[at],
+    buses: usages[at].buses,
     pairings: usages[at].pairings,
     paid_hours: hours[at],
     kilometers: kilometers[at],
@@ -29,38 +40,63 @@ pub fn shares_of(schedule: Schedule, budget: Budget, assumed: Assumptions) -> Li
   })
 }
 
-// Time is counted in half buses, so that the two lines of a pair can split the bus that they save.
-data Usage { half_bus_minutes: Int = 0, pairings: List<Pairing> = [] }
+// What a line takes in a day. Time is counted in half buses, so that the two routes of a pair can
+// split the bus that they save.
+data Usage {
+  day: Day,
+  buses: Int,
+  tenths_of_km: Int,
+  half_bus_minutes: Int,
+  pairings: List<Pairing> = [],
+}
 
-// There's one for each run, in the same order.
-fn usages_of(schedule: Schedule, assumed: Assumptions) -> List<Usage> {
-  var usages: Map<RunId, Usage> = Map.of(schedule.runs, run => (run.id(), Usage {}))
-  for span in schedule.spans {
-    minutes = yearly_minutes(span, assumed)
-    for circuit in span.circuits {
-      for run in circuit.runs() {
-        usages[run.id()].half_bus_minutes += 2 * run.buses_alone() * minutes
+fn usages_of(workday: Workday) -> Map<RunId, Usage> {
+  // On a day that's paid for just its trips and rests, so is each line.
+  is_paid_as_counted = workday.paid_minutes() == workday.counted_minutes()
+  var usages = Map<RunId, Usage>()
+  for roster in workday.rosters {
+    paired = workday.pairs.filter(it => it.has_route(roster.route().name)).map(it => it.stretch)
+    for at, line in roster.lines {
+      besides = if is_paid_as_counted { waited_less_saved(roster.value, at, paired) } else { 0 }
+      usages[line.run.id()] = Usage {
+        day: line.run.line.period.day,
+        buses: roster.buses_shown(line.run),
+        tenths_of_km: line.tenths_of_km(),
+        half_bus_minutes: 2 * line.busy_minutes() + besides,
       }
-
-      second = circuit.second else continue
-      usages[circuit.first.id()].pair_with(second.route, span.period, minutes)
-      usages[second.id()].pair_with(circuit.first.route, span.period, minutes)
     }
   }
 
-  usages.values()
+  for pair in workday.pairs {
+    usages[pair.first.id()].pair_with(pair.second.route, pair.stretch)
+    usages[pair.second.id()].pair_with(pair.first.route, pair.stretch)
+  }
+
+  usages
 }
 
-fn Usage.pair_with(edit self, partner: Route, period: Period, minutes_a_year: Int) {
-  @half_bus_minutes -= minutes_a_year
+// While a line has sent its route's latest bus, it pays for any that's waiting, and is credited
+// with half of any that a pair saves. This is in half buses too.
+fn waited_less_saved(roster: Roster, at: Size, paired: [Stretch]) -> Int {
+  if roster.lines[at].count == 0 { return 0 }
+  start = roster.lines[at].first
+  end = roster.lines[at + 1..].first_where(line => line.count > 0)?.first else roster.buses.size
+  trips =
+    roster.lines[..at + 1].filter(line => line.finish() > start).flat_map(line => line.trips())
+  waited = roster.buses[start..end].sum(count => Int(count))
+    - trips.sum(trip => trip.rested.clamp(start, end) - trip.leaves.clamp(start, end))
+  2 * waited - paired.sum(it => it.end.clamp(start, end) - it.start.clamp(start, end))
+}
+
+fn Usage.pair_with(edit self, partner: Route, stretch: Stretch) {
   for edit pairing in @pairings {
-    if pairing.partner == partner and pairing.period.end == period.start {
-      pairing.period.end = period.end
+    if pairing.partner == partner and pairing.stretch.end == stretch.start {
+      pairing.stretch.end = stretch.end
       return
     }
   }
 
-  @pairings.push(Pairing { partner, period })
+  @pairings.push(Pairing { partner, stretch })
 }
 
 fn cost_of(budget: Budget, items: [Item]) -> Int {

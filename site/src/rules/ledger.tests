@@ -1,5 +1,7 @@
 import ./assumptions { Holidays }
-import ./helpers { Entry, a_line, a_route, own_assumptions, plan_from, small_town }
+import ./helpers {
+  Entry, Piece, a_line, a_plan, a_route, own_assumptions, plan_from, plan_in_pieces, small_town,
+}
 import ./plan { Plan }
 import ./run { runs_of }
 
@@ -8,8 +10,8 @@ fn shares(plan: Plan) -> List<Share> {
 }
 
 test "each line of a pair is charged for four and a half buses" {
-  // That's 4.5 buses × 3 hours × 254 days × 1.12.
-  expect shares(small_town()).map(share => share.paid_hours) == [3_841, 7_965, 3_840, 1_322]
+  // That's 18 × 45 minutes, plus 70 of waiting, less half of the 140 saved, × 254 days × 1.12.
+  expect shares(small_town()).map(share => share.paid_hours) == [3_841, 7_909, 3_841, 1_316]
   expect shares(small_town()).map(share => share.kilometers) == [60_008, 70_009, 48_006, 12_390]
 }
 
@@ -18,11 +20,24 @@ test "a pairing is told once, though another route starts and stops during it" {
   plan.add_route(a_route("E", "Este", "Oeste"))
   plan.put_lines("E", [a_line("07:00-08:00", 30, 30)])
   pairings = shares(plan)[0].pairings
-  expect pairings.map(it => "{it.partner.name} {it.period.hours()}") == ["S 06:00–09:00"]
+  expect pairings.map(it => "{it.partner.name} {it.stretch.hours()}") == ["S 06:40–09:00"]
 }
 
-test "the shares add up to the budget" (entries: List<Entry>, assumptions: Assumptions) {
-  var plan = plan_from(entries)
+test "a line that sends no bus costs nothing, even while it's paired" {
+  (early, empty) = (a_line("06:00-06:05", 25, 60), a_line("06:05-06:50", 25, 60))
+  all = shares(a_plan([
+    (a_route("N", "Centro", "Norte"), [early, empty]),
+    (a_route("S", "Centro", "Sur"), [a_line("06:00-12:00", 25, 60)]),
+  ]))
+  expect all[1].pairings.size == 1 and (all[1].paid_hours, all[1].cost) == (0, 0)
+}
+
+test "the shares add up to the budget" (
+  entries: List<Entry>,
+  pieces: [Piece; 20],
+  assumptions: Assumptions,
+) {
+  var plan = each(plan_from(entries), plan_in_pieces(pieces))
   plan.assumptions = assumptions
   (budget, all) = (Budget.of_plan(plan), shares(plan))
   expect all.sum(share => share.paid_hours) == budget.paid_hours
@@ -36,20 +51,40 @@ fn is_in_proportion(share: Int, total: Int, weight: Int, whole: Int) -> Bool {
   if whole == 0 { share == 0 } else { (share * whole - total * weight).abs() < whole }
 }
 
+// A line's half minutes in a day, by a walk through them.
+fn time_taken(run: Run, workday: Workday, all: [Share]) -> Int {
+  roster = workday.roster_of(run)
+  own = roster.departures_of(run).trips()
+  var halves = 2 * own.sum(trip => trip.rested - trip.leaves)
+  if workday.paid_minutes() > workday.counted_minutes() { return halves }
+
+  trips = roster.lines.flat_map(line => line.trips())
+  told = all.filter(share => roster.runs.has(share.run)).flat_map(share => share.pairings)
+  for minute in run.line.period.start..roster.buses.size {
+    if not own.has(trips.last_where(trip => trip.leaves <= minute) else continue) { continue }
+    waiting = roster.buses_at(minute) - trips.count(trip => trip.is_busy(minute))
+    halves += 2 * waiting - told.count(pairing => pairing.stretch.has(minute))
+  }
+
+  halves
+}
+
 test "each line's hours follow its buses, and its kilometers its trips" (
   entries: [Entry; 12],
+  pieces: [Piece; 20],
   holidays: Holidays,
 ) {
-  var plan = plan_from(entries)
+  var plan = each(plan_from(entries), plan_in_pieces(pieces))
   plan.assumptions = Assumptions { ..own_assumptions, holidays }
   (budget, all) = (Budget.of_plan(plan), shares(plan))
+  schedule = Schedule(runs_of(plan))
   var times = List<Int>(), distances = List<Int>()
   for share in all {
-    line = share.run.line
-    days = [261 - holidays, 52, 52 + holidays][Int(line.period.day)]
-    paired = share.pairings.sum(pairing => pairing.period.minutes())
-    times.push((2 * share.run.buses_alone() * line.period.minutes() - paired) * days)
-    distances.push(line.departures() * share.run.route.distance.units * days)
+    (run, day) = (share.run, share.run.line.period.day)
+    days = [261 - holidays, 52, 52 + holidays][Int(day)]
+    times.push(time_taken(run, schedule.workday(day), all) * days)
+    trips = schedule.workday(day).roster_of(run).departures_of(run).trips()
+    distances.push(trips.size * run.route.distance.units * days)
   }
 
   // The pairings that are told account for all the hours that the budget saves.

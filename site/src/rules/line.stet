@@ -12,13 +12,6 @@ pub type Percent = Int where 0 <= it <= 100, "Give a whole number, from 0 to 100
 // During `period` a bus leaves every `gap` minutes, and is back `round_trip` minutes later.
 pub data Line { period: Period, round_trip: RoundTrip, gap: Gap }
 
-// The first bus leaves as the period starts, and the last one before it ends.
-pub fn Line.departures(self) -> Int {
-  claim @period.start + (result - 1) * @gap < @period.end <= @period.start + result * @gap
-
-  @period.minutes().ceil_div(@gap)
-}
-
 // After each round trip, a bus rests for a share of that trip, and never less than a minimum.
 pub data RestRule { minimum: RestMinutes = 5, percent: Percent = 10 }
 

@@ -30,6 +30,8 @@ pub fn can_pair(first: Run, second: Run) -> Bool {
   together < first.buses_alone() + second.buses_alone()
 }
 
+pub fn Pair.buses(self) -> Int { @first.buses_alone() + @second.buses_alone() - 1 }
+
 pub fn Pair.has_route(self, name: Str) -> Bool {
   @first.route.name == name or @second.route.name == name
 }

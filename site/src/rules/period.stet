@@ -16,6 +16,12 @@ pub table Day | label: Str  | phrase: Str {
   sunday      | "Sundays"   | "on Sundays"
 }
 
+// The days that can come just before this one. A holiday can fall on any weekday, and counts as a
+// Sunday.
+pub fn Day.may_follow(self) -> List<Day> {
+  if self is :sunday { [:weekday, :saturday, :sunday] } else { [:weekday, :sunday] }
+}
+
 // Minutes since the service day began.
 pub type Minute = Int where 0 <= it <= minutes_a_day
 

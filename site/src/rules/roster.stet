@@ -1,6 +1,6 @@
 // The buses that one route has at each minute of one kind of day, before any pairing.
 import ./departures { Departures, Trip, departures_of }
-import ./period { Stretch, minutes_counted }
+import ./period { Stretch }
 import ./route { Route }
 import ./run { Run }
 
@@ -26,6 +26,14 @@ pub fn Roster.route(self) -> read Route { @runs[0].route }
 
 pub fn Roster.buses_at(self, minute: Size) -> Int {
   if minute < @buses.size { @buses[minute] } else { 0 }
+}
+
+pub fn Roster.is_in_period(self, minute: Int) -> Bool {
+  @lines.any(line => line.is_in_period(minute))
+}
+
+pub fn Roster.departures_of(self, run: Run) -> read Departures {
+  @lines.first_where(line => line.run.line == run.line) else panic("it's one of the route's lines")
 }
 
 // A short line may end before it has its full number.

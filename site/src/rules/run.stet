@@ -64,18 +64,6 @@ pub fn Run.buses_alone(self) -> Int {
   buses_for(@cycle(), @line.gap)
 }
 
-// One bus fewer wouldn't do, if the line lasts long enough for its first bus to come round: the
-// last bus has a departure to make while the first is still away. A shorter line may not use them
-// all.
-pub proof fn every_bus_is_needed(run: Run) {
-  spec lap = run.line.round_trip + run.rest_rule.after(run.line.round_trip)
-  spec last_leaves = run.line.period.start + (run.buses_alone() - 1) * run.line.gap
-
-  require run.line.period.start + lap <= run.line.period.end
-
-  claim run.buses_alone() <= run.line.departures() and last_leaves < run.line.period.start + lap
-}
-
 pub fn Run.shared_terminal(self, other: Run) -> Text? {
   claim (result is not none) == share_a_terminal(@route, other.route)
 

@@ -1,4 +1,4 @@
-import ./helpers { Entry, a_line, a_plan, a_route, plan_from }
+import ./helpers { Piece, a_line, a_plan, a_route, plan_in_pieces }
 import ./line { Line }
 import ./run { runs_of }
 
@@ -10,32 +10,38 @@ fn runs(north: List<Line>, south: List<Line>) -> List<Run> {
   ]))
 }
 
-test "buses that finish one route's period are reused by another's" {
-  busiest =
-    Schedule(runs([a_line("06:00-09:00", 40, 15)], [a_line("09:00-12:00", 40, 10)])).busiest()
-  expect busiest.buses() == 5 and busiest.period.hours() == "09:00–12:00"
+fn told(peak: Peak) -> Text {
+  "{peak.buses} at {peak.period.hours()} {peak.period.day.phrase}"
 }
 
+test "buses that finish one route's period are reused by another's" {
+  schedule = Schedule(runs([a_line("06:00-09:00", 40, 15)], [a_line("09:00-12:00", 40, 10)]))
+  expect told(schedule.busiest()) == "5 at 09:40–12:00 on weekdays"
+}
+
+// N's last bus leaves at 08:56, and is rested a minute after S's fifth has left.
 test "one minute of overlap sizes the fleet" {
-  busiest =
-    Schedule(runs([a_line("06:00-09:01", 40, 15)], [a_line("09:00-12:00", 40, 10)])).busiest()
-  expect busiest.buses() == 8 and busiest.period.hours() == "09:00–09:01"
+  schedule = Schedule(runs([a_line("06:11-09:00", 40, 15)], [a_line("09:00-12:00", 40, 10)]))
+  expect told(schedule.busiest()) == "6 at 09:40–09:41 on weekdays"
 }
 
 test "the busiest moment may be on a Sunday night" {
   night = a_line("23:00-04:00", 40, 5, day: :sunday)
   busiest = Schedule(runs([a_line("23:00-04:00", 40, 15)], [night])).busiest()
-  expect busiest.buses() == 9 and busiest.period == night.period
+  expect told(busiest) == "9 at 23:40–04:00 on Sundays"
 }
 
 test "of two moments that are as busy, the earlier is named" {
   rush_hours = runs([a_line("17:00-19:00", 40, 10), a_line("06:00-09:00", 40, 10)], [])
-  expect Schedule(rush_hours).busiest().period.hours() == "06:00–09:00"
+  expect told(Schedule(rush_hours).busiest()) == "5 at 06:40–09:00 on weekdays"
 }
 
-test "a pair lasts only while both of its lines run" {
-  staggered = runs([a_line("06:00-10:00", 40, 10)], [a_line("08:00-12:00", 40, 10)])
-  expect spans_of(staggered, :weekday).map(span => span.buses()) == [0, 5, 9, 5, 0]
+test "a pair lasts only while both of its routes have their full numbers" {
+  staggered = Schedule(runs([a_line("06:00-10:00", 40, 10)], [a_line("08:00-12:00", 40, 10)]))
+  expect staggered.workday(:weekday).pairs.map(pair => pair.stretch.hours()) == ["08:40–10:00"]
+  expect [119, 200, 279, 280, 359, 360, 365, 420, 515].map(
+    minute => staggered.buses_at(:weekday, minute)
+  ) == [0, 5, 9, 9, 9, 9, 8, 5, 0]
 }
 
 test "a line that ends before its first bus is back gets one bus for each departure" {
@@ -50,12 +56,18 @@ test "a bus isn't free for another route until it's back and rested" {
 
 test "a plan with no lines needs no buses" { expect Schedule([]).fleet() == 0 }
 
-test "a day's spans follow one another, with no minute twice" (entries: [Entry; 12], day: Day) {
-  var reached = 0
-  for span in spans_of(runs_of(plan_from(entries)), day) {
-    expect span.period.start == reached
-    reached = span.period.end
-  }
+test "the night's buses add to the next morning's, and only Sunday follows Saturday" {
+  (night, morning) = (each(Day.all), each(Day.all))
+  late = a_line("02:00-04:00", 54, 10, day: night)
+  early = a_line("04:00-05:00", 25, 5, day: morning)
+  expect Schedule(runs([late], [early])).fleet()
+    == if night is :saturday and morning is not :sunday { 6 } else { 9 }
+}
 
-  expect reached == minutes_a_day
+test "the busiest time has the whole fleet out" (pieces: [Piece; 12]) {
+  schedule = Schedule(runs_of(plan_in_pieces(pieces)))
+  period = schedule.busiest().period
+  for minute in period.start..period.end {
+    expect schedule.buses_at(period.day, minute) == schedule.fleet()
+  }
 }

@@ -35,10 +35,24 @@ fn add_up(runs: [Run], take rosters: List<Frozen<Roster>>) -> Workday {
   Workday { runs, rosters, pairs, unpaired, buses }
 }
 
+pub fn Workday.roster_of(self, run: Run) -> Frozen<Roster> {
+  @rosters.first_where(roster => roster.route().name == run.route.name)
+    else panic("each of the day's lines is in a roster")
+}
+
+// One route's own buses at each minute, which are none if it doesn't run.
+pub fn Workday.buses_of(self, route: Str) -> List<i32> {
+  var buses =
+    @rosters.filter(roster => roster.route().name == route).flat_map(roster => roster.buses)
+  buses.grow_to(minutes_counted, 0)
+  buses
+}
+
+pub fn Workday.counted_minutes(self) -> Int { @buses.sum(count => Int(count)) }
+
 // A pair can be counted for fewer minutes than its trips take, and those are still paid in full.
 pub fn Workday.paid_minutes(self) -> Int {
-  worked = @rosters.sum(roster => roster.lines.sum(line => line.count * line.run.cycle()))
-  max(@buses.sum(count => Int(count)), worked)
+  max(@counted_minutes(), @rosters.sum(roster => roster.lines.sum(line => line.busy_minutes())))
 }
 
 pub fn Workday.tenths_of_km(self) -> Int {

@@ -130,5 +130,6 @@ fn basis(assumed: Assumptions) -> Text {
     + "Rest is {assumed.rest.percent}% of a round trip, and at least {assumed.rest.minimum} min. "
     + "Other paid time adds {assumed.extra_time}% to the hours, empty running adds "
     + "{assumed.empty_running}% to the kilometers, and spares add {assumed.spares}% to the fleet. "
-    + "A bus counts as free for any route as soon as its period ends."
+    + "A bus is counted until it’s back and rested. It’s then free for any route, with no time "
+    + "allowed for crossing town. A pair’s departures may need moving to share buses."
 }

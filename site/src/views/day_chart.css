@@ -26,10 +26,7 @@
 
 .block {
   --stripes: repeating-linear-gradient(135deg, var(--route) 0 9px, var(--partner) 9px 18px);
-  container-type: size;
-  display: grid;
-  place-items: center;
-  overflow: hidden;
+  clip-path: polygon(var(--corners));
   background: var(--stripes);
   print-color-adjust: exact;
 }
@@ -39,6 +36,14 @@
   background:
     linear-gradient(var(--muted) 1px, transparent 1px) 0 0 / 100% calc(100% / var(--buses)),
     var(--stripes);
+}
+
+.label {
+  position: absolute;
+  container-type: size;
+  display: grid;
+  place-items: center;
+  overflow: hidden;
 }
 
 .block span {

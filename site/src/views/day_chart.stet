@@ -1,12 +1,14 @@
 // The buses that are out through a day, stacked by route.
+import styles
 import ../desk
-import ../rules/chart { Block, blocks_of, percent, ticks_up_to }
+import ../rules/chart { Block, Step, blocks_of, percent, ticks_up_to }
 import ../rules/period { clock }
 import ../viewing
 import ../wording
 
 // The top of the plot is the whole fleet, so the room above a block is buses that are parked.
 live top = max(desk.budget.fleet, 1)
+live blocks = blocks_of(desk.schedule, viewing.day)
 
 pub view DayChart() {
   <div class="plot">
@@ -20,15 +22,15 @@ pub view DayChart() {
         {clock(minute)}
       </span>
     }
-    for index, block in blocks_of(viewing.spans) key index { <Buses block={block}/> }
+    for index, block in @blocks key index { <Buses block={block}/> }
     <span class="fleet-line">"Fleet: {desk.budget.fleet}"</span>
     <div class="cursor" style.left="{percent(viewing.minute, viewing.day_end)}%">
-      <span>"{clock(viewing.minute)} · {viewing.span.buses()}"</span>
+      <span>"{clock(viewing.minute)} · {viewing.buses}"</span>
     </div>
     <input
       type="range"
       aria-label="Time of day"
-      aria-valuetext="{clock(viewing.minute)}, {wording.buses(viewing.span.buses())}"
+      aria-valuetext="{clock(viewing.minute)}, {wording.buses(viewing.buses)}"
       min="0"
       max={viewing.day_end}
       step="5"
@@ -39,20 +41,46 @@ pub view DayChart() {
 }
 
 view Buses(block: Block) {
-  live circuit = block.circuit
-  live partner = @circuit.second else @circuit.first
+  live bounds = block.bounds()
+  live label = block.largest_step()
+  live partner = block.routes[block.routes.size - 1]
 
   <div
-    class="block color-{@circuit.first.route.color} partner-{@partner.route.color}"
-    class.paired={@circuit.second is not none}
+    class="block color-{block.routes[0].color} partner-{@partner.color}"
+    class.paired={block.routes.size > 1}
     class.countable={@top <= 70}
-    style.left="{percent(block.start, viewing.day_end)}%"
-    style.width="{percent(block.end - block.start, viewing.day_end)}%"
-    style.bottom="{percent(block.below, @top)}%"
-    style.height="{percent(@circuit.buses, @top)}%"
-    style.--buses={@circuit.buses}
+    style.left="{percent(@bounds.start, viewing.day_end)}%"
+    style.width="{percent(@bounds.end - @bounds.start, viewing.day_end)}%"
+    style.bottom="{percent(@bounds.bottom, @top)}%"
+    style.height="{percent(@bounds.top - @bounds.bottom, @top)}%"
+    style.--corners={corners_of(block)}
+    style.--buses={@bounds.top - @bounds.bottom}
     aria-hidden="true"
   >
-    <span>{wording.route_names(@circuit.runs())}</span>
+    <div
+      class="label"
+      style.left="{across(@bounds, @label.start)}%"
+      style.right="{100.0 - across(@bounds, @label.end)}%"
+      style.top="{down(@bounds, @label.top)}%"
+      style.bottom="{100.0 - down(@bounds, @label.bottom)}%"
+    >
+      <span>{block.routes.map(route => route.name).join(" + ")}</span>
+    </div>
   </div>
+}
+
+fn across(bounds: Step, minute: Int) -> F64 {
+  percent(minute - bounds.start, bounds.end - bounds.start)
+}
+
+fn down(bounds: Step, buses: Int) -> F64 { percent(bounds.top - buses, bounds.top - bounds.bottom) }
+
+fn corners_of(block: Block) -> styles.Style {
+  bounds = block.bounds()
+  var points = List<styles.Style>()
+  for (minute, buses) in block.outline() {
+    points.push("{across(bounds, minute).round_to(2)}% {down(bounds, buses).round_to(2)}%")
+  }
+
+  styles.join_with_commas(points)
 }

@@ -4,14 +4,14 @@ import ../rules/helpers { a_line, small_town }
 
 with test_tabs
 
-// Measures each block as drawn: its hours since 04:00, and the buses at its bottom and its top.
+// Measures each block as drawn: its minutes since 04:00, and the buses at its bottom and its top.
 fn measure_blocks(tab: BrowserTab, hours: F64, fleet: F64) -> List<Text> {
   plot = tab.bounding_box(css(".plot"))
   tab.bounding_boxes(css(".block")).map(box => {
     (left, bottom) = (box.x - plot.x, plot.y + plot.height - box.y - box.height)
-    across = [left, left + box.width].map(x => (x / plot.width * hours).to_fixed(0))
+    across = [left, left + box.width].map(x => (x / plot.width * hours * 60.0).to_fixed(0))
     up = [bottom, bottom + box.height].map(y => (y / plot.height * fleet).to_fixed(0))
-    "hours {across.join("-")}, buses {up.join("-")}"
+    "minutes {across.join("-")}, buses {up.join("-")}"
   })
 }
 
@@ -20,28 +20,30 @@ test "each block is drawn at its hours, as tall as its buses, and on top of the 
   plan.put_lines("S", [a_line("12:00-01:00", 50, 30)])
   tab = open_with(plan)
   expect measure_blocks(tab, 22.0, 9.0) == [
-    "hours 2-5, buses 0-9",
-    "hours 5-12, buses 0-4",
-    "hours 8-12, buses 4-6",
-    "hours 12-21, buses 0-2",
+    "minutes 120-160, buses 0-4",
+    "minutes 300-766, buses 0-5",
+    "minutes 160-300, buses 0-9",
+    "minutes 120-160, buses 1-8",
+    "minutes 300-335, buses 4-9",
+    "minutes 480-1285, buses 0-6",
   ]
-  expect tab.texts(css(".block")) == ["N + S", "N", "S", "S"]
+  expect tab.texts(css(".block")) == ["N", "N", "N + S", "S", "S", "S"]
 }
 
 test "the cursor starts at the peak, and counts the buses wherever it's put" {
   tab = open_with(small_town())
-  expect tab.texts(css(".cursor")) == ["06:00 · 9"]
-  tab.type("Time of day", "300")
-  expect tab.texts(css(".cursor")) == ["09:00 · 4"]
+  expect tab.texts(css(".cursor")) == ["06:40 · 9"]
+  tab.type("Time of day", "420")
+  expect tab.texts(css(".cursor")) == ["11:00 · 4"]
   tab.type("Time of day", "1200")
   expect tab.texts(css(".cursor")) == ["23:59 · 0"]
 }
 
 test "each kind of day has its own peak" {
   tab = open_with(small_town())
-  expect tab.is_visible("The peak is 9 buses, at 06:00–09:00, and it sizes the fleet.")
+  expect tab.is_visible("The peak is 9 buses, at 06:40–09:05, and it sizes the fleet.")
   tab.click("Sundays")
-  expect tab.is_visible("The peak is 2 buses, at 08:00–18:00, out of a fleet of 9.")
+  expect tab.is_visible("The peak is 2 buses, at 08:30–18:00, out of a fleet of 9.")
   tab.click("Saturdays")
   expect tab.is_visible("Nothing runs on Saturdays yet.") and tab.count(css(".block")) == 0
 }
@@ -49,7 +51,9 @@ test "each kind of day has its own peak" {
 test "the axes' labels line up with the blocks, and a pair has both routes' colors" {
   tab = open_with(small_town())
   expect tab.texts(css(".block.color-1.partner-2")) == ["N + S"]
-  midday = tab.bounding_box(css(".block.color-1.partner-1"))
+
+  // The label is on the longest step, which has N's four buses until 16:00.
+  midday = tab.bounding_boxes(css(".block.color-1.partner-1 .label"))[1]
   hour = tab.bounding_box(css(".hour-tick", text: "16:00"))
   count = tab.bounding_box(css(".bus-tick", text: "4"))
   expect (hour.x + hour.width / 2.0 - midday.x - midday.width).abs() < 1.0
@@ -59,5 +63,6 @@ test "the axes' labels line up with the blocks, and a pair has both routes' colo
 test "a quiet day is drawn against the whole fleet" {
   tab = open_with(small_town())
   tab.click("Sundays")
-  expect tab.is_visible("Fleet: 9") and measure_blocks(tab, 20.0, 9.0) == ["hours 4-14, buses 0-2"]
+  expect tab.is_visible("Fleet: 9")
+    and measure_blocks(tab, 20.0, 9.0) == ["minutes 240-865, buses 0-2"]
 }

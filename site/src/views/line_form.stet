@@ -26,7 +26,7 @@ pub view LineForm(route: Route, replaced: Line?, on.close) {
   live title = if replaced is none { "Add a line" } else { "Change a line" }
 
   fn save() {
-    :ready(lines, _) = copy @outcome else return
+    :ready(lines, _, _) = copy @outcome else return
     desk.put_lines(route.name, lines, replaced)
     if not @entry.days.has(viewing.day) { viewing.show_day(@entry.days[0]) }
     on.close()
@@ -55,8 +55,9 @@ pub view LineForm(route: Route, replaced: Line?, on.close) {
             "Fill these in to see the price. Leave rest out of the round trip, since it’s added for you."
           </p>
           :refused(reason) => <p class="danger">{reason}</p>
-          :ready(lines, budget) => <Quote
+          :ready(lines, buses, budget) => <Quote
             run={Run(route, lines[0], desk.plan.assumptions.rest)}
+            buses={buses}
             budget={budget}
           />
         }
@@ -99,10 +100,10 @@ view When(edit entry: LineEntry) {
   </div>
 }
 
-view Quote(run: Run, budget: Budget) {
+view Quote(run: Run, buses: Int, budget: Budget) {
   <p>
     "With {run.rest()} min of rest after each trip, this line takes "
-    <strong>{wording.buses(run.buses_alone())}</strong>
+    <strong>{wording.buses(buses)}</strong>
     " by itself."
   </p>
   <p>"For the whole plan: " <strong>{wording.effect(budget.minus(desk.budget))}</strong>"."</p>

@@ -16,13 +16,13 @@ fn begin_line_on_south(from: Str, until: Str) -> BrowserTab {
 test "a midday line reuses the morning's buses, and costs what the form said" {
   tab = begin_line_on_south("12:00", "13:00")
 
-  // That's 5 buses for an hour and 6 trips of 10 km, on 254 days.
+  // That's 280 minutes and 6 trips of 10 km, on 254 days.
   expect tab.texts(css(".outcome p")) == [
     "With 5 min of rest after each trip, this line takes 5 buses by itself.",
-    "For the whole plan: no extra bus, and $400,047 more a year.",
+    "For the whole plan: no extra bus, and $390,198 more a year.",
   ]
   tab.click("Save line")
-  expect totals(tab) == ["9", "18,391", "206,415", "$9.70 M"]
+  expect totals(tab) == ["9", "18,234", "206,415", "$9.68 M"]
 }
 
 test "the form's quote has the planner's own rest and prices" {
@@ -32,10 +32,10 @@ test "the form's quote has the planner's own rest and prices" {
   tab.type("Until", "13:00")
   tab.type("Round trip, in minutes", "53")
 
-  // That's 7 buses for an hour and 6 trips of 16.7 km, on 250 days.
+  // That's 6 trips of 61 minutes and 16.7 km, on 250 days. A longer line would take 7 buses.
   expect tab.texts(css(".outcome p")) == [
-    "With 8 min of rest after each trip, this line takes 7 buses by itself.",
-    "For the whole plan: no extra bus, and $790,936 more a year.",
+    "With 8 min of rest after each trip, this line takes 6 buses by itself.",
+    "For the whole plan: no extra bus, and $754,247 more a year.",
   ]
 }
 
@@ -67,7 +67,7 @@ test "a line for the weekend goes on both days, and the page turns to it" {
   tab = begin_line_on_south("22:00", "01:00")
   for day in Day.all { tab.click(role(:checkbox, day.label)) }
   tab.click("Save line")
-  expect tab.is_visible("The peak is 5 buses, at 22:00–01:00, out of a fleet of 9.")
+  expect tab.is_visible("The peak is 5 buses, at 22:40–01:00, out of a fleet of 9.")
   tab.click("Sundays")
   expect rows(tab, ".lines").size == 2
 }

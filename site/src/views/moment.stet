@@ -1,7 +1,7 @@
 // Every bus that's out at the moment under the chart's cursor, and the sum that explains it.
 import icons { Icon }
 import ../desk
-import ../rules/circuit { Circuit }
+import ../rules/circuit { Circuit, circuits_at }
 import ../rules/period { clock }
 import ../rules/track { places_at, terminals_of }
 import ../viewing
@@ -9,7 +9,8 @@ import ../wording
 import ./badge { Badge }
 
 pub view MomentPanel() {
-  live out = viewing.span.buses()
+  live out = viewing.buses
+  live circuits = circuits_at(desk.schedule, viewing.day, viewing.minute)
   var is_playing = false
 
   task play {
@@ -33,7 +34,8 @@ pub view MomentPanel() {
       </button>
     </header>
     <ul>
-      for circuit in viewing.span.circuits key wording.route_names(circuit.runs()) {
+      for circuit in @circuits
+          key "{circuit.is_overnight()} {wording.route_names(circuit.runs())}" {
         <CircuitRow circuit={circuit}/>
       }
       if @out == 0 { <li class="muted">"Every bus is at the depot."</li> }
@@ -46,8 +48,8 @@ view CircuitRow(circuit: Circuit) {
   <li>
     <p class="title">
       for run in circuit.runs() key run.route.name { <Badge route={run.route}/> }
-      <span>"every {circuit.first.line.gap} min"</span>
-      <strong>{wording.buses(circuit.buses)}</strong>
+      <span>"every {circuit.runs()[0].line.gap} min"</span>
+      <strong>{wording.buses(circuit.buses())}</strong>
     </p>
     <Track circuit={circuit}/>
     <p class="terminals">
@@ -62,7 +64,7 @@ view Track(circuit: Circuit) {
     for run in circuit.runs() key run.route.name {
       <span class="road color-{run.route.color}"></span>
     }
-    for bus, place in places_at(circuit, viewing.minute) key bus {
+    for place in places_at(circuit) key place.bus {
       <span class="bus {place.lane.name}" style.left="{place.across}%"></span>
     }
   </div>

@@ -16,7 +16,7 @@ test "a pair is drawn round its shared terminal, with its nine buses ten minutes
   expect tab.texts(css(".terminals span")) == ["Norte", "Centro", "Sur"]
   expect tab.is_visible("40 + 5 rest + 40 + 5 rest = 90 min. Apart, they’d take 10.")
   expect tab.texts(css(".moment .title strong")) == ["9 buses"]
-  tab.type("Time of day", "130")
+  tab.type("Time of day", "170")
   tab.click("Play the day")
   wait(250ms)
   tab.click("Pause")
@@ -30,7 +30,7 @@ test "a pair is drawn round its shared terminal, with its nine buses ten minutes
 
 test "at midday one route is out, and the other buses are parked" {
   tab = open_with(small_town())
-  tab.type("Time of day", "300")
+  tab.type("Time of day", "420")
   expect tab.is_visible("4 buses out, 5 parked") and tab.is_visible("60 + 6 rest = 66 min.")
   expect measure_lane(tab, "rightward") == [0, 67]
   expect measure_lane(tab, "leftward") == [67] and measure_lane(tab, "resting") == [0]
@@ -38,10 +38,10 @@ test "at midday one route is out, and the other buses are parked" {
 
 test "playing goes round from the last bus to the first, until it's paused" {
   tab = open_with(small_town())
-  tab.type("Time of day", "715")
+  tab.type("Time of day", "760")
   tab.click("Play the day")
   wait(1050ms)
   tab.click("Pause")
   wait(5s)
-  expect tab.is_visible("At 06:05")
+  expect tab.is_visible("At 06:04")
 }

@@ -27,7 +27,7 @@ pub view NoExtraBus() {
       title="With the buses that are already out"
       improvements={@found.filter(it => it.source is not :parked_buses)}
     >
-      "These use up slack at the terminal, or make a new pair. Drivers keep their full rest, and no more hours are paid."
+      "These use up slack at the terminal, or make a new pair. Drivers keep their full rest. Paid hours may change, since buses start and finish at other times."
     </Group>
     <Group
       title="With buses that would be parked"

@@ -10,8 +10,8 @@ test "improvements are listed with their price, for the day that's chosen" {
 
   // These are 4 and 7 more trips of 12.5 km a weekday, and the second has a fifth bus for 7 hours.
   expect rows(tab, ".improvements") == [
-    "N 09:00–16:00 Centro – Norte | 20 → 17 min | 0 | +$211,706 | Adopt",
-    "N 09:00–16:00 Centro – Norte | 20 → 15 min | +1,992 | +$574,861 | Adopt",
+    "N 09:00–16:00 Centro – Norte | 20 → 17 min | +289 | +$241,358 | Adopt",
+    "N 09:00–16:00 Centro – Norte | 20 → 15 min | +1,996 | +$575,272 | Adopt",
   ]
   expect (tab.count(css(".now span")), tab.count(css(".proposed span"))) == (4 + 4, 4 + 5)
   tab.click("Saturdays")
@@ -22,10 +22,10 @@ test "adopting one costs what it said, keeps the fleet, and takes it off the lis
   tab = open_with(small_town())
   tab.click("No extra bus")
   tab.double_click("Adopt N, 09:00–16:00 every 17 min")
-  expect totals(tab)[..2] == small_town_totals[..2]
-  expect tab.texts(css(".totals .change")) == ["+13,335", "+$211,706"]
+  expect totals(tab)[0] == small_town_totals[0]
+  expect tab.texts(css(".totals .change")) == ["+289", "+13,335", "+$241,358"]
   expect rows(tab, ".improvements")
-    == ["N 09:00–16:00 Centro – Norte | 17 → 15 min | +1,992 | +$363,155 | Adopt"]
+    == ["N 09:00–16:00 Centro – Norte | 17 → 15 min | +1,707 | +$333,914 | Adopt"]
 }
 
 test "an improvement is quoted and adopted at the planner's own prices" {
@@ -35,9 +35,9 @@ test "an improvement is quoted and adopted at the planner's own prices" {
 
   // That's 7 more trips of 16.7 km, on each of 63 days.
   expect rows(tab, ".improvements")[0]
-    == "P 08:00–18:00 Playa – Muelle | 45 → 29 min | 0 | +$148,576 | Adopt"
+    == "P 08:00–18:00 Playa – Muelle | 45 → 29 min | +25 | +$152,063 | Adopt"
   tab.click("Adopt P, 08:00–18:00 every 29 min")
-  expect tab.texts(css(".totals .change")) == ["+8,027", "+$148,576"]
+  expect tab.texts(css(".totals .change")) == ["+25", "+8,027", "+$152,063"]
 }
 
 test "both lines of a pair change in one step" {
@@ -60,5 +60,5 @@ test "an improvement that frees a bus comes first, and says so" {
   tab = open_with(plan)
   tab.click("No extra bus")
   expect rows(tab, ".improvements")[0]
-    .ends_with("1 bus fewer | 11 → 10 min | −854 | −$498,878 | Adopt")
+    .ends_with("1 bus fewer | 11 → 10 min | −701 | −$483,181 | Adopt")
 }

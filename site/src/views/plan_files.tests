@@ -61,7 +61,7 @@ test "if the browser kept such a plan, it isn't priced, and its text is put asid
   tab = open_blank_tab()
   tab.store(:local, "plan", edited)
   tab.visit("/")
-  expect tab.has_text(css(".alert"), "couldn’t be read") and totals(tab)[0] == "26"
+  expect tab.has_text(css(".alert"), "couldn’t be read") and totals(tab)[0] == "27"
   tab.click("Remove route R5")
   expect tab.stored(:local, "plan.unread") == edited
 }

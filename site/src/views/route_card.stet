@@ -115,8 +115,8 @@ view Cell(share: Share, field: Str) {
 
 view Buses(share: Share) {
   <span class="buses">
-    <strong>"{share.run.buses_alone()}"</strong>
-    for pairing in share.pairings key pairing.period.start {
+    <strong>"{share.buses}"</strong>
+    for pairing in share.pairings key pairing.stretch.start {
       " "
       <span
         class="badge success"
@@ -124,7 +124,9 @@ view Buses(share: Share) {
         data-tip="Together, the two routes need one bus fewer."
       >
         "saves 1 with {pairing.partner.name}"
-        if pairing.period != share.run.line.period { ", {pairing.period.hours()}" }
+        if pairing.stretch.hours() != share.run.line.period.hours() {
+          ", {pairing.stretch.hours()}"
+        }
       </span>
     }
   </span>

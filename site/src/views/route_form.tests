@@ -21,7 +21,7 @@ test "an empty plan leads through a first route to its first line" {
   tab.click("Morning")
   tab.type("Round trip, in minutes", "30")
   tab.click("Save line")
-  expect totals(tab)[..3] == ["4", "3,414", "36,005"]
+  expect totals(tab)[..3] == ["4", "3,344", "36,005"]
 }
 
 test "a name that's blank or taken is refused" {

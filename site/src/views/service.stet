@@ -53,7 +53,7 @@ view DayPanel() {
 }
 
 fn peak_sentence() -> Text {
-  (needed, fleet) = (viewing.peak.buses(), desk.budget.fleet)
+  (needed, fleet) = (viewing.peak.buses, desk.budget.fleet)
   if needed == 0 { return "Nothing runs {viewing.day.phrase} yet." }
   peak = "The peak is {wording.buses(needed)}, at {viewing.peak.period.hours()}"
   if needed == fleet {

@@ -13,14 +13,14 @@ fn ask() -> BrowserTab {
 fn answer(tab: BrowserTab) -> Text { tab.texts(css(".answer h3"))[0] }
 
 // At ten minutes, N's midday takes 7 buses and 42 trips, and S's Sunday 6 buses and 60 trips.
-const ten_minute_totals: List<Text> = ["9", "25,586", "285,201", "$11.69 M"]
+const ten_minute_totals: List<Text> = ["9", "25,540", "285,201", "$11.68 M"]
 
 test "the ten-minute question is answered without changing the plan, until it's adopted" {
   tab = ask()
   expect answer(tab) == "It would take no extra bus, and $2.39 M more a year."
   expect tab.texts(css(".stats dd:not(.muted)")) == ten_minute_totals
   expect tab.texts(css(".stats dd.muted"))
-    == ["as now", "from 16,968", "from 190,413", "from $9.30 M"]
+    == ["as now", "from 16,907", "from 190,413", "from $9.29 M"]
   expect totals(tab) == small_town_totals
   tab.click("Put this in the plan")
   expect totals(tab) == ten_minute_totals
@@ -33,7 +33,7 @@ test "the answer is at the planner's own prices" {
   tab.click("What if?")
 
   // M's Saturday takes 8 buses and 33 trips, and P's Sunday 6 buses and 60 trips.
-  quoted: List<Text> = ["10", "17,094", "250,174", "$15.16 M"]
+  quoted: List<Text> = ["10", "17,194", "250,174", "$15.18 M"]
   expect tab.texts(css(".stats dd:not(.muted)")) == quoted
   tab.click("Put this in the plan")
   expect totals(tab) == quoted
@@ -64,7 +64,7 @@ test "each bar is as tall as its price, and picks its gap" {
   expect tab.texts(css(".bars small"))[..4]
     == ["9 more buses", "6 more buses", "3 more buses", "no extra bus"]
   prices = tab.texts(css(".bars strong"))
-  expect (prices[0], prices[3], prices[7]) == ("+$14.01 M", "+$2.39 M", "$0")
+  expect (prices[0], prices[3], prices[7]) == ("+$13.99 M", "+$2.39 M", "$0")
   bars = tab.bounding_boxes(css(".bar"))
   expect (bars[3].height / bars[0].height).to_fixed(2) == "0.17"
   tab.click(css(".bars button:first-child"))

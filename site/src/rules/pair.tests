@@ -1,12 +1,13 @@
 import ./helpers { a_line, a_route }
 import ./line { Gap, RestRule, RoundTrip }
+import ./schedule { Schedule }
 
-// Every trip is followed by five minutes of rest.
+// Every trip is followed by five minutes of rest. The period is long enough for every bus to leave.
 fn a_run(name: Str, from: Str, to: Str, round_trip: RoundTrip, gap: Gap) -> Run {
-  Run(a_route(name, from, to), a_line("06:00-09:00", round_trip, gap), RestRule { percent: 0 })
+  Run(a_route(name, from, to), a_line("06:00-22:00", round_trip, gap), RestRule { percent: 0 })
 }
 
-fn buses(runs: [Run]) -> Int { circuits_for(runs).sum(circuit => circuit.buses) }
+fn buses(runs: [Run]) -> Int { Schedule(runs).fleet() }
 
 test "two routes of four and a half buses run on nine" {
   expect buses([a_run("A", "Zócalo", "Norte", 40, 10), a_run("B", "Sur", "zocalo", 40, 10)]) == 9

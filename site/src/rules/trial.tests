@@ -1,0 +1,27 @@
+import ./helpers { Entry, Piece, plan_from, plan_in_pieces }
+import ./run { runs_of }
+
+test "a trial finds a proposal's buses where the whole week does" (
+  entries: [Entry; 12],
+  pieces: [Piece; 16],
+  day: Day,
+) {
+  schedule = Schedule(runs_of(each(plan_from(entries), plan_in_pieces(pieces))))
+  (workday, trials) = (schedule.workday(day), Trials(schedule, day))
+  var groups = List<List<Run>>()
+  for run in workday.runs { groups.push([run]) }
+  for pair in workday.pairs { groups.push([pair.first, pair.second]) }
+
+  for group in groups {
+    for gap in [9, 10, 12, 18, 20, 24] {
+      proposal = Proposal(group, gap)
+      after = Schedule(proposal.applied_to(schedule.runs))
+      expect trials.source_for(proposal)
+        == if after.fleet() > schedule.fleet() {
+          Source.new_buses
+        } else {
+          source_of(changes_for(proposal, workday), workday.buses, after.workday(day).buses)
+        }
+    }
+  }
+}
