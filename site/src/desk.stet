@@ -44,7 +44,7 @@ pub live can_undo = @history.can_undo()
 pub live can_redo = @history.can_redo()
 
 pub fn budget_with(proposal: Proposal) -> Budget {
-  proposal.budget(@schedule.runs, @plan.assumptions)
+  proposal.budget(@schedule, @plan.assumptions)
 }
 
 pub fn unread_text() -> Text? {

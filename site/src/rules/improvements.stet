@@ -32,7 +32,7 @@ pub fn improvements_on(day: Day, schedule: Schedule, assumed: Assumptions) -> Li
   trials = Trials(schedule, day)
   var improvements = List<Improvement>()
   for (proposal, source) in groups_on(day, schedule).flat_map(group => search(group, trials)) {
-    after = proposal.budget(schedule.runs, assumed)
+    after = proposal.budget(schedule, assumed)
     if after.fleet > before.fleet { panic("the search counts every bus that a proposal takes") }
     improvements.push(Improvement { proposal, source, change: after.minus(before) })
   }

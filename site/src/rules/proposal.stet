@@ -41,8 +41,8 @@ pub fn Proposal.applied_to(self, runs: [Run]) -> List<Run> {
   changed
 }
 
-pub fn Proposal.budget(self, runs: [Run], assumed: Assumptions) -> Budget {
-  Budget(Schedule(@applied_to(runs)), assumed)
+pub fn Proposal.budget(self, schedule: Schedule, assumed: Assumptions) -> Budget {
+  Budget(schedule.with_runs(@applied_to(schedule.runs)), assumed)
 }
 
 // Each of its lines is in the plan, and is named only once.

@@ -12,7 +12,7 @@ test "any gap on any routes is adopted at the price that was quoted" (
   names = routes.map(route => "{route}")
   proposal = Proposal(runs.filter(run => names.has(run.route.name)), gap)
   proposal.adopt(edit plan)
-  expect Budget.of_plan(plan) == proposal.budget(runs, assumed)
+  expect Budget.of_plan(plan) == proposal.budget(Schedule(runs), assumed)
   expect runs_of(plan).map(run => run.line.gap) == runs.map(run => if names.has(run.route.name) {
     min(gap, run.line.gap)
   } else {

@@ -11,6 +11,16 @@ pub fn Schedule.new(runs: [Run]) -> Schedule {
   Schedule { runs, workdays: Day.all.map(day => Frozen.of(Workday(runs_on(day, runs)))) }
 }
 
+// The same as Schedule(runs), but much quicker if few of them have changed.
+pub fn Schedule.with_runs(self, runs: [Run]) -> Schedule {
+  workdays = Day.all.map(day => {
+    (earlier, today) = (@workdays[Int(day)], runs_on(day, runs))
+    if earlier.runs == today { earlier } else { Frozen.of(earlier.with_runs(today)) }
+  })
+
+  Schedule { runs, workdays }
+}
+
 fn runs_on(day: Day, runs: [Run]) -> List<Run> { runs.filter(run => run.line.period.day == day) }
 
 pub fn Schedule.workday(self, day: Day) -> read Workday { @workdays[Int(day)].value }

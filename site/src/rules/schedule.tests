@@ -71,3 +71,12 @@ test "the busiest time has the whole fleet out" (pieces: [Piece; 12]) {
     expect schedule.buses_at(period.day, minute) == schedule.fleet()
   }
 }
+
+test "a schedule that's reused for other lines is the same as a new one" (
+  pieces: [Piece; 12],
+  more: [Piece; 2],
+) {
+  (fewer, all) = (runs_of(plan_in_pieces(pieces)), runs_of(plan_in_pieces(pieces[..] + more[..])))
+  expect Schedule(fewer).with_runs(all) == Schedule(all)
+  expect Schedule(all).with_runs(fewer) == Schedule(fewer)
+}

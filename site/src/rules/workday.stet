@@ -18,6 +18,15 @@ pub fn Workday.new(runs: [Run]) -> Workday {
   add_up(runs, by_route(runs).map(group => Frozen.of(Roster(group))))
 }
 
+// The same as Workday(runs), but it keeps the rosters of the routes that haven't changed.
+pub fn Workday.with_runs(self, runs: [Run]) -> Workday {
+  groups = by_route(runs)
+  add_up(runs, List.filled_by(groups.size, at => {
+    is_kept = at < @rosters.size and @rosters[at].runs == groups[at]
+    if is_kept { @rosters[at] } else { Frozen.of(Roster(groups[at])) }
+  }))
+}
+
 fn by_route(runs: [Run]) -> List<List<Run>> { runs.group_by(run => run.route.name).values() }
 
 fn add_up(runs: [Run], take rosters: List<Frozen<Roster>>) -> Workday {
