@@ -43,9 +43,7 @@ pub live last_change: Difference = @budget.minus(@budget_before else @budget)
 pub live can_undo = @history.can_undo()
 pub live can_redo = @history.can_redo()
 
-pub fn budget_with(proposal: Proposal) -> Budget {
-  proposal.budget(@schedule, @plan.assumptions)
-}
+pub fn budget_with(proposal: Proposal) -> Budget { proposal.budget(@schedule, @plan.assumptions) }
 
 pub fn unread_text() -> Text? {
   if @is_unreadable { Storage.get(:local, "plan") } else { @put_aside.found }

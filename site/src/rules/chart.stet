@@ -30,30 +30,28 @@ fn Stack.add_workday(edit self, workday: Workday, offset: Size, is_shown: [Bool]
     if roster.buses.size <= offset { continue }
     route = roster.route()
     pairs = workday.pairs.filter(pair => pair.has_route(route.name))
-    @add([route], is_shown, minute => {
-      is_paired = pairs.any(pair => pair.stretch.has(offset + minute))
-      if is_paired { 0 } else { roster.buses_at(offset + minute) }
-    })
+    var alone = copy roster.buses
+    for pair in pairs { alone[pair.stretch.start..pair.stretch.end].fill(0) }
 
+    @add([route], alone, -offset, is_shown)
     for pair in pairs {
       if pair.first.route != route { continue }
-      @add([route, pair.second.route], is_shown, minute => {
-        if pair.stretch.has(offset + minute) { pair.buses() } else { 0 }
-      })
+      together = List.filled(pair.stretch.end - pair.stretch.start, i32(pair.buses()))
+      @add([route, pair.second.route], together, pair.stretch.start - offset, is_shown)
     }
   }
 }
 
-fn Stack.add(edit self, routes: [Route], is_shown: [Bool], buses_at: fn(Size) -> Int) {
+// `counts` has the buses at each minute from `start`, which may be off the chart.
+fn Stack.add(edit self, routes: [Route], counts: [i32], start: Int, is_shown: [Bool]) {
   var steps = List<Step>()
-  for minute in 0..=minutes_a_day {
-    buses = if minute < minutes_a_day and is_shown[minute] { buses_at(minute) } else { 0 }
-    if buses == 0 {
-      if not steps.is_empty() { @blocks.push(Block { routes, steps: steps.take() }) }
+  for minute in max(start, 0)..min(start + counts.size, minutes_a_day) {
+    if counts[minute - start] == 0 or not is_shown[minute] {
+      @end_block(routes, edit steps)
       continue
     }
 
-    (bottom, top) = (@heights[minute], @heights[minute] + buses)
+    (bottom, top) = (@heights[minute], @heights[minute] + counts[minute - start])
     @heights[minute] = top
     if edit steps.last() is some(last) and last.bottom == bottom and last.top == top {
       last.end += 1
@@ -61,6 +59,12 @@ fn Stack.add(edit self, routes: [Route], is_shown: [Bool], buses_at: fn(Size) ->
       steps.push(Step { start: minute, end: minute + 1, bottom, top })
     }
   }
+
+  @end_block(routes, edit steps)
+}
+
+fn Stack.end_block(edit self, routes: [Route], edit steps: List<Step>) {
+  if not steps.is_empty() { @blocks.push(Block { routes, steps: steps.take() }) }
 }
 
 pub fn Block.bounds(self) -> Step {
@@ -75,8 +79,13 @@ pub fn Block.bounds(self) -> Step {
 
 // Its corners, as minutes and buses, along the top and then back along the bottom.
 pub fn Block.outline(self) -> List<(Int, Int)> {
-  @steps.flat_map(step => [(step.start, step.top), (step.end, step.top)])
-    + @steps.reversed().flat_map(step => [(step.end, step.bottom), (step.start, step.bottom)])
+  edge(@steps, step => step.top) + edge(@steps, step => step.bottom).reversed()
+}
+
+fn edge(steps: [Step], height: fn(Step) -> Int) -> List<(Int, Int)> {
+  steps.chunks_by(height).flat_map(level => {
+    [(level[0].start, height(level[0])), (level[level.size - 1].end, height(level[0]))]
+  })
 }
 
 // The step with the most room for a label.

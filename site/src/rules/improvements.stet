@@ -2,7 +2,6 @@
 import ./assumptions { Assumptions }
 import ./budget { Budget, Difference }
 import ./line { Gap, buses_for }
-import ./pair { can_pair }
 import ./period { Day }
 import ./plan { Plan }
 import ./proposal { Proposal }
@@ -79,18 +78,27 @@ fn search(group: [Run], trials: Trials) -> List<(Proposal, Source)> {
     not it.0.runs.is_empty() and it.0.runs.all(run => group.has(run))
   }
 
-  var found = List<(Proposal, Source)>(), best = group[0].line.gap
+  (shortest, with_partners) = (trials.shortest_to_try(group), trials.gaps_with_partners(group))
+  var found = List<(Proposal, Source)>(), best = group[0].line.gap, tried = Map<Int, Source>()
   for source in [Source.new_pair, :same_buses, :parked_buses] {
     invariant best <= group[0].line.gap
 
-    gaps = if source is :parked_buses {
-      next_gaps_below(best)
-    } else {
-      gaps_within_reach(group, best)
+    gaps = match source {
+      :new_pair =>
+        gaps_within_reach(group, best, with_partners).filter(gap => with_partners.has(gap))
+      :same_buses => {
+        // If the mildest of the gaps with no new partner takes another bus, so will the rest.
+        within = gaps_within_reach(group, best, with_partners)
+        is_hopeless = within.last_where(gap => not with_partners.has(gap)) is some(mildest)
+          and Int(try_gap(mildest, group, trials, edit tried)) > Int(source)
+        within.filter(gap => with_partners.has(gap) or not is_hopeless)
+      }
+      else => next_gaps_below(best)
     }
 
     for gap in gaps {
-      needed = trials.source_for(Proposal(group, gap))
+      if gap < shortest { continue }
+      needed = try_gap(gap, group, trials, edit tried)
       if Int(needed) > Int(source) { continue }
       is_needless_pair = group.size > 1
         and group.all(run => Int(trials.source_for(Proposal([run], gap))) <= Int(needed))
@@ -103,12 +111,18 @@ fn search(group: [Run], trials: Trials) -> List<(Proposal, Source)> {
   found
 }
 
-// Shortest first. Each line can save one bus by a new pairing, and no more.
-fn gaps_within_reach(group: [Run], limit: Gap) -> List<Gap> {
+fn try_gap(gap: Gap, group: [Run], trials: Trials, edit tried: Map<Int, Source>) -> Source {
+  if not tried.has(gap) { tried[gap] = trials.source_for(Proposal(group, gap)) }
+  tried[gap]
+}
+
+// Shortest first. Each line that finds a new partner can save one bus, and no more.
+fn gaps_within_reach(group: [Run], limit: Gap, with_partners: Set<Int>) -> List<Gap> {
   claim every gap in result { gap < limit }
 
   gaps_below(limit).filter(gap => {
-    group.all(run => buses_for(run.cycle(), gap) <= run.buses_alone() + group.size)
+    more = group.sum(run => buses_for(run.cycle(), gap) - run.buses_alone())
+    more <= if with_partners.has(gap) { group.size } else { 0 }
   })
 }
 

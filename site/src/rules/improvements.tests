@@ -33,6 +33,17 @@ test "matching a neighbor's gap can free a bus" {
   expect improvements(plan).any(it => it.proposal.gap == 10 and it.change.fleet == -1)
 }
 
+// At 19 minutes, N would have the same 7 buses, but 5 would still be out at 09:40, and not 4.
+test "slack isn't offered if the last trips would then need another bus" {
+  plan = north_and_south(a_line("06:00-09:00", 120, 21), a_line("09:00-12:00", 40, 5))
+  expect told(plan) == ["N 20 same_buses"]
+}
+
+test "a short line's extra departure takes a parked bus, though its full number is the same" {
+  plan = north_and_south(a_line("06:00-06:30", 45, 30), a_line("12:00-15:00", 40, 5))
+  expect told(plan) == ["N 20 parked_buses"]
+}
+
 test "the promise is about something, since a listed improvement can be adopted" {
   expect improvements(small_town()).size == 2
   expect adopting_keeps_the_promise(small_town(), :weekday, each(0, 1))

@@ -52,7 +52,7 @@ data Usage {
 
 fn usages_of(workday: Workday) -> Map<RunId, Usage> {
   // On a day that's paid for just its trips and rests, so is each line.
-  is_paid_as_counted = workday.paid_minutes() == workday.counted_minutes()
+  is_paid_as_counted = workday.paid_minutes() == workday.counted_minutes
   var usages = Map<RunId, Usage>()
   for roster in workday.rosters {
     paired = workday.pairs.filter(it => it.has_route(roster.route().name)).map(it => it.stretch)

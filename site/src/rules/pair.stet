@@ -68,22 +68,25 @@ fn pair_in(one: Window, other: Window, stretch: Stretch) -> Pair? {
   none
 }
 
+// A line in a window. `slack` is the minutes of a lap that its buses have to spare.
+data Offer { window: Size, position: Size, stretch: Stretch, slack: Int }
+
 // For each window, the others that it could pair with at some minute.
 pub fn links_among(windows: [Frozen<Window>]) -> List<List<Size>> {
-  var links = List.filled(windows.size, List<Size>())
-  var by_gap = Map<Int, List<(Size, Size)>>()
+  var links = List.filled(windows.size, List<Size>()), by_gap = Map<Int, List<Offer>>()
   for at, window in windows {
     for position, run in window.runs {
-      edit earlier = by_gap.get_or_insert(run.line.gap, [])
-      for (other, its_position) in earlier {
-        if window.stretch.overlaps(windows[other].stretch)
-            and can_pair(windows[other].runs[its_position], run) {
-          links[at].push(other)
-          links[other].push(at)
-        }
+      gap = run.line.gap
+      slack = run.buses_alone() * gap - run.cycle()
+      edit earlier = by_gap.get_or_insert(gap, [])
+      for other in earlier {
+        if slack + other.slack < gap or not window.stretch.overlaps(other.stretch) { continue }
+        if run.shared_terminal(windows[other.window].runs[other.position]) is none { continue }
+        links[at].push(other.window)
+        links[other.window].push(at)
       }
 
-      earlier.push((at, position))
+      earlier.push(Offer { window: at, position, stretch: window.stretch, slack })
     }
   }
 

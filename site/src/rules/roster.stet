@@ -1,5 +1,6 @@
 // The buses that one route has at each minute of one kind of day, before any pairing.
 import ./departures { Departures, Trip, departures_of }
+import ./line { Line }
 import ./period { Stretch }
 import ./route { Route }
 import ./run { Run }
@@ -51,41 +52,51 @@ fn count_buses(lines: [Departures]) -> List<i32> {
     rested[trip.rested] += 1
   }
 
+  var may_wait = List.filled(finish, u8(0))
+  for line in lines {
+    for minute in line.run.line.period.start..line.run.line.period.end { may_wait[minute] = 1 }
+  }
+
   var buses = List.filled(finish, i32(0)), busy: i32 = 0, has_rested = false
   for minute in 0..finish {
     busy += leaving[minute] - rested[minute]
     has_rested = leaving[minute] == 0 and (has_rested or rested[minute] > 0)
-    is_waiting = has_rested and lines.any(line => line.is_in_period(minute))
-    buses[minute] = if is_waiting { busy + 1 } else { busy }
+    buses[minute] = if has_rested { busy + may_wait[minute] } else { busy }
   }
 
   buses
 }
 
 fn windows_of(lines: [Departures], buses: [i32]) -> List<Frozen<Window>> {
-  var is_edge = List.filled(buses.size + 1, false)
-  for line in lines {
-    is_edge[line.run.line.period.start] = true
-    is_edge[line.finish()] = true
-  }
-
+  edges = lines.flat_map(line => [line.run.line.period.start, line.finish()]).sorted()
   full_numbers = lines.map(line => line.run.buses_alone())
   var windows = List<Window>(), start = 0
-  for end in 1..=buses.size {
-    if not is_edge[end] and buses[end] == buses[start] { continue }
-    var runs = List<Run>()
-    for at, line in reverse lines {
-      if full_numbers[at] == buses[start] and line.is_under_way(start) { runs.push(line.run) }
-    }
+  for edge in edges {
+    while start < edge {
+      count = buses[start]
+      var end = start + 1
+      while end < edge and buses[end] == count { end += 1 }
 
-    if edit windows.last() is some(last) and last.stretch.end == start and last.runs == runs {
-      last.stretch.end = end
-    } else if not runs.is_empty() {
-      windows.push(Window { route: runs[0].route.name, runs, stretch: Stretch { start, end } })
-    }
+      var runs = List<Run>()
+      for at, line in reverse lines {
+        if full_numbers[at] != count or not line.is_under_way(start) { continue }
+        if not runs.any(later => pairs_as_well(later.line, line.run.line)) { runs.push(line.run) }
+      }
 
-    start = end
+      if edit windows.last() is some(last) and last.stretch.end == start and last.runs == runs {
+        last.stretch.end = end
+      } else if not runs.is_empty() {
+        windows.push(Window { route: runs[0].route.name, runs, stretch: Stretch { start, end } })
+      }
+
+      start = end
+    }
   }
 
   windows.map(window => Frozen.of(window))
+}
+
+// Of two lines with the same full number, the first can pair with any line that the second can.
+fn pairs_as_well(line: Line, other: Line) -> Bool {
+  line.gap == other.gap and line.round_trip <= other.round_trip
 }

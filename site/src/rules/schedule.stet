@@ -1,5 +1,5 @@
 // How many buses are out at each minute of the week, and the busiest of those minutes.
-import ./period { Day, Period, minutes_a_day }
+import ./period { Day, Minute, Period, minutes_a_day }
 import ./run { Run }
 import ./workday { Workday }
 
@@ -44,15 +44,20 @@ pub fn Schedule.fleet(self) -> Int {
 
 // Takes the buses that each kind of day has out, minute by minute.
 pub fn most_at_once(weekday: [i32], saturday: [i32], sunday: [i32]) -> Int {
-  var most = 0
-  for minute in 0..minutes_a_day {
-    late = minutes_a_day + minute
-    still_out = Int(max(weekday[late], sunday[late]))
-    most = max(most, still_out + max(weekday[minute], saturday[minute]))
-    most = max(most, max(still_out, Int(saturday[late])) + sunday[minute])
-  }
+  var most: i32 = 0
+  for minute in 0..minutes_a_day { most = max(most, most_at(minute, weekday, saturday, sunday)) }
 
   most
+}
+
+// The most at one time of day, whichever day it is, and whichever came before it.
+pub fn most_at(minute: Minute, weekday: [i32], saturday: [i32], sunday: [i32]) -> i32 {
+  late = minutes_a_day + minute
+  still_out = max(weekday[late], sunday[late])
+  max(
+    still_out + max(weekday[minute], saturday[minute]),
+    max(still_out, saturday[late]) + sunday[minute],
+  )
 }
 
 // The first stretch with this many buses out, when no minute has more.

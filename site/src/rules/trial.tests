@@ -1,6 +1,14 @@
 import ./helpers { Entry, Piece, plan_from, plan_in_pieces }
 import ./run { runs_of }
 
+fn groups_of(workday: Workday) -> List<List<Run>> {
+  var groups = List<List<Run>>()
+  for run in workday.runs { groups.push([run]) }
+  for pair in workday.pairs { groups.push([pair.first, pair.second]) }
+
+  groups
+}
+
 test "a trial finds a proposal's buses where the whole week does" (
   entries: [Entry; 12],
   pieces: [Piece; 16],
@@ -8,11 +16,7 @@ test "a trial finds a proposal's buses where the whole week does" (
 ) {
   schedule = Schedule(runs_of(each(plan_from(entries), plan_in_pieces(pieces))))
   (workday, trials) = (schedule.workday(day), Trials(schedule, day))
-  var groups = List<List<Run>>()
-  for run in workday.runs { groups.push([run]) }
-  for pair in workday.pairs { groups.push([pair.first, pair.second]) }
-
-  for group in groups {
+  for group in groups_of(workday) {
     for gap in [9, 10, 12, 18, 20, 24] {
       proposal = Proposal(group, gap)
       after = Schedule(proposal.applied_to(schedule.runs))
@@ -22,6 +26,16 @@ test "a trial finds a proposal's buses where the whole week does" (
         } else {
           source_of(changes_for(proposal, workday), workday.buses, after.workday(day).buses)
         }
+    }
+  }
+}
+
+test "no gap that's too short to try would have fitted" (entries: [Entry; 8], pieces: [Piece; 12]) {
+  schedule = Schedule(runs_of(each(plan_from(entries), plan_in_pieces(pieces))))
+  trials = Trials(schedule, :weekday)
+  for group in groups_of(schedule.workday(:weekday)) {
+    for gap in 1..trials.shortest_to_try(group) {
+      expect Schedule(Proposal(group, gap).applied_to(schedule.runs)).fleet() > schedule.fleet()
     }
   }
 }

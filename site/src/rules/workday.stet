@@ -11,37 +11,47 @@ pub type Workday {
   pub readonly pairs: List<Pair>,
   pub readonly unpaired: List<i32>,
   pub readonly buses: List<i32>,
+  pub readonly counted_minutes: Int,
 }
 
 // Takes every route's lines on one kind of day.
 pub fn Workday.new(runs: [Run]) -> Workday {
-  add_up(runs, by_route(runs).map(group => Frozen.of(Roster(group))))
+  rosters = by_route(runs).map(group => Frozen.of(Roster(group)))
+  var unpaired = List.filled(minutes_counted, i32(0))
+  for roster in rosters { add(edit unpaired, roster.value, 1) }
+
+  pair_up(runs, rosters, unpaired)
 }
 
-// The same as Workday(runs), but it keeps the rosters of the routes that haven't changed.
+// The same as Workday(runs), but it only counts again the routes that have changed.
 pub fn Workday.with_runs(self, runs: [Run]) -> Workday {
   groups = by_route(runs)
-  add_up(runs, List.filled_by(groups.size, at => {
-    is_kept = at < @rosters.size and @rosters[at].runs == groups[at]
-    if is_kept { @rosters[at] } else { Frozen.of(Roster(groups[at])) }
-  }))
+  if groups.size != @rosters.size { return Workday(runs) }
+  var rosters = copy @rosters, unpaired = copy @unpaired
+  for at, group in groups {
+    if rosters[at].runs == group { continue }
+    add(edit unpaired, rosters[at].value, -1)
+    rosters[at] = Frozen.of(Roster(group))
+    add(edit unpaired, rosters[at].value, 1)
+  }
+
+  pair_up(runs, rosters, unpaired)
 }
 
 fn by_route(runs: [Run]) -> List<List<Run>> { runs.group_by(run => run.route.name).values() }
 
-fn add_up(runs: [Run], take rosters: List<Frozen<Roster>>) -> Workday {
-  var unpaired = List.filled(minutes_counted, i32(0))
-  for roster in rosters {
-    for minute, count in roster.buses { unpaired[minute] += count }
-  }
+fn add(edit totals: List<i32>, roster: Roster, times: i32) {
+  for minute, count in roster.buses { totals[minute] += times * count }
+}
 
+fn pair_up(runs: [Run], take rosters: List<Frozen<Roster>>, take unpaired: List<i32>) -> Workday {
   pairs = pairs_among(rosters.flat_map(roster => roster.windows))
   var buses = copy unpaired
   for pair in pairs {
     for minute in pair.stretch.start..pair.stretch.end { buses[minute] -= 1 }
   }
 
-  Workday { runs, rosters, pairs, unpaired, buses }
+  Workday { runs, rosters, pairs, unpaired, counted_minutes: buses.sum(count => Int(count)), buses }
 }
 
 pub fn Workday.roster_of(self, run: Run) -> Frozen<Roster> {
@@ -57,11 +67,9 @@ pub fn Workday.buses_of(self, route: Str) -> List<i32> {
   buses
 }
 
-pub fn Workday.counted_minutes(self) -> Int { @buses.sum(count => Int(count)) }
-
 // A pair can be counted for fewer minutes than its trips take, and those are still paid in full.
 pub fn Workday.paid_minutes(self) -> Int {
-  max(@counted_minutes(), @rosters.sum(roster => roster.lines.sum(line => line.busy_minutes())))
+  max(@counted_minutes, @rosters.sum(roster => roster.lines.sum(line => line.busy_minutes())))
 }
 
 pub fn Workday.tenths_of_km(self) -> Int {

@@ -57,15 +57,18 @@ view Buses(block: Block) {
     style.--buses={@bounds.top - @bounds.bottom}
     aria-hidden="true"
   >
-    <div
-      class="label"
-      style.left="{across(@bounds, @label.start)}%"
-      style.right="{100.0 - across(@bounds, @label.end)}%"
-      style.top="{down(@bounds, @label.top)}%"
-      style.bottom="{100.0 - down(@bounds, @label.bottom)}%"
-    >
-      <span>{block.routes.map(route => route.name).join(" + ")}</span>
-    </div>
+    // A large city has thousands of slivers, and their labels would only slow it down.
+    if (@label.top - @label.bottom) * 40 >= @top {
+      <div
+        class="label"
+        style.left="{across(@bounds, @label.start)}%"
+        style.right="{100.0 - across(@bounds, @label.end)}%"
+        style.top="{down(@bounds, @label.top)}%"
+        style.bottom="{100.0 - down(@bounds, @label.bottom)}%"
+      >
+        <span>{block.routes.map(route => route.name).join(" + ")}</span>
+      </div>
+    }
   </div>
 }
 
