@@ -7,8 +7,9 @@ import ./workday { Workday }
 // Buses from `start` to `end`, stacked from `bottom` up to `top`.
 pub data Step { start: Int, end: Int, bottom: Int, top: Int }
 
-// The buses of a route, or of a pair, for as long as they're out without a break.
-pub data Block { routes: List<Route>, steps: List<Step> }
+// The buses of a route, or of a pair, for as long as they're out without a break. Buses that are
+// only finishing, after their route's periods, are a block of their own.
+pub data Block { routes: List<Route>, is_finishing: Bool = false, steps: List<Step> = [] }
 
 // The buses that are left from the night before go at the bottom.
 pub fn blocks_of(schedule: Schedule, day: Day) -> List<Block> {
@@ -33,38 +34,48 @@ fn Stack.add_workday(edit self, workday: Workday, offset: Size, is_shown: [Bool]
     var alone = copy roster.buses
     for pair in pairs { alone[pair.stretch.start..pair.stretch.end].fill(0) }
 
-    @add([route], alone, -offset, is_shown)
+    var running = List.filled(alone.size, i32(0))
+    for run in roster.runs {
+      for minute in run.line.period.start..run.line.period.end {
+        running[minute] = replace(edit alone[minute], 0)
+      }
+    }
+
+    @add(Block { routes: [route] }, running, -offset, is_shown)
+    @add(Block { routes: [route], is_finishing: true }, alone, -offset, is_shown)
     for pair in pairs {
       if pair.first.route != route { continue }
       together = List.filled(pair.stretch.end - pair.stretch.start, i32(pair.buses()))
-      @add([route, pair.second.route], together, pair.stretch.start - offset, is_shown)
+      block = Block { routes: [route, pair.second.route], is_finishing: offset > 0 }
+      @add(block, together, pair.stretch.start - offset, is_shown)
     }
   }
 }
 
 // `counts` has the buses at each minute from `start`, which may be off the chart.
-fn Stack.add(edit self, routes: [Route], counts: [i32], start: Int, is_shown: [Bool]) {
-  var steps = List<Step>()
+fn Stack.add(edit self, take block: Block, counts: [i32], start: Int, is_shown: [Bool]) {
   for minute in max(start, 0)..min(start + counts.size, minutes_a_day) {
     if counts[minute - start] == 0 or not is_shown[minute] {
-      @end_block(routes, edit steps)
+      @end_block(edit block)
       continue
     }
 
     (bottom, top) = (@heights[minute], @heights[minute] + counts[minute - start])
     @heights[minute] = top
-    if edit steps.last() is some(last) and last.bottom == bottom and last.top == top {
+    if edit block.steps.last() is some(last) and last.bottom == bottom and last.top == top {
       last.end += 1
     } else {
-      steps.push(Step { start: minute, end: minute + 1, bottom, top })
+      block.steps.push(Step { start: minute, end: minute + 1, bottom, top })
     }
   }
 
-  @end_block(routes, edit steps)
+  @end_block(edit block)
 }
 
-fn Stack.end_block(edit self, routes: [Route], edit steps: List<Step>) {
-  if not steps.is_empty() { @blocks.push(Block { routes, steps: steps.take() }) }
+fn Stack.end_block(edit self, edit block: Block) {
+  if block.steps.is_empty() { return }
+  @blocks.push(block)
+  block.steps.clear()
 }
 
 pub fn Block.bounds(self) -> Step {

@@ -70,6 +70,14 @@ pub fn port_town() -> Plan {
   plan
 }
 
+// Three of Saturday's buses are still out at 04:25 on Sunday, when S has six.
+pub fn late_and_early() -> Plan {
+  a_plan([
+    (a_route("N", "Centro", "Norte"), [a_line("02:00-04:00", 54, 10, day: :saturday)]),
+    (a_route("S", "Centro", "Sur"), [a_line("04:00-05:00", 25, 5, day: :sunday)]),
+  ])
+}
+
 pub type OneOfFour = Int where 0 <= it <= 3
 pub type ShortTrip = Int where 10 <= it <= 100
 

@@ -4,6 +4,7 @@ import extra/data_table { Query, column }
 import ../desk
 import ../report { CostRow, LineRow, cost_rows, line_rows, spreadsheet }
 import ../rules/assumptions { Assumptions }
+import ../rules/period { clock }
 import ../wording { number, pesos, signed }
 import ./plan_files { download }
 
@@ -61,11 +62,15 @@ fn cost_cell(row: CostRow, field: Str) -> Text {
 view Fleet() {
   (fleet, busiest) = (desk.budget.fleet, desk.schedule.busiest().period)
   (apart, unpaired) = (desk.schedule.fleet_without_reuse(), desk.schedule.fleet_without_pairs())
+  from_the_night = fleet - desk.schedule.workday(busiest.day).buses[busiest.start]
 
   <hgroup>
     <h3>"The fleet"</h3>
     <p>
       "The busiest time is {busiest.hours()} {busiest.day.phrase}, with {wording.buses(fleet)} out."
+      if from_the_night > 0 {
+        " At {clock(busiest.start)}, that includes {from_the_night} from the night before."
+      }
     </p>
   </hgroup>
   <dl class="stats">

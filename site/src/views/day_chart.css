@@ -31,6 +31,8 @@
   print-color-adjust: exact;
 }
 
+.finishing { opacity: 0.5; }
+
 /* Each bus gets a row of its own, unless there are too many to tell apart. */
 .countable {
   background:

@@ -48,6 +48,7 @@ view Buses(block: Block) {
   <div
     class="block color-{block.routes[0].color} partner-{@partner.color}"
     class.paired={block.routes.size > 1}
+    class.finishing={block.is_finishing}
     class.countable={@top <= 70}
     style.left="{percent(@bounds.start, viewing.day_end)}%"
     style.width="{percent(@bounds.end - @bounds.start, viewing.day_end)}%"

@@ -1,6 +1,6 @@
 import test_tabs { BrowserTab, css }
 import ../page { open_with }
-import ../rules/helpers { a_line, small_town }
+import ../rules/helpers { a_line, late_and_early, small_town }
 
 with test_tabs
 
@@ -21,13 +21,16 @@ test "each block is drawn at its hours, as tall as its buses, and on top of the 
   tab = open_with(plan)
   expect measure_blocks(tab, 22.0, 9.0) == [
     "minutes 120-160, buses 0-4",
-    "minutes 300-766, buses 0-5",
+    "minutes 300-720, buses 0-5",
+    "minutes 720-766, buses 0-3",
     "minutes 160-300, buses 0-9",
     "minutes 120-160, buses 1-8",
+    "minutes 480-1260, buses 0-6",
     "minutes 300-335, buses 4-9",
-    "minutes 480-1285, buses 0-6",
+    "minutes 1260-1285, buses 0-1",
   ]
-  expect tab.texts(css(".block")) == ["N", "N", "N + S", "S", "S", "S"]
+  expect tab.texts(css(".block")) == ["N", "N", "N", "N + S", "S", "S", "S", "S"]
+  expect tab.texts(css(".finishing")) == ["N", "S", "S"]
 }
 
 test "the cursor starts at the peak, and counts the buses wherever it's put" {
@@ -64,5 +67,17 @@ test "a quiet day is drawn against the whole fleet" {
   tab = open_with(small_town())
   tab.click("Sundays")
   expect tab.is_visible("Fleet: 9")
-    and measure_blocks(tab, 20.0, 9.0) == ["minutes 240-865, buses 0-2"]
+    and measure_blocks(tab, 20.0, 9.0)
+      == ["minutes 240-840, buses 0-2", "minutes 840-865, buses 0-1"]
+}
+
+test "the night's buses step down one by one, under the morning's" {
+  tab = open_with(late_and_early())
+  tab.click("Sundays")
+  expect measure_blocks(tab, 20.0, 9.0)
+    == ["minutes 0-50, buses 0-5", "minutes 0-60, buses 0-9", "minutes 60-85, buses 0-5"]
+  expect (tab.attribute(css(".finishing.color-1"), "style") else "").contains(
+    "0% 0%, 20% 0%, 20% 20%, 40% 20%, 40% 40%, 60% 40%, 60% 60%, 80% 60%, 80% 80%, 100% 80%, "
+      + "100% 100%, 0% 100%"
+  )
 }

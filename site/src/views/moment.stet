@@ -2,6 +2,7 @@
 import icons { Icon }
 import ../desk
 import ../rules/circuit { Circuit, circuits_at }
+import ../rules/departures { Departures }
 import ../rules/period { clock }
 import ../rules/track { places_at, terminals_of }
 import ../viewing
@@ -10,7 +11,10 @@ import ./badge { Badge }
 
 pub view MomentPanel() {
   live out = viewing.buses
+
+  // The buses that a planner wouldn't expect come first.
   live circuits = circuits_at(desk.schedule, viewing.day, viewing.minute)
+    .sorted_by(circuit => not circuit.is_finishing())
   var is_playing = false
 
   task play {
@@ -48,7 +52,9 @@ view CircuitRow(circuit: Circuit) {
   <li>
     <p class="title">
       for run in circuit.runs() key run.route.name { <Badge route={run.route}/> }
-      <span>"every {circuit.runs()[0].line.gap} min"</span>
+      <span>
+        if circuit.is_finishing() { "finishing" } else { "every {circuit.runs()[0].line.gap} min" }
+      </span>
       <strong>{wording.buses(circuit.buses())}</strong>
     </p>
     <Track circuit={circuit}/>
@@ -56,6 +62,9 @@ view CircuitRow(circuit: Circuit) {
       for index, terminal in terminals_of(circuit) key index { <span>{terminal}</span> }
     </p>
     <small class="muted sum">{working(circuit)}</small>
+    for index, line in circuit.ended_lines() key index {
+      <small class="sum still-out">{why_still_out(circuit, line)}</small>
+    }
   </li>
 }
 
@@ -79,4 +88,15 @@ fn working(circuit: Circuit) -> Text {
   } else {
     "{lap} Apart, they’d take {runs.sum(run => run.buses_alone())}."
   }
+}
+
+fn why_still_out(circuit: Circuit, line: Departures) -> Text {
+  busy = line.busy_at(circuit.minute)
+  driving = busy.count(trip => circuit.minute < trip.leaves + line.run.line.round_trip)
+  var reasons = List<Text>()
+  if driving > 0 { reasons.push("{driving} finishing a trip") }
+  if driving < busy.size { reasons.push("{busy.size - driving} resting") }
+  when = if circuit.is_overnight() { " {circuit.day.phrase}, the night before" } else { "" }
+  "Still out from {wording.line_name(line.run)}{when}: {reasons.join(" and ")}. "
+    + "{if busy.size == 1 { "It’s" } else { "The last is" }} free at {clock(line.finish())}."
 }

@@ -1,6 +1,6 @@
-import test_tabs { BrowserTab, css, wait }
+import test_tabs { BrowserTab, css, open_tab, wait }
 import ../page { open_with }
-import ../rules/helpers { small_town }
+import ../rules/helpers { late_and_early, small_town }
 
 with test_tabs
 
@@ -44,4 +44,42 @@ test "playing goes round from the last bus to the first, until it's paused" {
   tab.click("Pause")
   wait(5s)
   expect tab.is_visible("At 06:04")
+}
+
+test "buses that are finishing are drawn where they've got to, with the reason" {
+  tab = open_with(small_town())
+  tab.click("Remove route N")
+  tab.type("Time of day", "310")
+  expect tab.is_visible("3 buses out, 2 parked") and tab.is_visible("finishing")
+  expect tab.texts(css(".still-out")) == [
+    "Still out from S, 06:00–09:00: 2 finishing a trip and 1 resting. The last is free at 09:35.",
+  ]
+
+  // They left 40, 30 and 20 minutes ago.
+  expect measure_lane(tab, "resting") == [0] and measure_lane(tab, "leftward") == [50, 100]
+  expect tab.count(css(".bus")) == 3
+}
+
+test "the example opens on the bus that makes its peak 27" {
+  tab = open_tab("/")
+  expect tab.texts(css(".moment .route-badge"))[0] == "R5"
+  expect tab.is_visible("At 07:15") and tab.count(css(".bus")) == 27
+  expect tab.texts(css(".still-out"))
+    == ["Still out from R5, 05:00–06:30: 1 resting. It’s free at 07:17."]
+}
+
+test "Sunday morning has Saturday's last buses, on the screen and on the sheet" {
+  tab = open_with(late_and_early())
+  tab.click("Sundays")
+  expect tab.is_visible("At 04:25") and tab.is_visible("9 buses out, 0 parked")
+  expect tab.texts(css(".moment .title strong")) == ["3 buses", "6 buses"]
+  expect tab.texts(css(".still-out")) == [
+    "Still out from N, 02:00–04:00 on Saturdays, the night before: 2 finishing a trip and 1 "
+      + "resting. The last is free at 04:50.",
+  ]
+  tab.click("Budget")
+  expect tab.is_visible(
+    "The busiest time is 04:25–04:30 on Sundays, with 9 buses out. "
+      + "At 04:25, that includes 3 from the night before."
+  )
 }

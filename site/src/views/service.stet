@@ -47,7 +47,7 @@ view DayPanel() {
     </header>
     <DayChart/>
     <small class="muted">
-      "Stripes are two routes that share their buses. Drag across the chart to see any moment."
+      "Stripes are two routes that share their buses. Pale buses are finishing a trip or its rest after their route has stopped. Drag across the chart to see any moment."
     </small>
   </section>
 }
