@@ -1,10 +1,11 @@
 // What a schedule takes in a year, and what that costs.
 import ./assumptions { Assumptions, Pesos }
 import ./line { Percent }
-import ./period { Day, minutes_a_day }
+import ./period { Day }
 import ./plan { Plan }
 import ./run { runs_of }
-import ./schedule { Schedule }
+import ./schedule { Schedule, is_enough }
+import ./workday { trips_and_rests }
 
 pub table Item | label: Str                 | unit: Str | units: Str {
   driving      | "Drivers on the road"      | "hour"    | "hours"
@@ -39,10 +40,7 @@ pub fn Budget.of_plan(plan: Plan) -> Budget { Budget(Schedule(runs_of(plan)), pl
 
 pub fn Budget.new(schedule: Schedule, assumed: Assumptions) -> Budget {
   // No moment needs a bus that isn't paid for.
-  claim every day: Day {
-    every minute in 0..minutes_a_day { schedule.buses_at(day, minute) <= result.fleet }
-  }
-
+  claim is_enough(result.fleet, schedule)
   claim result.fleet == schedule.fleet()
   claim result.spares == share_rounded_up(result.fleet, assumed.spares)
 
@@ -66,16 +64,23 @@ pub fn Budget.new(schedule: Schedule, assumed: Assumptions) -> Budget {
     == share_rounded_up(result.charges.sum(charge => charge.amount()), assumed.overhead)
   claim result.total == result.charges.sum(charge => charge.amount()) + result.overhead
 
-  // Whatever is entered, the buses' minutes and their trips' kilometers are paid for in full.
+  // Whatever is entered, every trip is paid for in full, with its rest and its kilometers.
+  claim result.charges[0].quantity * 60
+    >= Day.all.sum(day => trips_and_rests(schedule.workday(day).rosters) * assumed.days_a_year(day))
   claim result.paid_hours * 60 >= minutes_out(schedule, assumed)
   claim result.kilometers * 10 >= tenths_driven(schedule, assumed)
 
   fleet = schedule.fleet()
   spares = part_of(fleet, assumed.spares)
-  bus_minutes = Day.all.sum(day => schedule.workday(day).paid_minutes() * assumed.days_a_year(day))
+  bus_minutes = Day.all.sum(day => schedule.workday(day).paid_minutes * assumed.days_a_year(day))
+  prove every day: Day {
+    trips_and_rests(schedule.workday(day).rosters) * assumed.days_a_year(day)
+      <= schedule.workday(day).paid_minutes * assumed.days_a_year(day)
+  }
+
   road_hours = bus_minutes.ceil_div(60)
   extra_hours = part_of(road_hours, assumed.extra_time)
-  tenths = Day.all.sum(day => schedule.workday(day).tenths_of_km() * assumed.days_a_year(day))
+  tenths = Day.all.sum(day => schedule.workday(day).tenths_of_km * assumed.days_a_year(day))
   service_km = tenths.ceil_div(10)
   kilometers = service_km + part_of(service_km, assumed.empty_running)
   charges: List<Charge> = [
@@ -93,11 +98,11 @@ pub fn Budget.new(schedule: Schedule, assumed: Assumptions) -> Budget {
 }
 
 spec fn minutes_out(schedule: Schedule, assumed: Assumptions) -> Int {
-  Day.all.sum(day => schedule.workday(day).paid_minutes() * assumed.days_a_year(day))
+  Day.all.sum(day => schedule.workday(day).paid_minutes * assumed.days_a_year(day))
 }
 
 spec fn tenths_driven(schedule: Schedule, assumed: Assumptions) -> Int {
-  Day.all.sum(day => schedule.workday(day).tenths_of_km() * assumed.days_a_year(day))
+  Day.all.sum(day => schedule.workday(day).tenths_of_km * assumed.days_a_year(day))
 }
 
 spec fn share_rounded_up(whole: Int, percent: Int) -> Int {

@@ -17,7 +17,7 @@ fn from_centro(routes: List<List<Line>>) -> Plan {
 fn schedule_of(plan: Plan) -> Schedule { Schedule(runs_of(plan)) }
 
 fn fleet_and_minutes(plan: Plan, day: Day = :weekday) -> (Int, Int) {
-  (Budget.of_plan(plan).fleet, schedule_of(plan).workday(day).paid_minutes())
+  (Budget.of_plan(plan).fleet, schedule_of(plan).workday(day).paid_minutes)
 }
 
 fn buses_shown(plan: Plan) -> List<Int> {

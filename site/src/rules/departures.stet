@@ -1,5 +1,6 @@
 // When a line's buses leave.
 import ./line { Gap, Line }
+import ./period { minutes_counted }
 import ./run { Run }
 
 // A bus is busy from the minute that it leaves until it's back and has rested.
@@ -81,6 +82,10 @@ pub fn Departures.tenths_of_km(self) -> Int { @count * @run.route.distance.units
 
 // The minute by which both its period and its last rest are over.
 pub fn Departures.finish(self) -> Int {
+  claim @run.line.period.end <= result <= minutes_counted
+  claim every trip in @trips() { trip.rested <= result }
+  claim result == @run.line.period.end or @trips().last()?.rested == result
+
   end = @run.line.period.end
   if @count == 0 {
     end
@@ -107,6 +112,23 @@ pub proof fn every_bus_is_needed(line: Departures) {
   require line.first + lap <= run.line.period.end
 
   claim run.buses_alone() <= line.count and last_leaves < line.first + lap
+}
+
+// Splitting a line in two moves none of its departures, and leaves the same one for the next line
+// to follow.
+pub proof fn splitting_moves_no_bus(previous: Departures?, whole: Run, early: Run, late: Run) {
+  spec gap = whole.line.gap
+  spec all = Departures(whole, previous)
+  spec before = Departures(early, previous)
+  spec after = Departures(late, before)
+
+  require early.line.gap == gap and late.line.gap == gap
+  require early.line.period.start == whole.line.period.start
+  require early.line.period.end == late.line.period.start
+  require late.line.period.end == whole.line.period.end
+
+  claim before.first == all.first and after.first == all.first + before.count * gap
+  claim before.count + after.count == all.count and after.latest == all.latest
 }
 
 // Takes one route's lines on one kind of day, and puts them in order of time.

@@ -8,13 +8,17 @@ import ./proposal { Proposal }
 import ./run { Run, runs_of }
 import ./schedule { Schedule }
 import ./trial { Source, Trials }
+import ./workday { no_line_is_invented }
 
 pub data Improvement { proposal: Proposal, source: Source, change: Difference }
 
 // Each is priced by itself, since two may want the same parked bus.
 pub fn improvements_on(day: Day, schedule: Schedule, assumed: Assumptions) -> List<Improvement> {
   claim every found in result {
-    Schedule(found.proposal.applied_to(schedule.runs)).fleet() <= schedule.fleet()
+    if Schedule(found.proposal.applied_to(schedule.runs)) returns after {
+      found.change == Budget(after, assumed).minus(Budget(schedule, assumed))
+        and Budget(after, assumed).fleet <= Budget(schedule, assumed).fleet
+    }
   }
 
   // Each is about some of the schedule's own lines, so its gap is shorter than they have now.
@@ -22,15 +26,9 @@ pub fn improvements_on(day: Day, schedule: Schedule, assumed: Assumptions) -> Li
     not found.proposal.runs.is_empty() and found.proposal.runs.all(run => schedule.runs.has(run))
   }
 
-  claim every found in result {
-    found.change == Budget(Schedule(found.proposal.applied_to(schedule.runs)), assumed)
-      .minus(Budget(schedule, assumed))
-  }
-
   before = Budget(schedule, assumed)
-  trials = Trials(schedule, day)
   var improvements = List<Improvement>()
-  for (proposal, source) in groups_on(day, schedule).flat_map(group => search(group, trials)) {
+  for (proposal, source) in proposals_on(day, schedule) {
     after = proposal.budget(schedule, assumed)
     if after.fleet > before.fleet { panic("the search counts every bus that a proposal takes") }
     improvements.push(Improvement { proposal, source, change: after.minus(before) })
@@ -58,6 +56,18 @@ pub fn adopting_keeps_the_promise(take plan: Plan, day: Day, position: Int) -> B
     }
 }
 
+fn proposals_on(day: Day, schedule: Schedule) -> List<(Proposal, Source)> {
+  claim every it in result {
+    not it.0.runs.is_empty() and it.0.runs.all(run => schedule.runs.has(run))
+  }
+
+  trials = Trials(schedule, day)
+  var found = List<(Proposal, Source)>()
+  for group in groups_on(day, schedule) { found.append(search(group, trials)) }
+
+  found
+}
+
 // Each line, and also each pair, since a pair only lasts if both of its lines change together.
 fn groups_on(day: Day, schedule: Schedule) -> List<List<Run>> {
   claim every group in result { group.all(run => schedule.runs.has(run)) }
@@ -67,6 +77,7 @@ fn groups_on(day: Day, schedule: Schedule) -> List<List<Run>> {
     if run.line.period.day == day { groups.push([run]) }
   }
 
+  proof no_line_is_invented(schedule.workday(day))
   for pair in schedule.workday(day).pairs { groups.push_unique([pair.first, pair.second]) }
 
   groups

@@ -52,7 +52,7 @@ data Usage {
 
 fn usages_of(workday: Workday) -> Map<RunId, Usage> {
   // On a day that's paid for just its trips and rests, so is each line.
-  is_paid_as_counted = workday.paid_minutes() == workday.counted_minutes
+  is_paid_as_counted = workday.paid_minutes == workday.counted_minutes
   var usages = Map<RunId, Usage>()
   for roster in workday.rosters {
     paired = workday.pairs.filter(it => it.has_route(roster.route().name)).map(it => it.stretch)
@@ -81,10 +81,8 @@ fn waited_less_saved(roster: Roster, at: Size, paired: [Stretch]) -> Int {
   if roster.lines[at].count == 0 { return 0 }
   start = roster.lines[at].first
   end = roster.lines[at + 1..].first_where(line => line.count > 0)?.first else roster.buses.size
-  trips =
-    roster.lines[..at + 1].filter(line => line.finish() > start).flat_map(line => line.trips())
   waited = roster.buses[start..end].sum(count => Int(count))
-    - trips.sum(trip => trip.rested.clamp(start, end) - trip.leaves.clamp(start, end))
+    - roster.trips.sum(trip => trip.rested.clamp(start, end) - trip.leaves.clamp(start, end))
   2 * waited - paired.sum(it => it.end.clamp(start, end) - it.start.clamp(start, end))
 }
 

@@ -56,7 +56,7 @@ fn time_taken(run: Run, workday: Workday, all: [Share]) -> Int {
   roster = workday.roster_of(run)
   own = roster.departures_of(run).trips()
   var halves = 2 * own.sum(trip => trip.rested - trip.leaves)
-  if workday.paid_minutes() > workday.counted_minutes { return halves }
+  if workday.paid_minutes > workday.counted_minutes { return halves }
 
   trips = roster.lines.flat_map(line => line.trips())
   told = all.filter(share => roster.runs.has(share.run)).flat_map(share => share.pairings)

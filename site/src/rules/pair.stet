@@ -39,22 +39,47 @@ pub fn Pair.has_route(self, name: Str) -> Bool {
 // Makes as many pairs as there can be, at each minute. Taking the first that fits can block two
 // others, so this asks for a maximum matching, and then checks each match that it gets.
 pub fn pairs_among(windows: [Frozen<Window>]) -> List<Pair> {
+  claim every pair in result {
+    is_offered(pair.first, pair.stretch, windows) and is_offered(pair.second, pair.stretch, windows)
+  }
+
+  claim are_one_at_a_time(result)
+
   var pairs = List<Pair>(), paired_until = Map<Text, Int>()
   for found in matches_among(windows.map(window => window.stretch), links_among(windows)) {
-    pair = pair_in(windows[found.one].value, windows[found.other].value, found.stretch)
-      else panic("a match is between linked windows, while both are open")
-    for name in [pair.first.route.name, pair.second.route.name] {
-      if pair.stretch.start < (paired_until.get(name) else 0) {
-        panic("a route has one window at a time")
-      }
-
-      paired_until[name] = pair.stretch.end
+    invariant are_one_at_a_time(pairs)
+    invariant every it in pairs {
+      it.stretch.end <= (paired_until.get(it.first.route.name) else 0)
+        and it.stretch.end <= (paired_until.get(it.second.route.name) else 0)
     }
 
+    pair = pair_in(windows[found.one].value, windows[found.other].value, found.stretch)
+      else panic("a match is between linked windows, while both are open")
+    (one, other) = (pair.first.route.name, pair.second.route.name)
+    free_from = max(paired_until.get(one) else 0, paired_until.get(other) else 0)
+    if one == other or pair.stretch.start < free_from { panic("a route has one window at a time") }
+    paired_until[one] = pair.stretch.end
+    paired_until[other] = pair.stretch.end
     pairs.push(pair)
   }
 
   pairs
+}
+
+pub spec fn is_offered(run: Run, stretch: Stretch, windows: [Frozen<Window>]) -> Bool {
+  any window in windows { window.runs.has(run) and window.stretch.covers(stretch) }
+}
+
+// No route is paired with itself, or with two others at once.
+pub spec fn are_one_at_a_time(pairs: [Pair]) -> Bool {
+  every later, pair in pairs {
+    pair.first.route.name != pair.second.route.name and every earlier in 0..later {
+      other = pairs[earlier]
+      if other.has_route(pair.first.route.name) or other.has_route(pair.second.route.name) {
+        other.stretch.end <= pair.stretch.start
+      }
+    }
+  }
 }
 
 fn pair_in(one: Window, other: Window, stretch: Stretch) -> Pair? {

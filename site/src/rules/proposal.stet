@@ -42,6 +42,8 @@ pub fn Proposal.applied_to(self, runs: [Run]) -> List<Run> {
 }
 
 pub fn Proposal.budget(self, schedule: Schedule, assumed: Assumptions) -> Budget {
+  claim if Schedule(@applied_to(schedule.runs)) returns after { result == Budget(after, assumed) }
+
   Budget(schedule.with_runs(@applied_to(schedule.runs)), assumed)
 }
 

@@ -20,13 +20,13 @@ test "a pair saves a bus from when both routes have their full numbers, until on
   expect told(workday) == ["0+1 06:50–09:12"]
   expect workday.rosters.map(roster => roster.buses_at(300)) == [9, 7]
   expect workday.buses[300] == 15 and workday.buses.max() == 15 and workday.unpaired.max() == 16
-  expect workday.paid_minutes() == 6_540
+  expect workday.paid_minutes == 6_540
 }
 
 test "a pair that's counted for 90 minutes is paid for all four of its trips" {
   line = a_line("06:00-07:30", 25, 60)
   workday = workday_of([[line], [line]])
-  expect workday.buses.max() == 1 and workday.buses.sum() == 90 and workday.paid_minutes() == 120
+  expect workday.buses.max() == 1 and workday.buses.sum() == 90 and workday.paid_minutes == 120
 }
 
 test "a line that's finishing can pair with one that has just begun" {
