@@ -161,12 +161,7 @@ fn windows_of(lines: [Departures], buses: [i32]) -> List<Frozen<Window>> {
     invariant every earlier in 0..at { edges[earlier] <= start }
 
     while start < edge {
-      invariant every window in windows { is_open(window, lines, buses) }
-      invariant every earlier in 0..at { edges[earlier] <= start }
-
       stretch = level_from(start, edge, buses)
-      prove every line in lines { edges.has(line.finish()) }
-      prove every other in edges { other <= start or edge <= other }
       runs = free_to_pair(stretch, lines, full_numbers, buses)
       if edit windows.last() is some(last) and last.stretch.end == start and last.runs == runs {
         last.stretch.end = stretch.end

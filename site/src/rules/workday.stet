@@ -141,7 +141,6 @@ fn pairs_of(rosters: [Frozen<Roster>]) -> List<Pair> {
   claim are_allowed(result, rosters) and are_one_at_a_time(result)
 
   windows = rosters.flat_map(roster => roster.windows)
-  prove every window in windows { rosters.any(roster => roster.windows.has(window)) }
   prove every window in windows {
     every run in window.runs {
       rosters.any(it => is_free_to_pair(run, window.stretch, it.lines, it.buses))
@@ -155,17 +154,8 @@ fn less_pairs(unpaired: List<i32>, pairs: [Pair]) -> List<i32> {
   claim is_less_pairs(result, unpaired, pairs)
 
   var buses = copy unpaired
-  for at, pair in pairs {
-    invariant is_less_pairs(buses, unpaired, pairs[..at])
-
-    spec before = buses
-    for minute in pair.stretch.start..pair.stretch.end {
-      invariant every other in 0..buses.size {
-        buses[other] == before[other] - Int(pair.stretch.start <= other < minute)
-      }
-
-      buses[minute] -= 1
-    }
+  for pair in pairs {
+    for minute in pair.stretch.start..pair.stretch.end { buses[minute] -= 1 }
   }
 
   buses
@@ -175,10 +165,6 @@ fn less_pairs(unpaired: List<i32>, pairs: [Pair]) -> List<i32> {
 pub proof fn lines_settle_the_day(one: Workday, other: Workday) {
   require one.runs == other.runs
   claim one == other
-
-  prove one.rosters == other.rosters
-  prove one.unpaired == other.unpaired and one.pairs == other.pairs
-  prove one.buses == other.buses
 }
 
 // Nobody pays for buses on a line that isn't in the plan, or saves any by pairing with one.
