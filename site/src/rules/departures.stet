@@ -76,6 +76,15 @@ pub fn Departures.busy_at(self, minute: Int) -> List<Trip> {
   @trips().filter(trip => trip.is_busy(minute))
 }
 
+// The size of busy_at(minute), without making the list.
+pub fn Departures.count_busy(self, minute: Int) -> Int {
+  @left_by(minute) - @left_by(minute - @run.cycle())
+}
+
+fn Departures.left_by(self, minute: Int) -> Int {
+  if minute < @first { 0 } else { min(@count, (minute - @first) / @run.line.gap + 1) }
+}
+
 pub fn Departures.busy_minutes(self) -> Int { @count * @run.cycle() }
 
 pub fn Departures.tenths_of_km(self) -> Int { @count * @run.route.distance.units }

@@ -89,7 +89,7 @@ fn search(group: [Run], trials: Trials) -> List<(Proposal, Source)> {
     not it.0.runs.is_empty() and it.0.runs.all(run => group.has(run))
   }
 
-  (shortest, with_partners) = (trials.shortest_to_try(group), trials.gaps_with_partners(group))
+  with_partners = trials.gaps_with_partners(group)
   var found = List<(Proposal, Source)>(), best = group[0].line.gap, tried = Map<Int, Source>()
   for source in [Source.new_pair, :same_buses, :parked_buses] {
     invariant best <= group[0].line.gap
@@ -98,7 +98,8 @@ fn search(group: [Run], trials: Trials) -> List<(Proposal, Source)> {
       :new_pair =>
         gaps_within_reach(group, best, with_partners).filter(gap => with_partners.has(gap))
       :same_buses => {
-        // If the mildest of the gaps with no new partner takes another bus, so will the rest.
+        // If the mildest of the gaps with no new partner takes another bus, the rest are left
+        // to the last pass, which skips none.
         within = gaps_within_reach(group, best, with_partners)
         is_hopeless = within.last_where(gap => not with_partners.has(gap)) is some(mildest)
           and Int(try_gap(mildest, group, trials, edit tried)) > Int(source)
@@ -108,7 +109,6 @@ fn search(group: [Run], trials: Trials) -> List<(Proposal, Source)> {
     }
 
     for gap in gaps {
-      if gap < shortest { continue }
       needed = try_gap(gap, group, trials, edit tried)
       if Int(needed) > Int(source) { continue }
       is_needless_pair = group.size > 1

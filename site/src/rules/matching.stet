@@ -9,9 +9,8 @@ pub data Match { one: Size, other: Size, stretch: Stretch }
 // Each member is there for its stretch, and can be matched with those that it has links to. Matches
 // are listed in the order that they end.
 pub fn matches_among(stretches: [Stretch], links: [List<Size>]) -> List<Match> {
-  linked = List.filled_by(links.size, at => Size(at)).filter(at => not links[at].is_empty())
-  arrivals = linked.sorted_by(at => stretches[at].start)
-  exits = linked.sorted_by(at => stretches[at].end)
+  arrivals = in_order(stretches.map(it => it.start)).filter(at => not links[at].is_empty())
+  exits = in_order(stretches.map(it => it.end)).filter(at => not links[at].is_empty())
   var matching = Matching { members: List.filled_by(links.size, at => Member { base: at }) }
   var arrived = 0
   for leaving in exits.chunks_by(at => stretches[at].end) {
@@ -27,6 +26,13 @@ pub fn matches_among(stretches: [Stretch], links: [List<Size>]) -> List<Match> {
   }
 
   matching.ended
+}
+
+// The positions of the minutes, earliest first.
+pub fn in_order(minutes: [Int]) -> List<Size> {
+  var positions = List.filled_by(minutes.size, at => Size(at))
+  positions.sort_by_int(at => minutes[at])
+  positions
 }
 
 data Member {

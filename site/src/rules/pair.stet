@@ -1,6 +1,6 @@
 // Two routes that share their buses for a while, and need one fewer.
 import ./line { buses_for }
-import ./matching { matches_among }
+import ./matching { in_order, matches_among }
 import ./period { Stretch }
 import ./roster { Window }
 import ./run { Run, share_a_terminal }
@@ -94,24 +94,26 @@ fn pair_in(one: Window, other: Window, stretch: Stretch) -> Pair? {
 }
 
 // A line in a window. `slack` is the minutes of a lap that its buses have to spare.
-data Offer { window: Size, position: Size, stretch: Stretch, slack: Int }
+data Offer { window: Size, position: Size, end: Int, slack: Int }
 
 // For each window, the others that it could pair with at some minute.
 pub fn links_among(windows: [Frozen<Window>]) -> List<List<Size>> {
   var links = List.filled(windows.size, List<Size>()), by_gap = Map<Int, List<Offer>>()
-  for at, window in windows {
+  for at in in_order(windows.map(window => window.stretch.start)) {
+    window = windows[at]
     for position, run in window.runs {
       gap = run.line.gap
       slack = run.buses_alone() * gap - run.cycle()
       edit earlier = by_gap.get_or_insert(gap, [])
+      earlier.retain(other => other.end > window.stretch.start)
       for other in earlier {
-        if slack + other.slack < gap or not window.stretch.overlaps(other.stretch) { continue }
+        if slack + other.slack < gap { continue }
         if run.shared_terminal(windows[other.window].runs[other.position]) is none { continue }
         links[at].push(other.window)
         links[other.window].push(at)
       }
 
-      earlier.push(Offer { window: at, position, stretch: window.stretch, slack })
+      earlier.push(Offer { window: at, position, end: window.stretch.end, slack })
     }
   }
 

@@ -155,14 +155,17 @@ fn windows_of(lines: [Departures], buses: [i32]) -> List<Frozen<Window>> {
 
   edges = lines.flat_map(line => [line.run.line.period.start, line.finish()]).sorted()
   full_numbers = lines.map(line => line.run.buses_alone())
-  var windows = List<Window>(), start = 0
+  var windows = List<Window>(), start = 0, oldest = 0, begun = 0
   for at, edge in edges {
     invariant every window in windows { is_open(window, lines, buses) }
     invariant every earlier in 0..at { edges[earlier] <= start }
 
     while start < edge {
       stretch = level_from(start, edge, buses)
-      runs = free_to_pair(stretch, lines, full_numbers, buses)
+      while lines[oldest].finish() <= start { oldest += 1 }
+      while begun < lines.size and lines[begun].run.line.period.start <= start { begun += 1 }
+
+      runs = free_to_pair(stretch, lines[oldest..begun], full_numbers[oldest..begun], buses)
       if edit windows.last() is some(last) and last.stretch.end == start and last.runs == runs {
         last.stretch.end = stretch.end
       } else if not runs.is_empty() {
@@ -205,8 +208,9 @@ fn free_to_pair(
 
   var runs = List<Run>()
   for at, line in reverse lines {
-    if full_numbers[at] != buses[stretch.start] or not line.is_under_way(stretch.start) { continue }
-    if not runs.any(later => pairs_as_well(later.line, line.run.line)) { runs.push(line.run) }
+    if full_numbers[at] != buses[stretch.start] { continue }
+    if runs.any(later => pairs_as_well(later.line, line.run.line)) { continue }
+    if line.is_under_way(stretch.start) { runs.push(line.run) }
   }
 
   runs

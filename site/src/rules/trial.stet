@@ -1,8 +1,8 @@
 // Finds where a proposal's buses would come from, without working out the whole week again.
 import graph
-import ./line { Gap, buses_for }
+import ./departures { Departures }
 import ./pair { Pair, can_pair, links_among, pairs_among }
-import ./period { Day, Stretch, minutes_a_day }
+import ./period { Day, minutes_a_day }
 import ./proposal { Proposal }
 import ./roster { Roster, Window }
 import ./run { Run }
@@ -27,44 +27,6 @@ pub fn Trials.new(schedule: Schedule, day: Day) -> Trials {
   })
 
   Trials { schedule, day, fleet: schedule.fleet(), clusters }
-}
-
-// A quick bound, which saves trying each gap below it. At one of those, the group's routes would
-// take more than the fleet can spare at some minute, even with a new pair each.
-pub fn Trials.shortest_to_try(self, group: [Run]) -> Gap {
-  workday = @schedule.workday(@day)
-  rosters = group.map(run => workday.roster_of(run))
-  others = rosters.flat_map(roster => roster.runs.filter(run => not group.has(run)))
-  var shortest: Gap = 1
-  for run in group {
-    reach = reach_of(run)
-    neighbors = others.filter(other => reach_of(other).overlaps(reach))
-
-    // Any of the minutes would give a true bound, and these give nearly the best.
-    for minute in reach.start..reach.end by 7 {
-      room = @fleet
-        - workday.buses[minute]
-        + rosters.sum(roster => roster.buses_at(minute) + 1)
-        - neighbors.sum(other => fewest_buses(other, other.line.gap, minute))
-      while group.sum(it => fewest_buses(it, shortest, minute)) > room { shortest += 1 }
-    }
-  }
-
-  shortest
-}
-
-// When a line could have a bus out, at any gap.
-fn reach_of(run: Run) -> Stretch {
-  Stretch { start: run.line.period.start, end: run.line.period.end + run.cycle() - 1 }
-}
-
-// At this gap a line has at least this many buses, however the lines before it run.
-fn fewest_buses(run: Run, gap: Gap, minute: Size) -> Int {
-  (period, cycle) = (run.line.period, run.cycle())
-  if period.start + gap + cycle <= minute < period.end { return buses_for(cycle, gap) }
-
-  // Each whole gap in this many minutes has a departure whose bus is still busy.
-  max(0, min(minute + 1, period.end) - max(minute + 1 - cycle, period.start)) / gap
 }
 
 // The gaps at which some line of the group might find a partner outside it.
@@ -99,6 +61,7 @@ fn changes_for(proposal: Proposal, workday: Workday) -> List<Change> {
 
 // The proposal's lines are on this day, and each is on a different route.
 pub fn Trials.source_for(self, proposal: Proposal) -> Source {
+  if @is_plainly_too_much(proposal) { return :new_buses }
   workday = @schedule.workday(@day)
   changes = changes_for(proposal, workday)
   var buses = copy workday.buses
@@ -117,6 +80,49 @@ pub fn Trials.source_for(self, proposal: Proposal) -> Source {
 
   @pair_again(edit buses, changes)
   if @fits_the_fleet(buses) { source_of(changes, workday.buses, buses) } else { :new_buses }
+}
+
+// Most gaps fail as one of their own buses leaves, which shows without counting the whole route.
+fn Trials.is_plainly_too_much(self, proposal: Proposal) -> Bool {
+  workday = @schedule.workday(@day)
+  sketches = proposal.applied_to(proposal.runs).map(run => sketch_of(run, proposal, workday))
+  for sketch in sketches {
+    for index in 0..sketch.line.count {
+      minute = sketch.line.first + index * proposal.gap
+      more = sketches.sum(it => it.fewest_buses(minute) - it.before.buses_at(minute))
+      if workday.buses[minute] + more > @fleet { return true }
+    }
+  }
+
+  false
+}
+
+// A line at its new gap, and the earlier ones that are still under way as it starts.
+data Sketch {
+  before: Frozen<Roster>,
+  earlier: List<Departures>,
+  line: Departures,
+  has_partner: Bool,
+}
+
+fn sketch_of(run: Run, proposal: Proposal, workday: Workday) -> Sketch {
+  (before, start) = (workday.roster_of(run), run.line.period.start)
+  earlier = before.lines[..before.lines.partition_point(it => it.run.line.period.start < start)]
+  Sketch {
+    earlier: earlier.filter(it => it.is_under_way(start)),
+    line: Departures(run, earlier.last()),
+    has_partner: proposal.runs.size > 1 or workday.runs.any(other => can_pair(run, other)),
+    before,
+  }
+}
+
+// The buses that are sure to be busy, less one if the route could be paired with just those.
+fn Sketch.fewest_buses(self, minute: Int) -> Int {
+  busy = @line.count_busy(minute) + @earlier.sum(it => it.count_busy(minute))
+  could_save = not @line.is_in_period(minute)
+    or (@has_partner and busy == @line.run.buses_alone())
+    or @earlier.any(it => busy == it.run.buses_alone())
+  busy - Int(could_save)
 }
 
 // Takes the day's buses before and after some changes that fit the fleet.
@@ -161,10 +167,8 @@ fn Trials.fits_the_fleet(self, buses: [i32]) -> Bool {
 
 // Only the clusters that the changed routes leave or join can gain or lose a pair.
 fn Trials.pair_again(self, edit buses: List<i32>, changes: [Change]) {
-  (before, after) =
-    (changes.flat_map(it => it.before.windows), changes.flat_map(it => it.after.windows))
-  gone = before.filter(window => not after.has(window))
-  added = after.filter(window => not before.has(window))
+  gone = changes.flat_map(it => windows_only_in(it.before.value, it.after))
+  added = changes.flat_map(it => windows_only_in(it.after, it.before.value))
   var affected = copy added
   for cluster in @clusters {
     is_affected = cluster.windows.any(window => {
@@ -177,6 +181,13 @@ fn Trials.pair_again(self, edit buses: List<i32>, changes: [Change]) {
   }
 
   add_for_each(edit buses, pairs_among(affected), -1)
+}
+
+fn windows_only_in(one: Roster, other: Roster) -> List<Frozen<Window>> {
+  one.windows.filter(window => {
+    at = other.windows.partition_point(it => it.stretch.start < window.stretch.start)
+    at == other.windows.size or other.windows[at] != window
+  })
 }
 
 // A route has one window at a time.

@@ -17,7 +17,7 @@ test "a trial finds a proposal's buses where the whole week does" (
   schedule = Schedule(runs_of(each(plan_from(entries), plan_in_pieces(pieces))))
   (workday, trials) = (schedule.workday(day), Trials(schedule, day))
   for group in groups_of(workday) {
-    for gap in [9, 10, 12, 18, 20, 24] {
+    for gap in [3, 9, 10, 12, 15, 18, 19, 20, 24, 40] {
       proposal = Proposal(group, gap)
       after = Schedule(proposal.applied_to(schedule.runs))
       expect trials.source_for(proposal)
@@ -26,16 +26,6 @@ test "a trial finds a proposal's buses where the whole week does" (
         } else {
           source_of(changes_for(proposal, workday), workday.buses, after.workday(day).buses)
         }
-    }
-  }
-}
-
-test "no gap that's too short to try would have fitted" (entries: [Entry; 8], pieces: [Piece; 12]) {
-  schedule = Schedule(runs_of(each(plan_from(entries), plan_in_pieces(pieces))))
-  trials = Trials(schedule, :weekday)
-  for group in groups_of(schedule.workday(:weekday)) {
-    for gap in 1..trials.shortest_to_try(group) {
-      expect Schedule(Proposal(group, gap).applied_to(schedule.runs)).fleet() > schedule.fleet()
     }
   }
 }

@@ -130,7 +130,9 @@ fn pair_up(runs: [Run], take rosters: List<Frozen<Roster>>, take unpaired: List<
 
   pairs = pairs_of(rosters)
   buses = less_pairs(unpaired, pairs)
-  counted_minutes = buses.sum(count => Int(count))
+  var counted_minutes = 0
+  for count in buses { counted_minutes += count }
+
   paid_minutes =
     max(counted_minutes, rosters.sum(roster => roster.lines.sum(line => line.busy_minutes())))
   tenths_of_km = rosters.sum(roster => roster.lines.sum(line => line.tenths_of_km()))

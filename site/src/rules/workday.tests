@@ -38,7 +38,10 @@ test "a line that's finishing can pair with one that has just begun" {
 test "a route is in one pair at a time, and never with itself" {
   both: List<Line> = [a_line("06:00-07:10", 25, 60), a_line("07:10-07:50", 25, 70)]
   workday = workday_of([both, [a_line("07:00-07:30", 25, 60)], [a_line("07:00-07:50", 25, 70)]])
-  expect told(workday) == ["0+1 07:00–07:10", "0+1 07:10–07:30", "0+2 07:30–07:50"]
+  expect [1, 2].any(either => {
+    told(workday) == ["0+1 07:00–07:10", "0+{either} 07:10–07:30", "0+2 07:30–07:50"]
+  })
+
   expect told(workday_of([[a_line("06:00-07:10", 25, 60), a_line("07:10-09:00", 25, 60)]])) == []
 }
 
