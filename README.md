@@ -21,32 +21,59 @@ It opens on an invented city. Change that, or choose **New** to start your own.
 - **Budget.** Enter your city's prices, and print the yearly budget or download it as a spreadsheet.
 
 The browser keeps one plan. **Save a copy** and **Open** carry it as a file. Undo (Ctrl+Z) goes back
-up to 200 changes, until the page is reloaded or another tab changes the plan. A browser that
-crashes can lose its last minute of changes, and a reload loses a route's or a line's open form.
+up to 200 changes, until the page is reloaded or another tab changes the plan.
 
 ## Open questions
 
-The brief leaves these open. This is what the page does today.
+The rules leave these open. This is what the page does today.
 
-- **Should buses and hours be counted by the period, or trip by trip?** Today a bus counts for exactly
-  its line's period, and can then serve any route, with no time to finish a trip or cross town. That
-  can be checked by hand, but it's off at a period's edges, in the three ways below. Counting each
-  trip would mend all three, but the figures would then depend on the exact timetable.
-  - **The fleet can be too small.** One route runs 06:00–09:00, with a round trip of 120 and a gap of
-    15, and another 09:00–12:00, with 40 and 5. They're given 9 buses, and at 09:40 they need 15.
-    What if? and No extra bus count in the same way.
-  - **The hours can be too few.** A line of 06:00–07:30, with a round trip of 54 and a gap of 60, is
-    paid 90 minutes on the road for 108 of driving.
-  - **The fleet can be too large.** A line of 06:30–07:00, with a round trip of 90 and a gap of 10,
-    has 3 departures and is given 10 buses. Their 300 paid minutes are about right, so just cutting
-    the buses to 3 would leave most of the driving unpaid.
-- **Should No extra bus try lines together?** It tries each line, and each pair that there is now. Two
-  unpaired lines from one terminal, with round trips of 35 and 40, could both go from a gap of 20 to
-  17 on their 5 buses, and that isn't listed. What if? can price it.
-- **How large is the city?** No extra bus holds up the page while it searches, and again after each
-  Adopt. With six lines a route, that took 0.4 s for 40 routes, 4 s for 120 and 14 s for 200.
-- **What do things cost?** The starting prices are examples, and come from no real city.
-- **Which language?** The page is in English, as the brief is. Its planners may want Spanish.
+- **Does a route's timetable carry on across 04:00?** Each day starts afresh, since the day before
+  isn't always the same kind. So a line at 04:00 sends a bus at once, and it can't pair with one
+  that's finishing from the night before. All-night service may be given a bus more than it needs.
+- **What belongs in No extra bus's first list?** An improvement goes there if it takes no more buses
+  while its route has just the number that the line shows. As the line starts and finishes, it may
+  still use a bus that would have been parked.
+
+## How buses are counted
+
+- **Departures.** A line sends a bus as its period starts, and then one every gap, while before its
+  end. But where a route's lines follow one another with no break, the next line's first bus leaves
+  one gap after the route's latest departure, and never before its own period. That gap is the
+  shorter of its own and that departure's.
+- **A route's buses.** At each minute, a route has every bus that's on one of its trips or resting
+  after it. During its periods it has one more, waiting to leave, if any bus has finished resting
+  after its latest departure's minute. Any other rested bus is free for any route.
+- **A line's full number** is its trip and rest divided by its gap, rounded up. It shows that, or the
+  most that its route has during the period, if that's fewer.
+- **Pairs.** Two routes' lines can pair if they share a terminal and a gap, and need one bus fewer
+  when rounded up together. They save it at each minute when both are under way and each route has
+  exactly its line's full number. A line is under way until its period and its last rest are both
+  over. A route is in one pair at a time, and pairs save as many buses as they can.
+- **The fleet** is the busiest minute's count. Buses still out after 04:00 add to the next morning's.
+  Only Sunday follows Saturday, and any kind of day may follow the other two.
+- **Hours on the road** are the minutes that buses are counted, charged to the day that they left on.
+  A day is never paid less than all its trips and rests.
+
+These must always hold:
+
+- Apart from what pairs save, no bus counts as free while it's on a trip or resting, and the fleet
+  is just what the busiest minute needs.
+- Paid hours cover every trip and its rest.
+- Splitting a line in two, with the same round trip and gap, changes no total.
+
+## Limits
+
+- No time is allowed for a free bus to cross town to another route.
+- A pair's departures may need moving for its routes to share buses.
+- The starting prices are examples, and come from no real city.
+- The page is in English.
+- No extra bus tries only single lines, and the pairs that there are now. What if? can price several
+  lines changing together.
+- No extra bus holds up the page while it searches, and again after each Adopt. With six lines a
+  route, that takes about 0.4 s for 40 routes, 1.4 s for 120 and 4 s for 200. A change to a line
+  takes 0.2 s, 0.7 s and 1 s to show.
+- A browser that crashes can lose its last minute of changes, and a reload loses a route's or a
+  line's open form.
 
 ## The rules, and what's proved
 
@@ -55,21 +82,22 @@ calls that return. It isn't proved that nothing panics.
 
 | Proved | Where the proof stops |
 |-|-|
-| **Each route gets enough whole buses** to keep its frequency with a full rest after each round trip. The count is the trip and its rest divided by the gap, rounded up, and likewise for a pair. Rest is the chosen share of the trip, rounded up, and at least the chosen minimum. | It covers a line's own period, and not the handover to the next (see Open questions). |
-| One bus fewer wouldn't do, **if the line runs alone and lasts long enough for its first bus to come round,** rested. | A shorter line, or a pair that's together for less than its lap, may get more buses than it has departures. |
-| **The fleet is sized by the busiest moment.** At every minute of every kind of day, each line that's running is counted once. No minute is given more than the fleet, and some minute is given all of it. Clock times become the right minutes. | A trip that's still under way after its period isn't counted (see Open questions). Writing minutes back as clock times is only tested, and so are the sheet's figures for buses reused and saved. |
-| **Routes are paired only when they share a terminal and a frequency,** and the pair gets exactly one bus fewer. A blank terminal is never a shared one. | That routes are paired at all, and that no other way of pairing saves more, is only tested, against a search of every way for eight routes. So is which spellings are alike, or blank. |
-| **The budget is right at any prices.** Hours, kilometers, spares and administration follow the rules below. No minute is paid for twice, and the year has 365 days. Each item is charged once, at the planner's price, to the nearest peso, and the total is the charges plus administration. The rows of costs have those figures. | The hours cover the lines' periods, and may not cover their last trips. Each line's share of the budget is only tested. So is that the page hands these rules the planner's prices. |
+| **Each line keeps its frequency,** with the departures given above. Rest is the chosen share of the trip, rounded up, and at least the chosen minimum. Splitting a line moves no departure. | That splitting changes no total is only tested. |
+| **Apart from what pairs save, no bus counts as free while it's on a trip or resting.** At each minute a route has just the buses given above, so at most one is idle. Each line is counted once, and none is made up. | The number that a line shows is only tested. |
+| A line's full number is enough for its frequency, with a full rest after each round trip. One bus fewer wouldn't do, if the line lasts long enough for its first bus to come round, rested. | |
+| **The fleet is sized by the busiest minute.** No minute needs more, after any night that can come before it, and some minute needs all of it. Clock times become the right minutes. | Naming that minute is only tested. So are writing minutes back as clock times, and the sheet's figures for buses reused and saved. |
+| **Routes are paired only when they share a terminal and a frequency,** both lines are under way, and each route has its line's full number. A pair gets exactly one bus fewer, which is enough for both trips and rests. A route is in one pair at a time. A blank terminal is never a shared one. | Each pair that the matching offers is checked for this on every call, and it's proved that none skips the check. That routes are paired at all, and that no other way of pairing saves more, is only tested. So is which spellings are alike, or blank. |
+| **The budget is right at any prices, and its hours cover every trip and its rest.** Hours, kilometers, spares and administration follow the rules on this page, and the year has 365 days. Each item is charged once, at the planner's price, to the nearest peso, and the total is the charges plus administration. The rows of costs have those figures. | Each line's share of the budget is only tested, and so is that the shares add up. So is that the page hands these rules the planner's prices. |
 | A route's lines never overlap. Adding, changing or removing a line or a route loses no other, and leaves the prices alone. A change to a route is accepted just if it's valid, and the route is still as the planner saw it. | That a valid line is accepted is only tested, and so is that the form passes on the route that it opened with. |
 | A saved plan is refused if a name or a terminal is blank, or if two routes' names are alike, as "A" and "a" are. Adding or changing a route can't bring either about. | Numbers' limits and overlapping lines are checked each time that a plan is read. That a good plan reads back is only tested, and so is that both Open and the browser's copy go through the check. |
 | **Adopt changes the chosen lines' gaps and nothing else,** all of them or none, and gives just the lines that were priced. | That the What if? screen picks the lines that were asked for is only tested. |
-| A listed improvement offers a shorter gap on lines of the plan. That it needs no extra bus is checked on every call, by working out the week again. It's proved that none skips that check, and that **once it's adopted, the fleet is no larger and the cost changes by just what was listed.** | That's for the plan that it was listed for, and the page lists afresh after each change. It's only tested that every line which can be improved by itself is listed, that Adopt accepts each one, and that those in the first list add no hours. |
+| A listed improvement offers a shorter gap on lines of the plan. That it needs no extra bus is checked on every call, by counting the changed routes and pairing their day again. It's proved that this equals a fresh count of the week, that none skips the check, and that **once it's adopted, the fleet is no larger and the cost changes by just what was listed.** | That's for the plan that it was listed for, and the page lists afresh after each change. It's only tested that every line which can be improved by itself is listed, which list it goes in, and that Adopt accepts each one. |
 
 The rest is only tested.
 
 - **Whole budgets** are compared with a plain version that walks through the week a minute at a
   time, on generated plans and prices. Two are worked out by hand, and one of those has Saturday
-  service and none of the starting prices.
+  service and none of the starting prices. cases.tests has the owner's eight worked cases.
 - **All that the page shows.** Page tests read back its figures, its lists and the spreadsheet, and
   measure its drawings.
 - **Undo and saving,** with two tabs, and with a tab that's closed in the middle of a field.
@@ -85,10 +113,13 @@ The rest is only tested.
 - Times and gaps are whole minutes. A gap is at most 240 of them, and a round trip 720.
 - A route also has a length, since kilometers need one. They count a whole round trip for each
   departure, and a share on top for empty running.
-- A driver is paid for each bus all through its line's period, rest included, and a share on top.
+- Drivers are paid for the hours on the road, and a share on top.
 - Spares, other paid time, empty running and administration are rounded up.
-- Only two routes share buses at a time, and only while both lines run. Each line is credited with
-  half of the bus hours that they save.
+- A line's share of the hours is its own trips and rests. While it has sent its route's latest bus,
+  it also pays for any bus that's waiting, and is credited with half of what a pair saves. On a day
+  that's paid for just its trips and rests, so is each line.
+- A stretch of time leaves out its end, so a peak at 07:15–07:17 lasts two minutes.
+- A morning shows the buses from whichever night could leave the most still out at that minute.
 - Names are compared without regard to case, accents, extra spaces or invisible marks. One that has
   nothing else, such as a lone accent, is blank. Ñ is a letter of its own, so Peña isn't Pena.
 - If the browser's own copy of a plan is refused, the page says so and opens the example. It offers
@@ -96,7 +127,7 @@ The rest is only tested.
 - "No extra bus" means that the fleet doesn't grow. More trips still cost fuel, and each improvement
   is priced by itself. One that uses parked buses goes to the next gap that divides the hour, if that
   fits, and not to the shortest that there could be.
-- The moving buses are a sketch of even spacing, and not a timetable.
+- A route's moving buses follow its departures. A pair's are a sketch of even spacing.
 
 ## Stet's parts
 
