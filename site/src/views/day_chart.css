@@ -26,7 +26,6 @@
 
 .block {
   --stripes: repeating-linear-gradient(135deg, var(--route) 0 9px, var(--partner) 9px 18px);
-  clip-path: polygon(var(--corners));
   background: var(--stripes);
   print-color-adjust: exact;
 }

@@ -1,5 +1,4 @@
 // The buses that are out through a day, stacked by route.
-import styles
 import ../desk
 import ../rules/chart { Block, Step, blocks_of, percent, ticks_up_to }
 import ../rules/period { clock }
@@ -22,7 +21,14 @@ pub view DayChart() {
         {clock(minute)}
       </span>
     }
-    for index, block in @blocks key index { <Buses block={block}/> }
+    <svg width="0" height="0" aria-hidden="true">
+      for index, block in @blocks key index {
+        <clipPath id="outline{index}" clipPathUnits="objectBoundingBox">
+          <polygon points={corners_of(block)}/>
+        </clipPath>
+      }
+    </svg>
+    for index, block in @blocks key index { <Buses block={block} index={index}/> }
     <span class="fleet-line">"Fleet: {desk.budget.fleet}"</span>
     <div class="cursor" style.left="{percent(viewing.minute, viewing.day_end)}%">
       <span>"{clock(viewing.minute)} · {viewing.buses}"</span>
@@ -40,7 +46,7 @@ pub view DayChart() {
   </div>
 }
 
-view Buses(block: Block) {
+view Buses(block: Block, index: Int) {
   live bounds = block.bounds()
   live label = block.largest_step()
   live partner = block.routes[block.routes.size - 1]
@@ -54,7 +60,7 @@ view Buses(block: Block) {
     style.width="{percent(@bounds.end - @bounds.start, viewing.day_end)}%"
     style.bottom="{percent(@bounds.bottom, @top)}%"
     style.height="{percent(@bounds.top - @bounds.bottom, @top)}%"
-    style.--corners={corners_of(block)}
+    style.clip-path="url(#outline{index})"
     style.--buses={@bounds.top - @bounds.bottom}
     aria-hidden="true"
   >
@@ -79,12 +85,12 @@ fn across(bounds: Step, minute: Int) -> F64 {
 
 fn down(bounds: Step, buses: Int) -> F64 { percent(bounds.top - buses, bounds.top - bounds.bottom) }
 
-fn corners_of(block: Block) -> styles.Style {
+// As shares of the block's width and height.
+fn corners_of(block: Block) -> Text {
   bounds = block.bounds()
-  var points = List<styles.Style>()
-  for (minute, buses) in block.outline() {
-    points.push("{across(bounds, minute).round_to(2)}% {down(bounds, buses).round_to(2)}%")
-  }
+  corners = block.outline().map(((minute, buses)) => {
+    "{(across(bounds, minute) / 100.0).round_to(4)},{(down(bounds, buses) / 100.0).round_to(4)}"
+  })
 
-  styles.join_with_commas(points)
+  corners.join(" ")
 }

@@ -76,8 +76,7 @@ test "the night's buses step down one by one, under the morning's" {
   tab.click("Sundays")
   expect measure_blocks(tab, 20.0, 9.0)
     == ["minutes 0-50, buses 0-5", "minutes 0-60, buses 0-9", "minutes 60-85, buses 0-5"]
-  expect (tab.attribute(css(".finishing.color-1"), "style") else "").contains(
-    "0% 0%, 20% 0%, 20% 20%, 40% 20%, 40% 40%, 60% 40%, 60% 60%, 80% 60%, 80% 80%, 100% 80%, "
-      + "100% 100%, 0% 100%"
-  )
+  expect (tab.attribute(css(".finishing.color-1"), "style") else "").contains("#outline0")
+  expect tab.attribute(css("#outline0 polygon"), "points")
+    == "0,0 0.2,0 0.2,0.2 0.4,0.2 0.4,0.4 0.6,0.4 0.6,0.6 0.8,0.6 0.8,0.8 1,0.8 1,1 0,1"
 }
