@@ -29,7 +29,7 @@ The rules leave these open. This is what the page does today.
 
 - **Does a route's timetable carry on across 04:00?** Each day starts afresh, since the day before
   isn't always the same kind. So a line at 04:00 sends a bus at once, and it can't pair with one
-  that's finishing from the night before. All-night service may be given a bus more than it needs.
+  that's finishing from the night before. All-night service may be given more buses than it needs.
 - **What belongs in No extra bus's first list?** An improvement goes there if it takes no more buses
   while its route has just the number that the line shows. As the line starts and finishes, it may
   still use a bus that would have been parked.
@@ -71,7 +71,7 @@ These must always hold:
   lines changing together.
 - No extra bus holds up the page while it searches, and again after each Adopt. With six lines a
   route, that takes about 0.4 s for 40 routes, 1.4 s for 120 and 4 s for 200. A change to a line
-  takes 0.2 s, 0.7 s and 1 s to show.
+  takes 0.2 s, 0.5 s and 0.8 s to show.
 - A browser that crashes can lose its last minute of changes, and a reload loses a route's or a
   line's open form.
 
