@@ -32,6 +32,18 @@ test "a line that sends no bus costs nothing, even while it's paired" {
   expect all[1].pairings.size == 1 and (all[1].paid_hours, all[1].cost) == (0, 0)
 }
 
+// N's long trip is paired until 09:40, long after its short one has ended at 06:25.
+test "a line that has finished isn't credited with what an earlier one saves" {
+  (long, short) = (a_line("06:00-06:05", 200, 240), a_line("06:10-06:15", 10, 60))
+  all = shares(a_plan([
+    (a_route("N", "Centro", "Norte"), [long, short]),
+    (a_route("S", "Centro", "Sur"), [a_line("06:00-12:00", 10, 240)]),
+  ]))
+
+  // That's 15 minutes × 254 days × 1.12.
+  expect all[1].paid_hours == 71
+}
+
 test "the shares add up to the budget" (
   entries: List<Entry>,
   pieces: [Piece; 20],
