@@ -115,9 +115,10 @@ The rest is only tested.
   departure, and a share on top for empty running.
 - Drivers are paid for the hours on the road, and a share on top.
 - Spares, other paid time, empty running and administration are rounded up.
-- A line's share of the hours is its own trips and rests. While it has sent its route's latest bus,
-  it also pays for any bus that's waiting, and is credited with half of what a pair saves. On a day
-  that's paid for just its trips and rests, so is each line.
+- A line's share of the hours is its own trips and rests, and any waiting while it has sent its
+  route's latest bus. Each route of a pair is credited with half of what they save. That goes to its
+  latest line that has sent a bus and is under way, or else to the one that's paying for the wait. On
+  a day that's paid for just its trips and rests, so is each line.
 - A stretch of time leaves out its end, so a peak at 07:15–07:17 lasts two minutes.
 - A morning shows the buses from whichever night could leave the most still out at that minute.
 - Names are compared without regard to case, accents, extra spaces or invisible marks. One that has

@@ -56,8 +56,14 @@ fn usages_of(workday: Workday) -> Map<RunId, Usage> {
   var usages = Map<RunId, Usage>()
   for roster in workday.rosters {
     paired = workday.pairs.filter(it => it.has_route(roster.route().name)).map(it => it.stretch)
+    saved = minutes_credited(roster.value, paired)
     for at, line in roster.lines {
-      besides = if is_paid_as_counted { waited_less_saved(roster.value, at, paired) } else { 0 }
+      besides = if is_paid_as_counted {
+        2 * minutes_waited(roster.value, at) - saved[at]
+      } else {
+        0
+      }
+
       usages[line.run.id()] = Usage {
         day: line.run.line.period.day,
         buses: roster.buses_shown(line.run),
@@ -75,15 +81,28 @@ fn usages_of(workday: Workday) -> Map<RunId, Usage> {
   usages
 }
 
-// While a line has sent its route's latest bus, it pays for any that's waiting, and is credited
-// with half of any that a pair saves. This is in half buses too.
-fn waited_less_saved(roster: Roster, at: Size, paired: [Stretch]) -> Int {
+// A line pays for a bus that's waiting, for as long as it has sent its route's latest one.
+fn minutes_waited(roster: Roster, at: Size) -> Int {
   if roster.lines[at].count == 0 { return 0 }
   start = roster.lines[at].first
   end = roster.lines[at + 1..].first_where(line => line.count > 0)?.first else roster.buses.size
-  waited = roster.buses[start..end].sum(count => Int(count))
+  roster.buses[start..end].sum(count => Int(count))
     - roster.trips.sum(trip => trip.rested.clamp(start, end) - trip.leaves.clamp(start, end))
-  2 * waited - paired.sum(it => it.end.clamp(start, end) - it.start.clamp(start, end))
+}
+
+// Each paired minute goes to a line that's paying for a bus then, so no share can be negative.
+fn minutes_credited(roster: Roster, paired: [Stretch]) -> List<Int> {
+  var minutes = List.filled(roster.lines.size, 0)
+  for stretch in paired {
+    for minute in stretch.start..stretch.end {
+      payer = roster.lines.find_last_where(line => line.first <= minute < line.finish())
+        else roster.lines.find_last_where(line => line.count > 0 and line.first <= minute)
+        else panic("a route that's paired has sent a bus")
+      minutes[payer] += 1
+    }
+  }
+
+  minutes
 }
 
 fn Usage.pair_with(edit self, partner: Route, stretch: Stretch) {

@@ -73,9 +73,14 @@ fn time_taken(run: Run, workday: Workday, all: [Share]) -> Int {
   trips = roster.lines.flat_map(line => line.trips())
   told = all.filter(share => roster.runs.has(share.run)).flat_map(share => share.pairings)
   for minute in run.line.period.start..roster.buses.size {
-    if not own.has(trips.last_where(trip => trip.leaves <= minute) else continue) { continue }
-    waiting = roster.buses_at(minute) - trips.count(trip => trip.is_busy(minute))
-    halves += 2 * waiting - told.count(pairing => pairing.stretch.has(minute))
+    latest = trips.last_where(trip => trip.leaves <= minute) else continue
+    if own.has(latest) {
+      halves += 2 * (roster.buses_at(minute) - trips.count(trip => trip.is_busy(minute)))
+    }
+
+    if not told.any(pairing => pairing.stretch.has(minute)) { continue }
+    under_way = roster.lines.filter(it => it.is_under_way(minute)).flat_map(it => it.trips())
+    if own.has(under_way.last_where(trip => trip.leaves <= minute) else latest) { halves -= 1 }
   }
 
   halves
