@@ -23,23 +23,13 @@ It opens on an invented city. Change that, or choose **New** to start your own.
 The browser keeps one plan. **Save a copy** and **Open** carry it as a file. Undo (Ctrl+Z) goes back
 up to 200 changes, until the page is reloaded or another tab changes the plan.
 
-## Open questions
-
-The rules leave these open. This is what the page does today.
-
-- **Does a route's timetable carry on across 04:00?** Each day starts afresh, since the day before
-  isn't always the same kind. So a line at 04:00 sends a bus at once, and it can't pair with one
-  that's finishing from the night before. All-night service may be given more buses than it needs.
-- **What belongs in No extra bus's first list?** An improvement goes there if it takes no more buses
-  while its route has just the number that the line shows. As the line starts and finishes, it may
-  still use a bus that would have been parked.
-
 ## How buses are counted
 
 - **Departures.** A line sends a bus as its period starts, and then one every gap, while before its
   end. But where a route's lines follow one another with no break, the next line's first bus leaves
   one gap after the route's latest departure, and never before its own period. That gap is the
-  shorter of its own and that departure's.
+  shorter of its own and that departure's. Each day's timetable starts afresh at 04:00, since the
+  day before isn't always the same kind.
 - **A route's buses.** At each minute, a route has every bus that's on one of its trips or resting
   after it. During its periods it has one more, waiting to leave, if any bus has finished resting
   after its latest departure's minute. Any other rested bus is free for any route.
@@ -61,8 +51,46 @@ These must always hold:
 - Paid hours cover every trip and its rest.
 - Splitting a line in two, with the same round trip and gap, changes no total.
 
+## Scenarios
+
+A **change** has routes (all, or some), days (every day, or one kind), hours (all day, or a period
+as for a line) and one action. N is any valid gap.
+
+- **More often.** Gaps longer than N become N.
+- **Less often.** Gaps shorter than N become N.
+- **Stop.** The service is removed, and the route stays.
+- **Extend.** Each stretch without service gets a line with gap N. Its round trip is that of the
+  route's latest earlier line that day, or else its next, or else its longest round trip on any day.
+  A route with no lines is skipped, and the page names it.
+- **Traffic.** Round trips change by a whole percent, from −50 to +100, rounded up. Rest follows the
+  new round trip.
+
+A line is split at the hours' edges only if the action alters it. Lines are never merged.
+
+A **scenario** is a named list of changes. Its name can't be blank, or like another scenario's.
+
+- Each change applies to the result of those above it, starting from the current plan. The result is
+  counted like any plan, with pairs made afresh. A change's row is what it adds, given those above.
+- If a change takes a round trip over 720 minutes, the scenario names that line, and can't be priced
+  or adopted until it's mended. That's so even if a later change would shorten the trip again.
+- Scenarios are saved with the plan and its copies, covered by Undo, and repriced whenever the plan
+  or its prices change. Older saved plans open with none.
+- A renamed route stays chosen, and a removed one drops out for good. A change that's left with no
+  route alters nothing. "All routes" includes those that are added later.
+- **Adopt** puts the result in the plan and removes that scenario, as one step of Undo.
+
+These must always hold:
+
+- An adopted scenario gives exactly the totals that it showed, and its rows add up to the
+  difference. Until then, it changes none of the plan's lines or totals.
+- Outside a change's routes, days and hours, every minute keeps its service, gap and round trip.
+- Whatever a scenario does, a route's lines never overlap, and the plan can be saved and opened
+  again.
+
 ## Limits
 
+- A line at 04:00 sends a bus at once, and can't pair with one that's finishing from the night
+  before. So all-night service may be given more buses than it needs.
 - No time is allowed for a free bus to cross town to another route.
 - A pair's departures may need moving for its routes to share buses.
 - The starting prices are examples, and come from no real city.
@@ -128,6 +156,9 @@ The rest is only tested.
 - "No extra bus" means that the fleet doesn't grow. More trips still cost fuel, and each improvement
   is priced by itself. One that uses parked buses goes to the next gap that divides the hour, if that
   fits, and not to the shortest that there could be.
+- An improvement goes in No extra bus's first list if it takes no more buses while its route has
+  just the number that the line shows. As the line starts and finishes, it may still use a bus that
+  would have been parked.
 - A route's moving buses follow its departures. A pair's are a sketch of even spacing.
 
 ## Stet's parts
