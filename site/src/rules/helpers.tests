@@ -1,7 +1,8 @@
 // Short ways to write a plan in a test.
 import ./assumptions { Assumptions }
+import ./change { Action, Change }
 import ./line { Gap, Line, RestRule, RoundTrip }
-import ./period { Day, Period }
+import ./period { Day, Hours, Period }
 import ./plan { Plan }
 import ./route { Distance, Overlap, Route }
 
@@ -21,6 +22,16 @@ pub fn a_plan(services: [(Route, List<Line>)]) -> Plan {
   }
 
   plan
+}
+
+pub fn a_change(
+  action: Action,
+  hours: Str = "04:00-04:00",
+  day: Day? = :weekday,
+  routes: List<Text>? = none,
+) -> Change {
+  period = Period.written(:weekday, hours)
+  Change { routes, day, hours: Hours { start: period.start, end: period.end }, action }
 }
 
 // A plan that's small enough to price by hand. With rest, the round trips take 45, 45, 66 and 55

@@ -53,6 +53,19 @@ pub fn Period.overlaps(self, other: Period) -> Bool {
 
 pub fn Period.hours(self) -> Text { "{clock(@start)}–{clock(@end)}" }
 
+// A period's times, on whichever day.
+pub data Hours { start: Minute, end: Minute } where start < end
+
+pub const all_day = Hours { start: 0, end: minutes_a_day }
+
+// Accepts just the times that a line's period does.
+pub fn Hours.between(from: TimeOfDay, to: TimeOfDay) -> Hours? {
+  period = try Period.between(:weekday, from, to)
+  Hours { start: period.start, end: period.end }
+}
+
+pub fn Hours.on(self, day: Day) -> Period { Period { day, start: @start, end: @end } }
+
 // Unlike a period, a stretch can go on past the end of its day.
 pub data Stretch { start: Int, end: Int } where 0 <= start < end <= minutes_counted
 

@@ -44,6 +44,19 @@ pub Timetable is Json
 
 pub fn Timetable.new() -> Timetable { Timetable { lines: [] } }
 
+pub fn Timetable.of(take lines: List<Line>) -> Timetable {
+  proved require are_apart(lines)
+  claim result.lines == lines
+
+  Timetable { lines }
+}
+
+pub spec fn are_apart(lines: [Line]) -> Bool {
+  every later in 0..lines.size {
+    every earlier in 0..later { not lines[earlier].period.overlaps(lines[later].period) }
+  }
+}
+
 pub fn Timetable.add(edit self, line: Line) {
   claim fails == any other in old @lines { other.period.overlaps(line.period) }
   claim @lines == if succeeds { old @lines + [line] } else { old @lines }
