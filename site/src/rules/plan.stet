@@ -3,10 +3,11 @@ import json { Json }
 import ./assumptions { Assumptions }
 import ./line { Gap, Line }
 import ./route { Color, Route, Timetable, color_count, name_key }
+import ./scenario { Scenario }
 
 pub data Service { route: Route, timetable: Timetable }
 
-// `gone` means that the route or the line isn't there any more, as when another tab changed it.
+// `gone` means that what was to be changed isn't there any more, as when another tab changed it.
 pub type Refusal = blank | name_taken | gone
 
 // A route is known by its name, so no two have the same.
@@ -14,13 +15,14 @@ pub type Plan {
   pub title: Text,
   pub assumptions: Assumptions,
   pub readonly services: List<Service>,
+  pub readonly scenarios: List<Scenario> = [],
 }
   // allow(slow-guard): A city has a few hundred routes at most.
   claim every later in 0..@services.size {
     every earlier in 0..later { @services[earlier].route.name != @services[later].route.name }
   }
 
-pub Plan is Json
+pub Plan is Json { omits_defaults = true }
 
 pub fn Plan.new(title: Str) -> Plan { Plan { title, assumptions: Assumptions {}, services: [] } }
 
@@ -33,6 +35,13 @@ pub fn read_plan(saved: Str) -> Plan? {
   var seen = Set<Text>()
   for service in plan.services {
     if service.route.has_a_blank() or not seen.add(name_key(service.route.name)) { return none }
+  }
+
+  routes = plan.route_names()
+  var scenarios_seen = Set<Text>()
+  for scenario in plan.scenarios {
+    if scenario.is_blank() or not scenarios_seen.add(name_key(scenario.name)) { return none }
+    if not scenario.keeps_to(routes) { return none }
   }
 
   plan
@@ -92,6 +101,7 @@ pub fn Plan.change_route(edit self, replaced: Route, route: Route) {
   }
 
   @services[position].route = route
+  @scenarios = @scenarios.map(scenario => scenario.following(replaced.name, route.name))
 }
 
 pub fn Plan.remove_route(edit self, name: Str) {
@@ -101,6 +111,7 @@ pub fn Plan.remove_route(edit self, name: Str) {
   claim if is_well_named(old @services) { is_well_named(@services) }
 
   _ = @services.remove(@position_of(name))
+  @scenarios = @scenarios.map(scenario => scenario.following(name, none))
 }
 
 // Adds lines to a route, in place of `replaced` if that's given. It adds all of them or none.
@@ -158,6 +169,27 @@ pub fn Plan.set_gap(edit self, name: Str, line: Line, gap: Gap) {
   if not @services[position].timetable.set_gap(line, gap) { fail Refusal.gone }
 }
 
+// Adds a scenario, or puts it in place of `replaced`, which is one as the planner saw it.
+pub fn Plan.put_scenario(edit self, scenario: Scenario, replaced: Scenario? = none) {
+  if scenario.is_blank() { fail Refusal.blank }
+  position = if replaced is some(earlier) {
+    @scenarios.find(earlier) else fail Refusal.gone
+  } else {
+    @scenarios.size
+  }
+
+  if not scenario.keeps_to(@route_names()) { fail Refusal.gone }
+  for at, other in @scenarios {
+    if at != position and are_alike(other.name, scenario.name) { fail Refusal.name_taken }
+  }
+
+  if replaced is none { @scenarios.push(scenario) } else { @scenarios[position] = scenario }
+}
+
+pub fn Plan.remove_scenario(edit self, scenario: Scenario) {
+  _ = @scenarios.remove(@scenarios.find(scenario) else fail Refusal.gone)
+}
+
 // The color that the fewest routes have.
 pub fn Plan.next_color(self) -> Color {
   colors = List.filled_by(color_count, index => index + 1)
@@ -176,6 +208,8 @@ pub fn Plan.terminals(self) -> List<Text> {
 
   terminals
 }
+
+fn Plan.route_names(self) -> Set<Text> { Set.of(@services.map(service => service.route.name)) }
 
 fn Plan.position_of(self, name: Str) -> Size {
   @services.find_where(service => service.route.name == name) else fail Refusal.gone
