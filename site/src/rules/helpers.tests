@@ -1,10 +1,12 @@
 // Short ways to write a plan in a test.
 import ./assumptions { Assumptions }
 import ./change { Action, Change }
+import ./example { example_plan }
 import ./line { Gap, Line, RestRule, RoundTrip }
 import ./period { Day, Hours, Period }
 import ./plan { Plan }
 import ./route { Distance, Overlap, Route }
+import ./scenario { Scenario }
 
 pub fn a_route(name: Str, from: Str, to: Str, distance: Distance = 20) -> Route {
   Route { name, from, to, distance }
@@ -87,6 +89,23 @@ pub fn late_and_early() -> Plan {
     (a_route("N", "Centro", "Norte"), [a_line("02:00-04:00", 54, 10, day: :saturday)]),
     (a_route("S", "Centro", "Sur"), [a_line("04:00-05:00", 25, 5, day: :sunday)]),
   ])
+}
+
+// The owner's worked scenario for the example city.
+pub const council_package = Scenario {
+  name: "Council",
+  changes: [
+    a_change(:more_often(10), hours: "07:00-19:00", routes: ["R1", "R2"]),
+    a_change(:extend(30), hours: "08:00-18:00", day: :sunday, routes: ["R4"]),
+    a_change(:stop, hours: "06:00-06:30", routes: ["R5"]),
+    a_change(:traffic(-15), day: none, routes: ["R1"]),
+  ],
+}
+
+pub fn example_with_package() -> Plan {
+  var plan = example_plan()
+  plan.put_scenario(council_package)
+  plan
 }
 
 pub type OneOfFour = Int where 0 <= it <= 3

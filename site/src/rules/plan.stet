@@ -1,6 +1,7 @@
 // All that a planner enters, and the ways to change it.
 import json { Json }
 import ./assumptions { Assumptions }
+import ./change { Change }
 import ./line { Gap, Line }
 import ./route { Color, Route, Timetable, color_count, name_key }
 import ./scenario { Scenario }
@@ -9,6 +10,11 @@ pub data Service { route: Route, timetable: Timetable }
 
 // `gone` means that what was to be changed isn't there any more, as when another tab changed it.
 pub type Refusal = blank | name_taken | gone
+
+pub data RouteLine { route: Route, line: Line }
+
+// The change at this position would take these lines' round trips over 720 minutes.
+pub data TooLong { position: Size, lines: List<RouteLine> }
 
 // A route is known by its name, so no two have the same.
 pub type Plan {
@@ -188,6 +194,45 @@ pub fn Plan.put_scenario(edit self, scenario: Scenario, replaced: Scenario? = no
 
 pub fn Plan.remove_scenario(edit self, scenario: Scenario) {
   _ = @scenarios.remove(@scenarios.find(scenario) else fail Refusal.gone)
+}
+
+// The plan as it is, and then as it would be after each of the changes.
+pub fn Plan.stages(self, changes: [Change]) -> List<Plan> {
+  var stages: List<Plan> = [self]
+  for position, change in changes {
+    lines = stages[position].made_too_long(change)
+    if not lines.is_empty() { fail TooLong { position, lines } }
+    stages.push(stages[position].with_change(change))
+  }
+
+  stages
+}
+
+pub fn Plan.after(self, changes: [Change]) -> Plan { @stages(changes)[changes.size] }
+
+fn Plan.made_too_long(self, change: Change) -> List<RouteLine> {
+  @services.filter(service => change.has_route(service.route.name)).flat_map(service => {
+    lines = service.timetable.lines.filter(line => change.makes_too_long(line))
+    lines.map(line => RouteLine { route: service.route, line })
+  })
+}
+
+fn Plan.with_change(self, change: Change) -> Plan {
+  var plan = copy self
+  for edit service in plan.services {
+    if change.has_route(service.route.name) {
+      service.timetable = change.applied_to(service.timetable)
+    }
+  }
+
+  plan
+}
+
+// Puts the scenario's result in the plan, and removes the scenario.
+pub fn Plan.adopt(edit self, scenario: Scenario) {
+  var adopted = @after(scenario.changes)
+  adopted.remove_scenario(scenario)
+  self = adopted
 }
 
 // The color that the fewest routes have.
