@@ -4,10 +4,11 @@ import extra/undo { History }
 import widgets/toasts
 import ./rules/assumptions { Assumptions }
 import ./rules/budget { Budget, Difference }
+import ./rules/change { Change }
 import ./rules/example { example_plan }
 import ./rules/ledger { shares_of }
 import ./rules/line { Gap, Line }
-import ./rules/plan { Plan, read_plan }
+import ./rules/plan { Plan, Refusal, read_plan }
 import ./rules/proposal { Proposal }
 import ./rules/route { Route }
 import ./rules/run { Run, runs_of }
@@ -31,6 +32,7 @@ var moves = 0
 
 pub live plan = @store.value
 pub live title: Text = if @plan.title == "" { "Bus service" } else { @plan.title }
+pub live route_names: List<Text> = @plan.services.map(service => service.route.name)
 pub live is_unreadable = @store.is_unreadable
 pub live has_put_aside = @put_aside.value != ""
 pub live schedule = Schedule(runs_of(@plan))
@@ -118,6 +120,21 @@ pub fn remove_route(name: Str) { change(plan => plan.remove_route(name)) }
 
 pub fn adopt(proposal: Proposal, name: Str) {
   change(plan => proposal.adopt(edit plan))
+  announce("Adopted {name}.")
+}
+
+pub fn adopt_change(chosen: Change, name: Str) {
+  adopt_as_shown(name, plan => plan = plan.after([chosen]))
+}
+
+// A price is for the plan on the screen, so nothing is adopted if another tab has just changed that.
+fn adopt_as_shown<E>(name: Str, make_change: pure fn(edit Plan) fails E) {
+  shown = copy @plan
+  change(plan => if plan == shown { make_change(edit plan) } else { fail Refusal.gone }) catch _ {
+    toasts.show("The plan has just changed. Check the new price, and try again.", kind: :error)
+    return
+  }
+
   announce("Adopted {name}.")
 }
 

@@ -7,6 +7,7 @@ import ./rules/plan { Plan, Refusal }
 import ./rules/route { Overlap }
 import ./rules/run { runs_of }
 import ./rules/schedule { Schedule }
+import ./wording
 
 pub data LineEntry {
   days: List<Day>,
@@ -42,10 +43,7 @@ pub fn LineEntry.outcome(self, take plan: Plan, route: Str, replaced: Line?) -> 
   (some(from), some(to), some(round_trip), some(gap)) =
     (@from, @to, @round_trip, @gap) else return :unfinished
   periods = @days.filter_map(day => Period.between(day, from, to))
-  if periods.is_empty() {
-    return :refused("A period has to end after it starts, and by 04:00, when the next day begins.")
-  }
-
+  if periods.is_empty() { return :refused(wording.period_rule) }
   lines = periods.map(period => Line { period, round_trip, gap })
   plan.put_lines(route, lines, replaced: replaced) catch failure {
     return :refused(match failure {

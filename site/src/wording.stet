@@ -3,6 +3,8 @@ import ./rules/assumptions { Pesos }
 import ./rules/budget { Difference }
 import ./rules/run { Run }
 
+pub const period_rule = "A period has to end after it starts, and by 04:00, when the next day begins."
+
 pub fn buses(count: Int) -> Text { count.with_noun("bus", "buses") }
 
 pub fn route_names(runs: [Run]) -> Text { runs.map(run => run.route.name).join(" + ") }

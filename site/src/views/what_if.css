@@ -3,12 +3,10 @@ em { color: var(--primary-text); font-style: normal; white-space: nowrap; }
 
 .choices {
   display: grid;
-  grid-template-columns: 1.4fr 1fr 1.4fr;
+  grid-template-columns: 1.3fr 0.8fr 1.2fr 1.3fr;
   align-items: start;
-  gap: 0.75rem 2rem;
+  gap: 0.75rem 1.5rem;
 }
-
-.routes { display: grid; gap: 0.375rem; }
 
 .panel > .answer {
   align-items: center;

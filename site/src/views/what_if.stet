@@ -1,104 +1,109 @@
 // Answers the question that planners are asked: what would a bus every so many minutes cost?
-import text_search
-import widgets/combobox { MultiSelect, Option }
 import ../desk
+import ../hours_entry { HoursEntry }
 import ../rules/budget { Budget, Difference }
+import ../rules/change { Change }
 import ../rules/chart { percent }
+import ../rules/forecast { budget_after }
 import ../rules/line { Gap }
-import ../rules/period { Day }
-import ../rules/proposal { Proposal }
-import ../rules/run { Run }
+import ../rules/period { Day, Hours }
 import ../wording { number, round_pesos, signed }
+import ./scope_fields { DaysField, HoursField, RoutesField }
 
 pub const usual_gap = 10
 const compared_gaps: List<Gap> = [5, 6, 8, 10, 12, 15, 20, 30]
 
 var gap: Gap = usual_gap
 var day: Day? = none
+var entry = HoursEntry {}
 var route_names: List<Text> = []
 
-live route_options =
-  desk.plan.services.map(it => Option { value: it.route.name, label: it.route.name })
-
 // A route that has since been removed or renamed drops out of the choice.
-live chosen_routes = @route_options.filter(option => @route_names.has(option.value))
-live runs = desk.schedule.runs.filter(run => is_chosen(run))
-live proposal = Proposal(@runs, @gap)
+live chosen_routes = desk.route_names.filter(name => @route_names.has(name))
 
-pub fn ask_the_usual() { (@gap, @day, @route_names) = (usual_gap, none, []) }
+pub fn ask_the_usual() {
+  (@gap, @day, @entry, @route_names) = (usual_gap, none, HoursEntry {}, [])
+}
 
-fn is_chosen(run: Run) -> Bool {
-  (@day is none or @day == run.line.period.day)
-    and (@chosen_routes.is_empty() or @route_names.has(run.route.name))
+fn change_for(gap: Gap, hours: Hours) -> Change {
+  routes: List<Text>? = if @chosen_routes.is_empty() { none } else { @chosen_routes }
+  Change { routes, day: @day, hours, action: :more_often(gap) }
+}
+
+fn price(change: Change) -> Budget {
+  budget_after(desk.plan, [change], desk.schedule) catch _ { panic("a gap lengthens no trip") }
 }
 
 pub view WhatIf() {
+  live chosen_hours = @entry.hours()
+
   <section class="panel">
     <h2 class="question">
       "What would it cost to run a bus " <em>{wording.every_gap(@gap)}</em>"?"
     </h2>
     <Question/>
-    <Answer after={desk.budget_with(@proposal)}/>
+    match @chosen_hours {
+      some(hours) => <Answer change={change_for(@gap, hours)}/>
+      none => <p class="danger" role="alert">{@entry.problem()}</p>
+    }
   </section>
-  <section class="panel">
-    <hgroup>
-      <h2>"The price of a shorter wait"</h2>
-      <p>"What each gap would add to the yearly cost, on the same routes and days."</p>
-    </hgroup>
-    <PriceBars/>
-  </section>
+  if @chosen_hours is some(hours) {
+    <section class="panel">
+      <hgroup>
+        <h2>"The price of a shorter wait"</h2>
+        <p>"What each gap would add to the yearly cost, on the same routes, days and hours."</p>
+      </hgroup>
+      <PriceBars hours={hours}/>
+    </section>
+  }
 }
 
 view Question() {
-  var search = ""
-
   <div class="choices">
     <label>"Minutes between buses" <input type="range" min="2" max="30" value={edit @gap}/></label>
-    <label>
-      "Days"
-      <select value={edit @day}>
-        <option value="">"Every day"</option>
-        for choice in Day.all { <option value={choice.name}>{choice.label}</option> }
-      </select>
-    </label>
-    <div class="routes">
-      <label for="routes">"Routes"</label>
-      <MultiSelect
-        id="routes"
-        placeholder={if @chosen_routes.is_empty() { "All routes" } else { "" }}
-        chosen={@chosen_routes}
-        options={@route_options.filter(option => text_search.contains(option.label, @search))}
-        on.search={@search = value}
-        on.change={@route_names = value.map(option => option.value)}
-      />
-    </div>
+    <DaysField day={edit @day}/>
+    <HoursField entry={edit @entry}/>
+    <RoutesField
+      id="routes"
+      chosen={@chosen_routes}
+      placeholder="All routes"
+      on.change={@route_names = value}
+    />
   </div>
 }
 
-view Answer(after: Budget) {
-  live lines = @proposal.runs.size.with_noun("line", "lines")
+view Answer(change: Change) {
+  live after = price(change)
+  live runs =
+    desk.schedule.runs.filter(run => change.has_route(run.route.name) and change.reaches(run.line))
+  live shortened = @runs.count(run => run.line.gap > @gap)
+  live lines = @shortened.with_noun("line", "lines")
 
   <header class="answer">
     <hgroup role="status">
       if @runs.is_empty() {
         <h3>"There are no lines to change."</h3>
-        <p>"Add some under Service, or choose other routes or days."</p>
-      } else if @proposal.runs.is_empty() {
+        <p>"Add some under Service, or choose other routes, days or hours."</p>
+      } else if @shortened == 0 {
         <h3>"Nothing more."</h3>
         <p>"Those lines already run at least that often."</p>
       } else {
-        <h3>"It would take {wording.effect(after.minus(desk.budget))}."</h3>
+        <h3>"It would take {wording.effect(@after.minus(desk.budget))}."</h3>
         <p>"That shortens the gap on {@lines}, and keeps the hours of service as they are."</p>
       }
     </hgroup>
     <button
       class="primary"
-      disabled={@proposal.runs.is_empty()}
-      on.click={desk.adopt(copy @proposal, "a bus {wording.every_gap(@gap)} on {@lines}")}
+      disabled={@shortened == 0}
+      on.click={desk.adopt_change(change, "a bus {wording.every_gap(@gap)} on {@lines}")}
     >
       "Put this in the plan"
     </button>
   </header>
+  <Shifts after={@after}/>
+}
+
+view Shifts(after: Budget) {
   <dl class="stats">
     <Shift label="Buses at the peak" before={desk.budget.fleet} after={after.fleet} write={number}/>
     <Shift
@@ -127,9 +132,9 @@ view Shift(label: Str, before: Int, after: Int, write: fn(Int) -> Text) {
   </div>
 }
 
-view PriceBars() {
+view PriceBars(hours: Hours) {
   live changes: List<Difference> =
-    compared_gaps.map(it => desk.budget_with(Proposal(@runs, it)).minus(desk.budget))
+    compared_gaps.map(it => price(change_for(it, hours)).minus(desk.budget))
   live tallest = max(1, @changes.map(change => change.total).max() else 0)
 
   <div class="bars">
