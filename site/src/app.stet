@@ -13,6 +13,7 @@ import ./views/budget_sheet { BudgetSheet }
 import ./views/editor { Editor }
 import ./views/no_extra_bus { NoExtraBus }
 import ./views/plan_files { UnreadPlan }
+import ./views/scenarios { Scenarios }
 import ./views/service { Service }
 import ./views/toolbar { Toolbar }
 import ./views/totals { Totals }
@@ -24,6 +25,7 @@ const config = site.Config { base: "./" }
 table Screen   | label: Str {
   service      | "Service"
   what_if      | "What if?"
+  scenarios | "Scenarios"
   no_extra_bus | "No extra bus"
   budget       | "Budget"
 }
@@ -56,7 +58,7 @@ view Page() {
     <UnreadPlan/>
     <Totals/>
     <Screens/>
-    <Editor/>
+    <Editor on.save_scenario={@screen = :scenarios}/>
     <dialog.ConfirmDialog/>
     <toasts.ToastList/>
     <tooltips.Tooltips/>
@@ -80,6 +82,7 @@ view Screens() {
     match @screen {
       :service => <Service/>
       :what_if => <WhatIf/>
+      :scenarios => <Scenarios/>
       :no_extra_bus => <NoExtraBus/>
       :budget => <div class="budget"><BudgetSheet/><AssumptionsForm/></div>
     }

@@ -52,7 +52,7 @@ test "every screen copes with the longest trip and the highest prices" {
 test "no screen breaks under random use" {
   set_time_limit(180s)
   tab = open_with(small_town())
-  tab.click(Screen.all[each(0..4)].label)
+  tab.click(Screen.all[each(0..5)].label)
   tab.run_random_steps(60)
 }
 

@@ -12,6 +12,7 @@ import ./rules/plan { Plan, Refusal, read_plan }
 import ./rules/proposal { Proposal }
 import ./rules/route { Route }
 import ./rules/run { Run, runs_of }
+import ./rules/scenario { Scenario }
 import ./rules/schedule { Schedule }
 
 live store =
@@ -117,6 +118,12 @@ pub fn put_route(route: Route, replaced: Route?) {
 }
 
 pub fn remove_route(name: Str) { change(plan => plan.remove_route(name)) }
+
+pub fn put_scenario(scenario: Scenario, replaced: Scenario?) {
+  change(plan => plan.put_scenario(scenario, replaced: replaced))
+}
+
+pub fn remove_scenario(scenario: Scenario) { change(plan => plan.remove_scenario(scenario)) }
 
 pub fn adopt(proposal: Proposal, name: Str) {
   change(plan => proposal.adopt(edit plan))

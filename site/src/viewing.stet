@@ -1,6 +1,7 @@
-// The day and the moment that the planner is looking at.
+// The day, the moment and the scenario that the planner is looking at.
 import ./desk
 import ./rules/period { Day, Minute, minutes_a_day }
+import ./rules/scenario { Scenario }
 
 const midnight = 20 * 60
 
@@ -19,6 +20,14 @@ live service_end = @counts.find_last_where(count => count > 0).map(last => last 
 
 pub live minute: Minute = min(@picked else @peak.period.start, @day_end - 1)
 pub live buses = @counts[@minute]
+
+var scenario_name = ""
+
+// If the chosen one has gone, the first is open in its place.
+pub live scenario: Scenario? =
+  desk.plan.scenarios.first_where(it => it.name == @scenario_name) else desk.plan.scenarios.first()
+
+pub fn show_scenario(name: Str) { @scenario_name = name }
 
 pub fn show_day(day: Day) { (@day, @picked) = (day, none) }
 

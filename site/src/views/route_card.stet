@@ -11,6 +11,7 @@ import ../viewing
 import ../wording
 import ./badge { Badge }
 import ./editor
+import ./icon_button { IconButton }
 
 // A route has one line at a time, so the start tells a day's lines apart.
 data Row { start: Int }
@@ -90,12 +91,6 @@ view LineButtons(run: Run) {
     />
     <IconButton icon={icons.trash_2} label="Remove {wording.line_name(run)}" on.click={remove()}/>
   </div>
-}
-
-view IconButton(icon: icons.Drawing, label: Str, on.click) {
-  <button class="ghost icon small" aria-label={label} data-tip={label} on.click={on.click()}>
-    <Icon name={icon}/>
-  </button>
 }
 
 view Cell(share: Share, field: Str) {

@@ -7,7 +7,9 @@ import ../rules/chart { percent }
 import ../rules/forecast { budget_after }
 import ../rules/line { Gap }
 import ../rules/period { Day, Hours }
+import ../rules/scenario { Scenario }
 import ../wording { number, round_pesos, signed }
+import ./editor
 import ./scope_fields { DaysField, HoursField, RoutesField }
 
 pub const usual_gap = 10
@@ -68,7 +70,7 @@ view Question() {
       chosen={@chosen_routes}
       placeholder="All routes"
       on.change={@route_names = value}
-    />
+      />
   </div>
 }
 
@@ -78,6 +80,11 @@ view Answer(change: Change) {
     desk.schedule.runs.filter(run => change.has_route(run.route.name) and change.reaches(run.line))
   live shortened = @runs.count(run => run.line.gap > @gap)
   live lines = @shortened.with_noun("line", "lines")
+
+  fn keep() {
+    name = "A bus {wording.every_gap(@gap)}"
+    editor.open(:new_scenario(Scenario { name, changes: [change] }))
+  }
 
   <header class="answer">
     <hgroup role="status">
@@ -92,13 +99,16 @@ view Answer(change: Change) {
         <p>"That shortens the gap on {@lines}, and keeps the hours of service as they are."</p>
       }
     </hgroup>
-    <button
-      class="primary"
-      disabled={@shortened == 0}
-      on.click={desk.adopt_change(change, "a bus {wording.every_gap(@gap)} on {@lines}")}
-    >
-      "Put this in the plan"
-    </button>
+    <div class="row">
+      <button on.click={keep()}>"Keep as a scenario"</button>
+      <button
+        class="primary"
+        disabled={@shortened == 0}
+        on.click={desk.adopt_change(change, "a bus {wording.every_gap(@gap)} on {@lines}")}
+        >
+        "Put this in the plan"
+      </button>
+    </div>
   </header>
   <Shifts after={@after}/>
 }
@@ -111,13 +121,13 @@ view Shifts(after: Budget) {
       before={desk.budget.paid_hours}
       after={after.paid_hours}
       write={number}
-    />
+      />
     <Shift
       label="Kilometers"
       before={desk.budget.kilometers}
       after={after.kilometers}
       write={number}
-    />
+      />
     <Shift label="Yearly cost" before={desk.budget.total} after={after.total} write={round_pesos}/>
   </dl>
 }
