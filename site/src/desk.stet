@@ -134,6 +134,10 @@ pub fn adopt_change(chosen: Change, name: Str) {
   adopt_as_shown(name, plan => plan = plan.after([chosen]))
 }
 
+pub fn adopt_scenario(scenario: Scenario) {
+  adopt_as_shown(scenario.name, plan => plan.adopt(scenario))
+}
+
 // A price is for the plan on the screen, so nothing is adopted if another tab has just changed that.
 fn adopt_as_shown<E>(name: Str, make_change: pure fn(edit Plan) fails E) {
   shown = copy @plan

@@ -48,7 +48,7 @@ pub fn LineEntry.outcome(self, take plan: Plan, route: Str, replaced: Line?) -> 
   plan.put_lines(route, lines, replaced: replaced) catch failure {
     return :refused(match failure {
       Overlap(overlap) => explain(route, overlap.other.period)
-      Refusal(_) => "This was changed in another tab. Cancel, and start again."
+      Refusal(_) => wording.changed_elsewhere
     })
   }
 

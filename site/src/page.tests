@@ -10,6 +10,12 @@ pub fn open_with(plan: Plan) -> BrowserTab {
   tab
 }
 
+pub fn open_scenarios(plan: Plan) -> BrowserTab {
+  tab = open_with(plan)
+  tab.click("Scenarios")
+  tab
+}
+
 // The buses, hours, kilometers and cost at the top of the page.
 pub fn totals(tab: BrowserTab) -> List<Text> { tab.texts(css(".totals .figure")) }
 

@@ -1,9 +1,16 @@
-// How figures are written on the page.
+// How figures and changes are written on the page.
 import ./rules/assumptions { Pesos }
 import ./rules/budget { Difference }
+import ./rules/change { Action, Change }
+import ./rules/forecast { Effect }
+import ./rules/period { all_day }
+import ./rules/plan { RouteLine }
 import ./rules/run { Run }
 
-pub const period_rule = "A period has to end after it starts, and by 04:00, when the next day begins."
+pub const changed_elsewhere = "This was changed in another tab. Cancel, and start again."
+
+pub const period_rule =
+  "A period has to end after it starts, and by 04:00, when the next day begins."
 
 pub fn buses(count: Int) -> Text { count.with_noun("bus", "buses") }
 
@@ -50,6 +57,54 @@ pub fn effect(change: Difference) -> Text {
   "{fleet_change(change.fleet)}, and {cost_change(change.total)}"
 }
 
+pub fn change(change: Change) -> Text {
+  routes = match change.routes {
+    none => "all routes"
+    some([]) => "no route"
+    some(names) => listed(names)
+  }
+
+  // A period's day makes no difference to its hours.
+  hours = if change.hours == all_day { "all day" } else { change.hours.on(:weekday).hours() }
+  "{action(change.action)} on {routes}, {change.day?.phrase else "every day"}, {hours}"
+}
+
+fn action(action: Action) -> Text {
+  match action {
+    :more_often(gap) => "More often: at most {minutes(gap)} between buses"
+    :less_often(gap) => "Less often: at least {minutes(gap)} between buses"
+    :stop => "Stop: no service"
+    :extend(gap) => "Extend: a bus {every_gap(gap)} where there’s none"
+    :traffic(percent) =>
+      "Traffic: round trips {percent.abs()}% {if percent < 0 { "shorter" } else { "longer" }}"
+  }
+}
+
+fn minutes(count: Int) -> Text { count.with_noun("minute", "minutes") }
+
+fn listed(names: [Text]) -> Text {
+  if names.size < 2 { return names.join("") }
+  "{names[..names.size - 1].join(", ")} and {names[names.size - 1]}"
+}
+
+// What a change's figures don't say, which is usually nothing.
+pub fn remark(effect: Effect) -> Text {
+  var sentences = List<Text>()
+  if not effect.alters { sentences.push("This alters nothing.") }
+  if not effect.skipped.is_empty() {
+    which = if effect.skipped.size == 1 { "which has" } else { "which have" }
+    sentences.push("It skips {listed(effect.skipped)}, {which} no lines to take a round trip from.")
+  }
+
+  sentences.join(" ")
+}
+
+pub fn too_long(lines: [RouteLine]) -> Text {
+  names = lines.map(it => "{it.route.name}, {it.line.period.hours()} {it.line.period.day.phrase}")
+  "This takes a round trip over 720 minutes: {names.join("; ")}."
+}
+
+expect listed(["A", "B", "C"]) == "A, B and C"
 expect effect(Difference { fleet: -1, total: -500 }) == "1 bus fewer, and $500 less a year"
 expect effect(Difference { fleet: 2 }) == "2 more buses, and no extra cost"
 expect round_pesos(999_999) == "$999,999"

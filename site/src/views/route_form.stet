@@ -5,6 +5,7 @@ import widgets/combobox { Combobox }
 import widgets/dialog
 import ../desk
 import ../rules/route { Distance, Route, name_key }
+import ../wording
 
 // `replaced` is the route that's being changed, or none for a new one.
 pub view RouteForm(replaced: Route?, on.add: Route, on.close) {
@@ -28,7 +29,7 @@ pub view RouteForm(replaced: Route?, on.add: Route, on.close) {
       @problem = match refusal {
         :blank => "A route needs a name and two terminals."
         :name_taken => "Another route is already called {route.name}."
-        :gone => "This was changed in another tab. Cancel, and start again."
+        :gone => wording.changed_elsewhere
       }
 
       return

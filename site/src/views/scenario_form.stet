@@ -4,6 +4,7 @@ import widgets/dialog
 import ../desk
 import ../rules/scenario { Scenario }
 import ../viewing
+import ../wording
 
 pub view ScenarioForm(scenario: Scenario, is_new: Bool, on.save, on.close) {
   var name: Text = scenario.name
@@ -16,7 +17,7 @@ pub view ScenarioForm(scenario: Scenario, is_new: Bool, on.save, on.close) {
       @problem = match refusal {
         :blank => "A scenario needs a name."
         :name_taken => "Another scenario is already called {named.name}."
-        :gone => "This was changed in another tab. Cancel, and start again."
+        :gone => wording.changed_elsewhere
       }
 
       return

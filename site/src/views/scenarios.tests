@@ -1,5 +1,5 @@
 import test_tabs { BrowserTab, css, open_tab, role }
-import ../page { open_with, rows, small_town_totals, totals }
+import ../page { open_scenarios, rows, small_town_totals, totals }
 import ../rules/helpers { a_change, example_with_package, small_town }
 
 with test_tabs
@@ -18,8 +18,7 @@ test "one table has the plan's totals and each scenario's, and follows the price
     changes: [a_change(:more_often(10), hours: "07:00-19:00")],
   })
 
-  tab = open_with(plan)
-  tab.click("Scenarios")
+  tab = open_scenarios(plan)
   expect rows(tab, ".comparison") == [
     "The plan | 27 | 113,030 | 1,460,283 | $48,388,332",
     "Council | 26 −1 | 121,544 +8,514 | 1,640,457 +180,174 | $51,668,710 +$3,280,378",
@@ -37,8 +36,8 @@ test "one table has the plan's totals and each scenario's, and follows the price
 }
 
 test "a scenario is added, renamed and removed, and Undo takes back each step" {
-  tab = open_with(small_town())
-  for step in ["Scenarios", "Add a scenario"] { tab.click(step) }
+  tab = open_scenarios(small_town())
+  tab.click("Add a scenario")
   save_as(tab, " Cuts ")
   tab.click("Add a scenario")
   save_as(tab, " ")
