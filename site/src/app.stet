@@ -25,7 +25,7 @@ const config = site.Config { base: "./" }
 table Screen   | label: Str {
   service      | "Service"
   what_if      | "What if?"
-  scenarios | "Scenarios"
+  scenarios    | "Scenarios"
   no_extra_bus | "No extra bus"
   budget       | "Budget"
 }

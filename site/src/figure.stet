@@ -9,9 +9,11 @@ pub table Figure | label: Str {
   yearly_cost    | "Yearly cost"
 }
 
-pub fn Figure.total(self, budget: Budget) -> Text {
-  @write([budget.fleet, budget.paid_hours, budget.kilometers, budget.total][Int(self)])
+pub fn Figure.of(self, budget: Budget) -> Int {
+  [budget.fleet, budget.paid_hours, budget.kilometers, budget.total][Int(self)]
 }
+
+pub fn Figure.total(self, budget: Budget) -> Text { @write(@of(budget)) }
 
 pub fn Figure.added(self, adds: Difference) -> Text {
   amount = [adds.fleet, adds.paid_hours, adds.kilometers, adds.total][Int(self)]

@@ -23,5 +23,9 @@ pub fn HoursEntry.hours(self) -> Hours? {
 
 // Why there are no hours, when there are none.
 pub fn HoursEntry.problem(self) -> Text {
-  if @from is none or @to is none { "Give both times, or choose all day." } else { wording.period_rule }
+  if @from is none or @to is none {
+    "Give both times, or choose all day."
+  } else {
+    wording.period_rule
+  }
 }

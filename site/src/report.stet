@@ -81,12 +81,14 @@ fn line_row(share: Share) -> LineRow {
   }
 }
 
-// Both tables, one under the other. The mark at the start tells Excel that it's UTF-8.
 pub fn spreadsheet(costs: [CostRow], lines: [LineRow]) -> Text {
-  "\u{feff}{as_csv(costs)}\r\n{as_csv(lines)}"
+  stacked([as_csv(costs), as_csv(lines)])
 }
 
-fn as_csv<T: csv.Csv>(rows: [T]) -> Text {
+// The tables, one under the other. The mark at the start tells Excel that it's UTF-8.
+pub fn stacked(tables: [Text]) -> Text { "\u{feff}{tables.join("\r\n")}" }
+
+pub fn as_csv<T: csv.Csv>(rows: [T]) -> Text {
   var writer = csv.Writer.for_people(',')
   writer.write_header<T>()
   for row in rows {

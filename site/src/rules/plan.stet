@@ -198,7 +198,7 @@ pub fn Plan.remove_scenario(edit self, scenario: Scenario) {
 
 // The plan as it is, and then as it would be after each of the changes.
 pub fn Plan.stages(self, changes: [Change]) -> List<Plan> {
-  var stages: List<Plan> = [self]
+  var stages: List<Plan> = [copy self]
   for position, change in changes {
     lines = stages[position].made_too_long(change)
     if not lines.is_empty() { fail TooLong { position, lines } }

@@ -129,7 +129,7 @@ fn line_cell(row: LineRow, field: Str) -> Text? {
 }
 
 // The assumptions that the tables don't show, so that a printout stands by itself.
-fn basis(assumed: Assumptions) -> Text {
+pub fn basis(assumed: Assumptions) -> Text {
   "The year has {assumed.days_a_year(:weekday)} weekdays, {assumed.days_a_year(:saturday)} "
     + "Saturdays, and {assumed.days_a_year(:sunday)} Sundays and holidays. "
     + "Rest is {assumed.rest.percent}% of a round trip, and at least {assumed.rest.minimum} min. "

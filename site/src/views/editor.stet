@@ -7,7 +7,12 @@ import ./line_form { LineForm }
 import ./route_form { RouteForm }
 import ./scenario_form { ScenarioForm }
 
-pub type Form = route(Route?) | line(Route, Line?) | new_scenario(Scenario) | scenario_name(Scenario) | change(Scenario, Int?)
+pub type Form =
+  | route(Route?)
+  | line(Route, Line?)
+  | new_scenario(Scenario)
+  | scenario_name(Scenario)
+  | change(Scenario, Int?)
 
 var form: Form? = none
 
@@ -27,7 +32,11 @@ pub view Editor(on.save_scenario) {
       on.save={on.save_scenario()}
       on.close={@form = none}
     />
-    some(:change(scenario, position)) => <ChangeForm scenario={scenario} position={position} on.close={@form = none}/>
+    some(:change(scenario, position)) => <ChangeForm
+      scenario={scenario}
+      position={position}
+      on.close={@form = none}
+    />
     none => {}
   }
 }

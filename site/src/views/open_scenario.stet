@@ -10,6 +10,7 @@ import ../rules/scenario { Scenario }
 import ../wording
 import ./editor
 import ./icon_button { IconButton }
+import ./scenario_sheet { ScenarioSheet }
 
 type Price = priced(Forecast) | too_long(TooLong)
 
@@ -20,7 +21,12 @@ fn price_of(scenario: Scenario) -> Price {
 pub view OpenScenario(scenario: Scenario) {
   live price = price_of(scenario)
 
-  <section class="panel scenario screen-only" aria-label="Scenario {scenario.name}">
+  // On paper the sheet takes its place, if there is one.
+  <section
+    class="panel scenario"
+    class.screen-only={@price is :priced(_)}
+    aria-label="Scenario {scenario.name}"
+  >
     <header>
       <Title scenario={scenario}/>
       <div class="row">
@@ -47,6 +53,7 @@ pub view OpenScenario(scenario: Scenario) {
     </p>
     <Changes scenario={scenario} price={@price}/>
   </section>
+  if @price is :priced(forecast) { <ScenarioSheet scenario={scenario} forecast={forecast}/> }
 }
 
 view Title(scenario: Scenario) {

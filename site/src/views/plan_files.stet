@@ -60,8 +60,10 @@ action discard_unread() {
   }
 }
 
-pub fn download(contents: Text, extension: Str) {
-  Files.download(File([contents], "{desk.title}.{extension}"))
+// `part` names what's in the file, if that isn't the whole plan.
+pub fn download(contents: Text, extension: Str, part: Str? = none) {
+  name = part.map(it => "{desk.title} - {it}") else desk.title
+  Files.download(File([contents], "{name}.{extension}"))
 }
 
 action open_file(file: File) {

@@ -70,7 +70,7 @@ view Question() {
       chosen={@chosen_routes}
       placeholder="All routes"
       on.change={@route_names = value}
-      />
+    />
   </div>
 }
 
@@ -105,7 +105,7 @@ view Answer(change: Change) {
         class="primary"
         disabled={@shortened == 0}
         on.click={desk.adopt_change(change, "a bus {wording.every_gap(@gap)} on {@lines}")}
-        >
+      >
         "Put this in the plan"
       </button>
     </div>
@@ -121,13 +121,13 @@ view Shifts(after: Budget) {
       before={desk.budget.paid_hours}
       after={after.paid_hours}
       write={number}
-      />
+    />
     <Shift
       label="Kilometers"
       before={desk.budget.kilometers}
       after={after.kilometers}
       write={number}
-      />
+    />
     <Shift label="Yearly cost" before={desk.budget.total} after={after.total} write={round_pesos}/>
   </dl>
 }

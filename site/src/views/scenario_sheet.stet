@@ -1,0 +1,145 @@
+// A scenario, laid out to be printed for the council.
+import icons { Icon }
+import extra/data_table { Query, column }
+import ../desk
+import ../figure { Figure }
+import ../rules/forecast { Forecast }
+import ../rules/scenario { Scenario }
+import ../rules/schedule { Peak }
+import ../scenario_report { ItemRow, LineRow, change_rows, item_rows, line_rows, spreadsheet }
+import ../wording { pesos, signed }
+import ./budget_sheet { basis }
+import ./plan_files { download }
+
+live assumed = desk.plan.assumptions
+live busiest = desk.schedule.busiest()
+
+pub view ScenarioSheet(scenario: Scenario, forecast: Forecast) {
+  fn download_it() {
+    download(
+      spreadsheet(scenario.changes, forecast, @assumed, @busiest),
+      "csv",
+      part: scenario.name,
+    )
+  }
+
+  <article class="panel sheet">
+    <header>
+      <hgroup>
+        <p class="kicker">"A scenario for {desk.title}, in Mexican pesos a year"</p>
+        <h2>{scenario.name}</h2>
+      </hgroup>
+      <div class="row screen-only">
+        <button on.click={download_it()}><Icon name={icons.sheet}/>"Spreadsheet"</button>
+        <button on.click={Window.print()}><Icon name={icons.printer}/>"Print"</button>
+      </div>
+    </header>
+    <dl class="stats">
+      for figure in Figure.all {
+        <div>
+          <dt>{figure.label}</dt>
+          <dd>{figure.total(forecast.after)}</dd>
+          <dd class="muted">"from {figure.total(forecast.before)}"</dd>
+        </div>
+      }
+    </dl>
+    <Changes scenario={scenario} forecast={forecast}/>
+    <Items forecast={forecast}/>
+    <Busiest forecast={forecast}/>
+    <Lines title="Lines that go" rows={line_rows("Goes", forecast.going, @assumed.rest)}/>
+    <Lines title="Lines that come" rows={line_rows("Comes", forecast.coming, @assumed.rest)}/>
+    <p class="muted basis">{basis(@assumed)}</p>
+  </article>
+}
+
+// One page has every row, so that they're all printed.
+fn one_page(rows: Int) -> Query { Query { page_size: max(1, rows) } }
+
+view Changes(scenario: Scenario, forecast: Forecast) {
+  live columns = [column("change", "Change", sortable: false, cell_class: "wrap")]
+    + Figure.all.map(it => column(it.name, it.label, sortable: false))
+  live rows = change_rows(scenario.changes, forecast)
+  live table = data_table.table(@rows, row => row.change, @columns, one_page(@rows.size))
+
+  <hgroup>
+    <h3>"The changes"</h3>
+    <p>"Each row is what its change adds, given those above it."</p>
+  </hgroup>
+  <data_table.Table table={@table} label="What each change adds" class="change-rows summed">
+    view cell(row, field) {
+      match Figure.from_name(field) {
+        some(figure) => "{figure.added(row.adds())}"
+        none => <span>
+          {row.change} if row.remark != "" { ". " <em>{row.remark}</em> }
+        </span>
+      }
+    }
+  </data_table.Table>
+}
+
+view Items(forecast: Forecast) {
+  live columns = [
+    column("item", "Item", sortable: false),
+    column("before", "Before", sortable: false),
+    column("after", "After", sortable: false),
+    column("difference", "Difference", sortable: false),
+  ]
+  live table = data_table.table(item_rows(forecast, @assumed), row => row.item, @columns)
+
+  <hgroup><h3>"The yearly budget"</h3></hgroup>
+  <data_table.Table table={@table} label="Costs" class="items summed">
+    view cell(row, field) { {item_cell(row, field)} }
+  </data_table.Table>
+}
+
+fn item_cell(row: ItemRow, field: Str) -> Text {
+  match field {
+    "item" => row.item
+    "before" => pesos(row.before)
+    "after" => pesos(row.after)
+    else => signed(row.difference, pesos)
+  }
+}
+
+view Busiest(forecast: Forecast) {
+  <hgroup class="busiest">
+    <h3>"The busiest time"</h3>
+    <p>"Before: {describe(@busiest)}."</p>
+    <p>"After: {describe(forecast.schedule.busiest())}."</p>
+  </hgroup>
+}
+
+fn describe(peak: Peak) -> Text {
+  if peak.buses == 0 { return "no buses run" }
+  "{peak.period.hours()} {peak.period.day.phrase}, with {wording.buses(peak.buses)} out"
+}
+
+view Lines(title: Str, rows: List<LineRow>) {
+  live columns = [
+    column("route", "Route", sortable: false),
+    column("days", "Days", sortable: false),
+    column("period", "Period", sortable: false),
+    column("round_trip", "Trip + rest", sortable: false),
+    column("gap", "Gap", sortable: false),
+  ]
+  live table = data_table.table(
+    rows,
+    row => "{row.days} {row.period} {row.route}",
+    @columns,
+    one_page(rows.size),
+  )
+
+  <hgroup>
+    <h3>"{title}: {if rows.is_empty() { "none" } else { wording.number(rows.size) }}"</h3>
+  </hgroup>
+  if rows.is_empty() { return }
+  <data_table.Table table={@table} label={title} cards={false} class="line-rows">
+    view cell(row, field) {
+      if field == "round_trip" {
+        "{row.round_trip} + {row.rest}"
+      } else {
+        "{@table.cell_text(row, field)}"
+      }
+    }
+  </data_table.Table>
+}
