@@ -99,6 +99,15 @@ fn edge(steps: [Step], height: fn(Step) -> Int) -> List<(Int, Int)> {
   })
 }
 
+// The corners of a line that follows all the buses out, from the day's start to its end.
+pub fn profile_of(schedule: Schedule, day: Day) -> List<(Int, Int)> {
+  steps = List.filled_by(minutes_a_day, minute => {
+    Step { start: minute, end: minute + 1, bottom: 0, top: schedule.buses_at(day, minute) }
+  })
+
+  edge(steps, step => step.top)
+}
+
 // The step with the most room for a label.
 pub fn Block.largest_step(self) -> Step {
   @steps.max_by(step => (step.end - step.start) * (step.top - step.bottom))

@@ -8,6 +8,7 @@ import ../rules/scenario { Scenario }
 import ../rules/schedule { Peak }
 import ../scenario_report { ItemRow, LineRow, change_rows, item_rows, line_rows, spreadsheet }
 import ../wording { pesos, signed }
+import ./before_and_after { BeforeAndAfter }
 import ./budget_sheet { basis }
 import ./plan_files { download }
 
@@ -43,6 +44,7 @@ pub view ScenarioSheet(scenario: Scenario, forecast: Forecast) {
         </div>
       }
     </dl>
+    <BeforeAndAfter before={desk.schedule} after={forecast.schedule}/>
     <Changes scenario={scenario} forecast={forecast}/>
     <Items forecast={forecast}/>
     <Busiest forecast={forecast}/>
