@@ -43,6 +43,13 @@ h1, h2, h3, p { margin: 0; }
 
 .screen-bar [role="tablist"] { margin: 0; }
 .screen-bar [role="tab"] { font-size: 1rem; }
+
+/* On a phone, every screen's tab stays in sight. */
+@media (width < 30rem) {
+  .screen-bar [role="tablist"] { flex-wrap: wrap; gap: 0 0.7rem; }
+  .screen-bar [role="tab"] { font-size: 0.85rem; }
+}
+
 .usual-question { max-width: 100%; text-align: start; white-space: normal; }
 .screen { display: flex; flex-direction: column; gap: 1rem; margin: 0; padding: 0; }
 

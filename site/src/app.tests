@@ -1,6 +1,9 @@
 import test_tabs { css, open_tab, wait }
-import ./page { open_with, small_town_totals, totals }
-import ./rules/helpers { a_line, a_plan, a_route, big_city, small_town }
+import ./page { open_scenarios, open_with, small_town_totals, totals }
+import ./rules/helpers {
+  a_change, a_line, a_plan, a_route, big_city, example_with_package, small_town,
+}
+import ./rules/scenario { Scenario }
 
 with test_tabs
 
@@ -24,13 +27,14 @@ test "a city of 240 lines can be changed, searched and listed in full" {
 }
 
 test "every screen fits a phone and a tablet" {
-  tab = open_tab("/")
+  set_time_limit(120s)
+  tab = open_with(example_with_package())
   width = each(360, 800)
   tab.resize(width, 740)
   for item in Screen.all {
     tab.click(item.label)
     expect not tab.overflows_horizontally(css("html"))
-    for box in tab.bounding_boxes(css("td button, .toolbar button")) {
+    for box in tab.bounding_boxes(css("td button, .toolbar button, .change button, [role=tab]")) {
       expect box.x + box.width <= F64(width)
     }
   }
@@ -44,6 +48,7 @@ test "every screen copes with the longest trip and the highest prices" {
   plan.assumptions.wage_per_hour = 10_000
   plan.assumptions.fuel_per_km = 10_000
   plan.assumptions.bus_per_year = 100_000_000
+  plan.put_scenario(Scenario { name: "All week", changes: [a_change(:extend(1), day: none)] })
   tab = open_with(plan)
   for item in Screen.all { tab.click(item.label) }
   expect totals(tab)[0] == "1,440"
@@ -54,6 +59,11 @@ test "no screen breaks under random use" {
   tab = open_with(small_town())
   tab.click(Screen.all[each(0..5)].label)
   tab.run_random_steps(60)
+}
+
+test "nor does a scenario" {
+  set_time_limit(180s)
+  open_scenarios(example_with_package()).run_random_steps(60)
 }
 
 test "the keyboard can find out what the small figures beside the totals are" {
@@ -67,7 +77,7 @@ test "the keyboard can find out what the small figures beside the totals are" {
 }
 
 test "on every screen, whatever has a tooltip can be reached with Tab" {
-  tab = open_tab("/")
+  tab = open_with(example_with_package())
   tab.click("Shorten the gap of R1, 05:30–09:00")
   for item in Screen.all {
     tab.click(item.label)

@@ -1,8 +1,10 @@
-// The budget with its print styles. test/print.mjs checks how it's split into sheets of paper.
+// The budget and a scenario, with their print styles. test/print.mjs checks how they're split into
+// sheets of paper.
 import test_tabs { BrowserTab, css }
-import ../page { open_with }
-import ../rules/helpers { a_line, a_plan, a_route, port_town }
+import ../page { open_scenarios, open_with }
+import ../rules/helpers { a_change, a_line, a_plan, a_route, port_town }
 import ../rules/plan { Plan }
+import ../rules/scenario { Scenario }
 
 with test_tabs
 
@@ -46,19 +48,29 @@ fn dearest() -> Plan {
 
 test "no figure is cut off, or pushed over the paper's edge by a long name" {
   set_time_limit(120s)
-  tab = open_with(
-    each(
-      port_town(),
-      one_route("Circuito Ciudad Universitaria – Central de Autobuses por Periférico"),
-      one_route("Troncal".repeat(20)),
-      dearest(),
-    )
+  var plan = each(
+    port_town(),
+    one_route("Circuito Ciudad Universitaria – Central de Autobuses por Periférico"),
+    one_route("Troncal".repeat(20)),
+    dearest(),
   )
-  tab.click("Budget")
+  routes = plan.services.map(service => service.route.name)
+  changes = [a_change(:traffic(-50), day: none, routes: routes), a_change(:extend(1), day: none)]
+  plan.put_scenario(Scenario { name: plan.title, changes })
+  tab = open_with(plan)
+  tab.click(each("Budget", "Scenarios"))
   show_on_paper(tab)
   for box in tab.bounding_boxes(css(".sheet :is(h2, p, th, td, dd)")) {
     expect box.x >= 0.0 and (box.x + box.width).round() <= F64(paper_width)
   }
 
   expect not tab.overflows_horizontally(css(".sheet :is(h2, p, th, td, dd)"))
+}
+
+test "a scenario that can't be priced prints the reason" {
+  var plan = dearest()
+  plan.put_scenario(Scenario { name: "Jams", changes: [a_change(:traffic(1))] })
+  tab = open_scenarios(plan)
+  show_on_paper(tab)
+  expect tab.screen().contains("over 720 minutes: Periférico, 04:00–04:00 on weekdays.")
 }

@@ -121,8 +121,8 @@ view Lines(title: Str, rows: List<LineRow>) {
     column("route", "Route", sortable: false),
     column("days", "Days", sortable: false),
     column("period", "Period", sortable: false),
-    column("round_trip", "Trip + rest", sortable: false),
-    column("gap", "Gap", sortable: false),
+    column("round_trip", "Trip + rest, min", sortable: false),
+    column("gap", "Gap, min", sortable: false),
   ]
   live table = data_table.table(
     rows,
@@ -135,7 +135,7 @@ view Lines(title: Str, rows: List<LineRow>) {
     <h3>"{title}: {if rows.is_empty() { "none" } else { wording.number(rows.size) }}"</h3>
   </hgroup>
   if rows.is_empty() { return }
-  <data_table.Table table={@table} label={title} cards={false} class="line-rows">
+  <data_table.Table table={@table} label={title} cards={false} class="line-rows pin-first">
     view cell(row, field) {
       if field == "round_trip" {
         "{row.round_trip} + {row.rest}"

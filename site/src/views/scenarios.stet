@@ -19,7 +19,7 @@ pub view Scenarios() {
       <p>
         "A scenario is a list of changes, such as ten minutes by day, Sunday service, and a cut to pay for it. The plan stays as it is until you adopt one."
       </p>
-      <AddScenario/>
+      <AddScenario class="primary"/>
     </section>
     return
   }
@@ -37,8 +37,8 @@ pub view Scenarios() {
   if viewing.scenario is some(scenario) { <OpenScenario scenario={scenario}/> }
 }
 
-view AddScenario() {
-  <button class="primary" on.click={editor.open(:new_scenario(Scenario { name: "" }))}>
+view AddScenario(...button) {
+  <button on.click={editor.open(:new_scenario(Scenario { name: "" }))} ...>
     <Icon name={icons.plus}/>"Add a scenario"
   </button>
 }

@@ -3,7 +3,7 @@ em { color: var(--primary-text); font-style: normal; white-space: nowrap; }
 
 .choices {
   display: grid;
-  grid-template-columns: 1.3fr 0.8fr 1.2fr 1.3fr;
+  grid-template-columns: 1.3fr 0.9fr minmax(17rem, 1.2fr) 1.3fr;
   align-items: start;
   gap: 0.75rem 1.5rem;
 }
