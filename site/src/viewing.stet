@@ -1,6 +1,7 @@
-// The day, the moment and the scenario that the planner is looking at.
+// The day, the moment, the route and the scenario that the planner is looking at.
 import ./desk
 import ./rules/period { Day, Minute, minutes_a_day }
+import ./rules/route { Route }
 import ./rules/scenario { Scenario }
 
 const midnight = 20 * 60
@@ -20,6 +21,13 @@ live service_end = @counts.find_last_where(count => count > 0).map(last => last 
 
 pub live minute: Minute = min(@picked else @peak.period.start, @day_end - 1)
 pub live buses = @counts[@minute]
+
+var route_name = ""
+
+// The one that stands out in the chart, for as long as there's a route of that name.
+pub live route: Route? = desk.plan.services.first_where(it => it.route.name == @route_name)?.route
+
+pub fn pick_route(name: Str) { @route_name = name }
 
 var scenario_name = ""
 

@@ -110,9 +110,10 @@ pub fn profile_of(schedule: Schedule, day: Day) -> List<(Int, Int)> {
 
 // The step with the most room for a label.
 pub fn Block.largest_step(self) -> Step {
-  @steps.max_by(step => (step.end - step.start) * (step.top - step.bottom))
-    else panic("a block has a step")
+  @steps.max_by(Step.area) else panic("a block has a step")
 }
+
+pub fn Step.area(self) -> Int { (@end - @start) * (@top - @bottom) }
 
 // Up to six round numbers from 0 to `top`, for an axis.
 pub fn ticks_up_to(top: Int) -> List<Int> {

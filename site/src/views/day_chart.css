@@ -32,6 +32,37 @@
 
 .finishing { opacity: 0.5; }
 
+/* While a route is picked, all the others are one gray. */
+.block.dimmed { background: color-mix(in srgb, var(--foreground) 12%, var(--muted)); }
+.dimmed .label { display: none; }
+
+.outlines { width: 100%; height: 100%; overflow: visible; }
+
+.outlines polygon {
+  fill: none;
+  stroke: color-mix(in srgb, var(--route) 65%, var(--foreground));
+  stroke-width: 1.5;
+  vector-effect: non-scaling-stroke;
+}
+
+/* It slides along its pointer, so that a long name stays inside the plot. */
+.name-tag { z-index: 1; translate: calc(-1 * var(--across)) -6px; pointer-events: none; }
+.name-tag > :global(*) { display: block; box-shadow: 0 0 0 2px var(--foreground); }
+
+.name-tag::after {
+  content: "";
+  position: absolute;
+  top: 100%;
+  left: var(--across);
+  height: 6px;
+  border-left: 2px solid var(--foreground);
+}
+
+.picker { align-items: center; }
+.picker label { display: flex; align-items: center; gap: 0.5rem; max-width: 100%; }
+.picker select { width: auto; min-width: 0; max-width: 14rem; text-overflow: ellipsis; }
+.picker small { min-width: 0; overflow-wrap: anywhere; }
+
 /* Each bus gets a row of its own, unless there are too many to tell apart. */
 .countable {
   background:

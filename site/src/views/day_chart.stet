@@ -2,8 +2,10 @@
 import ../desk
 import ../rules/chart { Block, Step, blocks_of, percent, ticks_up_to }
 import ../rules/period { clock }
+import ../rules/route { Route }
 import ../viewing
 import ../wording
+import ./badge { Badge }
 
 // The top of the plot is the whole fleet, so the room above a block is buses that are parked.
 live top = max(desk.budget.fleet, 1)
@@ -30,6 +32,7 @@ pub view DayChart() {
     </svg>
     for index, block in @blocks key index { <Buses block={block} index={index}/> }
     <span class="fleet-line">"Fleet: {desk.budget.fleet}"</span>
+    if viewing.route is some(route) { <PickedRoute route={route}/> }
     <div class="cursor" style.left="{percent(viewing.minute, viewing.day_end)}%">
       <span>"{clock(viewing.minute)} · {viewing.buses}"</span>
     </div>
@@ -46,15 +49,70 @@ pub view DayChart() {
   </div>
 }
 
+// Its blocks may all be slivers, so they get an outline, and its name points at the largest.
+view PickedRoute(route: Route) {
+  live own = @blocks.filter(block => block.routes.has(route))
+  live largest = @own.map(block => block.largest_step()).max_by(Step.area)
+
+  <svg
+    class="outlines color-{route.color}"
+    viewBox="0 0 {viewing.day_end} {@top}"
+    preserveAspectRatio="none"
+    aria-hidden="true"
+  >
+    for index, block in @own key index {
+      <polygon
+        points={block.outline().map(((minute, buses)) => "{minute},{@top - buses}").join(" ")}
+      />
+    }
+  </svg>
+
+  step = @largest else return
+  across_plot = percent(step.start + step.end, 2 * viewing.day_end)
+
+  <span
+    class="name-tag"
+    style.left="{across_plot}%"
+    style.bottom="{percent(step.top, @top)}%"
+    style.--across="{across_plot}%"
+    aria-hidden="true"
+  >
+    <Badge route={route}/>
+  </span>
+}
+
+pub view RoutePicker() {
+  <div class="row picker">
+    <label>
+      "Pick out a route"
+      <select value={viewing.route?.name else ""} on.change={viewing.pick_route(value)}>
+        <option value="">"None"</option>
+        for name in desk.route_names { <option value={name}>{name}</option> }
+      </select>
+    </label>
+    <small class="muted" role="status">
+      if viewing.route is some(route) {
+        if @blocks.any(block => block.routes.has(route)) {
+          {route.terminals()}
+        } else {
+          "{route.name} doesn’t run {viewing.day.phrase}."
+        }
+      }
+    </small>
+  </div>
+}
+
 view Buses(block: Block, index: Int) {
   live bounds = block.bounds()
   live label = block.largest_step()
   live partner = block.routes[block.routes.size - 1]
+  live is_muted = viewing.route is some(route) and not block.routes.has(route)
 
   <div
     class="block color-{block.routes[0].color} partner-{@partner.color}"
     class.paired={block.routes.size > 1}
     class.finishing={block.is_finishing}
+    class.dimmed={@is_muted}
     class.countable={@top <= 70}
     style.left="{percent(@bounds.start, viewing.day_end)}%"
     style.width="{percent(@bounds.end - @bounds.start, viewing.day_end)}%"

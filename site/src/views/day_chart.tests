@@ -1,6 +1,6 @@
 import test_tabs { BrowserTab, css }
 import ../page { open_with }
-import ../rules/helpers { a_line, late_and_early, small_town }
+import ../rules/helpers { a_line, big_city, late_and_early, small_town }
 
 with test_tabs
 
@@ -79,4 +79,37 @@ test "the night's buses step down one by one, under the morning's" {
   expect (tab.attribute(css(".finishing.color-1"), "style") else "").contains("#outline0")
   expect tab.attribute(css("#outline0 polygon"), "points")
     == "0,0 0.2,0 0.2,0.2 0.4,0.2 0.4,0.4 0.6,0.4 0.6,0.6 0.8,0.6 0.8,0.8 1,0.8 1,1 0,1"
+}
+
+test "a picked route keeps its colors, in a pair too, and the rest are muted" {
+  tab = open_with(small_town())
+  standing_out = css(".block:not(.dimmed)")
+  tab.type("Pick out a route", "S")
+  expect tab.texts(standing_out) == ["N + S", "S", "S"] and tab.count(css(".dimmed")) == 3
+  expect tab.texts(css(".name-tag")) == ["S"] and tab.count(css(".outlines polygon")) == 3
+
+  tab.press_in("Pick out a route", "up")
+  expect tab.texts(standing_out) == ["N", "N", "N", "N + S"]
+    and tab.texts(css(".name-tag")) == ["N"]
+  tab.click("Sundays")
+  expect tab.count(standing_out) == 0
+    and tab.texts(css(".picker small")) == ["N doesn’t run on Sundays."]
+
+  tab.click("Remove route N")
+  expect tab.count(css(".dimmed, .name-tag")) == 0 and tab.value("Pick out a route") == ""
+}
+
+test "among forty routes, the picked one is named just above its buses" {
+  set_time_limit(120s)
+  tab = open_with(big_city())
+  tab.type("Pick out a route", "23")
+  tag = tab.bounding_box(css(".name-tag", text: "23"))
+  expect tab.bounding_boxes(css(".block:not(.dimmed)")).any(box => {
+    box.x < tag.x + tag.width
+      and tag.x < box.x + box.width
+      and box.y <= tag.y + tag.height + 7.0 <= box.y + box.height + 2.0
+  })
+
+  tab.type("Pick out a route", "None")
+  expect tab.count(css(".dimmed, .name-tag")) == 0
 }

@@ -5,5 +5,5 @@
 
 /* The height is fixed, so that the lines below stay put while the list of circuits changes. */
 @media (width >= 60rem) {
-  .overview { grid-template: 28rem / minmax(0, 1fr) 25rem; }
+  .overview { grid-template: 31rem / minmax(0, 1fr) 25rem; }
 }

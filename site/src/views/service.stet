@@ -3,7 +3,7 @@ import icons { Icon }
 import ../desk
 import ../viewing
 import ../wording
-import ./day_chart { DayChart }
+import ./day_chart { DayChart, RoutePicker }
 import ./day_picker { DayPicker }
 import ./editor
 import ./moment { MomentPanel }
@@ -46,6 +46,7 @@ view DayPanel() {
       <DayPicker/>
     </header>
     <DayChart/>
+    <RoutePicker/>
     <small class="muted">
       "Stripes are two routes that share their buses. Pale buses are finishing a trip or its rest after their route has stopped. Drag across the chart to see any moment."
     </small>
