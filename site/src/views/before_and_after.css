@@ -14,7 +14,13 @@ figure { display: grid; align-content: space-between; margin: 0; }
 figcaption { font-size: 0.85rem; }
 figcaption strong { display: block; }
 
-.key { display: inline-block; width: 1.2rem; margin-inline: 0.8rem 0.35rem; vertical-align: middle; }
+.key {
+  display: inline-block;
+  width: 1.2rem;
+  margin-inline: 0.8rem 0.35rem;
+  vertical-align: middle;
+}
+
 .key.before { height: 0.8rem; background: var(--before); }
 .key.after { height: 2px; background: var(--route-1); }
 
@@ -35,7 +41,13 @@ figcaption strong { display: block; }
 
 svg { width: 100%; height: 100%; overflow: visible; }
 polygon { fill: var(--before); }
-polyline { fill: none; stroke: var(--route-1); stroke-width: 1.5; vector-effect: non-scaling-stroke; }
+
+polyline {
+  fill: none;
+  stroke: var(--route-1);
+  stroke-width: 1.5;
+  vector-effect: non-scaling-stroke;
+}
 
 @media screen and (width < 56rem) {
   .profiles { grid-template-columns: minmax(0, 1fr); }
