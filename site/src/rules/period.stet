@@ -60,6 +60,10 @@ pub const all_day = Hours { start: 0, end: minutes_a_day }
 
 // Accepts just the times that a line's period does.
 pub fn Hours.between(from: TimeOfDay, to: TimeOfDay) -> Hours? {
+  claim every day: Day {
+    Period.between(day, from, to) == if result is some(hours) { hours.on(day) } else { none }
+  }
+
   period = try Period.between(:weekday, from, to)
   Hours { start: period.start, end: period.end }
 }

@@ -35,28 +35,67 @@ pub fn Plan.new(title: Str) -> Plan { Plan { title, assumptions: Assumptions {},
 // Reads a saved plan, which anyone may have edited by hand. Plan's own claims are tested as it's
 // decoded, and this adds the rest of what the forms refuse.
 pub fn read_plan(saved: Str) -> Plan? {
-  claim if result is some(plan) { is_well_named(plan.services) }
+  claim if result is some(plan) { is_well_named(plan.services) and plan.has_sound_scenarios() }
+  claim if json.try_decode<Plan>(saved) is some(plan)
+      and is_well_named(plan.services)
+      and plan.has_sound_scenarios() {
+    result == plan
+  }
 
   plan = try json.try_decode<Plan>(saved)
   var seen = Set<Text>()
-  for service in plan.services {
+  for at, service in plan.services {
+    invariant is_well_named(plan.services[..at])
+    invariant every key: Text {
+      seen.has(key) == plan.services[..at].any(it => name_key(it.route.name) == key)
+    }
+
     if service.route.has_a_blank() or not seen.add(name_key(service.route.name)) { return none }
   }
 
-  routes = plan.route_names()
-  var scenarios_seen = Set<Text>()
-  for scenario in plan.scenarios {
-    if scenario.is_blank() or not scenarios_seen.add(name_key(scenario.name)) { return none }
-    if not scenario.keeps_to(routes) { return none }
+  if plan.are_scenarios_in_order() { plan } else { none }
+}
+
+fn Plan.are_scenarios_in_order(self) -> Bool {
+  claim result == @has_sound_scenarios()
+
+  routes = @route_names()
+  keys = @scenarios.map(scenario => name_key(scenario.name))
+  for at, scenario in @scenarios {
+    if scenario.is_blank() or keys[..at].has(keys[at]) { return false }
+    if not scenario.keeps_to(routes) { return false }
   }
 
-  plan
+  true
 }
 
 // Every route has a name and two terminals, and no two names differ only in their spelling.
 spec fn is_well_named(services: [Service]) -> Bool {
   services.all(service => not service.route.has_a_blank())
     and services.all_distinct(service => name_key(service.route.name))
+}
+
+// Scenarios are named as routes are, and choose only routes that are there.
+spec fn Plan.has_sound_scenarios(self) -> Bool {
+  @scenarios.all(scenario => not scenario.is_blank() and has_routes_of(scenario, @services))
+    and @scenarios.all_distinct(scenario => name_key(scenario.name))
+}
+
+spec fn has_routes_of(scenario: Scenario, services: [Service]) -> Bool {
+  every name: Text {
+    if scenario.chooses(name) { services.any(service => service.route.name == name) }
+  }
+}
+
+spec fn all_follow(before: [Scenario], after: [Scenario], route: Str, new_name: Text?) -> Bool {
+  after.size == before.size and every at, it in after { it.follows(before[at], route, new_name) }
+}
+
+// The page doesn't call this. It shows that a plan whose names are in order can be opened again.
+pub fn reads_back(plan: Plan) -> Bool {
+  claim if is_well_named(plan.services) and plan.has_sound_scenarios() { result }
+
+  read_plan(json.encode(plan)) == plan
 }
 
 pub fn Plan.add_route(edit self, route: Route) {
@@ -74,6 +113,8 @@ pub fn Plan.add_route(edit self, route: Route) {
   claim every service in old @services { @services.has(service) }
   claim @title == old @title and @assumptions == old @assumptions
   claim if is_well_named(old @services) { is_well_named(@services) }
+  claim @scenarios == old @scenarios
+  claim if (old self).has_sound_scenarios() { @has_sound_scenarios() }
 
   if route.has_a_blank() { fail Refusal.blank }
   if @services.any(other => are_alike(other.route.name, route.name)) { fail Refusal.name_taken }
@@ -99,6 +140,11 @@ pub fn Plan.change_route(edit self, replaced: Route, route: Route) {
   claim @services.map(it => it.timetable) == (old @services).map(it => it.timetable)
   claim @title == old @title and @assumptions == old @assumptions
   claim if is_well_named(old @services) { is_well_named(@services) }
+  claim if succeeds {
+    all_follow(old @scenarios, @scenarios, replaced.name, route.name)
+  }
+
+  claim if (old self).has_sound_scenarios() { @has_sound_scenarios() }
 
   if route.has_a_blank() { fail Refusal.blank }
   position = @services.find_where(service => service.route == replaced) else fail Refusal.gone
@@ -115,6 +161,8 @@ pub fn Plan.remove_route(edit self, name: Str) {
   claim every service in @services { (old @services).has(service) }
   claim @title == old @title and @assumptions == old @assumptions
   claim if is_well_named(old @services) { is_well_named(@services) }
+  claim if succeeds { all_follow(old @scenarios, @scenarios, name, none) }
+  claim if (old self).has_sound_scenarios() { @has_sound_scenarios() }
 
   _ = @services.remove(@position_of(name))
   @scenarios = @scenarios.map(scenario => scenario.following(name, none))
@@ -124,6 +172,7 @@ pub fn Plan.remove_route(edit self, name: Str) {
 pub fn Plan.put_lines(edit self, name: Str, lines: [Line], replaced: Line? = none) {
   claim if fails { identical(self, old self) }
   claim @title == old @title and @assumptions == old @assumptions
+  claim @scenarios == old @scenarios
 
   // No other line is lost, and none is made up.
   claim @services.size == old @services.size
@@ -159,6 +208,7 @@ pub fn Plan.set_gap(edit self, name: Str, line: Line, gap: Gap) {
 
   // Nothing changes but that line's gap.
   claim @title == old @title and @assumptions == old @assumptions
+  claim @scenarios == old @scenarios
   claim @services.size == old @services.size
   claim every at in 0..@services.size {
     (route, lines) = ((old @services)[at].route, (old @services)[at].timetable.lines)
@@ -177,6 +227,11 @@ pub fn Plan.set_gap(edit self, name: Str, line: Line, gap: Gap) {
 
 // Adds a scenario, or puts it in place of `replaced`, which is one as the planner saw it.
 pub fn Plan.put_scenario(edit self, scenario: Scenario, replaced: Scenario? = none) {
+  claim @services == old @services and @title == old @title and @assumptions == old @assumptions
+  claim if fails { identical(self, old self) } else { @scenarios.has(scenario) }
+  claim every other in old @scenarios { replaced == other or @scenarios.has(other) }
+  claim if (old self).has_sound_scenarios() { @has_sound_scenarios() }
+
   if scenario.is_blank() { fail Refusal.blank }
   position = if replaced is some(earlier) {
     @scenarios.find(earlier) else fail Refusal.gone
@@ -193,11 +248,34 @@ pub fn Plan.put_scenario(edit self, scenario: Scenario, replaced: Scenario? = no
 }
 
 pub fn Plan.remove_scenario(edit self, scenario: Scenario) {
+  claim succeeds == (old @scenarios).has(scenario)
+  claim @services == old @services and @title == old @title and @assumptions == old @assumptions
+  claim if succeeds {
+    is_without(scenario, old @scenarios, @scenarios)
+  } else {
+    identical(self, old self)
+  }
+
+  claim if (old self).has_sound_scenarios() { @has_sound_scenarios() }
+
   _ = @scenarios.remove(@scenarios.find(scenario) else fail Refusal.gone)
+}
+
+spec fn is_without(scenario: Scenario, before: [Scenario], after: [Scenario]) -> Bool {
+  before.find(scenario) is some(at) and after == before[..at] + before[at + 1..]
 }
 
 // The plan as it is, and then as it would be after each of the changes.
 pub fn Plan.stages(self, changes: [Change]) -> List<Plan> {
+  claim if succeeds {
+    result.size == changes.size + 1
+      and result[0] == self
+      and result.all(stage => stage.differs_only_in_lines(self))
+      and every at, change in changes { result[at + 1].is_made_by(change, result[at]) }
+  } else {
+    changes.any(change => change.action is :traffic(percent) and percent > 0)
+  }
+
   var stages: List<Plan> = [copy self]
   for position, change in changes {
     lines = stages[position].made_too_long(change)
@@ -208,9 +286,37 @@ pub fn Plan.stages(self, changes: [Change]) -> List<Plan> {
   stages
 }
 
+spec fn Plan.differs_only_in_lines(self, other: Plan) -> Bool {
+  @title == other.title
+    and @assumptions == other.assumptions
+    and @scenarios == other.scenarios
+    and @services.size == other.services.size
+    and every at, service in @services { service.route == other.services[at].route }
+}
+
+spec fn Plan.is_made_by(self, change: Change, earlier: Plan) -> Bool {
+  @services.size == earlier.services.size and every at, service in earlier.services {
+    (before, after) = (service.timetable.lines, @services[at].timetable.lines)
+    if change.routes is some(names) and not names.has(service.route.name) {
+      after == before
+    } else {
+      change.turns(before, after) and change.spares_the_rest(before, after)
+    }
+  }
+}
+
 pub fn Plan.after(self, changes: [Change]) -> Plan { @stages(changes)[changes.size] }
 
 fn Plan.made_too_long(self, change: Change) -> List<RouteLine> {
+  claim every it: RouteLine {
+    result.has(it)
+      == (change.has_route(it.route.name)
+        and change.makes_too_long(it.line)
+        and @services.any(
+          service => service.route == it.route and service.timetable.lines.has(it.line)
+        ))
+  }
+
   @services.filter(service => change.has_route(service.route.name)).flat_map(service => {
     lines = service.timetable.lines.filter(line => change.makes_too_long(line))
     lines.map(line => RouteLine { route: service.route, line })
@@ -218,6 +324,8 @@ fn Plan.made_too_long(self, change: Change) -> List<RouteLine> {
 }
 
 fn Plan.with_change(self, change: Change) -> Plan {
+  claim result.is_made_by(change, self) and result.differs_only_in_lines(self)
+
   var plan = copy self
   for edit service in plan.services {
     if change.has_route(service.route.name) {
@@ -230,6 +338,20 @@ fn Plan.with_change(self, change: Change) -> Plan {
 
 // Puts the scenario's result in the plan, and removes the scenario.
 pub fn Plan.adopt(edit self, scenario: Scenario) {
+  claim if succeeds {
+    is_without(scenario, old @scenarios, @scenarios)
+  } else {
+    identical(self, old self)
+  }
+
+  claim @title == old @title and @assumptions == old @assumptions
+  claim if (old self).after(scenario.changes) returns priced and (old @scenarios).has(scenario) {
+    succeeds and @services == priced.services
+  }
+
+  claim if is_well_named(old @services) { is_well_named(@services) }
+  claim if (old self).has_sound_scenarios() { @has_sound_scenarios() }
+
   var adopted = @after(scenario.changes)
   adopted.remove_scenario(scenario)
   self = adopted
