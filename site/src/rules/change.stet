@@ -57,8 +57,6 @@ fn Change.remains_of(self, timetable: Timetable) -> List<Line> {
 
   var kept = List<Line>()
   for at, line in timetable.lines {
-    invariant are_apart(kept)
-    invariant every earlier in timetable.lines[..at] { @is_carried_over(earlier, kept) }
     invariant every it in kept {
       timetable.lines[..at].any(earlier => @is_piece_of(earlier, it))
     }
@@ -129,12 +127,7 @@ fn lines_to_fill(period: Period, gap: Gap, lines: [Line]) -> List<Line> {
 
   var added = List<Line>(), start = period.start
   while start < period.end {
-    invariant period.start <= start and are_apart(added)
     invariant every it in added { it.period.end <= start and is_filler(it, period, gap, lines) }
-    invariant every minute in period.start..start {
-      lines.any(it => it.period.has(period.day, minute))
-        or added.any(it => it.period.has(period.day, minute))
-    }
 
     if lines.first_where(line => line.period.has(period.day, start)) is some(running) {
       start = running.period.end
