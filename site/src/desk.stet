@@ -138,8 +138,7 @@ pub fn adopt_scenario(scenario: Scenario) {
   adopt_as_shown(scenario.name, plan => plan.adopt(scenario))
 }
 
-// A price is for the plan on the screen, so nothing is adopted if another tab has just changed
-// that.
+// A price is for the plan on the screen, so nothing is adopted if another tab has just changed it.
 fn adopt_as_shown<E>(name: Str, make_change: pure fn(edit Plan) fails E) {
   shown = copy @plan
   change(plan => if plan == shown { make_change(edit plan) } else { fail Refusal.gone }) catch _ {

@@ -45,9 +45,10 @@ pub view OpenScenario(scenario: Scenario) {
     <p class="muted verdict" role="status">
       match @price {
         _ if scenario.changes.is_empty() => "It has no changes yet."
-        :priced(
-          it
-        ) => "It would take {wording.effect(it.after.minus(it.before))}. Each row is what its change adds to those above it."
+        :priced(it) => {
+          "It would take {wording.effect(it.after.minus(it.before))}. "
+          "Each row is what its change adds, given those above it."
+        }
         :too_long(it) => "It can’t be priced or adopted until change {it.position + 1} is mended."
       }
     </p>

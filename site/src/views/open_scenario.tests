@@ -188,3 +188,23 @@ test "a form doesn't overwrite what another tab has done to its scenario" {
   tab.click("Cancel")
   expect costs(tab).size == 3 and costs(tab) == costs(other)
 }
+
+test "pressing Adopt or Remove twice doesn't take the next scenario too" {
+  var plan = example_with_package()
+  plan.put_scenario(Scenario { name: "Strike", changes: [a_change(:stop)] })
+  tab = open_scenarios(plan)
+  tab.press_in(each("Adopt", "Remove this scenario"), "enter")
+  tab.press("enter")
+  expect tab.texts(css(".comparison button")) == ["Strike"]
+}
+
+test "a price that's changed in another tab is shown before it's adopted" {
+  tab = open_scenarios(example_with_package())
+  other = open_tab("/")
+  other.click("Budget")
+  other.type("Administration", "0")
+  other.press("enter")
+  expect rows(tab, ".comparison")[1].contains("$47,841,398")
+  tab.click("Adopt")
+  expect rows(other, ".costs").last() == "Total for the year | $47,841,398"
+}

@@ -34,7 +34,9 @@ pub view Scenarios() {
     </header>
     <Comparison/>
   </section>
-  if viewing.scenario is some(scenario) { <OpenScenario scenario={scenario}/> }
+
+  // Once one is adopted or removed, the focus mustn't be left on the next one's button.
+  if viewing.scenario is some(scenario) { <OpenScenario key={scenario.name} scenario={scenario}/> }
 }
 
 view AddScenario(...button) {
