@@ -4,7 +4,7 @@ import json
 import ./budget { Budget }
 import ./change { Action, Change, Traffic }
 import ./forecast { Forecast, budget_after }
-import ./helpers { Entry, OneOfFour, Piece, plan_from, plan_in_pieces }
+import ./helpers { Entry, OneOfFour, Piece, a_change, plan_from, plan_in_pieces }
 import ./line { Line }
 import ./period { Day, Hours, Minute }
 import ./plan { Plan, TooLong, read_plan }
@@ -126,12 +126,18 @@ fn expect_the_same_lines(take plan: Plan, wishes: [Wish]) {
   }
 }
 
+// Its round trips are up to 720 minutes, so that traffic often takes one over that.
+fn with_long_trips(plan: Plan) -> Plan {
+  plan.after([100, 100, 80].map(percent => a_change(:traffic(percent), day: none)))
+}
+
 test "any changes leave the lines that a walk through each minute does" (
   entries: [Entry; 10],
   wishes: [Wish; 5],
 ) {
   set_time_limit(120s)
-  expect_the_same_lines(plan_from(entries), wishes)
+  plan = plan_from(entries)
+  expect_the_same_lines(each(plan, with_long_trips(plan)), wishes)
 }
 
 test "so do changes to short lines with breaks between them" (
@@ -146,7 +152,7 @@ test "any scenario is adopted at the totals that it showed, and can be saved bef
   pieces: [Piece; 12],
   wishes: [Wish; 4],
 ) {
-  var plan = plan_in_pieces(pieces)
+  var plan = each(plan_in_pieces(pieces), with_long_trips(plan_in_pieces(pieces)))
   (known, before) = (Schedule(runs_of(plan)), Budget.of_plan(plan))
   scenario = Scenario { name: "Any", changes: wishes.map(change_for) }
   plan.put_scenario(scenario)
