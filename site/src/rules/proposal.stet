@@ -61,6 +61,7 @@ pub fn Proposal.adopt(self, edit plan: Plan) {
   }
 
   claim plan.title == old plan.title and plan.assumptions == old plan.assumptions
+  claim plan.scenarios == old plan.scenarios
 
   // The plan that's adopted is the one that was priced.
   claim if succeeds { runs_of(plan) == @applied_to(runs_of(old plan)) }
