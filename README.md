@@ -6,7 +6,7 @@ whose pages are experimental, and it has only been tried in Chromium.
 
     stet run --watch     # serves it at http://127.0.0.1:8080, and needs Node 22.15 or later
     stet test            # runs the tests, which need Chromium
-    stet test --scripts  # also prints a budget to PDF, and reads it back
+    stet test --scripts  # also prints a budget and a scenario to PDF, and reads them back
     stet prove           # proves the claims
     stet release         # writes the site to site/dist
 
@@ -15,8 +15,13 @@ whose pages are experimental, and it has only been tried in Chromium.
 It opens on an invented city. Change that, or choose **New** to start your own.
 
 - **Service.** Add routes, and give each its lines: a period, a round-trip time and the gap between
-  buses. Drag across the chart, or play the day, to see every bus that's out and why.
-- **What if?** Price a bus every so many minutes, on any routes and days, before you adopt it.
+  buses. Drag across the chart, or play the day, to see every bus that's out and why. **Pick out a
+  route** to see it named in the chart, with the rest muted.
+- **What if?** Price a bus every so many minutes, on any routes, days and hours. Then adopt it, or
+  keep it as a scenario.
+- **Scenarios.** Price a package of changes, compare it with the plan and with other packages, and
+  print it for the council or download it as a spreadsheet. Drag a change by its handle to reorder
+  it, or press Space and the arrows there.
 - **No extra bus.** See the shorter gaps that the fleet can already run, and adopt one with a click.
 - **Budget.** Enter your city's prices, and print the yearly budget or download it as a spreadsheet.
 
@@ -100,8 +105,11 @@ These must always hold:
 - No extra bus holds up the page while it searches, and again after each Adopt. With six lines a
   route, that takes about 0.4 s for 40 routes, 1.4 s for 120 and 4 s for 200. A change to a line
   takes 0.2 s, 0.5 s and 0.8 s to show.
-- A browser that crashes can lose its last minute of changes, and a reload loses a route's or a
-  line's open form.
+- Scenarios are priced only on their own screen, and all of them again after each edit. With ten
+  scenarios of five changes, it opens in about 0.4 s for 40 routes and 2 s for 200, and an edit takes
+  0.2 s and 1.2 s to show.
+- A version of the page from before scenarios opens a plan that has some, but drops them as it saves.
+- A browser that crashes can lose its last minute of changes, and a reload loses an open form.
 
 ## The rules, and what's proved
 
@@ -117,8 +125,11 @@ calls that return. It isn't proved that nothing panics.
 | **Routes are paired only when they share a terminal and a frequency,** both lines are under way, and each route has its line's full number. A pair gets exactly one bus fewer, which is enough for both trips and rests. A route is in one pair at a time. A blank terminal is never a shared one. | Each pair that the matching offers is checked for this on every call, and it's proved that none skips the check. That routes are paired at all, and that no other way of pairing saves more, is only tested. So is which spellings are alike, or blank. |
 | **The budget is right at any prices, and its hours cover every trip and its rest.** Hours, kilometers, spares and administration follow the rules on this page, and the year has 365 days. Each item is charged once, at the planner's price, to the nearest peso, and the total is the charges plus administration. The rows of costs have those figures. | Each line's share of the budget is only tested, and so is that the shares add up. So is that the page hands these rules the planner's prices. |
 | A route's lines never overlap. Adding, changing or removing a line or a route loses no other, and leaves the prices alone. A change to a route is accepted just if it's valid, and the route is still as the planner saw it. | That a valid line is accepted is only tested, and so is that the form passes on the route that it opened with. |
-| A saved plan is refused if a name or a terminal is blank, or if two routes' names are alike, as "A" and "a" are. Adding or changing a route can't bring either about. | Numbers' limits and overlapping lines are checked each time that a plan is read. That a good plan reads back is only tested, and so is that both Open and the browser's copy go through the check. |
-| **Adopt changes the chosen lines' gaps and nothing else,** all of them or none, and gives just the lines that were priced. | That the What if? screen picks the lines that were asked for is only tested. |
+| A saved plan is refused if a name or a terminal is blank, or if two routes' names are alike, as "A" and "a" are. Adding or changing a route can't bring either about. | Numbers' limits and overlapping lines are checked each time that a plan is read. A plan that keeps these rules reads back as it was saved. That both Open and the browser's copy go through the check is only tested. |
+| **Outside a change's routes, days and hours, every minute keeps its service, gap and round trip.** Inside them, each minute gets what the action says, and Extend's lines have the round trips given above. A line that the action wouldn't alter stays whole, and no two are merged. The lines that result never overlap, and the routes and prices stay as they were. | It's only tested that a line is cut nowhere but at the hours' edges, that Extend gives a stretch just one line, and that it names the routes it skips. So is that the form and What if? ask for the change that was chosen. |
+| **An adopted scenario gives exactly the totals that it showed, and its rows add up to the difference.** Each row is the difference between two fresh counts. Adopt removes that scenario and no other, or else changes nothing. Adding, editing or removing a scenario leaves the routes, lines and prices alone. | That's for the plan that it was priced on, and the page checks on every Adopt that the plan is still that one. It's proved which lines a change takes over 720 minutes, and that only heavier traffic stops a scenario being priced. That the page names those lines is only tested, and so are Undo and the sheet. |
+| **Whatever a scenario does, the plan can be saved and opened again.** No scenario's name is blank or like another's, and none chooses a route that isn't there. A renamed route stays chosen, a removed one drops out, and a choice of some routes never becomes one of all. | That a valid scenario is accepted is only tested, and so is that an older plan opens. The browser's storage can still be full. |
+| **Adopting an improvement changes the chosen lines' gaps and nothing else,** all of them or none, and gives just the lines that were priced. | |
 | A listed improvement offers a shorter gap on lines of the plan. That it needs no extra bus is checked on every call, by counting the changed routes and pairing their day again. It's proved that this equals a fresh count of the week, that none skips the check, and that **once it's adopted, the fleet is no larger and the cost changes by just what was listed.** | That's for the plan that it was listed for, and the page lists afresh after each change. It's only tested that every line which can be improved by itself is listed, which list it goes in, and that Adopt accepts each one. |
 
 The rest is only tested.
@@ -126,13 +137,16 @@ The rest is only tested.
 - **Whole budgets** are compared with a plain version that walks through the week a minute at a
   time, on generated plans and prices. Two are worked out by hand, and one of those has Saturday
   service and none of the starting prices. cases.tests has the owner's eight worked cases.
-- **All that the page shows.** Page tests read back its figures, its lists and the spreadsheet, and
-  measure its drawings.
+- **Scenarios' lines** are compared with a plain version that looks at each minute by itself, on
+  generated plans and changes. forecast.tests and the page tests have the owner's eight cases.
+- **All that the page shows.** Page tests read back its figures, its lists and the spreadsheets,
+  and measure its drawings.
 - **Undo and saving,** with two tabs, and with a tab that's closed in the middle of a field.
 - **The printout.** In its print styles, the budget has the sheet and nothing else, and fits the
-  paper with long names and the highest prices. test/print.mjs prints 240 lines to PDF, on Letter
-  and A4, and reads it back: every row is there once and whole, under its headings, in dark ink.
-  Other browsers, and real printers, haven't been tried.
+  paper with long names and the highest prices, and so does a scenario. test/print.mjs prints a
+  budget of 240 lines and a scenario of 600 to PDF, on Letter and A4, and reads them back: every row
+  is there once and whole, under its headings, in dark ink. Other browsers, and real printers,
+  haven't been tried.
 
 ## Other rules that you'll notice
 
@@ -159,15 +173,23 @@ The rest is only tested.
 - An improvement goes in No extra bus's first list if it takes no more buses while its route has
   just the number that the line shows. As the line starts and finishes, it may still use a bus that
   would have been parked.
+- A scenario's lines that go and come compare the plan with the final result. So a line that one
+  change alters and another puts back as it was is in neither list.
+- A scenario that can't be priced shows no figures for any of its changes, and has no sheet.
+- A change that's left with no route can be moved or removed, but needs a route to be edited.
+- A route that's picked out keeps its partner's stripes while it's paired. The pick isn't saved, and
+  is dropped if the route is renamed.
 - A route's moving buses follow its departures. A pair's are a sketch of even spacing.
 
 ## Stet's parts
 
-The page uses the starter's look, extra/data_table for every table, extra/undo, icons, uploads, and
-the widgets dialog, toasts, tabs, menus, tooltips, shortcuts and combobox. It leaves these:
+The page uses the starter's look, extra/data_table for every table, extra/sortable for a scenario's
+changes, extra/undo, icons, uploads, and the widgets dialog, toasts, tabs, menus, tooltips,
+shortcuts and combobox. It leaves these:
 
 - data_table's grid, since a line's fields are checked and priced together, in one form.
 - range_slider, since a period needs exact times, which are quicker to type.
-- extra/sortable, since lines go in order of time, and the routes' order changes no total.
+- extra/sortable for anything else, since lines go in order of time, and the order of routes or of
+  scenarios changes no total.
 
 There's no part for charts, so those are drawn by hand.
