@@ -60,7 +60,7 @@ pub fn effect(change: Difference) -> Text {
 pub fn change(change: Change) -> Text {
   routes = match change.routes {
     none => "all routes"
-    some([]) => "no route"
+    some([]) => "routes that have since been removed"
     some(names) => listed(names)
   }
 

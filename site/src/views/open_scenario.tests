@@ -170,6 +170,7 @@ test "a scenario follows a renamed route into a copy, and loses a removed one un
   tab.type("Round trip, in minutes", "70")
   for step in ["Save line", "Scenarios"] { tab.click(step) }
   expect costs(tab)[2] == "$0" and remarks(tab) == ["This alters nothing."]
+  expect tab.has_text(css(".change-list"), "no service on routes that have since been removed")
 
   // Saving it as it stands mustn't stop every route.
   tab.click("Edit change 3")
