@@ -58,7 +58,7 @@ test "a terminal with an ñ is offered to someone who types an n" {
   tab = open_with(a_plan([(a_route("A", "La Peña", "Sur"), [])]))
   tab.click("Add a route")
   tab.type("One terminal", each("pena", "PEÑ"))
-  expect tab.texts(role(:option)) == ["La Peña"]
+  expect tab.texts(css("[role=listbox] [role=option]")) == ["La Peña"]
 }
 
 test "a route is removed with its lines of every day" {
