@@ -10,6 +10,13 @@ whose pages are experimental, and it has only been tried in Chromium.
     stet prove           # proves the claims
     stet release         # writes the site to site/dist
 
+## An open question
+
+**Should Adopt ticked be allowed to buy buses?** Each row of No extra bus fits the fleet by itself,
+but two may want the same parked bus. The ticket doesn't say what happens then. That screen has
+always promised that adopting from it doesn't grow the fleet, so the promise is kept: the bar prices
+the ticks and says how many more buses they need, and Adopt ticked can't be pressed until they fit.
+
 ## Using it
 
 It opens on an invented city. Change that, or choose **New** to start your own.
@@ -23,6 +30,7 @@ It opens on an invented city. Change that, or choose **New** to start your own.
   print it for the council or download it as a spreadsheet. Drag a change by its handle to reorder
   it, or press Space and the arrows there.
 - **No extra bus.** See the shorter gaps that the fleet can already run, and adopt one with a click.
+  Or tick several, see what they add together, and adopt them at once.
 - **Budget.** Enter your city's prices, and print the yearly budget or download it as a spreadsheet.
 
 The browser keeps one plan. **Save a copy** and **Open** carry it as a file. Undo (Ctrl+Z) goes back
@@ -91,6 +99,25 @@ These must always hold:
 - Outside a change's routes, days and hours, every minute keeps its service, gap and round trip.
 - Whatever a scenario does, a route's lines never overlap, and the plan can be saved and opened
   again.
+
+## Ticking improvements
+
+- Each row of No extra bus has a tick box. **Tick all** takes in the whole of its list, and **Clear
+  ticks** clears both lists.
+- A line can be in several rows, alone or in a pair. It gets the shortest gap that's ticked for it.
+- A bar that stays in view says how many rows are ticked, and what they add in paid hours and yearly
+  cost. The result is counted like any plan, with pairs made afresh, so it needn't be the rows' sum.
+- **Adopt ticked** is one step of Undo, and says how many lines changed. It can't be pressed with
+  nothing ticked, or while the ticked rows together need a larger fleet.
+- Sorting keeps the ticks. They're cleared when the plan changes in any way, when another kind of
+  day is chosen, and on leaving the screen. They aren't saved, and ticking doesn't repeat the search.
+
+These must always hold:
+
+- Adopt ticked changes the paid hours and the yearly cost by exactly what the bar showed.
+- It changes nothing but the gaps of ticked lines, and no gap gets longer.
+- Ticking, by itself, changes nothing in the plan.
+- Nothing that's adopted from No extra bus makes the fleet larger.
 
 ## Limits
 
