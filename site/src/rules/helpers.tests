@@ -91,6 +91,16 @@ pub fn late_and_early() -> Plan {
   ])
 }
 
+// With rest, every round trip takes an hour. Weekdays need 5 buses. On Sundays N and S have 2 each,
+// so one is parked, and either of them could use it to run every 20 minutes.
+pub fn rivals_for_a_bus() -> Plan {
+  sunday = a_line("08:00-18:00", 54, 30, day: :sunday)
+  a_plan([
+    (a_route("N", "Centro", "Norte"), [a_line("06:00-09:00", 54, 12), sunday]),
+    (a_route("S", "Playa", "Sur"), [sunday]),
+  ])
+}
+
 // The owner's worked scenario for the example city.
 pub const council_package = Scenario {
   name: "Council",

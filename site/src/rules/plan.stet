@@ -225,6 +225,24 @@ pub fn Plan.set_gap(edit self, name: Str, line: Line, gap: Gap) {
   if not @services[position].timetable.set_gap(line, gap) { fail Refusal.gone }
 }
 
+// Gives each line the gap that `gaps` has for it, if there is one.
+pub fn Plan.with_gaps(self, gaps: Map<(Text, Line), Gap>) -> Plan {
+  claim result.differs_only_in_lines(self)
+  claim every at, service in @services {
+    result.services[at].timetable.lines == service.timetable.lines
+      .map(line => Line { ..line, gap: gaps.get((service.route.name, line)) else line.gap })
+  }
+
+  var plan = copy self
+  for edit service in plan.services {
+    lines = service.timetable.lines
+      .map(line => Line { ..line, gap: gaps.get((service.route.name, line)) else line.gap })
+    service.timetable = Timetable.of(lines)
+  }
+
+  plan
+}
+
 // Adds a scenario, or puts it in place of `replaced`, which is one as the planner saw it.
 pub fn Plan.put_scenario(edit self, scenario: Scenario, replaced: Scenario? = none) {
   claim @services == old @services and @title == old @title and @assumptions == old @assumptions
@@ -286,7 +304,7 @@ pub fn Plan.stages(self, changes: [Change]) -> List<Plan> {
   stages
 }
 
-spec fn Plan.differs_only_in_lines(self, other: Plan) -> Bool {
+pub spec fn Plan.differs_only_in_lines(self, other: Plan) -> Bool {
   @title == other.title
     and @assumptions == other.assumptions
     and @scenarios == other.scenarios
