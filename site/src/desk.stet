@@ -4,6 +4,7 @@ import extra/undo { History }
 import widgets/toasts
 import ./rules/assumptions { Assumptions }
 import ./rules/budget { Budget, Difference }
+import ./rules/bundle { Bundle }
 import ./rules/change { Change }
 import ./rules/example { example_plan }
 import ./rules/ledger { shares_of }
@@ -128,6 +129,12 @@ pub fn remove_scenario(scenario: Scenario) { change(plan => plan.remove_scenario
 pub fn adopt(proposal: Proposal, name: Str) {
   change(plan => proposal.adopt(edit plan))
   announce("Adopted {name}.")
+}
+
+pub fn adopt_bundle(bundle: Bundle) {
+  known = @schedule
+  lines = bundle.line_count().with_noun("line", "lines")
+  adopt_as_shown("shorter gaps on {lines}", plan => bundle.adopt(edit plan, known))
 }
 
 pub fn adopt_change(chosen: Change, name: Str) {

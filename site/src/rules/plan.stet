@@ -229,14 +229,19 @@ pub fn Plan.set_gap(edit self, name: Str, line: Line, gap: Gap) {
 pub fn Plan.with_gaps(self, gaps: Map<(Text, Line), Gap>) -> Plan {
   claim result.differs_only_in_lines(self)
   claim every at, service in @services {
-    result.services[at].timetable.lines == service.timetable.lines
-      .map(line => Line { ..line, gap: gaps.get((service.route.name, line)) else line.gap })
+    result.services[at].timetable.lines == service.timetable.lines.map(line => Line {
+      ..line,
+      gap: gaps.get((service.route.name, line)) else line.gap,
+    })
   }
 
   var plan = copy self
   for edit service in plan.services {
-    lines = service.timetable.lines
-      .map(line => Line { ..line, gap: gaps.get((service.route.name, line)) else line.gap })
+    lines = service.timetable.lines.map(line => Line {
+      ..line,
+      gap: gaps.get((service.route.name, line)) else line.gap,
+    })
+
     service.timetable = Timetable.of(lines)
   }
 

@@ -16,5 +16,5 @@
 /* On a tablet or on paper, the picture makes way for the figures. */
 @media (width < 66rem) {
   .improvements :global(table) { min-width: 0; table-layout: auto; }
-  .improvements :global(tr > :nth-child(2)) { display: none; }
+  .improvements :global(tr > :nth-child(3)) { display: none; }
 }

@@ -9,32 +9,42 @@ import ../viewing
 import ../wording { signed }
 import ./badge { Badge }
 import ./day_picker { DayPicker }
+import ./ticked_bar { TickedBar }
 
 pub view NoExtraBus() {
   live found = improvements_on(viewing.day, desk.schedule, desk.plan.assumptions)
+  live already_out = listing(@found.filter(it => it.source is not :parked_buses))
+  live parked = listing(@found.filter(it => it.source is :parked_buses))
+
+  fn clear_ticks() {
+    @already_out.table.clear_selection()
+    @parked.table.clear_selection()
+  }
+
+  // Ticks are for one day of one plan, though a row of the same name may be listed afterward.
+  task start_afresh {
+    restart on desk.plan, viewing.day
+
+    clear_ticks()
+  }
 
   <section class="panel">
     <header>
       <hgroup>
         <h2>"Shorter waits {viewing.day.phrase}, with no extra bus"</h2>
         <p>
-          "Each fits the fleet of {desk.budget.fleet} by itself. Adopt one, and the rest are worked out again."
+          "Each fits the fleet of {desk.budget.fleet} by itself. Adopt one or tick several, and the rest are worked out again."
         </p>
       </hgroup>
       <DayPicker/>
     </header>
-    <Group
-      title="With the buses that are already out"
-      improvements={@found.filter(it => it.source is not :parked_buses)}
-    >
+    <Group title="With the buses that are already out" list={@already_out}>
       "These use up slack at the terminal, or make a new pair. Drivers keep their full rest. Paid hours may change, since buses start and finish at other times."
     </Group>
-    <Group
-      title="With buses that would be parked"
-      improvements={@found.filter(it => it.source is :parked_buses)}
-    >
+    <Group title="With buses that would be parked" list={@parked}>
       "These put buses to work outside the peak, and each of those needs a driver."
     </Group>
+    <TickedBar ticked={@already_out.ticked + @parked.ticked} on.clear={clear_ticks()}/>
   </section>
 }
 
@@ -57,23 +67,46 @@ live columns = [
   data_table.actions_column("Adopt", width: 110),
 ]
 
-view Group(title: Str, improvements: List<Improvement>, children: view()) {
-  live rows =
-    List.filled_by(improvements.size, position => row_for(improvements[position], position))
-  live table =
-    data_table.table(@rows, row => row.name, @columns, default_sort: "cost", is_paged: false)
+// One of the two lists, with its order and its ticks.
+helper listing(found: List<Improvement>) {
+  pub live improvements = found
+  live rows = List.filled_by(found.size, position => row_for(found[position], position))
 
-  <hgroup class="group">
-    <h3>{title}</h3>
-    <p>children()</p>
-  </hgroup>
-  if improvements.is_empty() {
+  pub live table = data_table.table(
+    @rows,
+    row => row.name,
+    @columns,
+    default_sort: "cost",
+    is_paged: false,
+    selectable: true,
+  )
+
+  pub live ticked: List<Proposal> = @table.selected_rows().map(row => found[row.position].proposal)
+}
+
+view Group(title: Str, list: listing, children: view()) {
+  <header class="group">
+    <hgroup>
+      <h3>{title}</h3>
+      <p>children()</p>
+    </hgroup>
+    if not list.improvements.is_empty() {
+      <button
+        class="small screen-only"
+        aria-label="Tick all: {title}"
+        on.click={list.table.select_all()}
+      >
+        "Tick all"
+      </button>
+    }
+  </header>
+  if list.improvements.is_empty() {
     <p>"There are none {viewing.day.phrase}."</p>
     return
   }
-  <data_table.Table table={@table} label={title} class="improvements">
+  <data_table.Table table={list.table} label={title} class="improvements">
     view cell(row, field) {
-      improvement = improvements.get(row.position) else return
+      improvement = list.improvements.get(row.position) else return
       <Cell improvement={improvement} field={field}/>
     }
   </data_table.Table>
