@@ -18,6 +18,14 @@
 /* The totals stay at the top of the window, and mustn't cover what gets the focus. */
 html { scroll-padding-top: 8rem; }
 
+/* The bar of ticked rows stays at the bottom. The focus, the page's end and toasts keep above it. */
+html:has(.ticked-bar) { --bar-room: 7rem; scroll-padding-bottom: var(--bar-room); }
+html:has(.ticked-bar) .toasts { --toasts-inset: auto 1rem var(--bar-room) auto; }
+
+@media (width < 44rem) {
+  html:has(.ticked-bar) { --bar-room: 10.5rem; }
+}
+
 @media screen {
   html, body { background: light-dark(#f3ece0, #0c0b0a); }
 }
@@ -30,7 +38,7 @@ h1, h2, h3, p { margin: 0; }
   gap: 1rem;
   max-width: 80rem;
   margin-inline: auto;
-  padding: 1rem clamp(0.6rem, 2.5vw, 2rem) 4rem;
+  padding: 1rem clamp(0.6rem, 2.5vw, 2rem) var(--bar-room, 4rem);
 }
 
 .screen-bar {

@@ -18,3 +18,7 @@
   .improvements :global(table) { min-width: 0; table-layout: auto; }
   .improvements :global(tr > :nth-child(3)) { display: none; }
 }
+
+@media print {
+  .improvements :global(tr > :first-child) { display: none; }
+}

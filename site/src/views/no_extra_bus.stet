@@ -57,14 +57,14 @@ live columns = [
   column(
     "departures",
     "An hour’s departures",
-    width: 220,
+    width: 196,
     cell_class: "wide-only",
     has_data: false,
   ),
   column("gap", "A bus every", width: 130),
   column("hours", "Paid hours a year", width: 160),
   column("cost", "Cost a year", width: 140),
-  data_table.actions_column("Adopt", width: 110),
+  data_table.actions_column("Adopt", width: 86),
 ]
 
 // One of the two lists, with its order and its ticks.

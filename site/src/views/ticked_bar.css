@@ -1,12 +1,14 @@
 .ticked-bar {
-  position: sticky;
-  bottom: 0.5rem;
+  position: fixed;
+  inset: auto clamp(0.6rem, 2.5vw, 2rem) 0.5rem;
   z-index: 20;
   display: flex;
   flex-wrap: wrap;
   align-items: center;
   justify-content: space-between;
   gap: 0.5rem 2rem;
+  max-width: 76rem;
+  margin-inline: auto;
   padding: 0.6rem 1rem;
   border: 1px solid var(--input);
   border-radius: 0.9rem;

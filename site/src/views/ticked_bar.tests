@@ -1,4 +1,4 @@
-import test_tabs { BrowserTab, css, open_tab }
+import test_tabs { BrowserTab, css, open_tab, wait }
 import ../page { open_with, rows, totals }
 import ../rules/budget { Budget }
 import ../rules/example { example_plan }
@@ -184,4 +184,34 @@ test "rows that together need another bus are priced, and can't be adopted until
   expect tab.count(css(".ticked-bar p")) == 0
   tab.click("Adopt ticked")
   expect tab.is_visible("Adopted shorter gaps on 1 line.") and totals(tab)[0] == "5"
+}
+
+test "the bar stays in view, and neither covers the focus nor is covered by a toast" {
+  set_time_limit(120s)
+  tab = open_lists(example_plan())
+  (width, height) = each((1280, 720), (720, 600), (360, 740))
+  tab.resize(width, height)
+  tab.press_in("Adopt {r2_every_18}", "enter")
+  tab.press_in(tick_second_list, "enter")
+  expect tab.count(css(".ticked-bar p")) == 1
+
+  tab.focus("Adopt R3, 05:00–10:00 every 14 min")
+  for _ in 0..10 { tab.press("tab") }
+  wait(1s)  // The page has to scroll first.
+  box = tab.bounding_box(css(".ticked-bar"))
+  expect box.y + box.height <= F64(height) and box.x + box.width <= F64(width)
+  expect not tab.overflows_horizontally(css(".ticked-bar"))
+  for other in [tab.bounding_box(css(".improvements :focus")), tab.bounding_box(css(".toast"))] {
+    expect other.y + other.height <= box.y
+  }
+}
+
+test "on paper, the lists have their figures and nothing to tick" {
+  tab = open_lists(example_plan())
+  controls = ["Select {r2_every_18}", tick_first_list, "Adopt ticked"]
+  expect controls.all(control => tab.is_visible(control))
+  tab.resize(718, 1000)
+  tab.set_printing(true)
+  expect not controls.any(control => tab.is_visible(control))
+  expect tab.screen().contains("Central de Autobuses 20 → 18 min −57 +$105,934")
 }
