@@ -19,11 +19,11 @@
 html { scroll-padding-top: 8rem; }
 
 /* The bar of ticked rows stays at the bottom. The focus, the page's end and toasts keep above it. */
-html:has(.ticked-bar) { --bar-room: 7rem; scroll-padding-bottom: var(--bar-room); }
-html:has(.ticked-bar) .toasts { --toasts-inset: auto 1rem var(--bar-room) auto; }
+html:has(.has-bar) { --bar-room: 7rem; scroll-padding-bottom: var(--bar-room); }
+.has-bar .toasts { --toasts-inset: auto 1rem var(--bar-room) auto; }
 
 @media (width < 44rem) {
-  html:has(.ticked-bar) { --bar-room: 10.5rem; }
+  html:has(.has-bar) { --bar-room: 10.5rem; }
 }
 
 @media screen {

@@ -52,6 +52,7 @@ view Page() {
 
   <div
     class="page"
+    class.has-bar={@screen is :no_extra_bus}
     on.keydown={if @listener.press(event, @commands) is some(shortcut) { follow(shortcut) }}
   >
     <Toolbar/>
