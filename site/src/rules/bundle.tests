@@ -86,6 +86,12 @@ test "two rows that want the same parked bus are priced, but not adopted" {
   expect plan == rivals_for_a_bus()
 }
 
+test "the promise is about something, since ticked rows can be adopted" {
+  var plan = example_plan()
+  (ticked, known) = (listed(plan, :saturday), schedule_of(plan))
+  expect adopting_gives_what_the_bar_showed(edit plan, ticked, known) and plan != example_plan()
+}
+
 // The plain way, which looks through all the ticks for each line.
 fn improved_line_by_line(plan: Plan, ticked: [Proposal]) -> Plan {
   var improved = copy plan
