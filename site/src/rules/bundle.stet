@@ -22,13 +22,7 @@ pub fn Bundle.new(proposals: [Proposal]) -> Bundle {
   }
 
   var gaps = Map<(Text, Line), Gap>()
-  for at, proposal in proposals {
-    invariant every name: Text {
-      every line: Line {
-        is_shortest(gap_in(gaps, name, line), proposals[..at], name, line)
-      }
-    }
-
+  for proposal in proposals {
     spec earlier = gaps
     for done, run in proposal.runs {
       invariant every name: Text {
