@@ -16,6 +16,7 @@ whose pages are experimental, and it has only been tried in Chromium.
 but two may want the same parked bus. The ticket doesn't say what happens then. That screen has
 always promised that adopting from it doesn't grow the fleet, so the promise is kept: the bar prices
 the ticks and says how many more buses they need, and Adopt ticked can't be pressed until they fit.
+In the example city, Tick all in the second weekday list needs one more bus.
 
 ## Using it
 
@@ -127,11 +128,12 @@ These must always hold:
 - A pair's departures may need moving for its routes to share buses.
 - The starting prices are examples, and come from no real city.
 - The page is in English.
-- No extra bus tries only single lines, and the pairs that there are now. What if? can price several
-  lines changing together.
+- No extra bus tries only single lines, and the pairs that there are now. Ticks, What if? and
+  scenarios can price several lines changing together.
+- When ticked rows need more buses, the bar says how many, but not which rows to untick.
 - No extra bus holds up the page while it searches, and again after each Adopt. With six lines a
   route, that takes about 0.4 s for 40 routes, 1.4 s for 120 and 4 s for 200. A change to a line
-  takes 0.2 s, 0.5 s and 0.8 s to show.
+  takes 0.2 s, 0.5 s and 0.8 s to show. A tick, or Tick all, takes under 0.1 s, even for 200 routes.
 - Scenarios are priced only on their own screen, and all of them again after each edit. With ten
   scenarios of five changes, it opens in about 0.4 s for 40 routes and 2 s for 200, and an edit takes
   0.2 s and 1.2 s to show.
@@ -158,6 +160,7 @@ calls that return. It isn't proved that nothing panics.
 | **Whatever a scenario does, the plan can be saved and opened again.** No scenario's name is blank or like another's, and none chooses a route that isn't there. A renamed route stays chosen, a removed one drops out, and a choice of some routes never becomes one of all. | That a valid scenario is accepted is only tested, and so is that an older plan opens. The browser's storage can still be full. |
 | **Adopting an improvement changes the chosen lines' gaps and nothing else,** all of them or none, and gives just the lines that were priced. | |
 | A listed improvement offers a shorter gap on lines of the plan. That it needs no extra bus is checked on every call, by counting the changed routes and pairing their day again. It's proved that this equals a fresh count of the week, that none skips the check, and that **once it's adopted, the fleet is no larger and the cost changes by just what was listed.** | That's for the plan that it was listed for, and the page lists afresh after each change. It's only tested that every line which can be improved by itself is listed, which list it goes in, and that Adopt accepts each one. |
+| **Adopt ticked changes the paid hours and the yearly cost by exactly what was priced for the bar.** Each ticked line gets the shortest gap that's ticked for it. **Nothing else changes, and no gap gets longer.** That the fleet is no larger is checked on every call. It's proved that this equals a fresh count, and that ticks are refused for no other reason. | That's for the plan that they were priced on, and the page checks on every Adopt ticked that the plan is still that one. It's only tested that the page prices the rows that are ticked, that ticking leaves the plan alone, when ticks are cleared, and the numbers of rows and lines. That a tick doesn't repeat the search was only timed by hand. |
 
 The rest is only tested.
 
@@ -166,6 +169,8 @@ The rest is only tested.
   service and none of the starting prices. cases.tests has the owner's eight worked cases.
 - **Scenarios' lines** are compared with a plain version that looks at each minute by itself, on
   generated plans and changes. forecast.tests and the page tests have the owner's eight cases.
+- **Ticked rows** are compared with changing each line by hand, on generated plans and ticks.
+  bundle.tests and ticked_bar.tests have the owner's seven cases.
 - **All that the page shows.** Page tests read back its figures, its lists and the spreadsheets,
   and measure its drawings.
 - **Undo and saving,** with two tabs, and with a tab that's closed in the middle of a field.
@@ -200,6 +205,7 @@ The rest is only tested.
 - An improvement goes in No extra bus's first list if it takes no more buses while its route has
   just the number that the line shows. As the line starts and finishes, it may still use a bus that
   would have been parked.
+- The box in a list's heading ticks or unticks that whole list. Tick boxes and the bar aren't printed.
 - A scenario's lines that go and come compare the plan with the final result. So a line that one
   change alters and another puts back as it was is in neither list.
 - A scenario that can't be priced shows no figures for any of its changes, and has no sheet.
@@ -210,9 +216,9 @@ The rest is only tested.
 
 ## Stet's parts
 
-The page uses the starter's look, extra/data_table for every table, extra/sortable for a scenario's
-changes, extra/undo, icons, uploads, and the widgets dialog, toasts, tabs, menus, tooltips,
-shortcuts and combobox. It leaves these:
+The page uses the starter's look, extra/data_table for every table and its tick boxes,
+extra/sortable for a scenario's changes, extra/undo, icons, uploads, and the widgets dialog, toasts,
+tabs, menus, tooltips, shortcuts and combobox. It leaves these:
 
 - data_table's grid, since a line's fields are checked and priced together, in one form.
 - range_slider, since a period needs exact times, which are quicker to type.
