@@ -143,24 +143,45 @@ These must always hold:
 ## The rules, and what's proved
 
 The rules are in site/src/rules, which has no state and no views. A proof covers every input, for
-calls that return. It isn't proved that nothing panics.
+calls that return. These gaps apply to all the rules below:
 
-| Proved | Where the proof stops |
+- It isn't proved that nothing panics, or how long anything takes.
+- The page itself is only tested: that its forms hand the rules what the planner entered, that every
+  plan it opens goes through the checks, and that it shows, prints and saves the rules' answers.
+- Which names count as alike, or as blank, is only tested.
+- A price holds for the plan that it was worked out on, and the page works it out again after each
+  change. In case another tab has just changed the plan, Adopt ticked and a scenario's Adopt check
+  that it's still the same one. No test covers that check, and a row's own Adopt doesn't make it.
+
+Each rule is proved, except where the right-hand column says otherwise.
+
+| Buses and the budget | Where the proof stops |
 |-|-|
 | **Each line keeps its frequency,** with the departures given above. Rest is the chosen share of the trip, rounded up, and at least the chosen minimum. Splitting a line moves no departure. | That splitting changes no total is only tested. |
-| **Apart from what pairs save, no bus counts as free while it's on a trip or resting.** At each minute a route has just the buses given above, so at most one is idle. Each line is counted once, and none is made up. | The number that a line shows is only tested. |
-| A line's full number is enough for its frequency, with a full rest after each round trip. One bus fewer wouldn't do, if the line lasts long enough for its first bus to come round, rested. | |
-| **The fleet is sized by the busiest minute.** No minute needs more, after any night that can come before it, and some minute needs all of it. Clock times become the right minutes. | Naming that minute is only tested. So are writing minutes back as clock times, and the sheet's figures for buses reused and saved. |
-| **Routes are paired only when they share a terminal and a frequency,** both lines are under way, and each route has its line's full number. A pair gets exactly one bus fewer, which is enough for both trips and rests. A route is in one pair at a time. A blank terminal is never a shared one. | Each pair that the matching offers is checked for this on every call, and it's proved that none skips the check. That routes are paired at all, and that no other way of pairing saves more, is only tested. So is which spellings are alike, or blank. |
-| **The budget is right at any prices, and its hours cover every trip and its rest.** Hours, kilometers, spares and administration follow the rules on this page, and the year has 365 days. Each item is charged once, at the planner's price, to the nearest peso, and the total is the charges plus administration. The rows of costs have those figures. | Each line's share of the budget is only tested, and so is that the shares add up. So is that the page hands these rules the planner's prices. |
-| A route's lines never overlap. Adding, changing or removing a line or a route loses no other, and leaves the prices alone. A change to a route is accepted just if it's valid, and the route is still as the planner saw it. | That a valid line is accepted is only tested, and so is that the form passes on the route that it opened with. |
-| A saved plan is refused if a name or a terminal is blank, or if two routes' names are alike, as "A" and "a" are. Adding or changing a route can't bring either about. | Numbers' limits and overlapping lines are checked each time that a plan is read. A plan that keeps these rules reads back as it was saved. That both Open and the browser's copy go through the check is only tested. |
-| **Outside a change's routes, days and hours, every minute keeps its service, gap and round trip.** Inside them, each minute gets what the action says, and Extend's lines have the round trips given above. A line that the action wouldn't alter stays whole, and no two are merged. The lines that result never overlap, and the routes and prices stay as they were. | It's only tested that a line is cut nowhere but at the hours' edges, that Extend gives a stretch just one line, and that it names the routes it skips. So is that the form and What if? ask for the change that was chosen. |
-| **An adopted scenario gives exactly the totals that it showed, and its rows add up to the difference.** Each row is the difference between two fresh counts. Adopt removes that scenario and no other, or else changes nothing. Adding, editing or removing a scenario leaves the routes, lines and prices alone. | That's for the plan that it was priced on, and the page checks on every Adopt that the plan is still that one. It's proved which lines a change takes over 720 minutes, and that only heavier traffic stops a scenario being priced. That the page names those lines is only tested, and so are Undo and the sheet. |
-| **Whatever a scenario does, the plan can be saved and opened again.** No scenario's name is blank or like another's, and none chooses a route that isn't there. A renamed route stays chosen, a removed one drops out, and a choice of some routes never becomes one of all. | That a valid scenario is accepted is only tested, and so is that an older plan opens. The browser's storage can still be full. |
-| **Adopting an improvement changes the chosen lines' gaps and nothing else,** all of them or none, and gives just the lines that were priced. | |
-| A listed improvement offers a shorter gap on lines of the plan. That it needs no extra bus is checked on every call, by counting the changed routes and pairing their day again. It's proved that this equals a fresh count of the week, that none skips the check, and that **once it's adopted, the fleet is no larger and the cost changes by just what was listed.** | That's for the plan that it was listed for, and the page lists afresh after each change. It's only tested that every line which can be improved by itself is listed, which list it goes in, and that Adopt accepts each one. |
-| **Adopt ticked changes the paid hours and the yearly cost by exactly what was priced for the bar.** Each ticked line gets the shortest gap that's ticked for it. **Nothing else changes, and no gap gets longer.** That the fleet is no larger is checked on every call. It's proved that this equals a fresh count, and that ticks are refused for no other reason. | That's for the plan that they were priced on, and the page checks on every Adopt ticked that the plan is still that one. It's only tested that the page prices the rows that are ticked, that ticking leaves the plan alone, when ticks are cleared, and the numbers of rows and lines. That a tick doesn't repeat the search was only timed by hand. |
+| **Apart from what pairs save, no bus counts as free while it's on a trip or resting.** A route never keeps more than one idle bus. Each line is counted once, and none is made up. | The number of buses that a line shows is only tested. |
+| **A line's full number of buses is enough** for its frequency, with a full rest after each round trip. One bus fewer wouldn't do, if the line lasts until its first bus is back and rested. | |
+| **The fleet is sized by the busiest minute,** counting buses still out from the night before. No minute needs more, and some minute needs all of it. Clock times are read as the right minutes. | The time that's named as the busiest is only tested, and so are the sheet's figures for buses reused and saved. |
+| **Routes are paired only when they share a terminal and a frequency,** both lines are under way, and each route has its line's full number. A route is in one pair at a time. A blank terminal is never a shared one. | This is checked for each pair on every call, and it's proved that no pair skips the check. That routes are paired at all, and save as many buses as they can, is only tested. |
+| **A pair gets exactly one bus fewer.** That's enough for both routes' trips and rests, if their departures can be moved so that the buses take turns. | Nothing checks that they can be moved. Two routes that each make one trip at 07:00 may be given one bus between them. |
+| **The budget follows the rules on this page, at any prices, and its hours cover every trip and its rest.** That goes for hours, kilometers, spares and administration, in a year of 365 days. Each item is charged once, to the nearest peso, and the total is the charges plus administration. The rows of costs have those figures. | Each line's share of the budget is only tested, and so is that the shares add up. |
+
+| Editing and saving | Where the proof stops |
+|-|-|
+| **A route's lines never overlap.** Adding, changing or removing a line or a route loses no other, and leaves the prices alone. A change to a route is accepted if it's valid and the route hasn't changed meanwhile, and is otherwise refused. | That a valid line is accepted is only tested. |
+| **No route's name or terminal is blank, and no two routes' names are alike.** Editing can't bring either about, and a saved plan that has either is refused. A plan that keeps the rules opens just as it was saved. | Numbers' limits and overlapping lines are checked each time that a plan is read. That an older plan opens is only tested. The browser's storage can still be full. |
+
+| Scenarios | Where the proof stops |
+|-|-|
+| **Outside a change's routes, days and hours, every minute keeps its service, gap and round trip.** Inside them, each minute gets what the action says, and Extend's lines have the round trips given above. A line that the action wouldn't alter stays whole, and no two are merged. The routes and prices stay as they were. | It's only tested that a line is cut nowhere but at the hours' edges, that Extend gives a stretch just one line, and that it names the routes it skips. |
+| **An adopted scenario gives exactly the totals that it showed, and its rows add up to the difference.** Each row is what its change adds, given those above it. Adopt removes that scenario and no other, or else changes nothing. Adding, editing or removing a scenario leaves the routes, lines and prices alone. | |
+| **Only heavier traffic can stop a scenario being priced.** | It's only tested that it does so just when a round trip goes over 720 minutes, and that the page names those lines. |
+| **Whatever a scenario does, the plan can be saved and opened again.** No scenario's name is blank or like another's, and none chooses a route that isn't there. In a scenario, a renamed route stays chosen, a removed one drops out, and some routes never turn into all routes. | That a valid scenario is accepted is only tested. What if? doesn't follow a renamed route, and goes back to all routes once none of its chosen ones is left. |
+
+| No extra bus | Where the proof stops |
+|-|-|
+| **Adopting a listed improvement changes the cost by just what was listed.** It shortens the gaps of that row's lines, all of them or none, and changes nothing else. | It's only tested that every line which can be improved by itself is listed, which list it goes in, and that Adopt accepts each one. On a very short line, a shorter gap may add no trip. |
+| **Adopt ticked changes the paid hours and the yearly cost by exactly what was priced for the bar.** Each ticked line gets the shortest gap that's ticked for it. Nothing else changes, and no gap gets longer. Ticks are refused only if they need a larger fleet. | It's only tested that the bar prices the rows that are ticked, that ticking leaves the plan alone, when ticks are cleared, and the numbers of rows and lines. That a tick doesn't repeat the search was only timed by hand. |
+| **Nothing that's adopted from No extra bus makes the fleet larger.** | This is checked on every call: for each row as it's listed, and for the ticks as they're adopted. It's proved that none skips the check, and that it agrees with counting the whole week afresh. |
 
 The rest is only tested.
 
