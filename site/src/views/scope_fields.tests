@@ -6,6 +6,7 @@ import ../rules/example { example_plan }
 import ../rules/helpers { a_change }
 import ../rules/plan { Plan, read_plan }
 import ../rules/scenario { Scenario }
+import ../wording
 
 with test_tabs
 
@@ -83,4 +84,52 @@ test "a change is saved with a route that was typed, and not while other text is
   tab.click("Save change")
   expect tab.has_text(css(".change-list"), "on R1 and R2,")
   expect tab.texts(css(".adds dd")) == ["0", "+28,234", "+411,068", "+$9,422,924"]
+}
+
+// The rest tries anything in the field, and goes only by what the page then shows.
+type Choice = Int where 0 <= it <= 7
+type Step = write(Choice) | tab | enter | backspace | remove_chip | leave_and_return
+
+fn take_steps(tab: BrowserTab, steps: [Step], leave_and_return: [Str]) {
+  for step in steps {
+    match step {
+      :write(at) => tab.type("Routes", ["R1", "R4", " r2 ", "R", "R99", "R1, R2", " ", ""][at])
+      :tab => tab.press_in("Routes", "tab")
+      :enter => if not tab.value("Routes").is_blank() { tab.press_in("Routes", "enter") }
+      :backspace => tab.press_in("Routes", "backspace")
+      :remove_chip => if chips(tab).size == 1 { tab.click(css(".routes .chip-remove")) }
+      :leave_and_return => for control in leave_and_return { tab.press_in(control, "space") }
+    }
+  }
+}
+
+test "What if? prices and adopts just the routes that it shows" (steps: [Step; 5]) {
+  set_time_limit(180s)
+  tab = ask()
+  take_steps(tab, steps, ["Budget", "What if?"])
+  has_text = not tab.value("Routes").is_blank()
+  expect tab.is_visible(request) == has_text
+  if has_text {
+    expect tab.count(css(".answer, .stats, .bars")) == 0
+    return
+  }
+
+  shown = every_ten_minutes(if chips(tab).is_empty() { none } else { chips(tab) })
+  adds = Budget.of_plan(shown).minus(Budget.of_plan(example_plan()))
+  expect answer(tab) == ["It would take {wording.effect(adds)}."]
+  expect tab.texts(css(".bars strong"))[3] == "+{wording.round_pesos(adds.total)}"
+  tab.press_in("Put this in the plan", "enter")
+  expect saved_plan(tab) == shown
+}
+
+test "a change is saved with just the routes that its form shows" (steps: [Step; 5]) {
+  set_time_limit(180s)
+  tab = add_a_change()
+  take_steps(tab, steps, ["All routes", "All routes"])
+  (has_text, shown) = (not tab.value("Routes").is_blank(), chips(tab))
+  expect tab.is_visible(request) == has_text
+  expect tab.is_disabled("Save change") == (has_text or shown.is_empty())
+  if tab.is_disabled("Save change") { return }
+  tab.press_in("Save change", "enter")
+  expect saved_plan(tab).scenarios[0].changes.map(change => change.routes) == [some(shown)]
 }
