@@ -65,6 +65,19 @@ These must always hold:
 - Paid hours cover every trip and its rest.
 - Splitting a line in two, with the same round trip and gap, changes no total.
 
+## Choosing routes
+
+What if? and a scenario's form have the same Routes field.
+
+- Leaving it chooses the route whose whole name is typed there. Any other text stays, until the
+  field itself is gone from the screen.
+- While it holds text, other than a blank, the page asks for that to be chosen or cleared. Until
+  then, What if? shows no price and can't be adopted or kept, and the change can't be saved.
+
+This must always hold:
+
+- What if? and a scenario's form price, adopt and save just the routes that they show.
+
 ## Scenarios
 
 A **change** has routes (all, or some), days (every day, or one kind), hours (all day, or a period

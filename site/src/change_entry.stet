@@ -3,6 +3,7 @@ import ./hours_entry { HoursEntry }
 import ./rules/change { Action, Change, Traffic }
 import ./rules/line { Gap }
 import ./rules/period { Day }
+import ./wording
 
 pub table Kind | label: Str   | hint: Str {
   more_often   | "More often" | "Longer gaps are shortened to this one."
@@ -20,6 +21,7 @@ pub data ChangeEntry {
   hours: HoursEntry = HoursEntry {},
   is_for_all_routes: Bool = true,
   routes: List<Text> = [],
+  has_route_text: Bool = false,
 }
 
 pub type Outcome = unfinished | refused(reason: Text) | ready(Change)
@@ -43,6 +45,7 @@ pub fn ChangeEntry.of_change(change: Change) -> ChangeEntry {
 
 pub fn ChangeEntry.outcome(self) -> Outcome {
   hours = @hours.hours() else return :refused(@hours.problem())
+  if not @is_for_all_routes and @has_route_text { return :refused(wording.route_not_chosen) }
   if not @is_for_all_routes and @routes.is_empty() {
     return :refused("Choose at least one route, or tick “All routes”.")
   }

@@ -12,6 +12,8 @@ pub const changed_elsewhere = "This was changed in another tab. Cancel, and star
 pub const period_rule =
   "A period has to end after it starts, and by 04:00, when the next day begins."
 
+pub const route_not_chosen = "Choose a route from the list, or clear the text in Routes."
+
 pub fn buses(count: Int) -> Text { count.with_noun("bus", "buses") }
 
 pub fn route_names(runs: [Run]) -> Text { runs.map(run => run.route.name).join(" + ") }

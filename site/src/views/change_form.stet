@@ -74,6 +74,7 @@ view Scope(edit entry: ChangeEntry) {
     <RoutesField
       id="change-routes"
       chosen={@entry.routes}
+      has_text={edit @entry.has_route_text}
       placeholder="Choose some"
       on.change={@entry.routes = value}
     />

@@ -1,4 +1,5 @@
 // The Routes field, in What if? and in a scenario's form.
+import random
 import test_tabs { BrowserTab, css, open_tab, role }
 import ../page { open_scenarios, totals }
 import ../rules/budget { Budget }
@@ -47,6 +48,7 @@ test "leaving the field chooses the route whose name is typed there" {
   if each(true, false) {
     tab.type("Routes", "R4")
     tab.press("tab")
+    expect tab.is_focused("Keep as a scenario")
   } else {
     tab.type("Routes", " r4 ")
     tab.click(css(".question"))
@@ -86,50 +88,62 @@ test "a change is saved with a route that was typed, and not while other text is
   expect tab.texts(css(".adds dd")) == ["0", "+28,234", "+411,068", "+$9,422,924"]
 }
 
-// The rest tries anything in the field, and goes only by what the page then shows.
-type Choice = Int where 0 <= it <= 7
-type Step = write(Choice) | tab | enter | backspace | remove_chip | leave_and_return
+// The rest tries anything in the field, and goes only by what the page then shows. Opening a page
+// is slow, so each has a long walk, which is checked at every step.
+const texts: List<Text> = ["R1", "R4", " r2 ", "R", "R99", "R1, R2", " ", ""]
 
-fn take_steps(tab: BrowserTab, steps: [Step], leave_and_return: [Str]) {
-  for step in steps {
-    match step {
-      :write(at) => tab.type("Routes", ["R1", "R4", " r2 ", "R", "R99", "R1, R2", " ", ""][at])
-      :tab => tab.press_in("Routes", "tab")
-      :enter => if not tab.value("Routes").is_blank() { tab.press_in("Routes", "enter") }
-      :backspace => tab.press_in("Routes", "backspace")
-      :remove_chip => if chips(tab).size == 1 { tab.click(css(".routes .chip-remove")) }
-      :leave_and_return => for control in leave_and_return { tab.press_in(control, "space") }
-    }
-  }
-}
+type Step = tab | enter | backspace | remove_chip | leave_and_return
 
-test "What if? prices and adopts just the routes that it shows" (steps: [Step; 5]) {
-  set_time_limit(180s)
-  tab = ask()
-  take_steps(tab, steps, ["Budget", "What if?"])
-  has_text = not tab.value("Routes").is_blank()
-  expect tab.is_visible(request) == has_text
-  if has_text {
-    expect tab.count(css(".answer, .stats, .bars")) == 0
+fn take_a_step(tab: BrowserTab, edit dice: random.Rng, leave_and_return: [Str]) {
+  if dice.below(2) == 0 {
+    tab.type("Routes", texts[dice.below(texts.size)])
     return
   }
 
-  shown = every_ten_minutes(if chips(tab).is_empty() { none } else { chips(tab) })
-  adds = Budget.of_plan(shown).minus(Budget.of_plan(example_plan()))
-  expect answer(tab) == ["It would take {wording.effect(adds)}."]
-  expect tab.texts(css(".bars strong"))[3] == "+{wording.round_pesos(adds.total)}"
-  tab.press_in("Put this in the plan", "enter")
-  expect saved_plan(tab) == shown
+  match Step.all[dice.below(Step.all.size)] {
+    :tab => tab.press_in("Routes", "tab")
+    :enter => if not tab.value("Routes").is_blank() { tab.press_in("Routes", "enter") }
+    :backspace => tab.press_in("Routes", "backspace")
+    :remove_chip => if chips(tab).size > 0 { tab.click(css(".chip:first-of-type .chip-remove")) }
+    :leave_and_return => for control in leave_and_return { tab.press_in(control, "space") }
+  }
 }
 
-test "a change is saved with just the routes that its form shows" (steps: [Step; 5]) {
+test "What if? prices and adopts just the routes that it shows" {
   set_time_limit(180s)
+  var dice = random.new(each(1, 2))
+  tab = ask()
+  for _ in 0..30 {
+    take_a_step(tab, edit dice, ["Budget", "What if?"])
+    has_text = not tab.value("Routes").is_blank()
+    expect tab.is_visible(request) == has_text
+    if has_text {
+      expect tab.count(css(".answer, .stats, .bars")) == 0
+      continue
+    }
+
+    shown = every_ten_minutes(if chips(tab).is_empty() { none } else { chips(tab) })
+    adds = Budget.of_plan(shown).minus(Budget.of_plan(example_plan()))
+    expect answer(tab) == ["It would take {wording.effect(adds)}."]
+    expect tab.texts(css(".bars strong"))[3] == "+{wording.round_pesos(adds.total)}"
+    tab.press_in("Put this in the plan", "enter")
+    expect saved_plan(tab) == shown
+    tab.press_in("Undo", "enter")
+  }
+}
+
+test "a change is saved with just the routes that its form shows" {
+  set_time_limit(180s)
+  var dice = random.new(each(3, 4))
   tab = add_a_change()
-  take_steps(tab, steps, ["All routes", "All routes"])
-  (has_text, shown) = (not tab.value("Routes").is_blank(), chips(tab))
-  expect tab.is_visible(request) == has_text
-  expect tab.is_disabled("Save change") == (has_text or shown.is_empty())
-  if tab.is_disabled("Save change") { return }
-  tab.press_in("Save change", "enter")
-  expect saved_plan(tab).scenarios[0].changes.map(change => change.routes) == [some(shown)]
+  for _ in 0..30 {
+    take_a_step(tab, edit dice, ["All routes", "All routes"])
+    (has_text, shown) = (not tab.value("Routes").is_blank(), chips(tab))
+    expect tab.is_visible(request) == has_text
+    expect tab.is_disabled("Save change") == (has_text or shown.is_empty())
+    if tab.is_disabled("Save change") { continue }
+    tab.press_in("Save change", "enter")
+    expect saved_plan(tab).scenarios[0].changes.map(change => change.routes) == [some(shown)]
+    tab.press_in("Edit change 1", "enter")
+  }
 }

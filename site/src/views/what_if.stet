@@ -37,19 +37,21 @@ fn price(change: Change) -> Budget {
 }
 
 pub view WhatIf() {
+  var has_route_text = false
   live chosen_hours = @entry.hours()
 
   <section class="panel">
     <h2 class="question">
       "What would it cost to run a bus " <em>{wording.every_gap(@gap)}</em>"?"
     </h2>
-    <Question/>
+    <Question has_route_text={edit @has_route_text}/>
     match @chosen_hours {
+      _ if @has_route_text => <p class="danger" role="alert">{wording.route_not_chosen}</p>
       some(hours) => <Answer change={change_for(@gap, hours)}/>
       none => <p class="danger" role="alert">{@entry.problem()}</p>
     }
   </section>
-  if @chosen_hours is some(hours) {
+  if not @has_route_text and @chosen_hours is some(hours) {
     <section class="panel">
       <hgroup>
         <h2>"The price of a shorter wait"</h2>
@@ -60,7 +62,7 @@ pub view WhatIf() {
   }
 }
 
-view Question() {
+view Question(edit has_route_text: Bool) {
   <div class="choices">
     <label>"Minutes between buses" <input type="range" min="2" max="30" value={edit @gap}/></label>
     <DaysField day={edit @day}/>
@@ -68,6 +70,7 @@ view Question() {
     <RoutesField
       id="routes"
       chosen={@chosen_routes}
+      has_text={edit @has_route_text}
       placeholder="All routes"
       on.change={@route_names = value}
     />
