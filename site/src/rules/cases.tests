@@ -92,3 +92,21 @@ test "the example needs a 27th bus for two minutes, while R5's last one rests" {
   plan.put_lines("R5", [a_line("05:00-06:00", 70, 30)], replaced: a_line("05:00-06:30", 70, 30))
   expect Budget.of_plan(plan).fleet == 26
 }
+
+fn totals(routes: List<List<Line>>) -> List<Int> {
+  budget = Budget.of_plan(from_centro(routes))
+  [budget.fleet, budget.paid_hours, budget.kilometers, budget.total]
+}
+
+test "two school trips that leave together take two buses" {
+  (morning, afternoon) = (a_line("07:00-07:10", 50, 120), a_line("14:00-14:10", 50, 120))
+  expect totals([[morning], [morning]]) == [2, 522, 10_668, 1_583_723]
+  expect totals([[morning, afternoon], [morning, afternoon]]) == [2, 1_044, 21_336, 1_806_645]
+}
+
+test "routes pair once each makes two trips, in one line or in two" {
+  (once, twice) = (a_line("07:00-07:10", 50, 120), a_line("07:00-09:10", 50, 120))
+  expect totals([[once], [twice]]) == [2, 1_091, 16_002, 1_726_784]
+  expect totals([[twice], [twice]]) == [1, 1_044, 21_336, 1_353_045]
+  expect totals([[once, a_line("07:10-09:10", 50, 120)], [twice]]) == [1, 1_044, 21_336, 1_353_045]
+}
