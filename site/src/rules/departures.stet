@@ -153,6 +153,18 @@ pub fn departures_of(runs: [Run]) -> List<Departures> {
   lines
 }
 
+// The line is in an unbroken stretch of its route's service that sends more than one bus.
+pub spec fn has_a_frequency(run: Run, lines: [Departures]) -> Bool {
+  any first in 0..lines.size {
+    any last in first..lines.size {
+      stretch = lines[first..last + 1]
+      stretch.any(line => line.run == run)
+        and stretch.sum(line => line.count) > 1
+        and every at in first..last { lines[at].run.line.period.end == lines[at + 1].run.line.period.start }
+    }
+  }
+}
+
 pub spec fn follow_one_another(lines: [Departures]) -> Bool {
   every at, line in lines {
     line == Departures(line.run, lines.get(at - 1))

@@ -62,6 +62,15 @@ fn route_buses(lines: [ModelLine], minute: Int) -> Int {
   out + Int(lines.any(it => it.departures.any(left => latest < left + it.lap <= minute)))
 }
 
+// Walks out from the line for as long as its route has service, and counts the buses that leave.
+fn is_lone(it: ModelLine, lines: [ModelLine]) -> Bool {
+  var start: Int = it.line.period.start, end: Int = it.line.period.end
+  while lines.any(other => is_in_period(other, start - 1)) { start -= 1 }
+  while lines.any(other => is_in_period(other, end)) { end += 1 }
+
+  lines.sum(other => other.departures.count(left => start <= left < end)) == 1
+}
+
 // Tries every way of pairing.
 fn most_pairs(lines: [ModelLine]) -> Int {
   first = lines.first() else return 0
@@ -86,9 +95,10 @@ data ModelDay { by_route: List<List<Int>>, unpaired: List<Int>, paired: List<Int
 fn walk_through_day(routes: [List<ModelLine>]) -> ModelDay {
   by_route = routes.map(lines => List.filled_by(2880, minute => route_buses(lines, minute)))
   unpaired = List.filled_by(2880, minute => by_route.sum(buses => buses[minute]))
+  with_a_frequency = routes.map(lines => lines.filter(it => not is_lone(it, lines)))
   paired = List.filled_by(2880, minute => {
     var ready = List<ModelLine>()
-    for at, lines in routes {
+    for at, lines in with_a_frequency {
       for it in lines {
         if by_route[at][minute] != full_number(it) or minute < it.line.period.start { continue }
         if is_in_period(it, minute) or it.departures.any(left => minute < left + it.lap) {

@@ -1,5 +1,5 @@
 // The buses that one route has at each minute of one kind of day, before any pairing.
-import ./departures { Departures, Trip, departures_of, follow_one_another }
+import ./departures { Departures, Trip, departures_of, follow_one_another, has_a_frequency }
 import ./line { Line }
 import ./period { Stretch, minutes_counted }
 import ./route { Route }
@@ -20,6 +20,7 @@ pub type Roster {
   claim @trips == @lines.flat_map(line => line.trips())
   claim is_the_count(@buses, @lines, @trips)
   claim every window in @windows { is_open(window.value, @lines, @buses) }
+  claim every window in @windows { window.runs.all(run => has_a_frequency(run, @lines)) }
 
 // A route has each bus that's on a trip or resting, and during its periods one more may be waiting.
 spec fn is_the_count(buses: [i32], lines: [Departures], trips: [Trip]) -> Bool {

@@ -1,6 +1,7 @@
 // The buses that one kind of day sends out, until the last of them has rested.
+import ./departures { has_a_frequency }
 import ./pair { Pair, are_one_at_a_time, pairs_among }
-import ./period { minutes_counted }
+import ./period { Stretch, minutes_counted }
 import ./roster { Roster, busy_at, is_free_to_pair }
 import ./run { Run }
 
@@ -46,9 +47,14 @@ spec fn is_less_pairs(buses: [i32], unpaired: [i32], pairs: [Pair]) -> Bool {
 
 spec fn are_allowed(pairs: [Pair], rosters: [Frozen<Roster>]) -> Bool {
   every pair in pairs {
-    rosters.any(it => is_free_to_pair(pair.first, pair.stretch, it.lines, it.buses))
-      and rosters.any(it => is_free_to_pair(pair.second, pair.stretch, it.lines, it.buses))
+    rosters.any(it => may_pair(pair.first, pair.stretch, it.value))
+      and rosters.any(it => may_pair(pair.second, pair.stretch, it.value))
   }
+}
+
+// A lone trip is never paired.
+spec fn may_pair(run: Run, stretch: Stretch, roster: Roster) -> Bool {
+  is_free_to_pair(run, stretch, roster.lines, roster.buses) and has_a_frequency(run, roster.lines)
 }
 
 pub spec fn trips_and_rests(rosters: [Frozen<Roster>]) -> Int {
@@ -145,7 +151,7 @@ fn pairs_of(rosters: [Frozen<Roster>]) -> List<Pair> {
   windows = rosters.flat_map(roster => roster.windows)
   prove every window in windows {
     every run in window.runs {
-      rosters.any(it => is_free_to_pair(run, window.stretch, it.lines, it.buses))
+      rosters.any(it => may_pair(run, window.stretch, it.value))
     }
   }
 
