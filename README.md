@@ -53,6 +53,8 @@ up to 200 changes, until the page is reloaded or another tab changes the plan.
   when rounded up together. They save it at each minute when both are under way and each route has
   exactly its line's full number. A line is under way until its period and its last rest are both
   over. A route is in one pair at a time, and pairs save as many buses as they can.
+- **A lone trip** has no frequency to share. Where a route's unbroken stretch of service on a day
+  sends just one bus, no line of that stretch can pair.
 - **The fleet** is the busiest minute's count. Buses still out after 04:00 add to the next morning's.
   Only Sunday follows Saturday, and any kind of day may follow the other two.
 - **Hours on the road** are the minutes that buses are counted, charged to the day that they left on.
@@ -63,6 +65,7 @@ These must always hold:
 - Apart from what pairs save, no bus counts as free while it's on a trip or resting, and the fleet
   is just what the busiest minute needs.
 - Paid hours cover every trip and its rest.
+- A lone trip is never paired.
 - Splitting a line in two, with the same round trip and gap, changes no total.
 
 ## Choosing routes
@@ -174,8 +177,8 @@ Each rule is proved, except where the right-hand column says otherwise.
 | **Apart from what pairs save, no bus counts as free while it's on a trip or resting.** A route never keeps more than one idle bus. Each line is counted once, and none is made up. | The number of buses that a line shows is only tested. |
 | **A line's full number of buses is enough** for its frequency, with a full rest after each round trip. One bus fewer wouldn't do, if the line lasts until its first bus is back and rested. | |
 | **The fleet is sized by the busiest minute,** counting buses still out from the night before. No minute needs more, and some minute needs all of it. Clock times are read as the right minutes. | The time that's named as the busiest is only tested, and so are the sheet's figures for buses reused and saved. |
-| **Routes are paired only when they share a terminal and a frequency,** both lines are under way, and each route has its line's full number. A route is in one pair at a time. A blank terminal is never a shared one. | This is checked for each pair on every call, and it's proved that no pair skips the check. That routes are paired at all, and save as many buses as they can, is only tested. |
-| **A pair gets exactly one bus fewer.** That's enough for both routes' trips and rests, if their departures can be moved so that the buses take turns. | Nothing checks that they can be moved. Two routes that each make one trip at 07:00 may be given one bus between them. |
+| **Routes are paired only when they share a terminal and a frequency,** both lines are under way, and each route has its line's full number. A lone trip is never paired, and a route is in one pair at a time. A blank terminal is never a shared one. | Apart from the rule for lone trips, which is proved outright, this is checked for each pair on every call, and it's proved that no pair skips the check. That routes are paired at all, and save as many buses as they can, is only tested. |
+| **A pair gets exactly one bus fewer.** That's enough for both routes' trips and rests, if their departures can be moved so that the buses take turns. | Nothing checks that they can be moved. Two routes that each leave at 07:00 and 09:00 may be given one bus between them. |
 | **The budget follows the rules on this page, at any prices, and its hours cover every trip and its rest.** That goes for hours, kilometers, spares and administration, in a year of 365 days. Each item is charged once, to the nearest peso, and the total is the charges plus administration. The rows of costs have those figures. | Each line's share of the budget is only tested, and so is that the shares add up. |
 
 | Editing and saving | Where the proof stops |

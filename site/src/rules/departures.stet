@@ -153,6 +153,23 @@ pub fn departures_of(runs: [Run]) -> List<Departures> {
   lines
 }
 
+// Leaves out each unbroken stretch of service that sends just one bus.
+pub fn without_lone_trips(lines: [Departures]) -> List<Departures> {
+  claim every line in result { lines.has(line) and has_a_frequency(line.run, lines) }
+
+  var kept = List<Departures>(), first = 0
+  for last, line in lines {
+    invariant 0 <= first <= last and is_unbroken(lines, first, min(last, lines.size - 1))
+
+    if lines.get(last + 1)?.run.line.period.start == line.run.line.period.end { continue }
+    stretch = lines[first..last + 1]
+    if stretch.sum(it => it.count) > 1 { kept.extend(stretch) }
+    first = last + 1
+  }
+
+  kept
+}
+
 // The line is in an unbroken stretch of its route's service that sends more than one bus.
 pub spec fn has_a_frequency(run: Run, lines: [Departures]) -> Bool {
   any first in 0..lines.size {
@@ -160,9 +177,15 @@ pub spec fn has_a_frequency(run: Run, lines: [Departures]) -> Bool {
       stretch = lines[first..last + 1]
       stretch.any(line => line.run == run)
         and stretch.sum(line => line.count) > 1
-        and every at in first..last { lines[at].run.line.period.end == lines[at + 1].run.line.period.start }
+        and is_unbroken(lines, first, last)
     }
   }
+}
+
+spec fn is_unbroken(lines: [Departures], first: Int, last: Int) -> Bool {
+  require 0 <= first and last < lines.size
+
+  every at in first..last { lines[at].run.line.period.end == lines[at + 1].run.line.period.start }
 }
 
 pub spec fn follow_one_another(lines: [Departures]) -> Bool {

@@ -24,7 +24,7 @@ test "a pairing is told once, though another route starts and stops during it" {
 }
 
 test "a line that sends no bus costs nothing, even while it's paired" {
-  (early, empty) = (a_line("06:00-06:05", 25, 60), a_line("06:05-06:50", 25, 60))
+  (early, empty) = (a_line("05:00-06:05", 25, 60), a_line("06:05-06:50", 25, 60))
   all = shares(a_plan([
     (a_route("N", "Centro", "Norte"), [early, empty]),
     (a_route("S", "Centro", "Sur"), [a_line("06:00-12:00", 25, 60)]),
@@ -32,13 +32,15 @@ test "a line that sends no bus costs nothing, even while it's paired" {
   expect all[1].pairings.size == 1 and (all[1].paid_hours, all[1].cost) == (0, 0)
 }
 
-// N's long trip is paired until 09:40, long after its short one has ended at 06:25.
+// N's long trip is paired until 13:40, long after its short one has ended at 10:25.
 test "a line that has finished isn't credited with what an earlier one saves" {
-  (long, short) = (a_line("06:00-06:05", 200, 240), a_line("06:10-06:15", 10, 60))
+  (long, short) = (a_line("06:00-10:05", 200, 240), a_line("10:10-10:15", 10, 60))
   all = shares(a_plan([
     (a_route("N", "Centro", "Norte"), [long, short]),
-    (a_route("S", "Centro", "Sur"), [a_line("06:00-12:00", 10, 240)]),
+    (a_route("S", "Centro", "Sur"), [a_line("06:00-16:00", 10, 240)]),
   ]))
+
+  expect all[0].pairings.last()?.stretch.hours() == "10:25–13:40"
 
   // That's 15 minutes × 254 days × 1.12.
   expect all[1].paid_hours == 71

@@ -1,5 +1,7 @@
 // The buses that one route has at each minute of one kind of day, before any pairing.
-import ./departures { Departures, Trip, departures_of, follow_one_another, has_a_frequency }
+import ./departures {
+  Departures, Trip, departures_of, follow_one_another, has_a_frequency, without_lone_trips,
+}
 import ./line { Line }
 import ./period { Stretch, minutes_counted }
 import ./route { Route }
@@ -66,7 +68,7 @@ pub fn Roster.new(runs: [Run]) -> Roster {
   lines = departures_of(runs)
   trips = lines.flat_map(line => line.trips())
   buses = count_buses(lines, trips)
-  Roster { runs, windows: windows_of(lines, buses), lines, trips, buses }
+  Roster { runs, windows: windows_of(without_lone_trips(lines), buses), lines, trips, buses }
 }
 
 pub fn Roster.route(self) -> read Route { @runs[0].route }

@@ -150,9 +150,7 @@ fn pairs_of(rosters: [Frozen<Roster>]) -> List<Pair> {
 
   windows = rosters.flat_map(roster => roster.windows)
   prove every window in windows {
-    every run in window.runs {
-      rosters.any(it => may_pair(run, window.stretch, it.value))
-    }
+    every run in window.runs { rosters.any(it => may_pair(run, window.stretch, it.value)) }
   }
 
   pairs_among(windows)

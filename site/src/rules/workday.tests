@@ -37,9 +37,9 @@ test "a line that's finishing can pair with one that has just begun" {
 // From 07:10 to 07:30, both of the first route's lines are under way, and each has a partner.
 test "a route is in one pair at a time, and never with itself" {
   both: List<Line> = [a_line("06:00-07:10", 25, 60), a_line("07:10-07:50", 25, 70)]
-  workday = workday_of([both, [a_line("07:00-07:30", 25, 60)], [a_line("07:00-07:50", 25, 70)]])
+  workday = workday_of([both, [a_line("06:00-07:30", 25, 60)], [a_line("05:50-07:50", 25, 70)]])
   expect [1, 2].any(either => {
-    told(workday) == ["0+1 07:00–07:10", "0+{either} 07:10–07:30", "0+2 07:30–07:50"]
+    told(workday) == ["0+1 06:00–07:10", "0+{either} 07:10–07:30", "0+2 07:30–07:50"]
   })
 
   expect told(workday_of([[a_line("06:00-07:10", 25, 60), a_line("07:10-09:00", 25, 60)]])) == []
@@ -49,4 +49,11 @@ test "the longest trip, at the day's last minute, is counted to the end of its r
   var plan = a_plan([(a_route("N", "Centro", "Norte"), [a_line("03:59-04:00", 720, 240)])])
   plan.assumptions.rest.percent = 100
   expect Workday(runs_of(plan)).buses.sum() == 1_440
+}
+
+test "no line of a lone trip's stretch pairs, but the route's other stretches do" {
+  (lone, empty) = (a_line("06:00-06:05", 25, 60), a_line("06:05-06:50", 25, 60))
+  workday =
+    workday_of([[lone, empty, a_line("06:51-08:00", 25, 60)], [a_line("06:00-12:00", 25, 60)]])
+  expect told(workday) == ["0+1 06:51–08:21"]
 }
