@@ -147,3 +147,21 @@ test "a change is saved with just the routes that its form shows" {
     tab.press_in("Edit change 1", "enter")
   }
 }
+
+fn rename(tab: BrowserTab, route: Str, new_name: Str) {
+  for control in ["Service", "Change route {route}"] { tab.press_in(control, "enter") }
+  tab.type("Number or short name", new_name)
+  for control in ["Save route", "What if?"] { tab.press_in(control, "enter") }
+}
+
+test "What if? keeps a renamed route, and still has it after Undo and Redo" {
+  tab = ask()
+  tab.type("Routes", "R4")
+  tab.press("enter")
+  rename(tab, "R4", "Palmas")
+  for (name, next) in [("Palmas", "Undo"), ("R4", "Redo"), ("Palmas", "Undo")] {
+    expect chips(tab) == [name]
+    expect answer(tab) == ["It would take 2 more buses, and $6.53 M more a year."]
+    tab.click(next)
+  }
+}
