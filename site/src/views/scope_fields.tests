@@ -165,3 +165,34 @@ test "What if? keeps a renamed route, and still has it after Undo and Redo" {
     tab.click(next)
   }
 }
+
+// No route is added or removed here, so each is known by its position.
+test "What if? keeps the same routes through any renaming, Undo and Redo" {
+  set_time_limit(180s)
+  var dice = random.new(each(1, 2)), chosen = Set<Int>()
+  tab = ask()
+  rename(tab, "R5", "Norte")
+  for _ in 0..24 {
+    (names, at) = (saved_plan(tab).services.map(it => it.route.name), dice.below(3))
+    match dice.below(5) {
+      0 => {
+        if chosen.size == 2 {
+          for _ in 0..2 { tab.press_in("Routes", "backspace") }
+          chosen.clear()
+        }
+
+        tab.type("Routes", names[at])
+        tab.press("tab")
+        _ = chosen.add(at)
+      }
+      1 => if not tab.is_disabled("Undo") { tab.press_in("Undo", "enter") }
+      2 => if not tab.is_disabled("Redo") { tab.press_in("Redo", "enter") }
+
+      // There's just one name to spare, so routes keep taking each other's.
+      else => rename(tab, names[at], ["R1", "R2", "R3", "X"].filter(it => not names.has(it))[0])
+    }
+
+    now = saved_plan(tab).services.map(it => it.route.name)
+    expect chips(tab) == [0, 1, 2].filter(it => chosen.has(it)).map(it => now[it])
+  }
+}
