@@ -76,6 +76,8 @@ What if? and a scenario's form have the same Routes field.
   field itself is gone from the screen.
 - While it holds text, other than a blank, the page asks for that to be chosen or cleared. Until
   then, What if? shows no price and can't be adopted or kept, and the change can't be saved.
+- In What if?, a renamed route stays chosen, through Undo and Redo too. One that's removed, or
+  renamed in another tab, drops out, and with none left the field goes back to "All routes".
 
 This must always hold:
 
@@ -191,7 +193,7 @@ Each rule is proved, except where the right-hand column says otherwise.
 | **Outside a change's routes, days and hours, every minute keeps its service, gap and round trip.** Inside them, each minute gets what the action says, and Extend's lines have the round trips given above. A line that the action wouldn't alter stays whole, and no two are merged. The routes and prices stay as they were. | It's only tested that a line is cut nowhere but at the hours' edges, that Extend gives a stretch just one line, and that it names the routes it skips. |
 | **An adopted scenario gives exactly the totals that it showed, and its rows add up to the difference.** Each row is what its change adds, given those above it. Adopt removes that scenario and no other, or else changes nothing. Adding, editing or removing a scenario leaves the routes, lines and prices alone. | |
 | **Only heavier traffic can stop a scenario being priced.** | It's only tested that it does so just when a round trip goes over 720 minutes, and that the page names those lines. |
-| **Whatever a scenario does, the plan can be saved and opened again.** No scenario's name is blank or like another's, and none chooses a route that isn't there. In a scenario, a renamed route stays chosen, a removed one drops out, and some routes never turn into all routes. | That a valid scenario is accepted is only tested. What if? doesn't follow a renamed route, and goes back to all routes once none of its chosen ones is left. |
+| **Whatever a scenario does, the plan can be saved and opened again.** No scenario's name is blank or like another's, and none chooses a route that isn't there. In a scenario, a renamed route stays chosen, a removed one drops out, and some routes never turn into all routes. | That a valid scenario is accepted is only tested. So is that What if? keeps a renamed route. |
 
 | No extra bus | Where the proof stops |
 |-|-|

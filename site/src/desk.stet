@@ -12,6 +12,7 @@ import ./rules/line { Gap, Line }
 import ./rules/plan { Plan, Refusal, read_plan }
 import ./rules/proposal { Proposal }
 import ./rules/route { Route }
+import ./rules/route_ids { RouteIds }
 import ./rules/run { Run, runs_of }
 import ./rules/scenario { Scenario }
 import ./rules/schedule { Schedule }
@@ -26,7 +27,11 @@ fn read_as_is(text: Str) -> Text? { text }
 
 fn write_as_is(text: Text) -> Text { text }
 
-var history = History<Plan>.new(max_steps: 200)
+// Undo and Redo take a route's id back and forth with its name.
+data Version { plan: Plan, route_ids: RouteIds }
+
+pub var route_ids = RouteIds()
+var history = History<Version>.new(max_steps: 200)
 var budget_before: Budget? = none
 
 // Counts the history's moves, since an equal plan may have another step behind it.
@@ -65,23 +70,24 @@ fn change<E>(make_change: pure fn(edit Plan) fails E) fails E {
 
   if before == @plan { return }
   @budget_before = Budget.of_plan(before)
-  @history.record(before)
+  @history.record(Version { plan: before, route_ids: @route_ids })
   @moves += 1
 }
 
 pub fn undo() {
-  var version = copy @plan
+  var version = Version { plan: @plan, route_ids: @route_ids }
   if @history.undo(edit version) { return_to(version) }
 }
 
 pub fn redo() {
-  var version = copy @plan
+  var version = Version { plan: @plan, route_ids: @route_ids }
   if @history.redo(edit version) { return_to(version) }
 }
 
-fn return_to(plan: Plan) {
+fn return_to(version: Version) {
   @budget_before = @budget
-  @store.set(plan)
+  @store.set(version.plan)
+  @route_ids = version.route_ids
   @moves += 1
 }
 
@@ -116,6 +122,8 @@ pub fn put_route(route: Route, replaced: Route?) {
     some(earlier) => plan.change_route(earlier, route)
     none => plan.add_route(route)
   })
+
+  if replaced is some(earlier) { @route_ids.rename(earlier.name, route.name) }
 }
 
 pub fn remove_route(name: Str) { change(plan => plan.remove_route(name)) }

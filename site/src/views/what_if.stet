@@ -7,6 +7,7 @@ import ../rules/chart { percent }
 import ../rules/forecast { budget_after }
 import ../rules/line { Gap }
 import ../rules/period { Day, Hours }
+import ../rules/route_ids { RouteId }
 import ../rules/scenario { Scenario }
 import ../wording { number, round_pesos, signed }
 import ./editor
@@ -18,13 +19,13 @@ const compared_gaps: List<Gap> = [5, 6, 8, 10, 12, 15, 20, 30]
 var gap: Gap = usual_gap
 var day: Day? = none
 var entry = HoursEntry {}
-var route_names: List<Text> = []
+var route_ids: List<RouteId> = []
 
-// A route that has since been removed or renamed drops out of the choice.
-live chosen_routes = desk.route_names.filter(name => @route_names.has(name))
+// A route that has since been removed, or renamed in another tab, drops out of the choice.
+live chosen_routes = desk.route_names.filter(name => @route_ids.has(desk.route_ids.for_name(name)))
 
 pub fn ask_the_usual() {
-  (@gap, @day, @entry, @route_names) = (usual_gap, none, HoursEntry {}, [])
+  (@gap, @day, @entry, @route_ids) = (usual_gap, none, HoursEntry {}, [])
 }
 
 fn change_for(gap: Gap, hours: Hours) -> Change {
@@ -72,7 +73,7 @@ view Question(edit has_route_text: Bool) {
       chosen={@chosen_routes}
       has_text={edit @has_route_text}
       placeholder="All routes"
-      on.change={@route_names = value}
+      on.change={@route_ids = value.map(name => desk.route_ids.for_name(name))}
     />
   </div>
 }
