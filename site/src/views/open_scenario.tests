@@ -209,3 +209,14 @@ test "a price that's changed in another tab is shown before it's adopted" {
   tab.click("Adopt")
   expect rows(other, ".costs").last() == "Total for the year | $47,841,398"
 }
+
+test "a double click on Remove takes one of two changes that are the same" {
+  var plan = example_plan()
+  traffic = a_change(:traffic(10), day: none)
+  plan.put_scenario(Scenario { name: "Jams", changes: [traffic, traffic] })
+  tab = open_scenarios(plan)
+  tab.double_click("Remove change 1")
+  expect costs(tab) == ["+$2,650,995"] and tab.has_text(css(".verdict"), "take 3 more buses")
+  tab.click("Undo that")
+  expect tab.has_text(css(".verdict"), "take 5 more buses, and $5.27 M more")
+}
