@@ -1,4 +1,4 @@
-import test_tabs { BrowserTab, css, open_tab, role }
+import test_tabs { BrowserTab, css, open_tab, role, wait }
 import ../page { open_scenarios, rows, totals }
 import ../rules/example { example_plan }
 import ../rules/helpers { a_change, a_line, a_plan, a_route, example_with_package }
@@ -219,4 +219,27 @@ test "a double click on Remove takes one of two changes that are the same" {
   expect costs(tab) == ["+$2,650,995"] and tab.has_text(css(".verdict"), "take 3 more buses")
   tab.click("Undo that")
   expect tab.has_text(css(".verdict"), "take 5 more buses, and $5.27 M more")
+}
+
+test "whichever changes are alike, pressing Remove twice takes just that one" {
+  set_time_limit(120s)
+  changes = [10, each(10, 20), each(10, 20)].map(percent => a_change(:traffic(percent)))
+  tab = open_changes(changes)
+  all = tab.texts(css(".words"))
+  for at in 0..changes.size {
+    for by_mouse in [true, false] {
+      if by_mouse {
+        tab.double_click("Remove change {at + 1}")
+      } else {
+        tab.press_in("Remove change {at + 1}", "enter")
+        tab.press("enter")
+      }
+
+      left = (changes[..at] + changes[at + 1..]).map(wording.change)
+      expect tab.texts(css(".words")) == ["1. {left[0]}", "2. {left[1]}"]
+      wait(1s)
+      tab.press_in("Undo", "enter")
+      expect tab.texts(css(".words")) == all
+    }
+  }
 }
