@@ -113,7 +113,9 @@ view Changes(scenario: Scenario, price: Price) {
         if price is :priced(forecast) and forecast.effects.get(row.position) is some(effect) {
           <Adds effect={effect}/>
         }
-        <ChangeButtons scenario={scenario} position={row.position}/>
+
+        // A change that's like a removed one takes over its id, and mustn't get its second press.
+        <ChangeButtons key={@rows.size} scenario={scenario} position={row.position}/>
       </div>
     }
   </Sortable>

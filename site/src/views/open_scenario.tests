@@ -227,11 +227,12 @@ test "whichever changes are alike, pressing Remove twice takes just that one" {
   tab = open_changes(changes)
   all = tab.texts(css(".words"))
   for at in 0..changes.size {
+    remove = role(:button, "Remove change {at + 1}")  // Its tooltip has the same words.
     for by_mouse in [true, false] {
       if by_mouse {
-        tab.double_click("Remove change {at + 1}")
+        tab.double_click(remove)
       } else {
-        tab.press_in("Remove change {at + 1}", "enter")
+        tab.press_in(remove, "enter")
         tab.press("enter")
       }
 
