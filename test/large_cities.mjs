@@ -1,0 +1,15 @@
+#!/usr/bin/env node
+// The owner's large cities, whose lists of improvements have to come within ten seconds.
+import assert from "node:assert/strict";
+import { city, expectListsInTenSeconds } from "./support/search.mjs";
+
+const downtown = () => ({ from: "Centro", gap: () => 10 });
+const hourly = (number) => ({ from: `Hub ${number % 10}`, gap: () => 60 });
+
+for (const [name, plan, figures] of [
+  ["120 from downtown", city(120, downtown), ["1,099", "146", "+254,230", "+$95,497,027"]],
+  ["200 from downtown", city(200, downtown), ["1,891", "242", "+434,197", "+$161,448,553"]],
+  ["200 hourly", city(200, hourly), ["345", "1,268", "+793,956", "+$338,723,839"]],
+]) {
+  assert.deepEqual(await expectListsInTenSeconds(name, plan), figures);
+}
