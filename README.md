@@ -6,7 +6,7 @@ whose pages are experimental, and it has only been tried in Chromium.
 
     stet run --watch     # serves it at http://127.0.0.1:8080, and needs Node 22.15 or later
     stet test            # runs the tests, which need Chromium
-    stet test --scripts  # also prints a budget and a scenario to PDF, and reads them back
+    stet test --scripts  # also reads back printed PDFs, and times No extra bus on large cities
     stet prove           # proves the claims
     stet release         # writes the site to site/dist
 
@@ -149,14 +149,26 @@ These must always hold:
 - No extra bus tries only single lines, and the pairs that there are now. Ticks, What if? and
   scenarios can price several lines changing together.
 - When ticked rows need more buses, the bar says how many, but not which rows to untick.
-- No extra bus holds up the page while it searches, and again after each Adopt. With six lines a
-  route, that takes about 0.4 s for 40 routes, 1.4 s for 120 and 4 s for 200. A change to a line
-  takes 0.2 s, 0.5 s and 0.8 s to show. A tick, or Tick all, takes under 0.1 s, even for 200 routes.
+- No extra bus holds up the page while it searches, and again after each Adopt, for the times in the
+  table below. A tick, or Tick all, takes under 0.1 s, even for 200 routes. A change to a line takes
+  0.2 s to show for 40 routes, 0.4 s for 120, and up to 1.2 s for 200.
 - Scenarios are priced only on their own screen, and all of them again after each edit. With ten
   scenarios of five changes, it opens in about 0.4 s for 40 routes and 2 s for 200, and an edit takes
   0.2 s and 1.2 s to show.
 - A version of the page from before scenarios opens a plan that has some, but drops them as it saves.
 - A browser that crashes can lose its last minute of changes, and a reload loses an open form.
+
+The weekday lists took about this long in Chromium, with six lines a route. They're slower when more
+routes could pair with one another, and when there are more rows to price.
+
+| Routes | 40 | 120 | 200 |
+|-|-|-|-|
+| From ten terminals, every 10 minutes | 0.3 s | 0.5 s | 1 s |
+| From ten terminals, every 60 minutes | 0.6 s | 2 s | 4 to 5 s |
+| From one terminal, every 10 minutes | 0.4 s | 1.6 s | 4 to 5 s |
+| From one terminal, with gaps of 8 to 30 minutes | 0.5 s | 3 s | 7 s |
+| From one terminal, every 60 minutes | 1.5 s | 9 s | 31 s |
+| **The slowest that was tried:** every 60 minutes, with both ends among ten terminals | 1.7 s | 12 s | 78 s |
 
 ## The rules, and what's proved
 
@@ -210,6 +222,9 @@ The rest is only tested.
   generated plans and changes. forecast.tests and the page tests have the owner's eight cases.
 - **Ticked rows** are compared with changing each line by hand, on generated plans and ticks.
   bundle.tests and ticked_bar.tests have the owner's seven cases.
+- **The search's time.** test/large_cities.mjs has the owner's three large cities, with their
+  figures, and test/kinds_of_city.mjs draws nine kinds of 60 routes. With SITE=site/dist, they allow
+  a release ten seconds for each. They allow a development build twenty.
 - **All that the page shows.** Page tests read back its figures, its lists and the spreadsheets,
   and measure its drawings.
 - **Undo and saving,** with two tabs, and with a tab that's closed in the middle of a field.

@@ -1,7 +1,7 @@
 #!/usr/bin/env node
 // The search's time depends more on how many routes could pair than on how many there are. So this
 // draws a city of 60 routes for each way of sharing terminals and gaps.
-import { city, expectListsInTenSeconds } from "./support/search.mjs";
+import { city, expectListsInTime } from "./support/search.mjs";
 
 let seed = 1;
 const below = (limit) => (seed = (seed * 48_271) % 2_147_483_647) % limit;
@@ -20,6 +20,6 @@ const gaps = {
 for (const [layout, ends] of Object.entries(terminals)) {
   for (const [frequency, gap] of Object.entries(gaps)) {
     const plan = city(60, () => ({ ...ends(), trip: 40 + below(90), gap }));
-    await expectListsInTenSeconds(`${layout}, ${frequency}`, plan);
+    await expectListsInTime(`${layout}, ${frequency}`, plan);
   }
 }

@@ -1,7 +1,7 @@
 #!/usr/bin/env node
 // The owner's large cities, whose lists of improvements have to come within ten seconds.
 import assert from "node:assert/strict";
-import { city, expectListsInTenSeconds } from "./support/search.mjs";
+import { city, expectListsInTime } from "./support/search.mjs";
 
 const downtown = () => ({ from: "Centro", gap: () => 10 });
 const hourly = (number) => ({ from: `Hub ${number % 10}`, gap: () => 60 });
@@ -11,5 +11,5 @@ for (const [name, plan, figures] of [
   ["200 from downtown", city(200, downtown), ["1,891", "242", "+434,197", "+$161,448,553"]],
   ["200 hourly", city(200, hourly), ["345", "1,268", "+793,956", "+$338,723,839"]],
 ]) {
-  assert.deepEqual(await expectListsInTenSeconds(name, plan), figures);
+  assert.deepEqual(await expectListsInTime(name, plan), figures);
 }

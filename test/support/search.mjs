@@ -2,6 +2,10 @@
 import assert from "node:assert/strict";
 import { withTab } from "./chromium.mjs";
 
+// `stet test --scripts` gives a development build, which is slower. To hold a release to the ten
+// seconds, run a script with SITE=site/dist.
+const secondsAllowed = /dist\/?$/.test(process.env.SITE) ? 10 : 20;
+
 // `describe` gives a route's terminals, its usual round trip, and a way to get each line's gap.
 export function city(routeCount, describe) {
   const services = Array.from({ length: routeCount }, (_, number) => {
@@ -20,7 +24,7 @@ export function city(routeCount, describe) {
 }
 
 // Returns the fleet, and the bar's rows, hours and cost once both lists are ticked.
-export async function expectListsInTenSeconds(name, plan) {
+export async function expectListsInTime(name, plan) {
   let figures;
   await withTab(process.env.SITE, async (send, address) => {
     async function run(expression) {
@@ -56,7 +60,7 @@ export async function expectListsInTenSeconds(name, plan) {
     await waitFor(`document.querySelector(".improvements")?.offsetHeight`);
     const seconds = (await secondsBusy()) - before;
     console.log(`${name}: ${seconds.toFixed(1)} s`);
-    assert.ok(seconds <= 10, `${name}: the lists took ${seconds.toFixed(1)} s`);
+    assert.ok(seconds <= secondsAllowed, `${name}: the lists took ${seconds.toFixed(1)} s`);
 
     await run(`document.querySelectorAll("[aria-label^='Tick all:']").forEach(it => it.click())`);
     await waitFor(`document.querySelector(".ticked-bar dd").innerText !== "0"`);

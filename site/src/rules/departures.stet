@@ -81,7 +81,7 @@ pub fn Departures.count_busy(self, minute: Int) -> Int {
   @left_by(minute) - @left_by(minute - @run.cycle())
 }
 
-fn Departures.left_by(self, minute: Int) -> Int {
+pub fn Departures.left_by(self, minute: Int) -> Int {
   if minute < @first { 0 } else { min(@count, (minute - @first) / @run.line.gap + 1) }
 }
 
@@ -185,7 +185,9 @@ pub spec fn has_a_frequency(run: Run, lines: [Departures]) -> Bool {
 spec fn is_unbroken(lines: [Departures], first: Int, last: Int) -> Bool {
   require 0 <= first and last < lines.size
 
-  every at in first..last { lines[at].run.line.period.end == lines[at + 1].run.line.period.start }
+  every at in first..last {
+    lines[at].run.line.period.end == lines[at + 1].run.line.period.start
+  }
 }
 
 pub spec fn follow_one_another(lines: [Departures]) -> Bool {

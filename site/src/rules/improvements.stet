@@ -61,9 +61,8 @@ fn proposals_on(day: Day, schedule: Schedule) -> List<(Proposal, Source)> {
     not it.0.runs.is_empty() and it.0.runs.all(run => schedule.runs.has(run))
   }
 
-  trials = Trials(schedule, day)
-  var found = List<(Proposal, Source)>()
-  for group in groups_on(day, schedule) { found.append(search(group, trials)) }
+  var trials = Trials(schedule, day), found = List<(Proposal, Source)>()
+  for group in groups_on(day, schedule) { found.append(search(group, edit trials)) }
 
   found
 }
@@ -84,7 +83,7 @@ fn groups_on(day: Day, schedule: Schedule) -> List<List<Run>> {
 }
 
 // A shorter gap can need fewer buses, if it makes a new pair. So gaps are tried one by one.
-fn search(group: [Run], trials: Trials) -> List<(Proposal, Source)> {
+fn search(group: [Run], edit trials: Trials) -> List<(Proposal, Source)> {
   claim every it in result {
     not it.0.runs.is_empty() and it.0.runs.all(run => group.has(run))
   }
@@ -102,14 +101,14 @@ fn search(group: [Run], trials: Trials) -> List<(Proposal, Source)> {
         // to the last pass, which skips none.
         within = gaps_within_reach(group, best, with_partners)
         is_hopeless = within.last_where(gap => not with_partners.has(gap)) is some(mildest)
-          and Int(try_gap(mildest, group, trials, edit tried)) > Int(source)
+          and Int(try_gap(mildest, group, edit trials, edit tried)) > Int(source)
         within.filter(gap => with_partners.has(gap) or not is_hopeless)
       }
       else => next_gaps_below(best)
     }
 
     for gap in gaps {
-      needed = try_gap(gap, group, trials, edit tried)
+      needed = try_gap(gap, group, edit trials, edit tried)
       if Int(needed) > Int(source) { continue }
       is_needless_pair = group.size > 1
         and group.all(run => Int(trials.source_for(Proposal([run], gap))) <= Int(needed))
@@ -122,7 +121,7 @@ fn search(group: [Run], trials: Trials) -> List<(Proposal, Source)> {
   found
 }
 
-fn try_gap(gap: Gap, group: [Run], trials: Trials, edit tried: Map<Int, Source>) -> Source {
+fn try_gap(gap: Gap, group: [Run], edit trials: Trials, edit tried: Map<Int, Source>) -> Source {
   if not tried.has(gap) { tried[gap] = trials.source_for(Proposal(group, gap)) }
   tried[gap]
 }

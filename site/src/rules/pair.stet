@@ -1,6 +1,6 @@
 // Two routes that share their buses for a while, and need one fewer.
 import ./line { buses_for }
-import ./matching { in_order, matches_among }
+import ./matching { Match }
 import ./period { Stretch }
 import ./roster { Window }
 import ./run { Run, share_a_terminal }
@@ -36,9 +36,8 @@ pub fn Pair.has_route(self, name: Str) -> Bool {
   @first.route.name == name or @second.route.name == name
 }
 
-// Makes as many pairs as there can be, at each minute. Taking the first that fits can block two
-// others, so this asks for a maximum matching, and then checks each match that it gets.
-pub fn pairs_among(windows: [Frozen<Window>]) -> List<Pair> {
+// Checks each match between two of the windows, and makes it a pair.
+pub fn pairs_among(windows: [Frozen<Window>], matches: [Match]) -> List<Pair> {
   claim every pair in result {
     is_offered(pair.first, pair.stretch, windows) and is_offered(pair.second, pair.stretch, windows)
   }
@@ -46,7 +45,7 @@ pub fn pairs_among(windows: [Frozen<Window>]) -> List<Pair> {
   claim are_one_at_a_time(result)
 
   var pairs = List<Pair>(), paired_until = Map<Text, Int>()
-  for found in matches_among(windows.map(window => window.stretch), links_among(windows)) {
+  for found in matches {
     invariant are_one_at_a_time(pairs)
     invariant every it in pairs {
       it.stretch.end <= (paired_until.get(it.first.route.name) else 0)
@@ -91,31 +90,4 @@ fn pair_in(one: Window, other: Window, stretch: Stretch) -> Pair? {
   }
 
   none
-}
-
-// A line in a window. `slack` is the minutes of a lap that its buses have to spare.
-data Offer { window: Size, position: Size, end: Int, slack: Int }
-
-// For each window, the others that it could pair with at some minute.
-pub fn links_among(windows: [Frozen<Window>]) -> List<List<Size>> {
-  var links = List.filled(windows.size, List<Size>()), by_gap = Map<Int, List<Offer>>()
-  for at in in_order(windows.map(window => window.stretch.start)) {
-    window = windows[at]
-    for position, run in window.runs {
-      gap = run.line.gap
-      slack = run.buses_alone() * gap - run.cycle()
-      edit earlier = by_gap.get_or_insert(gap, [])
-      earlier.retain(other => other.end > window.stretch.start)
-      for other in earlier {
-        if slack + other.slack < gap { continue }
-        if run.shared_terminal(windows[other.window].runs[other.position]) is none { continue }
-        links[at].push(other.window)
-        links[other.window].push(at)
-      }
-
-      earlier.push(Offer { window: at, position, end: window.stretch.end, slack })
-    }
-  }
-
-  links
 }

@@ -113,6 +113,16 @@ fn count_buses(lines: [Departures], trips: [Trip]) -> List<i32> {
   buses
 }
 
+// What a roster of these lines would have, without counting all the other minutes.
+pub fn buses_at_one_minute(lines: [Departures], minute: Int) -> Int {
+  busy = lines.sum(line => line.count_busy(minute))
+  if not lines.any(line => line.is_in_period(minute)) { return busy }
+  latest =
+    lines.last_where(line => line.left_by(minute) > 0) else panic("service starts with a bus")
+  left = latest.first + (latest.left_by(minute) - 1) * latest.run.line.gap
+  busy + Int(busy < lines.sum(line => line.count_busy(left)))
+}
+
 // How many buses leave at each minute, and how many finish resting.
 fn tally(trips: [Trip], finish: Size) -> (List<i32>, List<i32>) {
   claim result.0.size == finish + 1 and result.1.size == finish + 1

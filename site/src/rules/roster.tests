@@ -1,4 +1,4 @@
-import ./helpers { a_line, a_plan, a_route }
+import ./helpers { Piece, a_line, a_plan, a_route, plan_in_pieces }
 import ./line { Line }
 import ./run { runs_of }
 
@@ -46,4 +46,14 @@ test "a route can pair while it has exactly the full number of a line that's und
   // The buses of 07:50 and 08:50 are rested 82 minutes later.
   expect roster.windows.map(it => "{it.stretch.hours()} every {it.runs[0].line.gap}")
     == ["06:50–09:12 every 10", "10:12–16:00 every 15"]
+}
+
+test "one minute that's counted by itself has what the roster has" (pieces: [Piece; 12]) {
+  runs = runs_of(plan_in_pieces(pieces))
+  for own in runs.group_by(run => (run.route.name, run.line.period.day)).values() {
+    roster = Roster(own)
+    for minute in 0..=roster.buses.size {
+      expect buses_at_one_minute(roster.lines, minute) == roster.buses_at(minute)
+    }
+  }
 }

@@ -72,6 +72,16 @@ pub fn Run.shared_terminal(self, other: Run) -> Text? {
   none
 }
 
+// Lines share a terminal if they get the same number for one, from the same `numbers`.
+pub fn Run.number_terminals(self, edit numbers: Map<Text, Int>) -> (Int, Int) {
+  (number_for(@from_key, edit numbers), number_for(@to_key, edit numbers))
+}
+
+fn number_for(key: Str, edit numbers: Map<Text, Int>) -> Int {
+  // No key has a space at its end, so each blank gets a number of its own.
+  numbers.get_or_insert(if key == "" { "{numbers.size} " } else { key }, numbers.size)
+}
+
 fn Run.ends_at(self, key: Str) -> Bool { key != "" and (@from_key == key or @to_key == key) }
 
 pub spec fn share_a_terminal(one: Route, other: Route) -> Bool {

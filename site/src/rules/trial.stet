@@ -1,10 +1,11 @@
 // Finds where a proposal's buses would come from, without working out the whole week again.
-import graph
-import ./departures { Departures }
-import ./pair { Pair, can_pair, links_among, pairs_among }
-import ./period { Day, minutes_a_day }
+import ./departures { Departures, departures_of }
+import ./district { by_district }
+import ./pair { can_pair }
+import ./pairing { Pairing, Recount }
+import ./period { Day, Minute, Stretch, minutes_a_day }
 import ./proposal { Proposal }
-import ./roster { Roster, Window }
+import ./roster { Roster, Window, buses_at_one_minute }
 import ./run { Run }
 import ./schedule { Schedule, most_at }
 import ./workday { Workday }
@@ -12,21 +13,30 @@ import ./workday { Workday }
 // Where the buses for a shorter gap come from, cheapest first. A new pair leaves a bus over.
 pub type Source = new_pair | same_buses | parked_buses | new_buses
 
-// Windows that are linked to one another, and their pairs. No other window has any effect on those.
-data Cluster { windows: List<Frozen<Window>>, pairs: List<Pair> }
-
 // What all the trials on one kind of day start from.
-pub type Trials { schedule: read Schedule, day: Day, fleet: Int, clusters: List<Cluster> }
+pub type Trials {
+  schedule: read Schedule,
+  day: Day,
+  fleet: Int,
+
+  // There's a pairing for each district, and each route's name leads to its position.
+  pairings: List<Pairing>,
+  districts: Map<Text, Size>,
+
+  // The minute at which a trial last found the fleet short.
+  last_shortage: Size = 0,
+}
 
 pub fn Trials.new(schedule: Schedule, day: Day) -> Trials {
-  all = schedule.workday(day).rosters.flat_map(roster => roster.windows)
-  linked = graph.Graph.of(links_among(all), (edges, links) => for link in links { edges.add(link) })
-  clusters = linked.connected_components().to_lists().map(members => {
-    windows = members.map(at => all[at])
-    Cluster { pairs: pairs_among(windows), windows }
-  })
+  rosters = schedule.workday(day).rosters
+  var pairings = List<Pairing>(), districts = Map<Text, Size>()
+  for positions in by_district(rosters) {
+    for at in positions { districts[rosters[at].route().name] = pairings.size }
 
-  Trials { schedule, day, fleet: schedule.fleet(), clusters }
+    pairings.push(Pairing(positions.flat_map(at => rosters[at].windows)))
+  }
+
+  Trials { schedule, day, fleet: schedule.fleet(), pairings, districts }
 }
 
 // The gaps at which some line of the group might find a partner outside it.
@@ -59,27 +69,32 @@ fn changes_for(proposal: Proposal, workday: Workday) -> List<Change> {
   })
 }
 
-// The proposal's lines are on this day, and each is on a different route.
-pub fn Trials.source_for(self, proposal: Proposal) -> Source {
-  if @is_plainly_too_much(proposal) { return :new_buses }
+// The proposal's lines are on this day and in one district, and each is on a different route.
+pub fn Trials.source_for(edit self, proposal: Proposal) -> Source {
+  first = proposal.runs.first() else return :same_buses
+  district = @districts[first.route.name]
+  if @is_short_again(proposal, district) or @is_plainly_too_much(proposal) { return :new_buses }
+
   workday = @schedule.workday(@day)
   changes = changes_for(proposal, workday)
   var buses = copy workday.buses
   for change in changes {
     for minute, count in change.before.buses { buses[minute] -= count }
+    for minute, count in change.after.buses { buses[minute] += count }
   }
 
-  // A new pair saves each route one bus at most.
-  limit = i32(@fleet + changes.size)
-  for change in changes {
-    for minute, count in change.after.buses {
-      buses[minute] += count
-      if buses[minute] > limit { return :new_buses }
-    }
+  gone = changes.flat_map(it => windows_only_in(it.before.value, it.after))
+  added = changes.flat_map(it => windows_only_in(it.after, it.before.value))
+  var recount = Recount(buses, gone, added)
+  if @find_shortage(edit recount, district, changes.size) is some(minute) {
+    @last_shortage = minute
+    return :new_buses
   }
 
-  @pair_again(edit buses, changes)
-  if @fits_the_fleet(buses) { source_of(changes, workday.buses, buses) } else { :new_buses }
+  source_of(changes, minute => {
+    @pairings[district].mend(edit recount, minute)
+    recount.buses[minute] - workday.buses[minute]
+  })
 }
 
 // Most gaps fail as one of their own buses leaves, which shows without counting the whole route.
@@ -125,16 +140,41 @@ fn Sketch.fewest_buses(self, minute: Int) -> Int {
   busy - Int(could_save)
 }
 
-// Takes the day's buses before and after some changes that fit the fleet.
-fn source_of(changes: [Change], before: [i32], after: [i32]) -> Source {
+// A gap often fails at the same minute as the last one did, and one minute is quick to count.
+// This lets a lone trip pair, so it may find too few buses, but never too many.
+fn Trials.is_short_again(edit self, proposal: Proposal, district: Size) -> Bool {
+  (workday, minute) = (@schedule.workday(@day), @last_shortage)
+  stretch = Stretch { start: minute, end: minute + 1 }
+  var buses: Int = workday.buses[minute]
+  var gone = List<Frozen<Window>>(), added = List<Frozen<Window>>()
+  for run in proposal.runs {
+    before = workday.roster_of(run)
+    lines = departures_of(proposal.applied_to(before.runs))
+    count = buses_at_one_minute(lines, minute)
+    buses += count - before.buses_at(minute)
+    free = lines.filter(line => line.is_under_way(minute) and line.run.buses_alone() == count)
+    gone.extend(before.windows)
+    added.push(Frozen.of(Window {
+      route: run.route.name,
+      runs: free.map(line => line.run),
+      stretch,
+    }))
+  }
+
+  buses - @pairings[district].gain_at(minute, gone, added) > @fleet
+}
+
+// Takes some changes that fit the fleet, and how many more buses the day then has at a minute.
+fn source_of(changes: [Change], more_at: fn(Size) -> Int) -> Source {
   var source = Source.same_buses
   for change in changes {
     var has_settled = false
     for minute in change.run.line.period.start..change.run.line.period.end {
       if not changes.all(it => it.is_settled(minute)) { continue }
       has_settled = true
-      if after[minute] > before[minute] { return :parked_buses }
-      if after[minute] < before[minute] { source = :new_pair }
+      more = more_at(minute)
+      if more > 0 { return :parked_buses }
+      if more < 0 { source = :new_pair }
     }
 
     if not has_settled and change.shown_after > change.shown_before { return :parked_buses }
@@ -154,33 +194,27 @@ fn Change.is_settled(self, minute: Size) -> Bool {
   }
 }
 
-// The fleet can only be short at a minute that has more buses than it had.
-fn Trials.fits_the_fleet(self, buses: [i32]) -> Bool {
-  days = Day.all.map(day => if day == @day { buses } else { @schedule.workday(day).buses[..] })
-  for minute, before in @schedule.workday(@day).buses {
-    if buses[minute] <= before { continue }
-    if most_at(minute % minutes_a_day, days[0], days[1], days[2]) > @fleet { return false }
+// Pairs are only made again where the fleet would be short if each of the changed routes lost one,
+// both at that minute and on the night before.
+fn Trials.find_shortage(edit self, edit recount: Recount, district: Size, routes: Size) -> Size? {
+  for minute in 0..minutes_a_day {
+    if @most_with(recount.buses, minute) + 2 * routes <= @fleet { continue }
+    @pairings[district].mend(edit recount, minute)
+    @pairings[district].mend(edit recount, minutes_a_day + minute)
+    if @most_with(recount.buses, minute) > @fleet { return minute }
   }
 
-  true
+  none
 }
 
-// Only the clusters that the changed routes leave or join can gain or lose a pair.
-fn Trials.pair_again(self, edit buses: List<i32>, changes: [Change]) {
-  gone = changes.flat_map(it => windows_only_in(it.before.value, it.after))
-  added = changes.flat_map(it => windows_only_in(it.after, it.before.value))
-  var affected = copy added
-  for cluster in @clusters {
-    is_affected = cluster.windows.any(window => {
-      is_among(window.value, gone) or added.any(it => could_pair(it.value, window.value))
-    })
-
-    if not is_affected { continue }
-    add_for_each(edit buses, cluster.pairs, 1)
-    affected.append(cluster.windows.filter(window => not is_among(window.value, gone)))
-  }
-
-  add_for_each(edit buses, pairs_among(affected), -1)
+// The most at one time of day in the week, if this day had these buses.
+fn Trials.most_with(self, buses: [i32], minute: Minute) -> Int {
+  most_at(
+    minute,
+    if @day is :weekday { buses } else { @schedule.workday(:weekday).buses[..] },
+    if @day is :saturday { buses } else { @schedule.workday(:saturday).buses[..] },
+    if @day is :sunday { buses } else { @schedule.workday(:sunday).buses[..] },
+  )
 }
 
 fn windows_only_in(one: Roster, other: Roster) -> List<Frozen<Window>> {
@@ -188,20 +222,4 @@ fn windows_only_in(one: Roster, other: Roster) -> List<Frozen<Window>> {
     at = other.windows.partition_point(it => it.stretch.start < window.stretch.start)
     at == other.windows.size or other.windows[at] != window
   })
-}
-
-// A route has one window at a time.
-fn is_among(window: Window, windows: [Frozen<Window>]) -> Bool {
-  windows.any(it => it.stretch.start == window.stretch.start and it.route == window.route)
-}
-
-fn could_pair(one: Window, other: Window) -> Bool {
-  one.stretch.overlaps(other.stretch)
-    and one.runs.any(first => other.runs.any(second => can_pair(first, second)))
-}
-
-fn add_for_each(edit buses: List<i32>, pairs: [Pair], more: i32) {
-  for pair in pairs {
-    for minute in pair.stretch.start..pair.stretch.end { buses[minute] += more }
-  }
 }

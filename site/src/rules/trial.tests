@@ -15,7 +15,8 @@ test "a trial finds a proposal's buses where the whole week does" (
   day: Day,
 ) {
   schedule = Schedule(runs_of(each(plan_from(entries), plan_in_pieces(pieces))))
-  (workday, trials) = (schedule.workday(day), Trials(schedule, day))
+  workday = schedule.workday(day)
+  var trials = Trials(schedule, day)
   for group in groups_of(workday) {
     for gap in [3, 9, 10, 12, 15, 18, 19, 20, 24, 40] {
       proposal = Proposal(group, gap)
@@ -24,7 +25,10 @@ test "a trial finds a proposal's buses where the whole week does" (
         == if after.fleet() > schedule.fleet() {
           Source.new_buses
         } else {
-          source_of(changes_for(proposal, workday), workday.buses, after.workday(day).buses)
+          source_of(
+            changes_for(proposal, workday),
+            minute => after.workday(day).buses[minute] - workday.buses[minute],
+          )
         }
     }
   }

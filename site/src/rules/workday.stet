@@ -1,5 +1,6 @@
 // The buses that one kind of day sends out, until the last of them has rested.
 import ./departures { has_a_frequency }
+import ./district { Districts, rosters_settle_the_districts, windows_in }
 import ./pair { Pair, are_one_at_a_time, pairs_among }
 import ./period { Stretch, minutes_counted }
 import ./roster { Roster, busy_at, is_free_to_pair }
@@ -15,12 +16,13 @@ pub type Workday {
   pub readonly counted_minutes: Int,
   pub readonly paid_minutes: Size,
   pub readonly tenths_of_km: Size,
+  districts: Districts,
 }
   claim are_the_rosters(@rosters, @runs) and is_the_sum(@unpaired, @rosters)
   // Each pair saves exactly one bus, and only while both of its routes are free to pair.
   claim is_less_pairs(@buses, @unpaired, @pairs)
   claim are_allowed(@pairs, @rosters) and are_one_at_a_time(@pairs)
-  claim known_pairs(@rosters) == @pairs
+  claim @districts.rosters == @rosters and known_pairs(@districts) == @pairs
   // A pair can be counted for fewer minutes than its trips take, and those are still paid in full.
   claim @counted_minutes == @buses.sum(count => Int(count))
   claim @paid_minutes == max(@counted_minutes, trips_and_rests(@rosters))
@@ -37,7 +39,7 @@ fn known_groups(runs: [Run]) -> List<List<Run>>? { by_route(runs) }
 
 fn known_roster(runs: [Run]) -> Roster? { Roster(runs) }
 
-fn known_pairs(rosters: [Frozen<Roster>]) -> List<Pair>? { pairs_of(rosters) }
+fn known_pairs(districts: Districts) -> List<Pair>? { pairs_of(districts) }
 
 spec fn is_less_pairs(buses: [i32], unpaired: [i32], pairs: [Pair]) -> Bool {
   buses.size == unpaired.size and every minute in 0..buses.size {
@@ -81,7 +83,7 @@ pub fn Workday.new(runs: [Run]) -> Workday {
   var unpaired = List.filled(minutes_counted, i32(0))
   for roster in rosters { add(edit unpaired, roster.value, 1) }
 
-  pair_up(runs, rosters, unpaired)
+  pair_up(runs, Districts(rosters, none), unpaired)
 }
 
 // The same as Workday(runs), but it only counts again the routes that have changed.
@@ -102,7 +104,7 @@ pub fn Workday.with_runs(self, runs: [Run]) -> Workday {
     add(edit unpaired, rosters[at].value, 1)
   }
 
-  pair_up(runs, rosters, unpaired)
+  pair_up(runs, Districts(rosters, @districts), unpaired)
 }
 
 fn by_route(runs: [Run]) -> List<List<Run>> {
@@ -130,11 +132,13 @@ fn add(edit totals: List<i32>, roster: Roster, times: i32) {
   for minute, count in roster.buses { totals[minute] += times * count }
 }
 
-fn pair_up(runs: [Run], take rosters: List<Frozen<Roster>>, take unpaired: List<i32>) -> Workday {
-  proved require are_the_rosters(rosters, runs) and is_the_sum(unpaired, rosters)
+fn pair_up(runs: [Run], take districts: Districts, take unpaired: List<i32>) -> Workday {
+  proved require are_the_rosters(districts.rosters, runs)
+    and is_the_sum(unpaired, districts.rosters)
   claim result.runs == runs
 
-  pairs = pairs_of(rosters)
+  rosters = copy districts.rosters
+  pairs = pairs_of(districts)
   buses = less_pairs(unpaired, pairs)
   var counted_minutes = 0
   for count in buses { counted_minutes += count }
@@ -142,18 +146,29 @@ fn pair_up(runs: [Run], take rosters: List<Frozen<Roster>>, take unpaired: List<
   paid_minutes =
     max(counted_minutes, rosters.sum(roster => roster.lines.sum(line => line.busy_minutes())))
   tenths_of_km = rosters.sum(roster => roster.lines.sum(line => line.tenths_of_km()))
-  Workday { runs, rosters, pairs, unpaired, buses, counted_minutes, paid_minutes, tenths_of_km }
+  Workday {
+    runs,
+    rosters,
+    pairs,
+    unpaired,
+    buses,
+    counted_minutes,
+    paid_minutes,
+    tenths_of_km,
+    districts,
+  }
 }
 
-fn pairs_of(rosters: [Frozen<Roster>]) -> List<Pair> {
-  claim are_allowed(result, rosters) and are_one_at_a_time(result)
+fn pairs_of(districts: Districts) -> List<Pair> {
+  claim are_allowed(result, districts.rosters) and are_one_at_a_time(result)
 
-  windows = rosters.flat_map(roster => roster.windows)
+  rosters = districts.rosters
+  windows = windows_in(rosters)
   prove every window in windows {
     every run in window.runs { rosters.any(it => may_pair(run, window.stretch, it.value)) }
   }
 
-  pairs_among(windows)
+  pairs_among(windows, districts.matches())
 }
 
 fn less_pairs(unpaired: List<i32>, pairs: [Pair]) -> List<i32> {
@@ -171,6 +186,10 @@ fn less_pairs(unpaired: List<i32>, pairs: [Pair]) -> List<i32> {
 pub proof fn lines_settle_the_day(one: Workday, other: Workday) {
   require one.runs == other.runs
   claim one == other
+
+  prove one.rosters == other.rosters
+
+  rosters_settle_the_districts(one.districts, other.districts)
 }
 
 // Nobody pays for buses on a line that isn't in the plan, or saves any by pairing with one.

@@ -1,0 +1,156 @@
+// Makes as many pairs as there can be, at each minute. Taking the first that fits can block two
+// others, so this asks for a maximum matching.
+//
+// A district is the routes that meet at their terminals, directly or by way of others. No pair
+// leaves its district, so a change to one route leaves the other districts' matches as they were.
+import graph
+import ./matching { Cause, Match, Matching, Stage, Visit, in_order, whole }
+import ./roster { Roster, Window }
+import ./run { Run }
+
+type District { windows: List<Frozen<Window>>, matches: List<Match> }
+  claim known_matches(@windows) == @matches
+
+// To a proof, these are none if the call doesn't return. That lets it compare two kept answers.
+fn known_matches(windows: [Frozen<Window>]) -> List<Match>? { matches_among(windows) }
+
+fn known_places(rosters: [Frozen<Roster>]) -> List<List<Size>>? { places_in(rosters) }
+
+fn matches_among(windows: [Frozen<Window>]) -> List<Match> {
+  var matching = links_among(windows)
+  matching.matches()
+}
+
+// `places` has the positions of each district's windows, among those of all the rosters.
+pub type Districts {
+  pub readonly rosters: List<Frozen<Roster>>,
+  places: List<List<Size>>,
+  all: List<Frozen<District>>,
+}
+  claim known_places(@rosters) == @places and @all.size == @places.size
+  claim every at, district in @all {
+    known_windows(@places[at], windows_in(@rosters)) == district.windows
+  }
+
+fn known_windows(places: [Size], windows: [Frozen<Window>]) -> List<Frozen<Window>>? {
+  windows_at(places, windows)
+}
+
+fn windows_at(places: [Size], windows: [Frozen<Window>]) -> List<Frozen<Window>> {
+  places.map(at => windows[at])
+}
+
+pub fn windows_in(rosters: [Frozen<Roster>]) -> List<Frozen<Window>> {
+  rosters.flat_map(roster => roster.windows)
+}
+
+// `earlier` only saves time, for each district that's still the same.
+pub fn Districts.new(rosters: [Frozen<Roster>], earlier: read Districts?) -> Districts {
+  claim result.rosters == rosters
+
+  (places, everywhere) = (places_in(rosters), windows_in(rosters))
+  var all = List<Frozen<District>>()
+  for at, its_places in places {
+    windows = windows_at(its_places, everywhere)
+    if earlier is some(known) and known.all.get(at) is some(same) and same.windows == windows {
+      all.push(same)
+    } else {
+      all.push(Frozen.of(District { matches: matches_among(windows), windows }))
+    }
+  }
+
+  Districts { rosters, places, all }
+}
+
+pub proof fn rosters_settle_the_districts(one: Districts, other: Districts) {
+  require one.rosters == other.rosters
+  claim one == other
+}
+
+// The positions of each district's rosters.
+pub fn by_district(rosters: [Frozen<Roster>]) -> List<List<Size>> {
+  var terminals = Map<Text, Int>(), joined = graph.UnionFind()
+  ends = rosters.map(roster => roster.runs[0].number_terminals(edit terminals))
+  for (from, to) in ends { _ = joined.union(from, to) }
+
+  positions = List.filled_by(rosters.size, at => Size(at))
+  positions.group_by(at => joined.find(ends[at].0)).values()
+}
+
+fn places_in(rosters: [Frozen<Roster>]) -> List<List<Size>> {
+  var firsts: List<Size> = [0]
+  for at, roster in rosters { firsts.push(firsts[at] + roster.windows.size) }
+
+  by_district(rosters).map(positions => {
+    positions.flat_map(
+      at => List.filled_by(rosters[at].windows.size, index => Size(firsts[at] + index))
+    )
+  })
+}
+
+// They come in the order that they'd end if the whole city were matched at once.
+pub fn Districts.matches(self) -> List<Match> {
+  var matches = List<Match>()
+  for at, district in @all {
+    places = @places[at]
+    for it in district.matches {
+      ended_by = Cause { ..it.ended_by, member: places[it.ended_by.member] }
+      matches.push(Match {
+        one: places[it.one],
+        other: places[it.other],
+        stretch: it.stretch,
+        ended_by,
+      })
+    }
+  }
+
+  windows = @places.sum(places => places.size)
+  matches.sort_by_int(
+    it => (it.stretch.end * Stage.all.size + Int(it.ended_by.stage)) * windows + it.ended_by.member
+  )
+  matches
+}
+
+// A line in a window. Its terminals are numbered, since they're compared very many times.
+data Offer { window: Size, end: Int, slack: i32, from: Int, to: Int }
+
+// Links each window with the others that it could pair with at some minute.
+pub fn links_among(windows: [Frozen<Window>]) -> Matching {
+  var matching = Matching(windows.map(window => Visit {
+    stretch: window.stretch,
+    share: share_of(window.value),
+  }))
+
+  var by_gap = Map<Int, List<Offer>>(), terminals = Map<Text, Int>()
+  for at in in_order(windows.map(window => window.stretch.start)) {
+    window = windows[at]
+    for run in window.runs {
+      gap = run.line.gap
+      slack = i32(slack_of(run))
+      (from, to) = run.number_terminals(edit terminals)
+      edit earlier = by_gap.get_or_insert(gap, [])
+      earlier.retain(other => other.end > window.stretch.start)
+      for other in earlier {
+        do_meet = from == other.from or from == other.to or to == other.from or to == other.to
+        if do_meet and slack + other.slack >= gap { matching.link(at, other.window) }
+      }
+
+      earlier.push(Offer { window: at, end: window.stretch.end, slack, from, to })
+    }
+  }
+
+  matching
+}
+
+// The minutes of a lap that the line's buses have to spare.
+fn slack_of(run: Run) -> Int { run.buses_alone() * run.line.gap - run.cycle() }
+
+// The most of a bus that one of its lines has to spare, rounded up.
+pub fn share_of(window: Window) -> i32 {
+  var most = 0
+  for run in window.runs {
+    most = max(most, (slack_of(run) * whole).ceil_div(run.line.gap))
+  }
+
+  i32(most)
+}
