@@ -10,14 +10,6 @@ whose pages are experimental, and it has only been tried in Chromium.
     stet prove           # proves the claims
     stet release         # writes the site to site/dist
 
-## An open question
-
-**Should Adopt ticked be allowed to buy buses?** Each row of No extra bus fits the fleet by itself,
-but two may want the same parked bus. The ticket doesn't say what happens then. That screen has
-always promised that adopting from it doesn't grow the fleet, so the promise is kept: the bar prices
-the ticks and says how many more buses they need, and Adopt ticked can't be pressed until they fit.
-In the example city, Tick all in the second weekday list needs one more bus.
-
 ## Using it
 
 It opens on an invented city. Change that, or choose **New** to start your own.
@@ -148,6 +140,9 @@ These must always hold:
 - The page is in English.
 - No extra bus tries only single lines, and the pairs that there are now. Ticks, What if? and
   scenarios can price several lines changing together.
+- An improvement to a very short line may add no trip. One can also move the route's later
+  departures, so that a later line loses a trip. The price is right, but the row says neither.
+- A row's own Adopt doesn't check that another tab hasn't just changed the plan.
 - When ticked rows need more buses, the bar says how many, but not which rows to untick.
 - No extra bus holds up the page while it searches, and again after each Adopt, for the times in the
   table below. A tick, or Tick all, takes under 0.1 s, even for 200 routes. A change to a line takes
@@ -156,6 +151,10 @@ These must always hold:
   scenarios of five changes, it opens in about 0.4 s for 40 routes and 2 s for 200, and an edit takes
   0.2 s and 1.2 s to show.
 - A version of the page from before scenarios opens a plan that has some, but drops them as it saves.
+- In a file that's edited by hand, a misspelled price is passed over, and the starting one is used.
+- A line's form goes by its route's name. If another tab gives that name to a different route while
+  the form is open, the line is saved there.
+- Save a copy may give no file if the title has about 245 letters or more.
 - A browser that crashes can lose its last minute of changes, and a reload loses an open form.
 
 The weekday lists took about this long in Chromium, with six lines a route. They're slower when more
@@ -209,7 +208,7 @@ Each rule is proved, except where the right-hand column says otherwise.
 
 | No extra bus | Where the proof stops |
 |-|-|
-| **Adopting a listed improvement changes the cost by just what was listed.** It shortens the gaps of that row's lines, all of them or none, and changes nothing else. | It's only tested that every line which can be improved by itself is listed, which list it goes in, and that Adopt accepts each one. On a very short line, a shorter gap may add no trip. |
+| **Adopting a listed improvement changes the cost by just what was listed.** It shortens the gaps of that row's lines, all of them or none, and changes nothing else. | It's only tested that every line which can be improved by itself is listed, which list it goes in, and that Adopt accepts each one. |
 | **Adopt ticked changes the paid hours and the yearly cost by exactly what was priced for the bar.** Each ticked line gets the shortest gap that's ticked for it. Nothing else changes, and no gap gets longer. Ticks are refused only if they need a larger fleet. | It's only tested that the bar prices the rows that are ticked, that ticking leaves the plan alone, when ticks are cleared, and the numbers of rows and lines. That a tick doesn't repeat the search was only timed by hand. |
 | **Nothing that's adopted from No extra bus makes the fleet larger.** | This is checked on every call: for each row as it's listed, and for the ticks as they're adopted. It's proved that none skips the check, and that it agrees with counting the whole week afresh. |
 
@@ -217,7 +216,7 @@ The rest is only tested.
 
 - **Whole budgets** are compared with a plain version that walks through the week a minute at a
   time, on generated plans and prices. Two are worked out by hand, and one of those has Saturday
-  service and none of the starting prices. cases.tests has the owner's eight worked cases.
+  service and none of the starting prices. cases.tests has the owner's ten worked cases.
 - **Scenarios' lines** are compared with a plain version that looks at each minute by itself, on
   generated plans and changes. forecast.tests and the page tests have the owner's eight cases.
 - **Ticked rows** are compared with changing each line by hand, on generated plans and ticks.
@@ -227,6 +226,8 @@ The rest is only tested.
   a release ten seconds for each. They allow a development build twenty.
 - **All that the page shows.** Page tests read back its figures, its lists and the spreadsheets,
   and measure its drawings.
+- **The Routes field** is taken through drawn steps, and what's priced, adopted and saved is compared
+  with what it shows. So are drawn renames, with Undo and Redo.
 - **Undo and saving,** with two tabs, and with a tab that's closed in the middle of a field.
 - **The printout.** In its print styles, the budget has the sheet and nothing else, and fits the
   paper with long names and the highest prices, and so does a scenario. test/print.mjs prints a
@@ -263,6 +264,7 @@ The rest is only tested.
 - A scenario's lines that go and come compare the plan with the final result. So a line that one
   change alters and another puts back as it was is in neither list.
 - A scenario that can't be priced shows no figures for any of its changes, and has no sheet.
+- A double click on a change's Remove takes just that change, even if the next is the same.
 - A change that's left with no route can be moved or removed, but needs a route to be edited.
 - A route that's picked out keeps its partner's stripes while it's paired. The pick isn't saved, and
   is dropped if the route is renamed.
