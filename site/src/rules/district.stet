@@ -62,11 +62,6 @@ pub fn Districts.new(rosters: [Frozen<Roster>], earlier: read Districts?) -> Dis
   Districts { rosters, places, all }
 }
 
-pub proof fn rosters_settle_the_districts(one: Districts, other: Districts) {
-  require one.rosters == other.rosters
-  claim one == other
-}
-
 // The positions of each district's rosters.
 pub fn by_district(rosters: [Frozen<Roster>]) -> List<List<Size>> {
   var terminals = Map<Text, Int>(), joined = graph.UnionFind()

@@ -1,6 +1,6 @@
 // The buses that one kind of day sends out, until the last of them has rested.
 import ./departures { has_a_frequency }
-import ./district { Districts, rosters_settle_the_districts, windows_in }
+import ./district { Districts, windows_in }
 import ./pair { Pair, are_one_at_a_time, pairs_among }
 import ./period { Stretch, minutes_counted }
 import ./roster { Roster, busy_at, is_free_to_pair }
@@ -186,10 +186,6 @@ fn less_pairs(unpaired: List<i32>, pairs: [Pair]) -> List<i32> {
 pub proof fn lines_settle_the_day(one: Workday, other: Workday) {
   require one.runs == other.runs
   claim one == other
-
-  prove one.rosters == other.rosters
-
-  rosters_settle_the_districts(one.districts, other.districts)
 }
 
 // Nobody pays for buses on a line that isn't in the plan, or saves any by pairing with one.
