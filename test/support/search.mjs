@@ -23,7 +23,7 @@ export function city(routeCount, describe) {
   return JSON.stringify({ title: "A large city", assumptions: {}, services });
 }
 
-// Returns the fleet, and the bar's rows, hours and cost once both lists are ticked.
+// Returns the fleet, and the bar's rows, hours, cost and warning once both lists are ticked.
 export async function expectListsInTime(name, plan) {
   let figures;
   await withTab(process.env.SITE, async (send, address) => {
@@ -66,7 +66,7 @@ export async function expectListsInTime(name, plan) {
     await waitFor(`document.querySelector(".ticked-bar dd").innerText !== "0"`);
     figures = await run(`[
       document.querySelector(".totals .figure"),
-      ...document.querySelectorAll(".ticked-bar dd"),
+      ...document.querySelectorAll(".ticked-bar :is(dd, p)"),
     ].map(it => it.innerText)`);
   });
   return figures;

@@ -1,11 +1,14 @@
 // The owner's worked cases for the count.
-import ./budget { Budget }
+import ./budget { Budget, Difference }
 import ./example { example_plan }
-import ./helpers { a_line, a_plan, a_route }
+import ./forecast { Forecast }
+import ./helpers { a_change, a_line, a_plan, a_route }
+import ./improvements { improvements_on }
 import ./ledger { shares_of }
 import ./line { Line }
 import ./period { Day, Period }
 import ./plan { Plan }
+import ./route { Route }
 import ./run { runs_of }
 import ./schedule { Schedule }
 
@@ -93,10 +96,11 @@ test "the example needs a 27th bus for two minutes, while R5's last one rests" {
   expect Budget.of_plan(plan).fleet == 26
 }
 
-fn totals(routes: List<List<Line>>) -> List<Int> {
-  budget = Budget.of_plan(from_centro(routes))
+fn figures(budget: Budget) -> List<Int> {
   [budget.fleet, budget.paid_hours, budget.kilometers, budget.total]
 }
+
+fn totals(routes: List<List<Line>>) -> List<Int> { figures(Budget.of_plan(from_centro(routes))) }
 
 test "two school trips that leave together take two buses" {
   (morning, afternoon) = (a_line("07:00-07:10", 50, 120), a_line("14:00-14:10", 50, 120))
@@ -109,4 +113,46 @@ test "routes pair once each makes two trips, in one line or in two" {
   expect totals([[once], [twice]]) == [2, 1_091, 16_002, 1_726_784]
   expect totals([[twice], [twice]]) == [1, 1_044, 21_336, 1_353_045]
   expect totals([[once, a_line("07:10-09:10", 50, 120)], [twice]]) == [1, 1_044, 21_336, 1_353_045]
+}
+
+test "pairs follow a terminal that's moved, in a schedule that's reused as in a new one" {
+  ends = [("Centro", "Norte"), ("Mercado", "Este"), ("Puerto", "Oeste"), ("Playa", "Sur")]
+  var plan = a_plan(List.filled_by(4, at => {
+    (a_route(["A", "B", "C", "D"][at], ends[at].0, ends[at].1), [a_line("06:00-09:00", 40, 10)])
+  }))
+
+  var reused = schedule_of(plan)
+  expect figures(Budget.of_plan(plan)) == [20, 16_691, 384_048, 17_788_844]
+  for (at, terminal, expected) in [
+    (1, "Centro", [19, 16_027, 384_048, 17_267_117]),
+    (2, "Centro", [19, 16_027, 384_048, 17_267_117]),
+    (2, "Playa", [18, 15_362, 384_048, 16_745_288]),
+  ] {
+    route = copy plan.services[at].route
+    plan.change_route(route, Route { ..route, from: terminal })
+    reused = reused.with_runs(runs_of(plan))
+    expect figures(Budget.of_plan(plan)) == expected
+    expect figures(Budget(reused, plan.assumptions)) == expected
+  }
+}
+
+test "a lone trip that gets its neighbor's gap makes two trips, and then pairs" {
+  var plan = from_centro([[a_line("07:00-08:30", 25, 120)], [a_line("07:00-08:30", 25, 60)]])
+  expect figures(Budget.of_plan(plan)) == [2, 854, 16_002, 1_702_468]
+  first = improvements_on(:weekday, schedule_of(plan), plan.assumptions)[0]
+  expect (first.proposal.runs, first.proposal.gap) == (runs_of(plan)[..1], 60)
+  expect first.source is :new_pair
+  expect (first.change.fleet, first.change.paid_hours, first.change.total) == (-1, -285, -398_158)
+  first.proposal.adopt(edit plan)
+  expect figures(Budget.of_plan(plan)) == [1, 569, 21_336, 1_304_310]
+}
+
+test "a stop that leaves a lone trip parts its pair, and so adds a bus" {
+  line = a_line("07:00-09:10", 50, 120)
+  plan = from_centro([[line], [line]])
+  stop = a_change(:stop, hours: "08:00-10:00", routes: [plan.services[0].route.name])
+  forecast = Forecast(plan, [stop], schedule_of(plan))
+  expect forecast.before.fleet == 1
+  expect forecast.effects[0].adds
+    == Difference { fleet: 1, paid_hours: 71, kilometers: -5_334, total: 376_202 }
 }

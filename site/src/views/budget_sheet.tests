@@ -1,5 +1,6 @@
 import test_tabs { css }
 import ../page { open_with, rows }
+import ../rules/example { example_plan }
 import ../rules/helpers { a_line, a_route, port_town, small_town }
 import ../rules/plan { Plan }
 
@@ -107,4 +108,14 @@ test "the spreadsheet has every row, at a planner's own prices" {
     "P,Weekdays,06:00–09:25,46,7,10,6,M 06:50–09:25,5570,95566,2253035",
     "P,Sundays,08:00–18:00,50,8,45,2,,1472,16055,444691",
   ]
+}
+
+test "a heading sorts the lines" {
+  tab = open_with(example_plan())
+  tab.click("Budget")
+  tab.click(css(".ledger th button", text: "To run"))
+  sorted = rows(tab, ".ledger")
+  (first, last) = (sorted[0], sorted[sorted.size - 1])
+  expect first.starts_with("R4 | Saturdays | 08:00–18:00") and first.ends_with("| $361,075")
+  expect last.starts_with("R3 | Weekdays | 10:00–21:00") and last.ends_with("| $4,162,792")
 }

@@ -62,3 +62,15 @@ test "an improvement that frees a bus comes first, and says so" {
   expect rows(tab, ".improvements")[0]
     .ends_with("1 bus fewer | 11 → 10 min | −701 | −$483,181 | Adopt")
 }
+
+test "a lone trip that could pair heads the first list" {
+  tab = open_with(a_plan([
+    (a_route("A", "Centro", "Norte"), [a_line("07:00-08:30", 25, 120)]),
+    (a_route("B", "Centro", "Sur"), [a_line("07:00-08:30", 25, 60)]),
+  ]))
+  tab.click("No extra bus")
+  expect rows(tab, `table[aria-label*="already out"]`)[0]
+    == "A 07:00–08:30 Centro – Norte 1 bus fewer | 120 → 60 min | −285 | −$398,158 | Adopt"
+  tab.click("Adopt A, 07:00–08:30 every 60 min")
+  expect totals(tab) == ["1", "569", "21,336", "$1.30 M"]
+}

@@ -111,3 +111,8 @@ test "the spreadsheet has the lines that come, and the new busiest time" {
   expect written.any(row => row.starts_with("After,Weekdays,14:15"))
   expect ["Goes,", "Comes,"].map(fate => written.count(row => row.starts_with(fate))) == [9, 12]
 }
+
+test "no heading of a scenario's sheet sorts" {
+  tab = open_scenarios(example_with_package())
+  expect tab.count(css(".sheet th")) == 19 and tab.count(css(".sheet th button")) == 0
+}

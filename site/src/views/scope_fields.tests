@@ -63,6 +63,21 @@ test "leaving the field chooses the route whose name is typed there" {
   expect Budget.of_plan(saved_plan(tab)).total == 54_920_214
 }
 
+test "once one route has its ten minutes, the first screen asks about the rest, until they do too" {
+  tab = ask()
+  tab.type("Routes", "R4")
+  tab.press("enter")
+  for control in ["Put this in the plan", "Service"] { tab.click(control) }
+  price = "8 more buses, and $23.37 M more a year."
+  tab.click("A bus every 10 minutes on every line? It takes {price}")
+  expect answer(tab) == ["It would take {price}"] and chips(tab) == []
+
+  for control in ["Put this in the plan", "Service"] { tab.click(control) }
+  expect totals(tab) == ["37", "186,211", "2,556,702", "$78.29 M"]
+  expect Budget.of_plan(saved_plan(tab)).total == 78_293_050
+  expect tab.count(css(".usual-question")) == 0
+}
+
 test "other text stays, and nothing is priced until it's cleared" {
   (tab, text) = (ask(), each("R99", "R"))
   tab.type("Routes", text)
@@ -164,6 +179,27 @@ test "What if? keeps a renamed route, and still has it after Undo and Redo" {
     expect answer(tab) == ["It would take 2 more buses, and $6.53 M more a year."]
     tab.click(next)
   }
+}
+
+test "a typed name chooses its own route, and not a longer one that begins with it" {
+  tab = ask()
+  rename(tab, "R2", "R10")
+  tab.type("Routes", "R1")
+  tab.press("tab")
+  expect chips(tab) == ["R1"]
+  expect answer(tab) == ["It would take no extra bus, and $5.37 M more a year."]
+}
+
+test "What if? drops a removed route, and has it again after Undo" {
+  tab = ask()
+  tab.type("Routes", "R4")
+  tab.press("enter")
+  for control in ["Service", "Remove route R4", "What if?"] { tab.press_in(control, "enter") }
+  expect chips(tab) == []
+  expect answer(tab) == ["It would take 7 more buses, and $23.16 M more a year."]
+  tab.click("Undo")
+  expect chips(tab) == ["R4"]
+  expect answer(tab) == ["It would take 2 more buses, and $6.53 M more a year."]
 }
 
 // No route is added or removed here, so each is known by its position.
