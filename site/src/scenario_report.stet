@@ -7,8 +7,7 @@ import ./rules/assumptions { Assumptions }
 import ./rules/budget { Difference }
 import ./rules/change { Change }
 import ./rules/forecast { Forecast }
-import ./rules/line { RestRule }
-import ./rules/plan { RouteLine }
+import ./rules/line { RestRule, RouteLine }
 import ./rules/schedule { Peak }
 import ./wording
 
@@ -88,7 +87,7 @@ pub LineRow is fields.Fields, csv.Csv
 pub fn line_rows(fate: Str, lines: [RouteLine], rule: RestRule) -> List<LineRow> {
   lines.map(it => LineRow {
     line: fate,
-    route: it.route.name,
+    route: it.route,
     days: it.line.period.day.label,
     period: it.line.period.hours(),
     round_trip: it.line.round_trip,

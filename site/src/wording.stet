@@ -3,8 +3,8 @@ import ./rules/assumptions { Pesos }
 import ./rules/budget { Difference }
 import ./rules/change { Action, Change }
 import ./rules/forecast { Effect }
+import ./rules/line { RouteLine }
 import ./rules/period { all_day }
-import ./rules/plan { RouteLine }
 import ./rules/run { Run }
 
 pub const changed_elsewhere = "This was changed in another tab. Cancel, and start again."
@@ -102,7 +102,7 @@ pub fn remark(effect: Effect) -> Text {
 }
 
 pub fn too_long(lines: [RouteLine]) -> Text {
-  names = lines.map(it => "{it.route.name}, {it.line.period.hours()} {it.line.period.day.phrase}")
+  names = lines.map(it => "{it.route}, {it.line.period.hours()} {it.line.period.day.phrase}")
   "This takes a round trip over 720 minutes: {names.join("; ")}."
 }
 

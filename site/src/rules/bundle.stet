@@ -1,14 +1,14 @@
 // Several improvements that are priced and adopted together.
 import ./budget { Budget, Difference }
-import ./line { Gap, Line }
+import ./line { Gap, Line, RouteLine }
 import ./plan { Plan }
 import ./proposal { Proposal }
 import ./run { Run, runs_of }
 import ./schedule { Schedule }
 
 // The gap that each ticked line is to have, by its route's name and the line as it is now.
-pub type Bundle { gaps: Map<(Text, Line), Gap> }
-  claim every ticked, gap in @gaps { gap < ticked.1.gap }
+pub type Bundle { gaps: Map<RouteLine, Gap> }
+  claim every ticked, gap in @gaps { gap < ticked.line.gap }
 
 // Improvements that each fit the fleet may want the same parked bus.
 pub data NeedsBuses { more: Int }
@@ -21,7 +21,7 @@ pub fn Bundle.new(proposals: [Proposal]) -> Bundle {
     }
   }
 
-  var gaps = Map<(Text, Line), Gap>()
+  var gaps = Map<RouteLine, Gap>()
   for proposal in proposals {
     spec earlier = gaps
     for done, run in proposal.runs {
@@ -33,7 +33,7 @@ pub fn Bundle.new(proposals: [Proposal]) -> Bundle {
         }
       }
 
-      ticked = (run.route.name, run.line)
+      ticked = run.route_line()
       gaps[ticked] = min(proposal.gap, gaps.get(ticked) else run.line.gap)
     }
   }
@@ -41,8 +41,8 @@ pub fn Bundle.new(proposals: [Proposal]) -> Bundle {
   Bundle { gaps }
 }
 
-spec fn gap_in(gaps: Map<(Text, Line), Gap>, name: Text, line: Line) -> Gap {
-  gaps.get((name, line)) else line.gap
+spec fn gap_in(gaps: Map<RouteLine, Gap>, name: Text, line: Line) -> Gap {
+  gaps.get(RouteLine { route: name, line }) else line.gap
 }
 
 // No row that has the line offers a shorter gap, and this is one of theirs, or else the line's own.

@@ -1,7 +1,8 @@
 // What a list of changes would do to a plan and its budget.
 import ./budget { Budget, Difference }
 import ./change { Change }
-import ./plan { Plan, RouteLine }
+import ./line { RouteLine }
+import ./plan { Plan }
 import ./run { runs_of }
 import ./scenario { Scenario }
 import ./schedule { Schedule }
@@ -97,7 +98,7 @@ fn skipped_by(change: Change, plan: Plan) -> List<Text> {
 fn lines_only_in(one: Plan, other: Plan) -> List<RouteLine> {
   claim every it: RouteLine {
     result.has(it) == any at, service in one.services {
-      service.route == it.route
+      service.route.name == it.route
         and service.timetable.lines.has(it.line)
         and not other.services[at].timetable.lines.has(it.line)
     }
@@ -107,7 +108,7 @@ fn lines_only_in(one: Plan, other: Plan) -> List<RouteLine> {
   for at, service in one.services {
     lines = service.timetable.lines.filter(line => not other.services[at].timetable.lines.has(line))
     for line in lines.sorted_by(it => (Int(it.period.day), it.period.start)) {
-      found.push(RouteLine { route: service.route, line })
+      found.push(RouteLine { route: service.route.name, line })
     }
   }
 

@@ -103,7 +103,7 @@ test "a round trip of over 720 minutes is named, and isn't priced or adopted" {
   changes = [a_change(:less_often(10)), a_change(:traffic(81)), a_change(:stop)]
   plan.put_scenario(Scenario { name: "Jams", changes })
   before = copy plan
-  named = TooLong { position: 1, lines: [RouteLine { route: plan.services[0].route, line }] }
+  named = TooLong { position: 1, lines: [RouteLine { route: "A", line }] }
   expect (forecast_of(plan, changes).effects.is_empty() catch failure { failure == named })
   expect plan.adopt(before.scenarios[0]) fails TooLong { .. }
   expect plan == before
@@ -143,6 +143,6 @@ test "all routes includes one that's added later, and no route alters nothing" {
   var plan = one_route()
   plan.add_route(a_route("B", "Este", "Oeste"))
   plan.put_lines("B", [a_line("08:00-09:00", 30, 30)])
-  expect forecast_of(plan, [ten_minutes]).going.map(it => it.route.name) == ["A", "B"]
+  expect forecast_of(plan, [ten_minutes]).going.map(it => it.route) == ["A", "B"]
   expect plan.after([a_change(:stop, routes: [])]) == plan
 }

@@ -2,10 +2,11 @@
 // them.
 import ./assumptions { Assumptions }
 import ./budget { Budget, Item }
+import ./line { RouteLine }
 import ./period { Day, Stretch }
 import ./roster { Roster }
 import ./route { Route }
-import ./run { Run, RunId }
+import ./run { Run }
 import ./schedule { Schedule }
 import ./workday { Workday }
 
@@ -23,7 +24,7 @@ pub data Share {
 
 pub fn shares_of(schedule: Schedule, budget: Budget, assumed: Assumptions) -> List<Share> {
   by_day = Day.all.map(day => usages_of(schedule.workday(day)))
-  usages = schedule.runs.map(run => by_day[Int(run.line.period.day)][run.id()])
+  usages = schedule.runs.map(run => by_day[Int(run.line.period.day)][run.route_line()])
   by_time = usages.map(it => it.half_bus_minutes * assumed.days_a_year(it.day))
   by_distance = usages.map(it => it.tenths_of_km * assumed.days_a_year(it.day))
   hours = split(budget.paid_hours, by_time)
@@ -50,10 +51,10 @@ data Usage {
   pairings: List<Pairing> = [],
 }
 
-fn usages_of(workday: Workday) -> Map<RunId, Usage> {
+fn usages_of(workday: Workday) -> Map<RouteLine, Usage> {
   // On a day that's paid for just its trips and rests, so is each line.
   is_paid_as_counted = workday.paid_minutes == workday.counted_minutes
-  var usages = Map<RunId, Usage>()
+  var usages = Map<RouteLine, Usage>()
   for roster in workday.rosters {
     paired = workday.pairs.filter(it => it.has_route(roster.route().name)).map(it => it.stretch)
     saved = minutes_credited(roster.value, paired)
@@ -64,7 +65,7 @@ fn usages_of(workday: Workday) -> Map<RunId, Usage> {
         0
       }
 
-      usages[line.run.id()] = Usage {
+      usages[line.run.route_line()] = Usage {
         day: line.run.line.period.day,
         buses: roster.buses_shown(line.run),
         tenths_of_km: line.tenths_of_km(),
@@ -74,8 +75,8 @@ fn usages_of(workday: Workday) -> Map<RunId, Usage> {
   }
 
   for pair in workday.pairs {
-    usages[pair.first.id()].pair_with(pair.second.route, pair.stretch)
-    usages[pair.second.id()].pair_with(pair.first.route, pair.stretch)
+    usages[pair.first.route_line()].pair_with(pair.second.route, pair.stretch)
+    usages[pair.second.route_line()].pair_with(pair.first.route, pair.stretch)
   }
 
   usages

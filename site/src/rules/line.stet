@@ -12,6 +12,9 @@ pub type Percent = Int where 0 <= it <= 100, "Give a whole number, from 0 to 100
 // During `period` a bus leaves every `gap` minutes, and is back `round_trip` minutes later.
 pub data Line { period: Period, round_trip: RoundTrip, gap: Gap }
 
+// One line of a plan, by its route's name. No two of a plan's lines have the same.
+pub data RouteLine { route: Text, line: Line }
+
 // After each round trip, a bus rests for a share of that trip, and never less than a minimum.
 pub data RestRule { minimum: RestMinutes = 5, percent: Percent = 10 }
 

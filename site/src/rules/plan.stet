@@ -2,7 +2,7 @@
 import json { Json }
 import ./assumptions { Assumptions }
 import ./change { Change }
-import ./line { Gap, Line }
+import ./line { Gap, Line, RouteLine }
 import ./route { Color, Route, Timetable, color_count, name_key }
 import ./scenario { Scenario }
 
@@ -10,8 +10,6 @@ pub data Service { route: Route, timetable: Timetable }
 
 // `gone` means that what was to be changed isn't there any more, as when another tab changed it.
 pub type Refusal = blank | name_taken | gone
-
-pub data RouteLine { route: Route, line: Line }
 
 // The change at this position would take these lines' round trips over 720 minutes.
 pub data TooLong { position: Size, lines: List<RouteLine> }
@@ -226,12 +224,12 @@ pub fn Plan.set_gap(edit self, name: Str, line: Line, gap: Gap) {
 }
 
 // Gives each line the gap that `gaps` has for it, if there is one.
-pub fn Plan.with_gaps(self, gaps: Map<(Text, Line), Gap>) -> Plan {
+pub fn Plan.with_gaps(self, gaps: Map<RouteLine, Gap>) -> Plan {
   claim result.differs_only_in_lines(self)
   claim every at, service in @services {
     result.services[at].timetable.lines == service.timetable.lines.map(line => Line {
       ..line,
-      gap: gaps.get((service.route.name, line)) else line.gap,
+      gap: gaps.get(RouteLine { route: service.route.name, line }) else line.gap,
     })
   }
 
@@ -239,7 +237,7 @@ pub fn Plan.with_gaps(self, gaps: Map<(Text, Line), Gap>) -> Plan {
   for edit service in plan.services {
     lines = service.timetable.lines.map(line => Line {
       ..line,
-      gap: gaps.get((service.route.name, line)) else line.gap,
+      gap: gaps.get(RouteLine { route: service.route.name, line }) else line.gap,
     })
 
     service.timetable = Timetable.of(lines)
@@ -333,16 +331,16 @@ pub fn Plan.after(self, changes: [Change]) -> Plan { @stages(changes)[changes.si
 fn Plan.made_too_long(self, change: Change) -> List<RouteLine> {
   claim every it: RouteLine {
     result.has(it)
-      == (change.has_route(it.route.name)
+      == (change.has_route(it.route)
         and change.makes_too_long(it.line)
         and @services.any(
-          service => service.route == it.route and service.timetable.lines.has(it.line)
+          service => service.route.name == it.route and service.timetable.lines.has(it.line)
         ))
   }
 
   @services.filter(service => change.has_route(service.route.name)).flat_map(service => {
     lines = service.timetable.lines.filter(line => change.makes_too_long(line))
-    lines.map(line => RouteLine { route: service.route, line })
+    lines.map(line => RouteLine { route: service.route.name, line })
   })
 }
 

@@ -21,7 +21,7 @@ pub fn Proposal.new(runs: [Run], gap: Gap) -> Proposal {
 
 // What's to become of a line of the named route. Pricing and adopting are both held to this.
 spec fn outcome(chosen: [Run], gap: Gap, name: Str, line: Line) -> Line {
-  is_chosen = any run in chosen { run.route.name == name and run.line.period == line.period }
+  is_chosen = any run in chosen { run.route.name == name and run.line == line }
   if is_chosen { Line { ..line, gap } } else { line }
 }
 
@@ -35,7 +35,7 @@ pub fn Proposal.applied_to(self, runs: [Run]) -> List<Run> {
 
   var changed: List<Run> = runs
   for edit run in changed {
-    if @runs.any(chosen => chosen.id() == run.id()) { run.line.gap = @gap }
+    if @runs.any(chosen => chosen.route_line() == run.route_line()) { run.line.gap = @gap }
   }
 
   changed
@@ -49,7 +49,8 @@ pub fn Proposal.budget(self, schedule: Schedule, assumed: Assumptions) -> Budget
 
 // Each of its lines is in the plan, and is named only once.
 pub spec fn Proposal.fits(self, plan: Plan) -> Bool {
-  @runs.all(run => plan.has_line(run.route.name, run.line)) and @runs.all_distinct(run => run.id())
+  @runs.all(run => plan.has_line(run.route.name, run.line))
+    and @runs.all_distinct(run => run.route_line())
 }
 
 // It changes all of the lines, or none if one of them has gone.

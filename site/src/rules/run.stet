@@ -1,6 +1,5 @@
 // A run is a line together with all that's needed to give it buses.
-import ./line { Line, RestRule, buses_for }
-import ./period { Period }
+import ./line { Line, RestRule, RouteLine, buses_for }
 import ./plan { Plan, Service }
 import ./route { Route, name_key }
 
@@ -48,10 +47,7 @@ pub spec fn terms_of(services: [Service], rest_rule: RestRule) -> [Terms] {
   }))
 }
 
-// No two runs of a plan have the same route and period.
-pub data RunId { route: Text, period: Period }
-
-pub fn Run.id(self) -> RunId { RunId { route: @route.name, period: @line.period } }
+pub fn Run.route_line(self) -> RouteLine { RouteLine { route: @route.name, line: @line } }
 
 pub fn Run.rest(self) -> Int { @rest_rule.after(@line.round_trip) }
 
