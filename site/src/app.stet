@@ -100,7 +100,7 @@ view UsualQuestion() {
     @screen = :what_if
   }
 
-  if @proposal.runs.is_empty() { return }
+  if @proposal.line_count() == 0 { return }
   <button class="link usual-question" on.click={explore()}>
     "A bus {wording.every_gap(usual_gap)} on every line? It takes {wording.effect(@change)}."
   </button>

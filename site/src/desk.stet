@@ -4,7 +4,6 @@ import extra/undo { History }
 import widgets/toasts
 import ./rules/assumptions { Assumptions }
 import ./rules/budget { Budget, Difference }
-import ./rules/bundle { Bundle }
 import ./rules/change { Change }
 import ./rules/example { example_plan }
 import ./rules/ledger { shares_of }
@@ -139,10 +138,10 @@ pub fn adopt(proposal: Proposal, name: Str) {
   announce("Adopted {name}.")
 }
 
-pub fn adopt_bundle(bundle: Bundle) {
+pub fn adopt_ticked(proposal: Proposal) {
   known = @schedule
-  lines = bundle.line_count().with_noun("line", "lines")
-  adopt_as_shown("shorter gaps on {lines}", plan => bundle.adopt(edit plan, known))
+  lines = proposal.line_count().with_noun("line", "lines")
+  adopt_as_shown("shorter gaps on {lines}", plan => proposal.adopt_within_fleet(edit plan, known))
 }
 
 pub fn adopt_change(chosen: Change, name: Str) {

@@ -140,10 +140,10 @@ test "a lone trip that gets its neighbor's gap makes two trips, and then pairs" 
   var plan = from_centro([[a_line("07:00-08:30", 25, 120)], [a_line("07:00-08:30", 25, 60)]])
   expect figures(Budget.of_plan(plan)) == [2, 854, 16_002, 1_702_468]
   first = improvements_on(:weekday, schedule_of(plan), plan.assumptions)[0]
-  expect (first.proposal.runs, first.proposal.gap) == (runs_of(plan)[..1], 60)
+  expect (first.runs, first.gap) == (runs_of(plan)[..1], 60)
   expect first.source is :new_pair
   expect (first.change.fleet, first.change.paid_hours, first.change.total) == (-1, -285, -398_158)
-  first.proposal.adopt(edit plan)
+  first.proposal().adopt(edit plan)
   expect figures(Budget.of_plan(plan)) == [1, 569, 21_336, 1_304_310]
 }
 

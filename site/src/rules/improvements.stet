@@ -10,28 +10,32 @@ import ./schedule { Schedule }
 import ./trial { Source, Trials }
 import ./workday { no_line_is_invented }
 
-pub data Improvement { proposal: Proposal, source: Source, change: Difference }
+// A row of No extra bus: one line, or the two of a pair, at a shorter gap.
+pub data Improvement { runs: List<Run>, gap: Gap, source: Source, change: Difference }
+
+pub fn Improvement.proposal(self) -> Proposal { Proposal(@runs, @gap) }
 
 // Each is priced by itself, since two may want the same parked bus.
 pub fn improvements_on(day: Day, schedule: Schedule, assumed: Assumptions) -> List<Improvement> {
   claim every found in result {
-    if Schedule(found.proposal.applied_to(schedule.runs)) returns after {
+    if Schedule(found.proposal().applied_to(schedule.runs)) returns after {
       found.change == Budget(after, assumed).minus(Budget(schedule, assumed))
         and Budget(after, assumed).fleet <= Budget(schedule, assumed).fleet
     }
   }
 
-  // Each is about some of the schedule's own lines, so its gap is shorter than they have now.
+  // Each is about some of the schedule's own lines, and its gap is shorter than they have now.
   claim every found in result {
-    not found.proposal.runs.is_empty() and found.proposal.runs.all(run => schedule.runs.has(run))
+    not found.runs.is_empty()
+      and found.runs.all(run => schedule.runs.has(run) and found.gap < run.line.gap)
   }
 
   before = Budget(schedule, assumed)
   var improvements = List<Improvement>()
-  for (proposal, source) in proposals_on(day, schedule) {
-    after = proposal.budget(schedule, assumed)
+  for (runs, gap, source) in shorter_gaps_on(day, schedule) {
+    after = Proposal(runs, gap).budget(schedule, assumed)
     if after.fleet > before.fleet { panic("the search counts every bus that a proposal takes") }
-    improvements.push(Improvement { proposal, source, change: after.minus(before) })
+    improvements.push(Improvement { runs, gap, source, change: after.minus(before) })
   }
 
   improvements
@@ -45,7 +49,7 @@ pub fn adopting_keeps_the_promise(take plan: Plan, day: Day, position: Int) -> B
   before = Budget.of_plan(plan)
   listed = improvements_on(day, Schedule(runs_of(plan)), plan.assumptions)
   chosen = listed.get(position) else return true
-  chosen.proposal.adopt(edit plan)
+  chosen.proposal().adopt(edit plan)
   after = Budget.of_plan(plan)
   after.fleet <= before.fleet
     and chosen.change == Difference {
@@ -56,20 +60,25 @@ pub fn adopting_keeps_the_promise(take plan: Plan, day: Day, position: Int) -> B
     }
 }
 
-fn proposals_on(day: Day, schedule: Schedule) -> List<(Proposal, Source)> {
+fn shorter_gaps_on(day: Day, schedule: Schedule) -> List<(List<Run>, Gap, Source)> {
   claim every it in result {
-    not it.0.runs.is_empty() and it.0.runs.all(run => schedule.runs.has(run))
+    not it.0.is_empty() and it.0.all(run => schedule.runs.has(run) and it.1 < run.line.gap)
   }
 
-  var trials = Trials(schedule, day), found = List<(Proposal, Source)>()
-  for group in groups_on(day, schedule) { found.append(search(group, edit trials)) }
+  var trials = Trials(schedule, day), found = List<(List<Run>, Gap, Source)>()
+  for group in groups_on(day, schedule) {
+    found.append(search(group, edit trials).map(((gap, source)) => (group, gap, source)))
+  }
 
   found
 }
 
 // Each line, and also each pair, since a pair only lasts if both of its lines change together.
 fn groups_on(day: Day, schedule: Schedule) -> List<List<Run>> {
-  claim every group in result { group.all(run => schedule.runs.has(run)) }
+  claim every group in result {
+    not group.is_empty()
+      and group.all(run => schedule.runs.has(run) and run.line.gap == group[0].line.gap)
+  }
 
   var groups = List<List<Run>>()
   for run in schedule.runs {
@@ -83,13 +92,11 @@ fn groups_on(day: Day, schedule: Schedule) -> List<List<Run>> {
 }
 
 // A shorter gap can need fewer buses, if it makes a new pair. So gaps are tried one by one.
-fn search(group: [Run], edit trials: Trials) -> List<(Proposal, Source)> {
-  claim every it in result {
-    not it.0.runs.is_empty() and it.0.runs.all(run => group.has(run))
-  }
+fn search(group: [Run], edit trials: Trials) -> List<(Gap, Source)> {
+  claim every it in result { it.0 < group[0].line.gap }
 
   with_partners = trials.gaps_with_partners(group)
-  var found = List<(Proposal, Source)>(), best = group[0].line.gap, tried = Map<Int, Source>()
+  var found = List<(Gap, Source)>(), best = group[0].line.gap, tried = Map<Int, Source>()
   for source in [Source.new_pair, :same_buses, :parked_buses] {
     invariant best <= group[0].line.gap
 
@@ -110,9 +117,9 @@ fn search(group: [Run], edit trials: Trials) -> List<(Proposal, Source)> {
     for gap in gaps {
       needed = try_gap(gap, group, edit trials, edit tried)
       if Int(needed) > Int(source) { continue }
-      is_needless_pair = group.size > 1
-        and group.all(run => Int(trials.source_for(Proposal([run], gap))) <= Int(needed))
-      if not is_needless_pair { found.push((Proposal(group, gap), needed)) }
+      is_needless_pair =
+        group.size > 1 and group.all(run => Int(trials.source_for([run], gap)) <= Int(needed))
+      if not is_needless_pair { found.push((gap, needed)) }
       best = gap
       break
     }
@@ -122,7 +129,7 @@ fn search(group: [Run], edit trials: Trials) -> List<(Proposal, Source)> {
 }
 
 fn try_gap(gap: Gap, group: [Run], edit trials: Trials, edit tried: Map<Int, Source>) -> Source {
-  if not tried.has(gap) { tried[gap] = trials.source_for(Proposal(group, gap)) }
+  if not tried.has(gap) { tried[gap] = trials.source_for(group, gap) }
   tried[gap]
 }
 

@@ -9,7 +9,7 @@ fn improvements(plan: Plan, day: Day = :weekday) -> List<Improvement> {
 
 fn told(plan: Plan, day: Day = :weekday) -> List<Text> {
   improvements(plan, day: day).map(it => {
-    "{it.proposal.runs.map(run => run.route.name).join("+")} {it.proposal.gap} {it.source.name}"
+    "{it.runs.map(run => run.route.name).join("+")} {it.gap} {it.source.name}"
   })
 }
 
@@ -30,7 +30,7 @@ test "a pair is improved together, where either line alone would lose the bus th
 
 test "matching a neighbor's gap can free a bus" {
   plan = north_and_south(a_line("06:00-09:00", 40, 10), a_line("06:00-09:00", 40, 11))
-  expect improvements(plan).any(it => it.proposal.gap == 10 and it.change.fleet == -1)
+  expect improvements(plan).any(it => it.gap == 10 and it.change.fleet == -1)
 }
 
 // At 19 minutes, N would have the same 7 buses, but 5 would still be out at 09:40, and not 4.
@@ -63,7 +63,7 @@ test "adopting an improvement does just what it said" (
   plan.assumptions = each(Assumptions {}, assumed)
   for found in Day.all.flat_map(day => improvements(plan, day: day)) {
     var improved = copy plan
-    found.proposal.adopt(edit improved)
+    found.proposal().adopt(edit improved)
     expect improved != plan and found.change.fleet <= 0
     expect Budget.of_plan(improved).minus(Budget.of_plan(plan)) == found.change
   }
@@ -77,7 +77,7 @@ test "every line that could run more often with no extra bus is listed" (
   fleet = Budget.of_plan(plan).fleet
   listed = Day.all.flat_map(day => improvements(plan, day: day))
   for run in runs_of(plan) {
-    if listed.any(it => it.proposal.runs == [run]) { continue }
+    if listed.any(it => it.runs == [run]) { continue }
     for gap in 1..run.line.gap {
       var changed = copy plan
       changed.set_gap(run.route.name, run.line, gap)

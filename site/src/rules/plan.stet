@@ -201,6 +201,7 @@ pub spec fn Plan.has_line(self, name: Str, line: Line) -> Bool {
   }
 }
 
+// For a line that the planner changes by hand, to a gap that may be longer.
 pub fn Plan.set_gap(edit self, name: Str, line: Line, gap: Gap) {
   claim succeeds == (old self).has_line(name, line)
 

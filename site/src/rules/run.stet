@@ -1,5 +1,5 @@
 // A run is a line together with all that's needed to give it buses.
-import ./line { Line, RestRule, RouteLine, buses_for }
+import ./line { Gap, Line, RestRule, RouteLine, buses_for }
 import ./plan { Plan, Service }
 import ./route { Route, name_key }
 
@@ -48,6 +48,8 @@ pub spec fn terms_of(services: [Service], rest_rule: RestRule) -> [Terms] {
 }
 
 pub fn Run.route_line(self) -> RouteLine { RouteLine { route: @route.name, line: @line } }
+
+pub fn Run.with_gap(self, gap: Gap) -> Run { Run { ..self, line: Line { ..@line, gap } } }
 
 pub fn Run.rest(self) -> Int { @rest_rule.after(@line.round_trip) }
 

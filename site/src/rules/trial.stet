@@ -1,10 +1,11 @@
-// Finds where a proposal's buses would come from, without working out the whole week again.
+// Finds where the buses for a shorter gap would come from, without working out the whole week
+// again.
 import ./departures { Departures, departures_of }
 import ./district { by_district }
+import ./line { Gap }
 import ./pair { can_pair }
 import ./pairing { Pairing, Recount }
 import ./period { Day, Minute, Stretch, minutes_a_day }
-import ./proposal { Proposal }
 import ./roster { Roster, Window, buses_at_one_minute }
 import ./run { Run }
 import ./schedule { Schedule, most_at }
@@ -57,26 +58,29 @@ pub fn Trials.gaps_with_partners(self, group: [Run]) -> Set<Int> {
   gaps
 }
 
-// One of a proposal's lines, and its route before and after.
+// One of the lines that are tried, and its route before and after.
 data Change { run: Run, before: Frozen<Roster>, after: Roster, shown_before: Int, shown_after: Int }
 
-fn changes_for(proposal: Proposal, workday: Workday) -> List<Change> {
-  proposal.runs.map(run => {
+fn changes_for(group: [Run], gap: Gap, workday: Workday) -> List<Change> {
+  group.map(run => {
     before = workday.roster_of(run)
-    after = Roster(proposal.applied_to(before.runs))
-    shown_after = after.buses_shown(proposal.applied_to([run])[0])
+    after = Roster(runs_after(before.value, run, gap))
+    shown_after = after.buses_shown(run.with_gap(gap))
     Change { run, shown_before: before.buses_shown(run), shown_after, before, after }
   })
 }
 
-// The proposal's lines are on this day and in one district, and each is on a different route.
-pub fn Trials.source_for(edit self, proposal: Proposal) -> Source {
-  first = proposal.runs.first() else return :same_buses
-  district = @districts[first.route.name]
-  if @is_short_again(proposal, district) or @is_plainly_too_much(proposal) { return :new_buses }
+fn runs_after(roster: Roster, run: Run, gap: Gap) -> List<Run> {
+  roster.runs.map(it => if it.line == run.line { it.with_gap(gap) } else { it })
+}
+
+// The group's lines are on this day and in one district, and each is on a different route.
+pub fn Trials.source_for(edit self, group: [Run], gap: Gap) -> Source {
+  district = @districts[group[0].route.name]
+  if @is_short_again(group, gap, district) or @is_plainly_too_much(group, gap) { return :new_buses }
 
   workday = @schedule.workday(@day)
-  changes = changes_for(proposal, workday)
+  changes = changes_for(group, gap, workday)
   var buses = copy workday.buses
   for change in changes {
     for minute, count in change.before.buses { buses[minute] -= count }
@@ -98,12 +102,12 @@ pub fn Trials.source_for(edit self, proposal: Proposal) -> Source {
 }
 
 // Most gaps fail as one of their own buses leaves, which shows without counting the whole route.
-fn Trials.is_plainly_too_much(self, proposal: Proposal) -> Bool {
+fn Trials.is_plainly_too_much(self, group: [Run], gap: Gap) -> Bool {
   workday = @schedule.workday(@day)
-  sketches = proposal.applied_to(proposal.runs).map(run => sketch_of(run, proposal, workday))
+  sketches = group.map(run => sketch_of(run.with_gap(gap), group, workday))
   for sketch in sketches {
     for index in 0..sketch.line.count {
-      minute = sketch.line.first + index * proposal.gap
+      minute = sketch.line.first + index * gap
       more = sketches.sum(it => it.fewest_buses(minute) - it.before.buses_at(minute))
       if workday.buses[minute] + more > @fleet { return true }
     }
@@ -120,13 +124,13 @@ data Sketch {
   has_partner: Bool,
 }
 
-fn sketch_of(run: Run, proposal: Proposal, workday: Workday) -> Sketch {
+fn sketch_of(run: Run, group: [Run], workday: Workday) -> Sketch {
   (before, start) = (workday.roster_of(run), run.line.period.start)
   earlier = before.lines[..before.lines.partition_point(it => it.run.line.period.start < start)]
   Sketch {
     earlier: earlier.filter(it => it.is_under_way(start)),
     line: Departures(run, earlier.last()),
-    has_partner: proposal.runs.size > 1 or workday.runs.any(other => can_pair(run, other)),
+    has_partner: group.size > 1 or workday.runs.any(other => can_pair(run, other)),
     before,
   }
 }
@@ -142,14 +146,14 @@ fn Sketch.fewest_buses(self, minute: Int) -> Int {
 
 // A gap often fails at the same minute as the last one did, and one minute is quick to count.
 // This lets a lone trip pair, so it may find too few buses, but never too many.
-fn Trials.is_short_again(edit self, proposal: Proposal, district: Size) -> Bool {
+fn Trials.is_short_again(edit self, group: [Run], gap: Gap, district: Size) -> Bool {
   (workday, minute) = (@schedule.workday(@day), @last_shortage)
   stretch = Stretch { start: minute, end: minute + 1 }
   var buses: Int = workday.buses[minute]
   var gone = List<Frozen<Window>>(), added = List<Frozen<Window>>()
-  for run in proposal.runs {
+  for run in group {
     before = workday.roster_of(run)
-    lines = departures_of(proposal.applied_to(before.runs))
+    lines = departures_of(runs_after(before.value, run, gap))
     count = buses_at_one_minute(lines, minute)
     buses += count - before.buses_at(minute)
     free = lines.filter(line => line.is_under_way(minute) and line.run.buses_alone() == count)

@@ -1,4 +1,5 @@
 import ./helpers { Entry, Piece, plan_from, plan_in_pieces }
+import ./proposal { Proposal }
 import ./run { runs_of }
 
 fn groups_of(workday: Workday) -> List<List<Run>> {
@@ -19,14 +20,14 @@ test "a trial finds a proposal's buses where the whole week does" (
   var trials = Trials(schedule, day)
   for group in groups_of(workday) {
     for gap in [3, 9, 10, 12, 15, 18, 19, 20, 24, 40] {
-      proposal = Proposal(group, gap)
-      after = Schedule(proposal.applied_to(schedule.runs))
-      expect trials.source_for(proposal)
+      tried = min(gap, group[0].line.gap)
+      after = Schedule(Proposal(group, tried).applied_to(schedule.runs))
+      expect trials.source_for(group, tried)
         == if after.fleet() > schedule.fleet() {
           Source.new_buses
         } else {
           source_of(
-            changes_for(proposal, workday),
+            changes_for(group, tried, workday),
             minute => after.workday(day).buses[minute] - workday.buses[minute],
           )
         }

@@ -81,7 +81,8 @@ helper listing(found: List<Improvement>) {
     selectable: true,
   )
 
-  pub live ticked: List<Proposal> = @table.selected_rows().map(row => found[row.position].proposal)
+  pub live ticked: List<Proposal> =
+    @table.selected_rows().map(row => found[row.position].proposal())
 }
 
 view Group(title: Str, list: listing, children: view()) {
@@ -113,44 +114,43 @@ view Group(title: Str, list: listing, children: view()) {
 }
 
 fn row_for(improvement: Improvement, position: Int) -> Row {
-  (proposal, change) = (improvement.proposal, improvement.change)
   Row {
     position,
-    name: name_of(proposal),
-    gap: proposal.gap,
-    hours: change.paid_hours,
-    cost: change.total,
+    name: name_of(improvement),
+    gap: improvement.gap,
+    hours: improvement.change.paid_hours,
+    cost: improvement.change.total,
   }
 }
 
-fn name_of(proposal: Proposal) -> Text {
-  "{proposal.runs.map(wording.line_name).join(" and ")} every {proposal.gap} min"
+fn name_of(improvement: Improvement) -> Text {
+  "{improvement.runs.map(wording.line_name).join(" and ")} every {improvement.gap} min"
 }
 
 view Cell(improvement: Improvement, field: Str) {
-  (proposal, change) = (improvement.proposal, improvement.change)
+  (runs, gap, change) = (improvement.runs, improvement.gap, improvement.change)
 
   match field {
     "name" => <span class="names">
-      for run in proposal.runs key run.route.name {
+      for run in runs key run.route.name {
         <span><Badge route={run.route}/>" {run.line.period.hours()} "</span>
       }
-      if proposal.runs is [run] { <small class="muted">{run.route.terminals()}</small> }
+      if runs is [run] { <small class="muted">{run.route.terminals()}</small> }
       if change.fleet < 0 {
         <span class="badge success">{wording.fleet_change(change.fleet)}</span>
       }
     </span>
-    "departures" => <div class="color-{proposal.runs[0].route.color}" aria-hidden="true">
-      <Departures gap={proposal.runs[0].line.gap} class="now"/>
-      <Departures gap={proposal.gap} class="proposed"/>
+    "departures" => <div class="color-{runs[0].route.color}" aria-hidden="true">
+      <Departures gap={runs[0].line.gap} class="now"/>
+      <Departures gap={gap} class="proposed"/>
     </div>
-    "gap" => <span>"{proposal.runs[0].line.gap} → " <strong>"{proposal.gap} min"</strong></span>
+    "gap" => <span>"{runs[0].line.gap} → " <strong>"{gap} min"</strong></span>
     "hours" => "{signed(change.paid_hours, wording.number)}"
     "cost" => <span class.success={change.total < 0}>{signed(change.total, wording.pesos)}</span>
     else => <button
       class="small"
-      aria-label="Adopt {name_of(proposal)}"
-      on.click={desk.adopt(proposal, name_of(proposal))}
+      aria-label="Adopt {name_of(improvement)}"
+      on.click={desk.adopt(improvement.proposal(), name_of(improvement))}
     >
       "Adopt"
     </button>

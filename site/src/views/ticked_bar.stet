@@ -2,18 +2,17 @@
 import ../desk
 import ../figure { Figure }
 import ../rules/budget { Difference }
-import ../rules/bundle { Bundle }
 import ../rules/proposal { Proposal }
 import ../wording
 
 pub view TickedBar(ticked: List<Proposal>, on.clear) {
-  live bundle = Bundle(ticked)
+  live proposal = Proposal.together(ticked)
 
   // With nothing ticked there's nothing to count.
   live adds = if ticked.is_empty() {
     Difference {}
   } else {
-    @bundle.adds_to(desk.plan, desk.schedule)
+    desk.budget_with(@proposal).minus(desk.budget)
   }
 
   <section class="ticked-bar screen-only" aria-label="Ticked rows">
@@ -35,7 +34,7 @@ pub view TickedBar(ticked: List<Proposal>, on.clear) {
       <button
         class="primary"
         disabled={ticked.is_empty() or @adds.fleet > 0}
-        on.click={desk.adopt_bundle(@bundle)}
+        on.click={desk.adopt_ticked(@proposal)}
       >
         "Adopt ticked"
       </button>
