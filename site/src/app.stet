@@ -7,7 +7,6 @@ import widgets/tabs
 import widgets/toasts
 import widgets/tooltips
 import ./desk
-import ./rules/proposal { Proposal }
 import ./views/assumptions_form { AssumptionsForm }
 import ./views/budget_sheet { BudgetSheet }
 import ./views/editor { Editor }
@@ -17,8 +16,7 @@ import ./views/scenarios { Scenarios }
 import ./views/service { Service }
 import ./views/toolbar { Toolbar }
 import ./views/totals { Totals }
-import ./views/what_if { WhatIf, usual_gap }
-import ./wording
+import ./views/what_if { UsualQuestion, WhatIf }
 
 const config = site.Config { base: "./" }
 
@@ -77,7 +75,7 @@ view Screens() {
     >
       view label(item) { {item.label} }
     </tabs.Tabs>
-    if @screen is :service { <UsualQuestion/> }
+    if @screen is :service { <UsualQuestion on.ask={@screen = :what_if}/> }
   </div>
   <tabs.Panel id="screens" class="screen">
     match @screen {
@@ -88,22 +86,6 @@ view Screens() {
       :budget => <div class="budget"><BudgetSheet/><AssumptionsForm/></div>
     }
   </tabs.Panel>
-}
-
-// The answer that most people come for is on the first screen.
-view UsualQuestion() {
-  live proposal = Proposal(desk.schedule.runs, usual_gap)
-  live change = desk.budget_with(@proposal).minus(desk.budget)
-
-  fn explore() {
-    what_if.ask_the_usual()
-    @screen = :what_if
-  }
-
-  if @proposal.line_count() == 0 { return }
-  <button class="link usual-question" on.click={explore()}>
-    "A bus {wording.every_gap(usual_gap)} on every line? It takes {wording.effect(@change)}."
-  </button>
 }
 
 fn follow(shortcut: Shortcut) {

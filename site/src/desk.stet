@@ -4,7 +4,6 @@ import extra/undo { History }
 import widgets/toasts
 import ./rules/assumptions { Assumptions }
 import ./rules/budget { Budget, Difference }
-import ./rules/change { Change }
 import ./rules/example { example_plan }
 import ./rules/ledger { shares_of }
 import ./rules/line { Gap, Line }
@@ -50,8 +49,6 @@ pub live last_change: Difference = @budget.minus(@budget_before else @budget)
 
 pub live can_undo = @history.can_undo()
 pub live can_redo = @history.can_redo()
-
-pub fn budget_with(proposal: Proposal) -> Budget { proposal.budget(@schedule, @plan.assumptions) }
 
 pub fn unread_text() -> Text? {
   if @is_unreadable { Storage.get(:local, "plan") } else { @put_aside.found }
@@ -133,27 +130,17 @@ pub fn put_scenario(scenario: Scenario, replaced: Scenario?) {
 
 pub fn remove_scenario(scenario: Scenario) { change(plan => plan.remove_scenario(scenario)) }
 
-pub fn adopt(proposal: Proposal, name: Str) {
+// A row of No extra bus is the one thing that isn't adopted through `adopt_as_shown`. It names the
+// lines that it replaces, so it's refused if another tab has changed one of those, and can't
+// overwrite that tab's work. A change to anything else lets it through, at a price that may be out
+// of date. README.md has that among its limits.
+pub fn adopt_row(proposal: Proposal, name: Str) {
   change(plan => proposal.adopt(edit plan))
   announce("Adopted {name}.")
 }
 
-pub fn adopt_ticked(proposal: Proposal) {
-  known = @schedule
-  lines = proposal.line_count().with_noun("line", "lines")
-  adopt_as_shown("shorter gaps on {lines}", plan => proposal.adopt_within_fleet(edit plan, known))
-}
-
-pub fn adopt_change(chosen: Change, name: Str) {
-  adopt_as_shown(name, plan => plan = plan.after([chosen]))
-}
-
-pub fn adopt_scenario(scenario: Scenario) {
-  adopt_as_shown(scenario.name, plan => plan.adopt(scenario))
-}
-
 // A price is for the plan on the screen, so nothing is adopted if another tab has just changed it.
-fn adopt_as_shown<E>(name: Str, make_change: pure fn(edit Plan) fails E) {
+pub fn adopt_as_shown<E>(name: Str, make_change: pure fn(edit Plan) fails E) {
   shown = copy @plan
   change(plan => if plan == shown { make_change(edit plan) } else { fail Refusal.gone }) catch _ {
     toasts.show("The plan has just changed. Check the new price, and try again.", kind: :error)

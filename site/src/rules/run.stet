@@ -30,7 +30,9 @@ pub fn runs_of(plan: Plan) -> List<Run> {
   }
 
   plan.services.flat_map(service => {
-    service.timetable.lines.map(line => Run(service.route, line, plan.assumptions.rest))
+    (route, rest_rule) = (service.route, plan.assumptions.rest)
+    (from_key, to_key) = (name_key(route.from), name_key(route.to))
+    service.timetable.lines.map(line => Run { route, line, rest_rule, from_key, to_key })
   })
 }
 

@@ -150,7 +150,7 @@ view Cell(improvement: Improvement, field: Str) {
     else => <button
       class="small"
       aria-label="Adopt {name_of(improvement)}"
-      on.click={desk.adopt(improvement.proposal(), name_of(improvement))}
+      on.click={desk.adopt_row(improvement.proposal(), name_of(improvement))}
     >
       "Adopt"
     </button>

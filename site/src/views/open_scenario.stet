@@ -36,7 +36,7 @@ pub view OpenScenario(scenario: Scenario) {
         <button
           class="primary"
           disabled={@price is :too_long(_)}
-          on.click={desk.adopt_scenario(scenario)}
+          on.click={desk.adopt_as_shown(scenario.name, plan => plan.adopt(scenario))}
         >
           "Adopt"
         </button>

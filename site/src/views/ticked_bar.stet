@@ -12,7 +12,16 @@ pub view TickedBar(ticked: List<Proposal>, on.clear) {
   live adds = if ticked.is_empty() {
     Difference {}
   } else {
-    desk.budget_with(@proposal).minus(desk.budget)
+    @proposal.budget(desk.schedule, desk.plan.assumptions).minus(desk.budget)
+  }
+
+  fn adopt() {
+    (chosen, known) = (@proposal, desk.schedule)
+    lines = chosen.line_count().with_noun("line", "lines")
+    desk.adopt_as_shown(
+      "shorter gaps on {lines}",
+      plan => chosen.adopt_within_fleet(edit plan, known),
+    )
   }
 
   <section class="ticked-bar screen-only" aria-label="Ticked rows">
@@ -31,11 +40,7 @@ pub view TickedBar(ticked: List<Proposal>, on.clear) {
     </div>
     <div class="row">
       <button disabled={ticked.is_empty()} on.click={on.clear()}>"Clear ticks"</button>
-      <button
-        class="primary"
-        disabled={ticked.is_empty() or @adds.fleet > 0}
-        on.click={desk.adopt_ticked(@proposal)}
-      >
+      <button class="primary" disabled={ticked.is_empty() or @adds.fleet > 0} on.click={adopt()}>
         "Adopt ticked"
       </button>
     </div>

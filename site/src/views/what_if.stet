@@ -13,7 +13,8 @@ import ../wording { number, round_pesos, signed }
 import ./editor
 import ./scope_fields { DaysField, HoursField, RoutesField }
 
-pub const usual_gap = 10
+const usual_gap = 10
+const usual_change = Change { routes: none, day: none, action: :more_often(usual_gap) }
 const compared_gaps: List<Gap> = [5, 6, 8, 10, 12, 15, 20, 30]
 
 var gap: Gap = usual_gap
@@ -24,10 +25,6 @@ var route_ids: List<RouteId> = []
 // A route that has since been removed, or renamed in another tab, drops out of the choice.
 live chosen_routes = desk.route_names.filter(name => @route_ids.has(desk.route_ids.for_name(name)))
 
-pub fn ask_the_usual() {
-  (@gap, @day, @entry, @route_ids) = (usual_gap, none, HoursEntry {}, [])
-}
-
 fn change_for(gap: Gap, hours: Hours) -> Change {
   routes: List<Text>? = if @chosen_routes.is_empty() { none } else { @chosen_routes }
   Change { routes, day: @day, hours, action: :more_often(gap) }
@@ -35,6 +32,21 @@ fn change_for(gap: Gap, hours: Hours) -> Change {
 
 fn price(change: Change) -> Budget {
   budget_after(desk.plan, [change], desk.schedule) catch _ { panic("a gap lengthens no trip") }
+}
+
+// The answer that most people come for, which is on the first screen and leads to this one.
+pub view UsualQuestion(on.ask) {
+  live adds = price(usual_change).minus(desk.budget)
+
+  fn ask() {
+    (@gap, @day, @entry, @route_ids) = (usual_gap, none, HoursEntry {}, [])
+    on.ask()
+  }
+
+  if desk.schedule.runs.all(run => run.line.gap <= usual_gap) { return }
+  <button class="link usual-question" on.click={ask()}>
+    "A bus {wording.every_gap(usual_gap)} on every line? It takes {wording.effect(@adds)}."
+  </button>
 }
 
 pub view WhatIf() {
@@ -90,6 +102,11 @@ view Answer(change: Change) {
     editor.open(:new_scenario(Scenario { name, changes: [change] }))
   }
 
+  fn adopt() {
+    (name, shown) = ("a bus {wording.every_gap(@gap)} on {@lines}", change)
+    desk.adopt_as_shown(name, plan => plan = plan.after([shown]))
+  }
+
   <header class="answer">
     <hgroup role="status">
       if @runs.is_empty() {
@@ -105,11 +122,7 @@ view Answer(change: Change) {
     </hgroup>
     <div class="row">
       <button on.click={keep()}>"Keep as a scenario"</button>
-      <button
-        class="primary"
-        disabled={@shortened == 0}
-        on.click={desk.adopt_change(change, "a bus {wording.every_gap(@gap)} on {@lines}")}
-      >
+      <button class="primary" disabled={@shortened == 0} on.click={adopt()}>
         "Put this in the plan"
       </button>
     </div>
