@@ -4,11 +4,12 @@
 // A district is the routes that meet at their terminals, directly or by way of others. No pair
 // leaves its district, so a change to one route leaves the other districts' matches as they were.
 import graph
-import ./matching { Cause, Match, Matching, Stage, Visit, in_order, whole }
+import ./links { Links, full_weight }
 import ./roster { Roster, Window }
 import ./run { Run }
+import ./sweep { Event, EventKind, Match, by_start, matches_through }
 
-type District { windows: List<Frozen<Window>>, matches: List<Match> }
+pub type District { pub readonly windows: List<Frozen<Window>>, pub readonly matches: List<Match> }
   claim known_matches(@windows) == @matches
 
 // To a proof, these are none if the call doesn't return. That lets it compare two kept answers.
@@ -17,15 +18,14 @@ fn known_matches(windows: [Frozen<Window>]) -> List<Match>? { matches_among(wind
 fn known_places(rosters: [Frozen<Roster>]) -> List<List<Size>>? { places_in(rosters) }
 
 fn matches_among(windows: [Frozen<Window>]) -> List<Match> {
-  var matching = links_among(windows)
-  matching.matches()
+  matches_through(windows.map(window => window.stretch), links_among(windows))
 }
 
 // `places` has the positions of each district's windows, among those of all the rosters.
 pub type Districts {
   pub readonly rosters: List<Frozen<Roster>>,
   places: List<List<Size>>,
-  all: List<Frozen<District>>,
+  pub readonly all: List<Frozen<District>>,
 }
   claim known_places(@rosters) == @places and @all.size == @places.size
   claim every at, district in @all {
@@ -63,13 +63,23 @@ pub fn Districts.new(rosters: [Frozen<Roster>], earlier: read Districts?) -> Dis
 }
 
 // The positions of each district's rosters.
-pub fn by_district(rosters: [Frozen<Roster>]) -> List<List<Size>> {
+fn by_district(rosters: [Frozen<Roster>]) -> List<List<Size>> {
   var terminals = Map<Text, Int>(), joined = graph.UnionFind()
   ends = rosters.map(roster => roster.runs[0].number_terminals(edit terminals))
   for (from, to) in ends { _ = joined.union(from, to) }
 
   positions = List.filled_by(rosters.size, at => Size(at))
   positions.group_by(at => joined.find(ends[at].0)).values()
+}
+
+// The position of each route's district, by the route's name.
+pub fn Districts.by_route(self) -> Map<Text, Size> {
+  var districts = Map<Text, Size>()
+  for district, positions in by_district(@rosters) {
+    for at in positions { districts[@rosters[at].route().name] = district }
+  }
+
+  districts
 }
 
 fn places_in(rosters: [Frozen<Roster>]) -> List<List<Size>> {
@@ -89,7 +99,7 @@ pub fn Districts.matches(self) -> List<Match> {
   for at, district in @all {
     places = @places[at]
     for it in district.matches {
-      ended_by = Cause { ..it.ended_by, member: places[it.ended_by.member] }
+      ended_by = Event { ..it.ended_by, member: places[it.ended_by.member] }
       matches.push(Match {
         one: places[it.one],
         other: places[it.other],
@@ -101,7 +111,8 @@ pub fn Districts.matches(self) -> List<Match> {
 
   windows = @places.sum(places => places.size)
   matches.sort_by_int(
-    it => (it.stretch.end * Stage.all.size + Int(it.ended_by.stage)) * windows + it.ended_by.member
+    it => (it.stretch.end * EventKind.all.size + Int(it.ended_by.kind)) * windows
+      + it.ended_by.member
   )
   matches
 }
@@ -110,14 +121,11 @@ pub fn Districts.matches(self) -> List<Match> {
 data Offer { window: Size, end: Int, slack: i32, from: Int, to: Int }
 
 // Links each window with the others that it could pair with at some minute.
-pub fn links_among(windows: [Frozen<Window>]) -> Matching {
-  var matching = Matching(windows.map(window => Visit {
-    stretch: window.stretch,
-    share: share_of(window.value),
-  }))
-
+pub fn links_among(windows: [Frozen<Window>]) -> Links {
+  arrivals = by_start(windows.map(window => window.stretch))
+  var links = Links(windows.map(window => weight_of(window.value)), arrivals)
   var by_gap = Map<Int, List<Offer>>(), terminals = Map<Text, Int>()
-  for at in in_order(windows.map(window => window.stretch.start)) {
+  for at in arrivals {
     window = windows[at]
     for run in window.runs {
       gap = run.line.gap
@@ -127,24 +135,24 @@ pub fn links_among(windows: [Frozen<Window>]) -> Matching {
       earlier.retain(other => other.end > window.stretch.start)
       for other in earlier {
         do_meet = from == other.from or from == other.to or to == other.from or to == other.to
-        if do_meet and slack + other.slack >= gap { matching.link(at, other.window) }
+        if do_meet and slack + other.slack >= gap { links.link(at, other.window) }
       }
 
       earlier.push(Offer { window: at, end: window.stretch.end, slack, from, to })
     }
   }
 
-  matching
+  links
 }
 
 // The minutes of a lap that the line's buses have to spare.
 fn slack_of(run: Run) -> Int { run.buses_alone() * run.line.gap - run.cycle() }
 
 // The most of a bus that one of its lines has to spare, rounded up.
-pub fn share_of(window: Window) -> i32 {
+pub fn weight_of(window: Window) -> i32 {
   var most = 0
   for run in window.runs {
-    most = max(most, (slack_of(run) * whole).ceil_div(run.line.gap))
+    most = max(most, (slack_of(run) * full_weight).ceil_div(run.line.gap))
   }
 
   i32(most)

@@ -1,9 +1,9 @@
 // Two routes that share their buses for a while, and need one fewer.
 import ./line { buses_for }
-import ./matching { Match }
 import ./period { Stretch }
 import ./roster { Window }
 import ./run { Run, share_a_terminal }
+import ./sweep { Match }
 
 pub type Pair { pub readonly first: Run, pub readonly second: Run, pub readonly stretch: Stretch }
   claim save_a_bus(@first, @second)

@@ -1,11 +1,10 @@
 // Finds where the buses for a shorter gap would come from, without working out the whole week
 // again.
 import ./departures { Departures, departures_of }
-import ./district { by_district }
 import ./line { Gap }
 import ./pair { can_pair }
-import ./pairing { Pairing, Recount }
 import ./period { Day, Minute, Stretch, minutes_a_day }
+import ./recount { Recount, Snapshots }
 import ./roster { Roster, Window, buses_at_one_minute }
 import ./run { Run }
 import ./schedule { Schedule, most_at }
@@ -20,8 +19,8 @@ pub type Trials {
   day: Day,
   fleet: Int,
 
-  // There's a pairing for each district, and each route's name leads to its position.
-  pairings: List<Pairing>,
+  // Each district has its snapshots, and each route's name leads to their position.
+  snapshots: List<Snapshots>,
   districts: Map<Text, Size>,
 
   // The minute at which a trial last found the fleet short.
@@ -29,15 +28,9 @@ pub type Trials {
 }
 
 pub fn Trials.new(schedule: Schedule, day: Day) -> Trials {
-  rosters = schedule.workday(day).rosters
-  var pairings = List<Pairing>(), districts = Map<Text, Size>()
-  for positions in by_district(rosters) {
-    for at in positions { districts[rosters[at].route().name] = pairings.size }
-
-    pairings.push(Pairing(positions.flat_map(at => rosters[at].windows)))
-  }
-
-  Trials { schedule, day, fleet: schedule.fleet(), pairings, districts }
+  districts = schedule.workday(day).districts
+  snapshots = districts.all.map(district => Snapshots(district))
+  Trials { schedule, day, fleet: schedule.fleet(), snapshots, districts: districts.by_route() }
 }
 
 // The gaps at which some line of the group might find a partner outside it.
@@ -96,7 +89,7 @@ pub fn Trials.source_for(edit self, group: [Run], gap: Gap) -> Source {
   }
 
   source_of(changes, minute => {
-    @pairings[district].mend(edit recount, minute)
+    @snapshots[district].mend(edit recount, minute)
     recount.buses[minute] - workday.buses[minute]
   })
 }
@@ -165,7 +158,7 @@ fn Trials.is_short_again(edit self, group: [Run], gap: Gap, district: Size) -> B
     }))
   }
 
-  buses - @pairings[district].gain_at(minute, gone, added) > @fleet
+  buses - @snapshots[district].gain_at(minute, gone, added) > @fleet
 }
 
 // Takes some changes that fit the fleet, and how many more buses the day then has at a minute.
@@ -203,8 +196,8 @@ fn Change.is_settled(self, minute: Size) -> Bool {
 fn Trials.find_shortage(edit self, edit recount: Recount, district: Size, routes: Size) -> Size? {
   for minute in 0..minutes_a_day {
     if @most_with(recount.buses, minute) + 2 * routes <= @fleet { continue }
-    @pairings[district].mend(edit recount, minute)
-    @pairings[district].mend(edit recount, minutes_a_day + minute)
+    @snapshots[district].mend(edit recount, minute)
+    @snapshots[district].mend(edit recount, minutes_a_day + minute)
     if @most_with(recount.buses, minute) > @fleet { return minute }
   }
 

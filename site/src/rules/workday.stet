@@ -16,7 +16,7 @@ pub type Workday {
   pub readonly counted_minutes: Int,
   pub readonly paid_minutes: Size,
   pub readonly tenths_of_km: Size,
-  districts: Districts,
+  pub readonly districts: Districts,
 }
   claim are_the_rosters(@rosters, @runs) and is_the_sum(@unpaired, @rosters)
   // Each pair saves exactly one bus, and only while both of its routes are free to pair.
