@@ -4,10 +4,9 @@
 // A district is the routes that meet at their terminals, directly or by way of others. No pair
 // leaves its district, so a change to one route leaves the other districts' matches as they were.
 import graph
-import ./links { Links, full_weight }
+import ./offer { links_among }
 import ./roster { Roster, Window }
-import ./run { Run }
-import ./sweep { Event, EventKind, Match, by_start, matches_through }
+import ./sweep { Event, Match, matches_through }
 
 pub type District { pub readonly windows: List<Frozen<Window>>, pub readonly matches: List<Match> }
   claim known_matches(@windows) == @matches
@@ -93,7 +92,8 @@ fn places_in(rosters: [Frozen<Roster>]) -> List<List<Size>> {
   })
 }
 
-// They come in the order that they'd end if the whole city were matched at once.
+// They come district by district, and each district's in the order that they end. So a route's own
+// are in order of time, which `pairs_among` and the ledger rely on.
 pub fn Districts.matches(self) -> List<Match> {
   var matches = List<Match>()
   for at, district in @all {
@@ -109,51 +109,5 @@ pub fn Districts.matches(self) -> List<Match> {
     }
   }
 
-  windows = @places.sum(places => places.size)
-  matches.sort_by_int(
-    it => (it.stretch.end * EventKind.all.size + Int(it.ended_by.kind)) * windows
-      + it.ended_by.member
-  )
   matches
-}
-
-// A line in a window. Its terminals are numbered, since they're compared very many times.
-data Offer { window: Size, end: Int, slack: i32, from: Int, to: Int }
-
-// Links each window with the others that it could pair with at some minute.
-pub fn links_among(windows: [Frozen<Window>]) -> Links {
-  arrivals = by_start(windows.map(window => window.stretch))
-  var links = Links(windows.map(window => weight_of(window.value)), arrivals)
-  var by_gap = Map<Int, List<Offer>>(), terminals = Map<Text, Int>()
-  for at in arrivals {
-    window = windows[at]
-    for run in window.runs {
-      gap = run.line.gap
-      slack = i32(slack_of(run))
-      (from, to) = run.number_terminals(edit terminals)
-      edit earlier = by_gap.get_or_insert(gap, [])
-      earlier.retain(other => other.end > window.stretch.start)
-      for other in earlier {
-        do_meet = from == other.from or from == other.to or to == other.from or to == other.to
-        if do_meet and slack + other.slack >= gap { links.link(at, other.window) }
-      }
-
-      earlier.push(Offer { window: at, end: window.stretch.end, slack, from, to })
-    }
-  }
-
-  links
-}
-
-// The minutes of a lap that the line's buses have to spare.
-fn slack_of(run: Run) -> Int { run.buses_alone() * run.line.gap - run.cycle() }
-
-// The most of a bus that one of its lines has to spare, rounded up.
-pub fn weight_of(window: Window) -> i32 {
-  var most = 0
-  for run in window.runs {
-    most = max(most, (slack_of(run) * full_weight).ceil_div(run.line.gap))
-  }
-
-  i32(most)
 }

@@ -86,7 +86,9 @@ fn groups_on(day: Day, schedule: Schedule) -> List<List<Run>> {
   }
 
   proof no_line_is_invented(schedule.workday(day))
-  for pair in schedule.workday(day).pairs { groups.push_unique([pair.first, pair.second]) }
+  for pair in schedule.workday(day).pairs_as_they_end() {
+    groups.push_unique([pair.first, pair.second])
+  }
 
   groups
 }

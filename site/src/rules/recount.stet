@@ -1,8 +1,9 @@
 // Finds how many pairs there would be at one minute, if a route or two had other windows.
 import ./chain_search { ChainSearch }
-import ./district { District, links_among, weight_of }
+import ./district { District }
 import ./links { Links, Newcomer }
 import ./matching { Matching }
+import ./offer { links_among, weight_of }
 import ./pair { can_pair }
 import ./period { minutes_counted }
 import ./roster { Window }

@@ -234,6 +234,19 @@ pub proof fn no_busy_bus_is_free(workday: Workday, minute: Size) {
   }
 }
 
+// The pairs in the order that they end, across all districts. No count depends on it. No extra bus
+// lists its pairs in this order, which shows wherever their rows tie in the column that's sorted.
+pub fn Workday.pairs_as_they_end(self) -> List<Pair> {
+  claim every pair in result { @pairs.has(pair) }
+
+  // Each pair was made of the match at the same position.
+  matches = @districts.matches()
+  List
+    .filled_by(@pairs.size, at => Size(at))
+    .sorted_by(at => matches[at].turn())
+    .map(at => @pairs[at])
+}
+
 pub fn Workday.roster_of(self, run: Run) -> Frozen<Roster> {
   @rosters.first_where(roster => roster.route().name == run.route.name)
     else panic("each of the day's lines is in a roster")

@@ -1,6 +1,8 @@
 import ./helpers { a_line, a_plan, a_route }
+import ./offer { links_among }
 import ./line { Line }
 import ./run { runs_of }
+import ./sweep { matches_through }
 
 // Each list is a route's lines, and they all meet at Centro.
 fn workday_of(routes: List<List<Line>>) -> Workday {
@@ -56,4 +58,21 @@ test "no line of a lone trip's stretch pairs, but the route's other stretches do
   workday =
     workday_of([[lone, empty, a_line("06:51-08:00", 25, 60)], [a_line("06:00-12:00", 25, 60)]])
   expect told(workday) == ["0+1 06:51–08:21"]
+}
+
+type Few = Int where 0 <= it <= 2
+data Spoke { hub: Few, hours: Few, slack: Few }
+
+test "the districts' pairs end in the order that they would if the city were matched at once" (
+  spokes: [Spoke; 12],
+) {
+  workday = Workday(runs_of(a_plan(List.filled_by(spokes.size, at => {
+    hours = ["06:00-09:00", "06:00-07:30", "06:50-09:00"][spokes[at].hours]
+    line = a_line(hours, [42, 40, 37][spokes[at].slack], 10)
+    (a_route("{at}", "Hub {spokes[at].hub}", "Sur {at}"), [line])
+  }))))
+
+  windows = windows_in(workday.rosters)
+  at_once = matches_through(windows.map(window => window.stretch), links_among(windows))
+  expect workday.pairs_as_they_end() == pairs_among(windows, at_once)
 }
