@@ -1,14 +1,16 @@
-// Finds where the buses for a shorter gap would come from, without working out the whole week
-// again.
-import ./departures { Departures, departures_of }
+// Finds where the buses for a shorter gap would come from.
+//
+// The plain way is to count the whole week again, as trial.tests does. But a gap changes only its
+// own route's buses and its district's pairs, on one day, so `Trials.count` counts just those.
 import ./line { Gap }
 import ./pair { can_pair }
-import ./period { Day, Minute, Stretch, minutes_a_day }
+import ./period { Day, Minute, Period, minutes_a_day }
+import ./quick_refusal { is_short_as_a_bus_leaves, is_short_at }
 import ./recount { Recount, Snapshots }
-import ./roster { Roster, Window, buses_at_one_minute }
+import ./roster { Roster, Window }
 import ./run { Run }
 import ./schedule { Schedule, most_at }
-import ./workday { Workday }
+import ./tried_line { TriedLine }
 
 // Where the buses for a shorter gap come from, cheapest first. A new pair leaves a bus over.
 pub type Source = new_pair | same_buses | parked_buses | new_buses
@@ -23,7 +25,7 @@ pub type Trials {
   snapshots: List<Snapshots>,
   districts: Map<Text, Size>,
 
-  // The minute at which a trial last found the fleet short.
+  // The minute at which a trial last found the fleet short. The next one often fails there too.
   last_shortage: Size = 0,
 }
 
@@ -51,148 +53,47 @@ pub fn Trials.gaps_with_partners(self, group: [Run]) -> Set<Int> {
   gaps
 }
 
-// One of the lines that are tried, and its route before and after.
-data Change { run: Run, before: Frozen<Roster>, after: Roster, shown_before: Int, shown_after: Int }
-
-fn changes_for(group: [Run], gap: Gap, workday: Workday) -> List<Change> {
-  group.map(run => {
-    before = workday.roster_of(run)
-    after = Roster(runs_after(before.value, run, gap))
-    shown_after = after.buses_shown(run.with_gap(gap))
-    Change { run, shown_before: before.buses_shown(run), shown_after, before, after }
-  })
-}
-
-fn runs_after(roster: Roster, run: Run, gap: Gap) -> List<Run> {
-  roster.runs.map(it => if it.line == run.line { it.with_gap(gap) } else { it })
-}
-
 // The group's lines are on this day and in one district, and each is on a different route.
 pub fn Trials.source_for(edit self, group: [Run], gap: Gap) -> Source {
-  district = @districts[group[0].route.name]
-  if @is_short_again(group, gap, district) or @is_plainly_too_much(group, gap) { return :new_buses }
+  (workday, district) = (@schedule.workday(@day), @districts[group[0].route.name])
+  tried = group.map(run => TriedLine(run, gap, workday))
 
-  workday = @schedule.workday(@day)
-  changes = changes_for(group, gap, workday)
-  var buses = copy workday.buses
-  for change in changes {
-    for minute, count in change.before.buses { buses[minute] -= count }
-    for minute, count in change.after.buses { buses[minute] += count }
+  // These two only save time. `count` would refuse whatever they do.
+  if is_short_at(@last_shortage, tried, workday, @fleet, edit @snapshots[district])
+      or is_short_as_a_bus_leaves(tried, workday, @fleet) {
+    return :new_buses
   }
 
-  gone = changes.flat_map(it => windows_only_in(it.before.value, it.after))
-  added = changes.flat_map(it => windows_only_in(it.after, it.before.value))
+  @count(tried, district)
+}
+
+// The real count. It has the day's buses with the routes' new rosters in place of their old ones,
+// and with the district's pairs made again.
+fn Trials.count(edit self, tried: [TriedLine], district: Size) -> Source {
+  workday = @schedule.workday(@day)
+  routes = tried.map(it => TriedRoute(it))
+  var buses = copy workday.buses
+  for route in routes {
+    for minute, count in route.before.buses { buses[minute] -= count }
+    for minute, count in route.after.buses { buses[minute] += count }
+  }
+
+  gone = routes.flat_map(it => windows_only_in(it.before.value, it.after))
+  added = routes.flat_map(it => windows_only_in(it.after, it.before.value))
   var recount = Recount(buses, gone, added)
-  if @find_shortage(edit recount, district, changes.size) is some(minute) {
+  if @find_shortage(edit recount, district, routes.size) is some(minute) {
     @last_shortage = minute
     return :new_buses
   }
 
-  source_of(changes, minute => {
+  source_of(routes, minute => {
     @snapshots[district].mend(edit recount, minute)
     recount.buses[minute] - workday.buses[minute]
   })
 }
 
-// Most gaps fail as one of their own buses leaves, which shows without counting the whole route.
-fn Trials.is_plainly_too_much(self, group: [Run], gap: Gap) -> Bool {
-  workday = @schedule.workday(@day)
-  sketches = group.map(run => sketch_of(run.with_gap(gap), group, workday))
-  for sketch in sketches {
-    for index in 0..sketch.line.count {
-      minute = sketch.line.first + index * gap
-      more = sketches.sum(it => it.fewest_buses(minute) - it.before.buses_at(minute))
-      if workday.buses[minute] + more > @fleet { return true }
-    }
-  }
-
-  false
-}
-
-// A line at its new gap, and the earlier ones that are still under way as it starts.
-data Sketch {
-  before: Frozen<Roster>,
-  earlier: List<Departures>,
-  line: Departures,
-  has_partner: Bool,
-}
-
-fn sketch_of(run: Run, group: [Run], workday: Workday) -> Sketch {
-  (before, start) = (workday.roster_of(run), run.line.period.start)
-  earlier = before.lines[..before.lines.partition_point(it => it.run.line.period.start < start)]
-  Sketch {
-    earlier: earlier.filter(it => it.is_under_way(start)),
-    line: Departures(run, earlier.last()),
-    has_partner: group.size > 1 or workday.runs.any(other => can_pair(run, other)),
-    before,
-  }
-}
-
-// The buses that are sure to be busy, less one if the route could be paired with just those.
-fn Sketch.fewest_buses(self, minute: Int) -> Int {
-  busy = @line.count_busy(minute) + @earlier.sum(it => it.count_busy(minute))
-  could_save = not @line.is_in_period(minute)
-    or (@has_partner and busy == @line.run.buses_alone())
-    or @earlier.any(it => busy == it.run.buses_alone())
-  busy - Int(could_save)
-}
-
-// A gap often fails at the same minute as the last one did, and one minute is quick to count.
-// This lets a lone trip pair, so it may find too few buses, but never too many.
-fn Trials.is_short_again(edit self, group: [Run], gap: Gap, district: Size) -> Bool {
-  (workday, minute) = (@schedule.workday(@day), @last_shortage)
-  stretch = Stretch { start: minute, end: minute + 1 }
-  var buses: Int = workday.buses[minute]
-  var gone = List<Frozen<Window>>(), added = List<Frozen<Window>>()
-  for run in group {
-    before = workday.roster_of(run)
-    lines = departures_of(runs_after(before.value, run, gap))
-    count = buses_at_one_minute(lines, minute)
-    buses += count - before.buses_at(minute)
-    free = lines.filter(line => line.is_under_way(minute) and line.run.buses_alone() == count)
-    gone.extend(before.windows)
-    added.push(Frozen.of(Window {
-      route: run.route.name,
-      runs: free.map(line => line.run),
-      stretch,
-    }))
-  }
-
-  buses - @snapshots[district].gain_at(minute, gone, added) > @fleet
-}
-
-// Takes some changes that fit the fleet, and how many more buses the day then has at a minute.
-fn source_of(changes: [Change], more_at: fn(Size) -> Int) -> Source {
-  var source = Source.same_buses
-  for change in changes {
-    var has_settled = false
-    for minute in change.run.line.period.start..change.run.line.period.end {
-      if not changes.all(it => it.is_settled(minute)) { continue }
-      has_settled = true
-      more = more_at(minute)
-      if more > 0 { return :parked_buses }
-      if more < 0 { source = :new_pair }
-    }
-
-    if not has_settled and change.shown_after > change.shown_before { return :parked_buses }
-  }
-
-  source
-}
-
-// A shorter gap sends out the same buses sooner, which isn't a call on parked ones. So a line is
-// only judged while its route has just the buses that it shows, both before and after.
-fn Change.is_settled(self, minute: Size) -> Bool {
-  (before, after) = (@before.buses_at(minute), @after.buses_at(minute))
-  if @run.line.period.start <= minute < @run.line.period.end {
-    before == @shown_before and after == @shown_after
-  } else {
-    before == after
-  }
-}
-
-// Pairs are only made again where the fleet would be short if each of the changed routes lost one,
-// both at that minute and on the night before.
+// The first minute at which the fleet is short. Each changed route can lose one pair at that minute
+// and one on the night before, so pairs needn't be made again where there's room to lose them all.
 fn Trials.find_shortage(edit self, edit recount: Recount, district: Size, routes: Size) -> Size? {
   for minute in 0..minutes_a_day {
     if @most_with(recount.buses, minute) + 2 * routes <= @fleet { continue }
@@ -219,4 +120,54 @@ fn windows_only_in(one: Roster, other: Roster) -> List<Frozen<Window>> {
     at = other.windows.partition_point(it => it.stretch.start < window.stretch.start)
     at == other.windows.size or other.windows[at] != window
   })
+}
+
+// A tried line's route, before and after, and the buses that the line shows in each.
+data TriedRoute {
+  period: Period,
+  before: Frozen<Roster>,
+  after: Roster,
+  shown_before: Int,
+  shown_after: Int,
+}
+
+fn TriedRoute.new(line: TriedLine) -> TriedRoute {
+  after = Roster(line.route_runs())
+  TriedRoute {
+    period: line.before.line.period,
+    before: line.roster,
+    shown_before: line.roster.buses_shown(line.before),
+    shown_after: after.buses_shown(line.after),
+    after,
+  }
+}
+
+// Takes some routes that fit the fleet, and how many more buses the day then has at a minute.
+fn source_of(routes: [TriedRoute], more_at: fn(Size) -> Int) -> Source {
+  var source = Source.same_buses
+  for route in routes {
+    var has_settled = false
+    for minute in route.period.start..route.period.end {
+      if not routes.all(it => it.is_settled(minute)) { continue }
+      has_settled = true
+      more = more_at(minute)
+      if more > 0 { return :parked_buses }
+      if more < 0 { source = :new_pair }
+    }
+
+    if not has_settled and route.shown_after > route.shown_before { return :parked_buses }
+  }
+
+  source
+}
+
+// A shorter gap sends out the same buses sooner, which isn't a call on parked ones. So a line is
+// only judged while its route has just the buses that it shows, both before and after.
+fn TriedRoute.is_settled(self, minute: Size) -> Bool {
+  (before, after) = (@before.buses_at(minute), @after.buses_at(minute))
+  if @period.start <= minute < @period.end {
+    before == @shown_before and after == @shown_after
+  } else {
+    before == after
+  }
 }

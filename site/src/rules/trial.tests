@@ -1,6 +1,7 @@
 import ./helpers { Entry, Piece, plan_from, plan_in_pieces }
 import ./proposal { Proposal }
 import ./run { runs_of }
+import ./workday { Workday }
 
 fn groups_of(workday: Workday) -> List<List<Run>> {
   var groups = List<List<Run>>()
@@ -20,17 +21,22 @@ test "a trial finds a proposal's buses where the whole week does" (
   var trials = Trials(schedule, day)
   for group in groups_of(workday) {
     for gap in [3, 9, 10, 12, 15, 18, 19, 20, 24, 40] {
-      tried = min(gap, group[0].line.gap)
-      after = Schedule(Proposal(group, tried).applied_to(schedule.runs))
-      expect trials.source_for(group, tried)
-        == if after.fleet() > schedule.fleet() {
-          Source.new_buses
-        } else {
-          source_of(
-            changes_for(group, tried, workday),
-            minute => after.workday(day).buses[minute] - workday.buses[minute],
-          )
-        }
+      shorter = min(gap, group[0].line.gap)
+      after = Schedule(Proposal(group, shorter).applied_to(schedule.runs))
+      tried = group.map(run => TriedLine(run, shorter, workday))
+      expected = if after.fleet() > schedule.fleet() {
+        Source.new_buses
+      } else {
+        source_of(
+          tried.map(it => TriedRoute(it)),
+          minute => after.workday(day).buses[minute] - workday.buses[minute],
+        )
+      }
+
+      expect trials.source_for(group, shorter) == expected
+
+      // The real count needs neither shortcut.
+      expect trials.count(tried, trials.districts[group[0].route.name]) == expected
     }
   }
 }
