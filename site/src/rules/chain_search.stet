@@ -95,7 +95,8 @@ fn ChainSearch.find_free(
             @shrink_blossom(from, to, edit queue, links, partners)
           }
 
-          @put_in_ring(to, links)
+          if not is_in_ring { @move_ring_to(to) }
+          @ring.add(links.members[to].own)
           (is_in_ring, bits) = (true, bits & ~@ring.words[word.at])
           continue
         }
@@ -119,13 +120,10 @@ fn ChainSearch.is_in_ring(self, member: Size) -> Bool {
 }
 
 // Only one blossom is kept in mind, since a search seldom has two large ones.
-fn ChainSearch.put_in_ring(edit self, member: Size, links: Links) {
-  if not @is_in_ring(member) {
-    @ring.clear()
-    @ring_member = member
-  }
-
-  @ring.add(links.members[member].own)
+fn ChainSearch.move_ring_to(edit self, member: Size) {
+  if @is_in_ring(member) { return }
+  @ring.clear()
+  @ring_member = member
 }
 
 // From now on, the search treats the blossom that this link closes as one member.

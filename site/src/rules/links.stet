@@ -15,16 +15,18 @@ fn word_for(bit: Size) -> Word {
 
 // Each member has a weight, and two may only be linked if theirs add up to this or more. That lets
 // a matching tell, without a search, that it can't grow.
-pub const full_weight: i32 = 65_536
+pub const full_weight = 65_536
+
+pub type Weight = Int where 0 <= it <= full_weight
 
 // `own` is the member's own bit, and `linked` has those of the members that it's linked with.
-pub data Member { weight: i32, own: Word, linked: List<Word> = [] }
+pub data Member { weight: Weight, own: Word, linked: List<Word> = [] }
 
 pub type Links { pub readonly members: List<Member>, by_bit: List<Size> }
 
 // `order` has each member once, and gives them their bits. It only saves time, and saves the most
 // if members that will be linked are near each other.
-pub fn Links.new(weights: [i32], take order: List<Size>) -> Links {
+pub fn Links.new(weights: [Weight], take order: List<Size>) -> Links {
   var bits = List.filled(order.size, Size(0))
   for bit, member in order { bits[member] = bit }
 
@@ -50,7 +52,7 @@ fn Links.link_one_way(edit self, from: Size, to: Size) {
 }
 
 // Newcomers are numbered on from the last member, and each may be linked with any before it.
-pub data Newcomer { weight: i32, others: List<Size> }
+pub data Newcomer { weight: Weight, others: List<Size> }
 
 // Asks a question of the links as they would be with some newcomers, and leaves them as they were.
 // A copy would be plainer, but it takes longer than the question does.

@@ -6,7 +6,7 @@
 // graph's maximum_matching starts from nothing, which is too slow to do at each minute, and would
 // shuffle the partners each time.
 import ./chain_search { ChainSearch }
-import ./links { Links, Member, MemberSet, Newcomer, full_weight }
+import ./links { Links, Member, MemberSet, Newcomer, Weight, full_weight }
 
 // Its methods all take the same links, to which newcomers may have been added.
 pub type Matching {
@@ -15,7 +15,7 @@ pub type Matching {
   pub readonly size: Int = 0,
 
   // The weights of those who are present, smallest first.
-  weights: List<i32> = [],
+  weights: List<Weight> = [],
 }
 
 // Nobody is present yet.
@@ -25,10 +25,10 @@ pub fn Matching.new(links: Links) -> Matching {
   matching
 }
 
-// Everybody is present, and the caller already knows as many matches as they can have.
-pub fn Matching.of(links: Links, matches: [(Size, Size)]) -> Matching {
+// For members who are already known to have as many matches as they can.
+pub fn Matching.of(links: Links, present: [Size], matches: [(Size, Size)]) -> Matching {
   var matching = Matching(links)
-  for member in links.members { matching.set_present(member, true) }
+  for member in present { matching.set_present(links.members[member], true) }
   for (one, other) in matches { matching.join(one, other) }
 
   matching.size = matches.size
@@ -110,7 +110,7 @@ fn Matching.chain_to(self, member: Size, links: Links, edit search: ChainSearch)
 // There can't be more than if any two with enough weight between them were linked. At one terminal
 // and one gap they are, so this spares every search that would find nothing, and those are the
 // longest.
-fn most_matches(weights: [i32]) -> Int {
+fn most_matches(weights: [Weight]) -> Int {
   var largest = weights.size - 1
   for smallest, weight in weights {
     if smallest >= largest { break }

@@ -2,7 +2,7 @@
 //
 // The rule is `can_pair`, but a busy terminal would ask it millions of times. This is the same rule
 // in a form that's quicker, since each line's part of it is worked out just once.
-import ./links { Links, full_weight }
+import ./links { Links, Weight, full_weight }
 import ./pair { can_pair }
 import ./roster { Window }
 import ./run { Run, share_a_terminal }
@@ -49,11 +49,11 @@ pub proof fn slack_decides_a_pair(one: Run, other: Run) {
 
 // The largest part of a gap that one of its lines has as slack. It's rounded up, so the weights of
 // two windows that can pair always reach `full_weight`.
-pub fn weight_of(window: Window) -> i32 {
+pub fn weight_of(window: Window) -> Weight {
   var most = 0
   for run in window.runs {
     most = max(most, (slack_of(run) * full_weight).ceil_div(run.line.gap))
   }
 
-  i32(most)
+  most
 }

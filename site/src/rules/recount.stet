@@ -8,70 +8,36 @@ import ./pair { can_pair }
 import ./period { minutes_counted }
 import ./roster { Window }
 
-// The windows that are open at some minute, and their matching, which numbers them in this order.
-data Snapshot { windows: List<Frozen<Window>>, links: Links, matching: Matching }
+// The positions of the windows that are open at some minute, and how they're matched.
+data Snapshot { open: List<Size>, matching: Matching }
 
 // The district has been matched already, so this only picks out that minute's part.
-fn Snapshot.new(district: District, minute: Int) -> Snapshot {
-  var windows = List<Frozen<Window>>(), numbers = Map<Size, Size>()
-  for at, window in district.windows {
-    if not window.stretch.has(minute) { continue }
-    numbers[at] = windows.size
-    windows.push(window)
-  }
-
+fn Snapshot.new(district: District, links: Links, minute: Int) -> Snapshot {
+  positions = List.filled_by(district.windows.size, at => Size(at))
+  open = positions.filter(at => district.windows[at].stretch.has(minute))
   matches = district.matches.filter(it => it.stretch.has(minute))
-  links = links_among(windows)
-  matching = Matching.of(links, matches.map(it => (numbers[it.one], numbers[it.other])))
-  Snapshot { windows, links, matching }
-}
-
-// How many more pairs there would be.
-fn Snapshot.gain(
-  edit self,
-  closing: [Frozen<Window>],
-  opening: [Frozen<Window>],
-  edit search: ChainSearch,
-) -> Int {
-  // A route has one window at a time.
-  leaving = positions_where(@windows, window => closing.any(it => it.route == window.route))
-  all = @windows + opening
-  newcomers = List.filled_by(opening.size, at => Newcomer {
-    weight: weight_of(opening[at].value),
-    others: positions_where(
-      all[..@windows.size + at],
-      other => could_pair(opening[at].value, other),
-    ),
-  })
-
-  @matching.gain(leaving, newcomers, edit @links, edit search)
-}
-
-fn positions_where(windows: [Frozen<Window>], is_wanted: fn(Window) -> Bool) -> List<Size> {
-  var positions = List<Size>()
-  for at, window in windows {
-    if is_wanted(window.value) { positions.push(at) }
-  }
-
-  positions
-}
-
-fn could_pair(one: Window, other: Window) -> Bool {
-  one.runs.any(first => other.runs.any(second => can_pair(first, second)))
+  Snapshot { open, matching: Matching.of(links, open, matches.map(it => (it.one, it.other))) }
 }
 
 // A district through the day. Nothing changes between the edges, where a window opens or closes, so
 // there's one snapshot for each edge, which is taken when it's first needed.
 pub type Snapshots {
   district: Frozen<District>,
+  links: Links,
+  search: ChainSearch,
   edges: List<Int>,
   taken: Map<Size, Snapshot>,
-  search: ChainSearch,
 }
 
 pub fn Snapshots.new(take district: Frozen<District>) -> Snapshots {
   edges = [0] + district.windows.flat_map(it => [it.stretch.start, it.stretch.end])
-  Snapshots { district, edges: Set.of(edges).keys().sorted(), taken: Map(), search: ChainSearch() }
+  Snapshots {
+    links: links_among(district.windows),
+    search: ChainSearch(),
+    edges: Set.of(edges).keys().sorted(),
+    taken: Map(),
+    district,
+  }
 }
 
 fn Snapshots.edge_before(self, minute: Size) -> Size {
@@ -89,8 +55,26 @@ pub fn Snapshots.gain_at(
   opening = added.filter(window => window.stretch.has(minute))
   if closing.is_empty() and opening.is_empty() { return 0 }
   edge = @edge_before(minute)
-  if not @taken.has(edge) { @taken[edge] = Snapshot(@district.value, minute) }
-  @taken[edge].gain(closing, opening, edit @search)
+  if not @taken.has(edge) { @taken[edge] = Snapshot(@district.value, @links, minute) }
+  (snapshot, windows) = (@taken[edge], @district.windows)
+
+  // A route has one window at a time.
+  leaving = snapshot.open.filter(at => closing.any(it => it.route == windows[at].route))
+  var newcomers = List<Newcomer>()
+  for at, window in opening {
+    var others = snapshot.open.filter(other => could_pair(window.value, windows[other].value))
+    for earlier in 0..at {
+      if could_pair(window.value, opening[earlier].value) { others.push(windows.size + earlier) }
+    }
+
+    newcomers.push(Newcomer { weight: weight_of(window.value), others })
+  }
+
+  snapshot.matching.gain(leaving, newcomers, edit @links, edit @search)
+}
+
+fn could_pair(one: Window, other: Window) -> Bool {
+  one.runs.any(first => other.runs.any(second => can_pair(first, second)))
 }
 
 // A day's buses once some windows have gone and others have been added. Until a minute is mended,

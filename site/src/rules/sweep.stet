@@ -12,9 +12,11 @@ pub data Match { one: Size, other: Size, stretch: Stretch, ended_by: Event }
 pub type EventKind = leaving | staying | arriving
 pub data Event { kind: EventKind, member: Size }
 
-// Sorting by this puts the matches of separate sweeps in the order that one sweep of all their members
-// would list them.
-pub fn Match.turn(self) -> (Int, Int, Size) { (@stretch.end, Int(@ended_by.kind), @ended_by.member) }
+// Sorting by this puts the matches of separate sweeps in the order that one sweep of all their
+// members would list them.
+pub fn Match.turn(self) -> (Int, Int, Size) {
+  (@stretch.end, Int(@ended_by.kind), @ended_by.member)
+}
 
 // `since` has the minute at which each member got its partner.
 data Sweep {

@@ -1,11 +1,11 @@
 import graph
 import random
-import ./links { Newcomer, full_weight }
+import ./links { Newcomer, Weight, full_weight }
 
 type Number = Int where 0 <= it < 16
 type Time = Int where 0 <= it < 8
 
-fn links_of(stretches: [Stretch], weights: [i32], edges: [(Size, Size)]) -> Links {
+fn links_of(stretches: [Stretch], weights: [Weight], edges: [(Size, Size)]) -> Links {
   var links = Links(weights, by_start(stretches))
   for (one, other) in edges { links.link(one, other) }
 
@@ -13,7 +13,7 @@ fn links_of(stretches: [Stretch], weights: [i32], edges: [(Size, Size)]) -> Link
 }
 
 fn matches_of(stretches: [Stretch], edges: [(Number, Number)]) -> List<Match> {
-  weights = List.filled(stretches.size, full_weight)
+  weights = List.filled(stretches.size, Weight(full_weight))
   links = links_of(stretches, weights, edges.map(((one, other)) => (Size(one), Size(other))))
   matches_through(stretches, links)
 }
@@ -48,7 +48,7 @@ test "a match is kept when a newcomer can't add another" {
 }
 
 // A crowd fills several words. Members are linked if their weights allow, and some of the time.
-data Crowd { stretches: List<Stretch>, weights: List<i32>, edges: List<(Size, Size)> }
+data Crowd { stretches: List<Stretch>, weights: List<Weight>, edges: List<(Size, Size)> }
 
 fn crowd_of(size: Size, seed: Int, percent_linked: Int) -> Crowd {
   var dice = random.new(seed), edges = List<(Size, Size)>()
@@ -57,7 +57,7 @@ fn crowd_of(size: Size, seed: Int, percent_linked: Int) -> Crowd {
     Stretch { start, end: start + 1 + dice.below(16) }
   })
 
-  weights = List.filled_by(size, _ => i32(dice.below(9)) * (full_weight / 8))
+  weights = List.filled_by(size, _ => Weight(dice.below(9) * full_weight / 8))
   for one in 0..size {
     for other in 0..one {
       is_enough = weights[one] + weights[other] >= full_weight
@@ -85,13 +85,10 @@ test "a crowd has as many matches as graph finds, and again if two leave and two
   matches = matches_through(stretches, links)
   for minute in 0..24 by 3 {
     present = by_start(stretches).filter(at => stretches[at].has(minute))
-    absent = by_start(stretches).filter(at => not present.has(at))
     now = matches.filter(it => it.stretch.has(minute))
     expect now.size == crowd.most_matches(at => present.has(at))
 
-    var matching = Matching.of(links, now.map(it => (it.one, it.other)))
-    for member in absent { _ = matching.take_out(member, links) }
-
+    matching = Matching.of(links, present, now.map(it => (it.one, it.other)))
     leaving = present[..min(2, present.size)]
     newcomers = [89, 90].map(newcomer => Newcomer {
       weight: crowd.weights[newcomer],
