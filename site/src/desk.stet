@@ -7,11 +7,12 @@ import ./rules/budget { Budget, Difference }
 import ./rules/example { example_plan }
 import ./rules/ledger { shares_of }
 import ./rules/line { Gap, Line }
-import ./rules/plan { Plan, Refusal, read_plan }
+import ./rules/plan { Plan, Refusal }
 import ./rules/proposal { Proposal }
 import ./rules/route { Route }
 import ./rules/route_ids { RouteIds }
 import ./rules/run { Run, runs_of }
+import ./rules/saved { read_plan }
 import ./rules/scenario { Scenario }
 import ./rules/schedule { Schedule }
 

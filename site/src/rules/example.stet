@@ -3,6 +3,7 @@ import ./line { Gap, Line, RoundTrip }
 import ./period { Day, Period }
 import ./plan { Plan }
 import ./route { Distance, Route }
+import ./suggestions { next_color }
 
 pub fn example_plan() -> Plan {
   var plan = Plan("Santa Lucía del Valle (an example)")
@@ -48,7 +49,7 @@ fn line(day: Day, hours: Str, round_trip: RoundTrip, gap: Gap) -> Line {
 
 fn add(edit plan: Plan, name: Str, from: Str, to: Str, distance: Distance, lines: [Line]) {
   {
-    plan.add_route(Route { name, from, to, distance, color: plan.next_color() })
+    plan.add_route(Route { name, from, to, distance, color: next_color(plan) })
     plan.put_lines(name, lines)
   } catch _ {
     panic("the example breaks a rule")

@@ -6,6 +6,7 @@ import ./plan { Plan }
 import ./run { runs_of }
 import ./scenario { Scenario }
 import ./schedule { Schedule }
+import ./stages { adopt_scenario, plan_after, stages_of }
 
 // What one change adds, given those above it. `skipped` names the routes that it can't extend.
 pub data Effect { adds: Difference, alters: Bool, skipped: List<Text> }
@@ -22,9 +23,9 @@ pub data Forecast {
 
 // Just the result's budget. `known` only saves time, and saves the most if it's the plan's own.
 pub fn budget_after(plan: Plan, changes: [Change], known: Schedule) -> Budget {
-  claim if succeeds and Budget.of_plan(plan.after(changes)) returns fresh { result == fresh }
+  claim if succeeds and Budget.of_plan(plan_after(plan, changes)) returns fresh { result == fresh }
 
-  Budget(known.with_runs(runs_of(plan.after(changes))), plan.assumptions)
+  Budget(known.with_runs(runs_of(plan_after(plan, changes))), plan.assumptions)
 }
 
 pub fn Forecast.new(plan: Plan, changes: [Change], known: Schedule) -> Forecast {
@@ -33,12 +34,15 @@ pub fn Forecast.new(plan: Plan, changes: [Change], known: Schedule) -> Forecast 
   }
 
   claim if succeeds and Budget.of_plan(plan) returns fresh { result.before == fresh }
-  claim if succeeds and Budget.of_plan(plan.after(changes)) returns fresh { result.after == fresh }
-  claim if succeeds and plan.stages(changes) returns each_stage {
+  claim if succeeds and Budget.of_plan(plan_after(plan, changes)) returns fresh {
+    result.after == fresh
+  }
+
+  claim if succeeds and stages_of(plan, changes) returns each_stage {
     every at, effect in result.effects { is_between(effect, each_stage[at], each_stage[at + 1]) }
   }
 
-  stages = plan.stages(changes)
+  stages = stages_of(plan, changes)
   var schedule = known.with_runs(runs_of(plan))
   before = Budget(schedule, plan.assumptions)
   var after = copy before, effects = List<Effect>()
@@ -83,7 +87,7 @@ pub fn adopting_gives_what_was_shown(take plan: Plan, scenario: Scenario, known:
   before = Budget.of_plan(plan)
   compared = budget_after(plan, scenario.changes, known)
   shown = Forecast(plan, scenario.changes, known)
-  plan.adopt(scenario)
+  adopt_scenario(edit plan, scenario)
   after = Budget.of_plan(plan)
   shown.before == before and shown.after == after and compared == after
 }

@@ -3,8 +3,9 @@ import ./example { example_plan }
 import ./helpers { a_change, a_line, a_plan, a_route, council_package, example_with_package }
 import ./line { Line }
 import ./period { clock }
-import ./plan { Refusal, TooLong }
+import ./plan { Refusal }
 import ./scenario { Scenario }
+import ./stages { TooLong }
 
 // Each list is a route's lines. The routes are A, B and so on, are all 20 km, and meet at Centro.
 fn from_centro(routes: List<List<Line>>) -> Plan {
@@ -40,7 +41,7 @@ test "ten minutes from 07:00 to 19:00 makes three lines of one, and takes three 
 
   idle = a_change(:less_often(15), hours: "12:00-14:00")
   expect not forecast_of(one_route(), [idle]).effects[0].alters
-  expect one_route().after([idle]) == one_route()
+  expect plan_after(one_route(), [idle]) == one_route()
 }
 
 test "the order of two changes matters" {
@@ -105,7 +106,7 @@ test "a round trip of over 720 minutes is named, and isn't priced or adopted" {
   before = copy plan
   named = TooLong { position: 1, lines: [RouteLine { route: "A", line }] }
   expect (forecast_of(plan, changes).effects.is_empty() catch failure { failure == named })
-  expect plan.adopt(before.scenarios[0]) fails TooLong { .. }
+  expect adopt_scenario(edit plan, before.scenarios[0]) fails TooLong { .. }
   expect plan == before
 }
 
@@ -134,9 +135,9 @@ test "the example city's package is priced, and adopted at that price" {
 
   plan.put_scenario(Scenario { name: "Other" })
   expect Budget.of_plan(plan).total == 48_388_332
-  plan.adopt(council_package)
+  adopt_scenario(edit plan, council_package)
   expect Budget.of_plan(plan) == forecast.after and plan.scenarios == [Scenario { name: "Other" }]
-  expect plan.adopt(council_package) fails Refusal.gone
+  expect adopt_scenario(edit plan, council_package) fails Refusal.gone
 }
 
 test "all routes includes one that's added later, and no route alters nothing" {
@@ -144,5 +145,5 @@ test "all routes includes one that's added later, and no route alters nothing" {
   plan.add_route(a_route("B", "Este", "Oeste"))
   plan.put_lines("B", [a_line("08:00-09:00", 30, 30)])
   expect forecast_of(plan, [ten_minutes]).going.map(it => it.route) == ["A", "B"]
-  expect plan.after([a_change(:stop, routes: [])]) == plan
+  expect plan_after(plan, [a_change(:stop, routes: [])]) == plan
 }

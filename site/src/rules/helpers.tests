@@ -7,6 +7,7 @@ import ./period { Day, Hours, Period }
 import ./plan { Plan }
 import ./route { Distance, Overlap, Route }
 import ./scenario { Scenario }
+import ./suggestions { next_color }
 
 pub fn a_route(name: Str, from: Str, to: Str, distance: Distance = 20) -> Route {
   Route { name, from, to, distance }
@@ -19,7 +20,7 @@ pub fn a_line(hours: Str, round_trip: RoundTrip, gap: Gap, day: Day = :weekday) 
 pub fn a_plan(services: [(Route, List<Line>)]) -> Plan {
   var plan = Plan("Test plan")
   for (route, lines) in services {
-    plan.add_route(Route { ..route, color: plan.next_color() })
+    plan.add_route(Route { ..route, color: next_color(plan) })
     plan.put_lines(route.name, lines)
   }
 
@@ -81,6 +82,14 @@ pub fn port_town() -> Plan {
   ])
   plan.assumptions = own_assumptions
   plan
+}
+
+// A has a morning line and B has none. They meet at a terminal that's spelled in two ways.
+pub fn two_routes() -> Plan {
+  a_plan([
+    (a_route("A", "Zócalo", "Norte"), [a_line("06:00-09:00", 60, 10)]),
+    (a_route("B", " zocalo", "Sur"), []),
+  ])
 }
 
 // Three of Saturday's buses are still out at 04:25 on Sunday, when S has six.

@@ -1,18 +1,14 @@
 // All that a planner enters, and the ways to change it.
 import json { Json }
 import ./assumptions { Assumptions }
-import ./change { Change }
-import ./line { Gap, Line, RouteLine }
-import ./route { Color, Route, Timetable, color_count, name_key }
+import ./line { Gap, Line }
+import ./route { Route, Timetable, name_key }
 import ./scenario { Scenario }
 
 pub data Service { route: Route, timetable: Timetable }
 
 // `gone` means that what was to be changed isn't there any more, as when another tab changed it.
 pub type Refusal = blank | name_taken | gone
-
-// The change at this position would take these lines' round trips over 720 minutes.
-pub data TooLong { position: Size, lines: List<RouteLine> }
 
 // A route is known by its name, so no two have the same.
 pub type Plan {
@@ -30,51 +26,14 @@ pub Plan is Json { omits_defaults = true }
 
 pub fn Plan.new(title: Str) -> Plan { Plan { title, assumptions: Assumptions {}, services: [] } }
 
-// Reads a saved plan, which anyone may have edited by hand. Plan's own claims are tested as it's
-// decoded, and this adds the rest of what the forms refuse.
-pub fn read_plan(saved: Str) -> Plan? {
-  claim if result is some(plan) { is_well_named(plan.services) and plan.has_sound_scenarios() }
-  claim if json.try_decode<Plan>(saved) is some(plan)
-      and is_well_named(plan.services)
-      and plan.has_sound_scenarios() {
-    result == plan
-  }
-
-  plan = try json.try_decode<Plan>(saved)
-  var seen = Set<Text>()
-  for at, service in plan.services {
-    invariant is_well_named(plan.services[..at])
-    invariant every key: Text {
-      seen.has(key) == plan.services[..at].any(it => name_key(it.route.name) == key)
-    }
-
-    if service.route.has_a_blank() or not seen.add(name_key(service.route.name)) { return none }
-  }
-
-  if plan.are_scenarios_in_order() { plan } else { none }
-}
-
-fn Plan.are_scenarios_in_order(self) -> Bool {
-  claim result == @has_sound_scenarios()
-
-  routes = @route_names()
-  keys = @scenarios.map(scenario => name_key(scenario.name))
-  for at, scenario in @scenarios {
-    if scenario.is_blank() or keys[..at].has(keys[at]) { return false }
-    if not scenario.keeps_to(routes) { return false }
-  }
-
-  true
-}
-
 // Every route has a name and two terminals, and no two names differ only in their spelling.
-spec fn is_well_named(services: [Service]) -> Bool {
+pub spec fn is_well_named(services: [Service]) -> Bool {
   services.all(service => not service.route.has_a_blank())
     and services.all_distinct(service => name_key(service.route.name))
 }
 
 // Scenarios are named as routes are, and choose only routes that are there.
-spec fn Plan.has_sound_scenarios(self) -> Bool {
+pub spec fn Plan.has_sound_scenarios(self) -> Bool {
   @scenarios.all(scenario => not scenario.is_blank() and has_routes_of(scenario, @services))
     and @scenarios.all_distinct(scenario => name_key(scenario.name))
 }
@@ -87,13 +46,6 @@ spec fn has_routes_of(scenario: Scenario, services: [Service]) -> Bool {
 
 spec fn all_follow(before: [Scenario], after: [Scenario], route: Str, new_name: Text?) -> Bool {
   after.size == before.size and every at, it in after { it.follows(before[at], route, new_name) }
-}
-
-// The page doesn't call this. It shows that a plan whose names are in order can be opened again.
-pub fn reads_back(plan: Plan) -> Bool {
-  claim if is_well_named(plan.services) and plan.has_sound_scenarios() { result }
-
-  read_plan(json.encode(plan)) == plan
 }
 
 pub fn Plan.add_route(edit self, route: Route) {
@@ -224,27 +176,26 @@ pub fn Plan.set_gap(edit self, name: Str, line: Line, gap: Gap) {
   if not @services[position].timetable.set_gap(line, gap) { fail Refusal.gone }
 }
 
-// Gives each line the gap that `gaps` has for it, if there is one.
-pub fn Plan.with_gaps(self, gaps: Map<RouteLine, Gap>) -> Plan {
+// Gives the routes other lines, all at once. `timetables` has one for each route.
+pub fn Plan.with_timetables(self, timetables: [Timetable]) -> Plan {
+  proved require timetables.size == @services.size
   claim result.differs_only_in_lines(self)
-  claim every at, service in @services {
-    result.services[at].timetable.lines == service.timetable.lines.map(line => Line {
-      ..line,
-      gap: gaps.get(RouteLine { route: service.route.name, line }) else line.gap,
-    })
-  }
+  claim every at, service in result.services { service.timetable == timetables[at] }
 
-  var plan = copy self
-  for edit service in plan.services {
-    lines = service.timetable.lines.map(line => Line {
-      ..line,
-      gap: gaps.get(RouteLine { route: service.route.name, line }) else line.gap,
-    })
+  services = List.filled_by(@services.size, at => Service {
+    route: @services[at].route,
+    timetable: timetables[at],
+  })
 
-    service.timetable = Timetable.of(lines)
-  }
+  Plan { title: @title, assumptions: @assumptions, services, scenarios: @scenarios }
+}
 
-  plan
+pub spec fn Plan.differs_only_in_lines(self, other: Plan) -> Bool {
+  @title == other.title
+    and @assumptions == other.assumptions
+    and @scenarios == other.scenarios
+    and @services.size == other.services.size
+    and every at, service in @services { service.route == other.services[at].route }
 }
 
 // Adds a scenario, or puts it in place of `replaced`, which is one as the planner saw it.
@@ -283,122 +234,11 @@ pub fn Plan.remove_scenario(edit self, scenario: Scenario) {
   _ = @scenarios.remove(@scenarios.find(scenario) else fail Refusal.gone)
 }
 
-spec fn is_without(scenario: Scenario, before: [Scenario], after: [Scenario]) -> Bool {
+pub spec fn is_without(scenario: Scenario, before: [Scenario], after: [Scenario]) -> Bool {
   before.find(scenario) is some(at) and after == before[..at] + before[at + 1..]
 }
 
-// The plan as it is, and then as it would be after each of the changes.
-pub fn Plan.stages(self, changes: [Change]) -> List<Plan> {
-  claim if succeeds {
-    result.size == changes.size + 1
-      and result[0] == self
-      and result.all(stage => stage.differs_only_in_lines(self))
-      and every at, change in changes { result[at + 1].is_made_by(change, result[at]) }
-  } else {
-    changes.any(change => change.action is :traffic(percent) and percent > 0)
-  }
-
-  var stages: List<Plan> = [copy self]
-  for position, change in changes {
-    lines = stages[position].made_too_long(change)
-    if not lines.is_empty() { fail TooLong { position, lines } }
-    stages.push(stages[position].with_change(change))
-  }
-
-  stages
-}
-
-pub spec fn Plan.differs_only_in_lines(self, other: Plan) -> Bool {
-  @title == other.title
-    and @assumptions == other.assumptions
-    and @scenarios == other.scenarios
-    and @services.size == other.services.size
-    and every at, service in @services { service.route == other.services[at].route }
-}
-
-spec fn Plan.is_made_by(self, change: Change, earlier: Plan) -> Bool {
-  @services.size == earlier.services.size and every at, service in earlier.services {
-    (before, after) = (service.timetable.lines, @services[at].timetable.lines)
-    if change.routes is some(names) and not names.has(service.route.name) {
-      after == before
-    } else {
-      change.turns(before, after) and change.spares_the_rest(before, after)
-    }
-  }
-}
-
-pub fn Plan.after(self, changes: [Change]) -> Plan { @stages(changes)[changes.size] }
-
-fn Plan.made_too_long(self, change: Change) -> List<RouteLine> {
-  claim every it: RouteLine {
-    result.has(it)
-      == (change.has_route(it.route)
-        and change.makes_too_long(it.line)
-        and @services.any(
-          service => service.route.name == it.route and service.timetable.lines.has(it.line)
-        ))
-  }
-
-  @services.filter(service => change.has_route(service.route.name)).flat_map(service => {
-    lines = service.timetable.lines.filter(line => change.makes_too_long(line))
-    lines.map(line => RouteLine { route: service.route.name, line })
-  })
-}
-
-fn Plan.with_change(self, change: Change) -> Plan {
-  claim result.is_made_by(change, self) and result.differs_only_in_lines(self)
-
-  var plan = copy self
-  for edit service in plan.services {
-    if change.has_route(service.route.name) {
-      service.timetable = change.applied_to(service.timetable)
-    }
-  }
-
-  plan
-}
-
-// Puts the scenario's result in the plan, and removes the scenario.
-pub fn Plan.adopt(edit self, scenario: Scenario) {
-  claim if succeeds {
-    is_without(scenario, old @scenarios, @scenarios)
-  } else {
-    identical(self, old self)
-  }
-
-  claim @title == old @title and @assumptions == old @assumptions
-  claim if (old self).after(scenario.changes) returns priced and (old @scenarios).has(scenario) {
-    succeeds and @services == priced.services
-  }
-
-  claim if is_well_named(old @services) { is_well_named(@services) }
-  claim if (old self).has_sound_scenarios() { @has_sound_scenarios() }
-
-  var adopted = @after(scenario.changes)
-  adopted.remove_scenario(scenario)
-  self = adopted
-}
-
-// The color that the fewest routes have.
-pub fn Plan.next_color(self) -> Color {
-  colors = List.filled_by(color_count, index => index + 1)
-  colors.min_by(color => @services.count(service => service.route.color == color))
-    else panic("there are colors")
-}
-
-// Each terminal once, as it was first spelled.
-pub fn Plan.terminals(self) -> List<Text> {
-  var seen = Set<Text>(), terminals = List<Text>()
-  for service in @services {
-    for terminal in [service.route.from, service.route.to] {
-      if seen.add(name_key(terminal)) { terminals.push(terminal) }
-    }
-  }
-
-  terminals
-}
-
-fn Plan.route_names(self) -> Set<Text> { Set.of(@services.map(service => service.route.name)) }
+pub fn Plan.route_names(self) -> Set<Text> { Set.of(@services.map(service => service.route.name)) }
 
 fn Plan.position_of(self, name: Str) -> Size {
   @services.find_where(service => service.route.name == name) else fail Refusal.gone

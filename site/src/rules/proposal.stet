@@ -3,6 +3,7 @@ import ./assumptions { Assumptions }
 import ./budget { Budget }
 import ./line { Gap, Line, RestRule, RouteLine }
 import ./plan { Plan, Refusal, Service }
+import ./route { Timetable }
 import ./run { Run, Terms, runs_of, terms_of }
 import ./schedule { Schedule }
 
@@ -105,9 +106,19 @@ fn Proposal.put_in(self, edit plan: Plan) {
   // The plan that's adopted is the one that was priced.
   claim runs_of(plan) == @applied_to(runs_of(old plan))
 
-  adopted = plan.with_gaps(@gaps)
+  adopted = plan.with_timetables(plan.services.map(service => @timetable_of(service)))
   proof terms_follow(@gaps, plan.services, adopted.services, plan.assumptions.rest)
   plan = adopted
+}
+
+fn Proposal.timetable_of(self, service: Service) -> Timetable {
+  claim result.lines
+    == service.timetable.lines.map(line => outcome(@gaps, service.route.name, line))
+
+  Timetable.of(service.timetable.lines.map(line => Line {
+    ..line,
+    gap: @gaps.get(RouteLine { route: service.route.name, line }) else line.gap,
+  }))
 }
 
 // The page doesn't call this. It follows a planner from the ticks and the bar to the new plan and

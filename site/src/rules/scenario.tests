@@ -1,6 +1,7 @@
 import json
 import ./helpers { a_change, a_route, small_town }
-import ./plan { Plan, Refusal, read_plan }
+import ./plan { Plan, Refusal }
+import ./saved { read_plan }
 
 const cuts = Scenario {
   name: "Cuts",

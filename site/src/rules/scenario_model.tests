@@ -7,10 +7,12 @@ import ./forecast { Forecast, budget_after }
 import ./helpers { Entry, OneOfFour, Piece, a_change, plan_from, plan_in_pieces }
 import ./line { Line }
 import ./period { Day, Hours, Minute }
-import ./plan { Plan, TooLong, read_plan }
+import ./plan { Plan }
 import ./run { runs_of }
+import ./saved { read_plan }
 import ./scenario { Scenario }
 import ./schedule { Schedule }
+import ./stages { TooLong, adopt_scenario, plan_after }
 
 type OneOfFive = Int where 0 <= it <= 4
 
@@ -115,11 +117,11 @@ fn expect_the_same_lines(take plan: Plan, wishes: [Wish]) {
     })
 
     if expected.flatten().any(line => line.2 > 720) {
-      expect plan.after([change]) fails TooLong { .. }
+      expect plan_after(plan, [change]) fails TooLong { .. }
       continue
     }
 
-    plan = plan.after([change])
+    plan = plan_after(plan, [change])
     expect expected == plan.services.flat_map(
       it => Day.all.map(day => lines_in(slots_of(it.timetable.lines, day)))
     )
@@ -128,7 +130,7 @@ fn expect_the_same_lines(take plan: Plan, wishes: [Wish]) {
 
 // Its round trips are up to 720 minutes, so that traffic often takes one over that.
 fn with_long_trips(plan: Plan) -> Plan {
-  plan.after([100, 100, 80].map(percent => a_change(:traffic(percent), day: none)))
+  plan_after(plan, [100, 100, 80].map(percent => a_change(:traffic(percent), day: none)))
 }
 
 test "any changes leave the lines that a walk through each minute does" (
@@ -159,12 +161,12 @@ test "any scenario is adopted at the totals that it showed, and can be saved bef
   expect read_plan(json.encode(plan)) == plan and runs_of(plan) == known.runs
 
   forecast = Forecast(plan, scenario.changes, known) catch TooLong(_) {
-    expect plan.adopt(scenario) fails TooLong { .. }
+    expect adopt_scenario(edit plan, scenario) fails TooLong { .. }
     return
   }
 
   expect budget_after(plan, scenario.changes, known) == forecast.after
-  plan.adopt(scenario)
+  adopt_scenario(edit plan, scenario)
   (after, rows) = (Budget.of_plan(plan), forecast.effects.map(it => it.adds))
   expect (forecast.before, forecast.after) == (before, after)
   expect rows.sum(it => it.fleet) == after.fleet - before.fleet

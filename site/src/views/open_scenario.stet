@@ -5,8 +5,8 @@ import ../desk
 import ../figure { Figure }
 import ../rules/change { Change }
 import ../rules/forecast { Effect, Forecast }
-import ../rules/plan { TooLong }
 import ../rules/scenario { Scenario }
+import ../rules/stages { TooLong, adopt_scenario }
 import ../wording
 import ./editor
 import ./icon_button { IconButton }
@@ -36,7 +36,7 @@ pub view OpenScenario(scenario: Scenario) {
         <button
           class="primary"
           disabled={@price is :too_long(_)}
-          on.click={desk.adopt_as_shown(scenario.name, plan => plan.adopt(scenario))}
+          on.click={desk.adopt_as_shown(scenario.name, plan => adopt_scenario(edit plan, scenario))}
         >
           "Adopt"
         </button>

@@ -8,7 +8,8 @@ import widgets/menus { Menu, MenuItem }
 import widgets/toasts
 import ../desk
 import ../rules/example { example_plan }
-import ../rules/plan { Plan, read_plan }
+import ../rules/plan { Plan }
+import ../rules/saved { read_plan }
 
 pub view PlanButtons() {
   <Menu class="ghost">

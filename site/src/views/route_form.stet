@@ -5,6 +5,7 @@ import widgets/combobox { Combobox }
 import widgets/dialog
 import ../desk
 import ../rules/route { Distance, Route, name_key }
+import ../rules/suggestions { known_terminals, next_color }
 import ../wording
 
 // `replaced` is the route that's being changed, or none for a new one.
@@ -22,7 +23,7 @@ pub view RouteForm(replaced: Route?, on.add: Route, on.close) {
       from: unicode.trim(@from),
       to: unicode.trim(@to),
       distance: @distance else return,
-      color: replaced?.color else desk.plan.next_color(),
+      color: replaced?.color else next_color(desk.plan),
     }
 
     desk.put_route(route, replaced) catch refusal {
@@ -66,7 +67,7 @@ pub view RouteForm(replaced: Route?, on.add: Route, on.close) {
 view TerminalField(label: Str, edit text: Text) {
   // The search takes n for ñ, so someone who types "pena" is offered the Peña that's there.
   live known =
-    desk.plan.terminals().filter(it => text_search.contains(name_key(it), name_key(@text)))
+    known_terminals(desk.plan).filter(it => text_search.contains(name_key(it), name_key(@text)))
 
   <label>
     {label}

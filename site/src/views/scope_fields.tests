@@ -5,8 +5,10 @@ import ../page { open_scenarios, totals }
 import ../rules/budget { Budget }
 import ../rules/example { example_plan }
 import ../rules/helpers { a_change }
-import ../rules/plan { Plan, read_plan }
+import ../rules/plan { Plan }
+import ../rules/saved { read_plan }
 import ../rules/scenario { Scenario }
+import ../rules/stages { plan_after }
 import ../wording
 
 with test_tabs
@@ -40,7 +42,7 @@ fn saved_plan(tab: BrowserTab) -> Plan {
 }
 
 fn every_ten_minutes(routes: List<Text>?) -> Plan {
-  example_plan().after([a_change(:more_often(10), day: none, routes: routes)])
+  plan_after(example_plan(), [a_change(:more_often(10), day: none, routes: routes)])
 }
 
 test "leaving the field chooses the route whose name is typed there" {

@@ -4,8 +4,9 @@ import ../rules/budget { Budget }
 import ../rules/example { example_plan }
 import ../rules/helpers { a_line, big_city, rivals_for_a_bus }
 import ../rules/improvements { improvements_on }
-import ../rules/plan { Plan, read_plan }
+import ../rules/plan { Plan }
 import ../rules/run { runs_of }
+import ../rules/saved { read_plan }
 import ../rules/schedule { Schedule }
 
 with test_tabs

@@ -9,6 +9,7 @@ import ../rules/line { Gap }
 import ../rules/period { Day, Hours }
 import ../rules/route_ids { RouteId }
 import ../rules/scenario { Scenario }
+import ../rules/stages { plan_after }
 import ../wording { number, round_pesos, signed }
 import ./editor
 import ./scope_fields { DaysField, HoursField, RoutesField }
@@ -104,7 +105,7 @@ view Answer(change: Change) {
 
   fn adopt() {
     (name, shown) = ("a bus {wording.every_gap(@gap)} on {@lines}", change)
-    desk.adopt_as_shown(name, plan => plan = plan.after([shown]))
+    desk.adopt_as_shown(name, plan => plan = plan_after(plan, [shown]))
   }
 
   <header class="answer">
