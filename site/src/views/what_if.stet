@@ -1,5 +1,6 @@
 // Answers the question that planners are asked: what would a bus every so many minutes cost?
 import ../desk
+import ../figure { Figure }
 import ../hours_entry { HoursEntry }
 import ../rules/budget { Budget, Difference }
 import ../rules/change { Change }
@@ -10,7 +11,7 @@ import ../rules/period { Day, Hours }
 import ../rules/route_ids { RouteId }
 import ../rules/scenario { Scenario }
 import ../rules/stages { plan_after }
-import ../wording { number, round_pesos, signed }
+import ../wording { round_pesos, signed }
 import ./editor
 import ./scope_fields { DaysField, HoursField, RoutesField }
 
@@ -133,31 +134,17 @@ view Answer(change: Change) {
 
 view Shifts(after: Budget) {
   <dl class="stats">
-    <Shift label="Buses at the peak" before={desk.budget.fleet} after={after.fleet} write={number}/>
-    <Shift
-      label="Paid driver hours"
-      before={desk.budget.paid_hours}
-      after={after.paid_hours}
-      write={number}
-    />
-    <Shift
-      label="Kilometers"
-      before={desk.budget.kilometers}
-      after={after.kilometers}
-      write={number}
-    />
-    <Shift label="Yearly cost" before={desk.budget.total} after={after.total} write={round_pesos}/>
+    for figure in Figure.all {
+      (now, then) = (figure.of(desk.budget), figure.of(after))
+      <div>
+        <dt>{figure.in_answer}</dt>
+        <dd>{figure.in_brief(then)}</dd>
+        <dd class="muted">
+          if now == then { "as now" } else { "from {figure.in_brief(now)}" }
+        </dd>
+      </div>
+    }
   </dl>
-}
-
-view Shift(label: Str, before: Int, after: Int, write: fn(Int) -> Text) {
-  <div>
-    <dt>{label}</dt>
-    <dd>{write(after)}</dd>
-    <dd class="muted">
-      if before == after { "as now" } else { "from {write(before)}" }
-    </dd>
-  </div>
 }
 
 view PriceBars(hours: Hours) {
