@@ -3,11 +3,11 @@ import ./rules/budget { Budget, Difference }
 import ./wording
 
 // `label` heads a column, `in_answer` is for What if?, and `on_sign` is for the top of the page.
-pub table Figure | label: Str | in_answer: Str | on_sign: Str {
-  buses | "Buses" | "Buses at the peak" | "Buses at the peak"
-  paid_hours | "Paid hours" | "Paid driver hours" | "Paid driver hours a year"
-  kilometers | "Kilometers" | "Kilometers" | "Kilometers a year"
-  yearly_cost | "Yearly cost" | "Yearly cost" | "Yearly cost, in pesos"
+pub table Figure | label: Str    | in_answer: Str      | on_sign: Str {
+  buses          | "Buses"       | "Buses at the peak" | "Buses at the peak"
+  paid_hours     | "Paid hours"  | "Paid driver hours" | "Paid driver hours a year"
+  kilometers     | "Kilometers"  | "Kilometers"        | "Kilometers a year"
+  yearly_cost    | "Yearly cost" | "Yearly cost"       | "Yearly cost, in pesos"
 }
 
 pub fn Figure.of(self, budget: Budget) -> Int {

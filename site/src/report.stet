@@ -1,9 +1,11 @@
 // The rows of the yearly budget, for the printed sheet and for a spreadsheet.
 import csv
 import fields
+import format
 import ./rules/assumptions { Assumptions, Pesos }
 import ./rules/budget { Budget }
 import ./rules/ledger { Share }
+import ./rules/line { RestRule, RouteLine }
 import ./rules/plan { Plan }
 
 pub data CostRow {
@@ -38,13 +40,28 @@ pub fn cost_rows(budget: Budget, assumed: Assumptions) -> List<CostRow> {
   rows
 }
 
-pub data LineRow {
-  route: Text,
-  days: Text,
-  period: Text,
-  round_trip: Int,
-  rest: Int,
-  gap: Int,
+// The cells that describe a line, on either sheet.
+pub data LineRow { route: Text, days: Text, period: Text, round_trip: Int, rest: Int, gap: Int }
+pub LineRow is fields.Fields, csv.Csv
+
+pub fn LineRow.new(it: RouteLine, rule: RestRule) -> LineRow {
+  LineRow {
+    route: it.route,
+    days: it.line.period.day.label,
+    period: it.line.period.hours(),
+    round_trip: it.line.round_trip,
+    rest: rule.after(it.line.round_trip),
+    gap: it.line.gap,
+  }
+}
+
+pub fn LineRow.id(self) -> Text { "{@days} {@period} {@route}" }
+
+pub fn LineRow.trip_and_rest(self) -> Text { "{@round_trip} + {@rest}" }
+
+// A line, and then its share of the budget.
+pub data ShareRow {
+  line: format.Flat<LineRow>,
   buses: Int,
   paired_with: Text,
   paid_hours: Int,
@@ -52,27 +69,21 @@ pub data LineRow {
   running_cost: Int,
 }
 
-pub LineRow is fields.Fields, csv.Csv
+pub ShareRow is fields.Fields, csv.Csv
 
 // By route, and then by day and time.
-pub fn line_rows(plan: Plan, shares: [Share]) -> List<LineRow> {
+pub fn share_rows(plan: Plan, shares: [Share]) -> List<ShareRow> {
   plan.services.flat_map(service => {
     own = shares.filter(share => share.run.route == service.route)
     own
       .sorted_by(share => (Int(share.run.line.period.day), share.run.line.period.start))
-      .map(line_row)
+      .map(share_row)
   })
 }
 
-fn line_row(share: Share) -> LineRow {
-  (run, line) = (share.run, share.run.line)
-  LineRow {
-    route: run.route.name,
-    days: line.period.day.label,
-    period: line.period.hours(),
-    round_trip: line.round_trip,
-    rest: run.rest(),
-    gap: line.gap,
+fn share_row(share: Share) -> ShareRow {
+  ShareRow {
+    line: format.Flat(LineRow(share.run.route_line(), share.run.rest_rule)),
     buses: share.buses,
     paired_with: share.pairings.map(it => "{it.partner.name} {it.stretch.hours()}").join("; "),
     paid_hours: share.paid_hours,
@@ -81,7 +92,7 @@ fn line_row(share: Share) -> LineRow {
   }
 }
 
-pub fn spreadsheet(costs: [CostRow], lines: [LineRow]) -> Text {
+pub fn spreadsheet(costs: [CostRow], lines: [ShareRow]) -> Text {
   stacked([as_csv(costs), as_csv(lines)])
 }
 

@@ -1,8 +1,9 @@
 // The rows of a scenario's sheet, for paper and for a spreadsheet.
 import csv
 import fields
+import format
 import ./figure { Figure }
-import ./report { as_csv, cost_rows }
+import ./report { LineRow, as_csv, cost_rows }
 import ./rules/assumptions { Assumptions }
 import ./rules/budget { Difference }
 import ./rules/change { Change }
@@ -71,29 +72,16 @@ fn peak_row(when: Str, peak: Peak) -> PeakRow {
   PeakRow { busiest_time: when, days: period.day.label, period: period.hours(), buses }
 }
 
-pub data LineRow {
-  line: Text,
-  route: Text,
-  days: Text,
-  period: Text,
-  round_trip: Int,
-  rest: Int,
-  gap: Int,
+pub fn line_rows(lines: [RouteLine], rule: RestRule) -> List<LineRow> {
+  lines.map(it => LineRow(it, rule))
 }
 
-pub LineRow is fields.Fields, csv.Csv
+// The spreadsheet has one table of lines, whose first column says whether each goes or comes.
+data FateRow { line: Text, cells: format.Flat<LineRow> }
+FateRow is csv.Csv
 
-// `fate` says whether they go or come.
-pub fn line_rows(fate: Str, lines: [RouteLine], rule: RestRule) -> List<LineRow> {
-  lines.map(it => LineRow {
-    line: fate,
-    route: it.route,
-    days: it.line.period.day.label,
-    period: it.line.period.hours(),
-    round_trip: it.line.round_trip,
-    rest: rule.after(it.line.round_trip),
-    gap: it.line.gap,
-  })
+fn fate_rows(fate: Str, lines: [RouteLine], rule: RestRule) -> List<FateRow> {
+  line_rows(lines, rule).map(row => FateRow { line: fate, cells: format.Flat(row) })
 }
 
 // `busiest` is the plan's own busiest time.
@@ -110,8 +98,8 @@ pub fn spreadsheet(
     as_csv(item_rows(forecast, assumed)),
     as_csv([peak_row("Before", busiest), peak_row("After", forecast.schedule.busiest())]),
     as_csv(
-      line_rows("Goes", forecast.going, assumed.rest)
-        + line_rows("Comes", forecast.coming, assumed.rest)
+      fate_rows("Goes", forecast.going, assumed.rest)
+        + fate_rows("Comes", forecast.coming, assumed.rest)
     ),
   ])
 }

@@ -6,6 +6,7 @@ import ./rules/forecast { Effect }
 import ./rules/line { RouteLine }
 import ./rules/period { all_day }
 import ./rules/run { Run }
+import ./rules/schedule { Peak }
 
 pub const changed_elsewhere = "This was changed in another tab. Cancel, and start again."
 
@@ -22,6 +23,11 @@ pub fn line_name(run: Run) -> Text { "{run.route.name}, {run.line.period.hours()
 
 pub fn every_gap(gap: Int) -> Text {
   if gap == 1 { "every minute" } else { "every {gap} minutes" }
+}
+
+pub fn peak(peak: Peak) -> Text {
+  if peak.buses == 0 { return "no buses run" }
+  "{peak.period.hours()} {peak.period.day.phrase}, with {buses(peak.buses)} out"
 }
 
 pub fn number(count: Int) -> Text { count.with_commas() }

@@ -1,39 +1,28 @@
 // The yearly budget, laid out to be printed.
-import icons { Icon }
-import extra/data_table { Query, column }
+import extra/data_table { column }
 import ../desk
-import ../report { CostRow, LineRow, cost_rows, line_rows, spreadsheet }
-import ../rules/assumptions { Assumptions }
+import ../report { CostRow, ShareRow, cost_rows, share_rows, spreadsheet }
 import ../rules/period { clock }
 import ../wording { number, pesos, signed }
 import ./plan_files { download }
+import ./sheet { Sheet, one_page }
 
 live costs = cost_rows(desk.budget, desk.plan.assumptions)
-live lines = line_rows(desk.plan, desk.shares)
+live lines = share_rows(desk.plan, desk.shares)
 
 pub view BudgetSheet() {
-  <article class="panel sheet">
-    <header>
-      <hgroup>
-        <p class="kicker">"Yearly budget, in Mexican pesos"</p>
-        <h2>{desk.title}</h2>
-      </hgroup>
-      <div class="row screen-only">
-        <button on.click={download(spreadsheet(@costs, @lines), "csv")}>
-          <Icon name={icons.sheet}/>"Spreadsheet"
-        </button>
-        <button class="primary" on.click={Window.print()}>
-          <Icon name={icons.printer}/>"Print"
-        </button>
-      </div>
-    </header>
+  <Sheet
+    kicker="Yearly budget, in Mexican pesos"
+    title={desk.title}
+    is_print_main={true}
+    on.download={download(spreadsheet(@costs, @lines), "csv")}
+  >
     <Costs/>
     if desk.budget.fleet > 0 {
       <Fleet/>
       <Lines/>
     }
-    <p class="muted basis">{basis(desk.plan.assumptions)}</p>
-  </article>
+  </Sheet>
 }
 
 view Costs() {
@@ -60,14 +49,15 @@ fn cost_cell(row: CostRow, field: Str) -> Text {
 }
 
 view Fleet() {
-  (fleet, busiest) = (desk.budget.fleet, desk.schedule.busiest().period)
+  peak = desk.schedule.busiest()
+  (fleet, busiest) = (desk.budget.fleet, peak.period)
   (apart, unpaired) = (desk.schedule.fleet_without_reuse(), desk.schedule.fleet_without_pairs())
   from_the_night = fleet - desk.schedule.workday(busiest.day).buses[busiest.start]
 
   <hgroup>
     <h3>"The fleet"</h3>
     <p>
-      "The busiest time is {busiest.hours()} {busiest.day.phrase}, with {wording.buses(fleet)} out."
+      "The busiest time is {wording.peak(peak)}."
       if from_the_night > 0 {
         " At {clock(busiest.start)}, that includes {from_the_night} from the night before."
       }
@@ -94,17 +84,7 @@ view Lines() {
     column("kilometers", "Km"),
     column("running_cost", "To run"),
   ]
-
-  // One page has every row, so that they're all printed.
-  var sort = ""
-  live query = Query { sort: @sort, page_size: max(1, @lines.size) }
-  live table = data_table.table(
-    @lines,
-    row => "{row.days} {row.period} {row.route}",
-    @columns,
-    @query,
-    on.query: @sort = value.sort,
-  )
+  live page = one_page(@lines, row => row.line.value.id(), @columns)
 
   <hgroup>
     <h3>"Line by line"</h3>
@@ -112,29 +92,20 @@ view Lines() {
       "A year’s paid hours and kilometers, with their drivers, fuel and upkeep. A * marks a line that pairs with another, so that the two need one bus fewer."
     </p>
   </hgroup>
-  <data_table.Table table={@table} label="Lines" cards={false} class="ledger pin-first">
-    view cell(row, field) { {line_cell(row, field) else @table.cell_text(row, field)} }
+  <data_table.Table table={@page.table} label="Lines" cards={false} class="ledger pin-first">
+    view cell(row, field) {
+      {line_cell(row, field) else @page.table.cell_text(row, field)}
+    }
   </data_table.Table>
 }
 
-fn line_cell(row: LineRow, field: Str) -> Text? {
+fn line_cell(row: ShareRow, field: Str) -> Text? {
   match field {
-    "round_trip" => "{row.round_trip} + {row.rest}"
+    "round_trip" => row.line.value.trip_and_rest()
     "buses" => if row.paired_with == "" { "{row.buses}" } else { "*{row.buses}" }
     "paid_hours" => number(row.paid_hours)
     "kilometers" => number(row.kilometers)
     "running_cost" => pesos(row.running_cost)
     else => none
   }
-}
-
-// The assumptions that the tables don't show, so that a printout stands by itself.
-pub fn basis(assumed: Assumptions) -> Text {
-  "The year has {assumed.days_a_year(:weekday)} weekdays, {assumed.days_a_year(:saturday)} "
-    + "Saturdays, and {assumed.days_a_year(:sunday)} Sundays and holidays. "
-    + "Rest is {assumed.rest.percent}% of a round trip, and at least {assumed.rest.minimum} min. "
-    + "Other paid time adds {assumed.extra_time}% to the hours, empty running adds "
-    + "{assumed.empty_running}% to the kilometers, and spares add {assumed.spares}% to the fleet. "
-    + "A bus is counted until it’s back and rested. It’s then free for any route, with no time "
-    + "allowed for crossing town. A pair’s departures may need moving to share buses."
 }

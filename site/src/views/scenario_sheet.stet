@@ -1,16 +1,15 @@
 // A scenario, laid out to be printed for the council.
-import icons { Icon }
-import extra/data_table { Query, column }
+import extra/data_table { column }
 import ../desk
 import ../figure { Figure }
+import ../report { LineRow }
 import ../rules/forecast { Forecast }
 import ../rules/scenario { Scenario }
-import ../rules/schedule { Peak }
-import ../scenario_report { ItemRow, LineRow, change_rows, item_rows, line_rows, spreadsheet }
+import ../scenario_report { ItemRow, change_rows, item_rows, line_rows, spreadsheet }
 import ../wording { pesos, signed }
 import ./before_and_after { BeforeAndAfter }
-import ./budget_sheet { basis }
 import ./plan_files { download }
+import ./sheet { Sheet, one_page }
 
 live assumed = desk.plan.assumptions
 live busiest = desk.schedule.busiest()
@@ -24,17 +23,13 @@ pub view ScenarioSheet(scenario: Scenario, forecast: Forecast) {
     )
   }
 
-  <article class="panel sheet">
-    <header>
-      <hgroup>
-        <p class="kicker">"A scenario for {desk.title}, in Mexican pesos a year"</p>
-        <h2>{scenario.name}</h2>
-      </hgroup>
-      <div class="row screen-only">
-        <button on.click={download_it()}><Icon name={icons.sheet}/>"Spreadsheet"</button>
-        <button on.click={Window.print()}><Icon name={icons.printer}/>"Print"</button>
-      </div>
-    </header>
+  <Sheet
+    class="scenario-sheet"
+    kicker="A scenario for {desk.title}, in Mexican pesos a year"
+    title={scenario.name}
+    is_print_main={false}
+    on.download={download_it()}
+  >
     <dl class="stats">
       for figure in Figure.all {
         <div>
@@ -48,26 +43,21 @@ pub view ScenarioSheet(scenario: Scenario, forecast: Forecast) {
     <Changes scenario={scenario} forecast={forecast}/>
     <Items forecast={forecast}/>
     <Busiest forecast={forecast}/>
-    <Lines title="Lines that go" rows={line_rows("Goes", forecast.going, @assumed.rest)}/>
-    <Lines title="Lines that come" rows={line_rows("Comes", forecast.coming, @assumed.rest)}/>
-    <p class="muted basis">{basis(@assumed)}</p>
-  </article>
+    <Lines title="Lines that go" rows={line_rows(forecast.going, @assumed.rest)}/>
+    <Lines title="Lines that come" rows={line_rows(forecast.coming, @assumed.rest)}/>
+  </Sheet>
 }
-
-// One page has every row, so that they're all printed.
-fn one_page(rows: Int) -> Query { Query { page_size: max(1, rows) } }
 
 view Changes(scenario: Scenario, forecast: Forecast) {
   live columns = [column("change", "Change", sortable: false, cell_class: "wrap")]
     + Figure.all.map(it => column(it.name, it.label, sortable: false))
-  live rows = change_rows(scenario.changes, forecast)
-  live table = data_table.table(@rows, row => row.change, @columns, one_page(@rows.size))
+  live page = one_page(change_rows(scenario.changes, forecast), row => row.change, @columns)
 
   <hgroup>
     <h3>"The changes"</h3>
     <p>"Each row is what its change adds, given those above it."</p>
   </hgroup>
-  <data_table.Table table={@table} label="What each change adds" class="change-rows summed">
+  <data_table.Table table={@page.table} label="What each change adds" class="change-rows summed">
     view cell(row, field) {
       match Figure.from_name(field) {
         some(figure) => "{figure.added(row.adds())}"
@@ -106,14 +96,9 @@ fn item_cell(row: ItemRow, field: Str) -> Text {
 view Busiest(forecast: Forecast) {
   <hgroup class="busiest">
     <h3>"The busiest time"</h3>
-    <p>"Before: {describe(@busiest)}."</p>
-    <p>"After: {describe(forecast.schedule.busiest())}."</p>
+    <p>"Before: {wording.peak(@busiest)}."</p>
+    <p>"After: {wording.peak(forecast.schedule.busiest())}."</p>
   </hgroup>
-}
-
-fn describe(peak: Peak) -> Text {
-  if peak.buses == 0 { return "no buses run" }
-  "{peak.period.hours()} {peak.period.day.phrase}, with {wording.buses(peak.buses)} out"
 }
 
 view Lines(title: Str, rows: List<LineRow>) {
@@ -124,23 +109,18 @@ view Lines(title: Str, rows: List<LineRow>) {
     column("round_trip", "Trip + rest, min", sortable: false),
     column("gap", "Gap, min", sortable: false),
   ]
-  live table = data_table.table(
-    rows,
-    row => "{row.days} {row.period} {row.route}",
-    @columns,
-    one_page(rows.size),
-  )
+  live page = one_page(rows, row => row.id(), @columns)
 
   <hgroup>
     <h3>"{title}: {if rows.is_empty() { "none" } else { wording.number(rows.size) }}"</h3>
   </hgroup>
   if rows.is_empty() { return }
-  <data_table.Table table={@table} label={title} cards={false} class="line-rows pin-first">
+  <data_table.Table table={@page.table} label={title} cards={false} class="line-rows pin-first">
     view cell(row, field) {
       if field == "round_trip" {
-        "{row.round_trip} + {row.rest}"
+        "{row.trip_and_rest()}"
       } else {
-        "{@table.cell_text(row, field)}"
+        "{@page.table.cell_text(row, field)}"
       }
     }
   </data_table.Table>
