@@ -46,7 +46,7 @@ pub live budget = Budget(@schedule, @plan.assumptions)
 pub live shares = shares_of(@schedule, @budget, @plan.assumptions)
 
 // What the latest change did to the totals.
-pub live last_change: Difference = @budget.minus(@budget_before else @budget)
+pub live last_difference: Difference = @budget.minus(@budget_before else @budget)
 
 pub live can_undo = @history.can_undo()
 pub live can_redo = @history.can_redo()
@@ -57,11 +57,11 @@ pub fn unread_text() -> Text? {
 
 pub fn discard_put_aside() { @put_aside.set("") }
 
-// Makes a change as one step that can be undone.
-fn change<E>(make_change: pure fn(edit Plan) fails E) fails E {
+// Edits the plan, as one step that can be undone.
+fn update<E>(make_edit: pure fn(edit Plan) fails E) fails E {
   before = @store.change(plan => {
     untouched = copy plan
-    make_change(edit plan)
+    make_edit(edit plan)
     untouched
   })
 
@@ -96,26 +96,26 @@ fn forget_history() {
 }
 
 pub fn start_with(other: Plan) {
-  change(plan => plan = copy other)
+  update(plan => plan = copy other)
   @budget_before = none
 }
 
-pub fn set_title(title: Str) { change(plan => plan.title = title) }
+pub fn set_title(title: Str) { update(plan => plan.title = title) }
 
-pub fn assume(make_change: pure fn(edit Assumptions)) {
-  change(plan => make_change(edit plan.assumptions))
+pub fn assume(make_edit: pure fn(edit Assumptions)) {
+  update(plan => make_edit(edit plan.assumptions))
 }
 
-pub fn set_gap(run: Run, gap: Gap) { change(plan => plan.set_gap(run.route.name, run.line, gap)) }
+pub fn set_gap(run: Run, gap: Gap) { update(plan => plan.set_gap(run.route.name, run.line, gap)) }
 
 pub fn put_lines(route: Str, lines: [Line], replaced: Line?) {
-  change(plan => plan.put_lines(route, lines, replaced: replaced))
+  update(plan => plan.put_lines(route, lines, replaced: replaced))
 }
 
-pub fn remove_line(run: Run) { change(plan => plan.remove_line(run.route.name, run.line)) }
+pub fn remove_line(run: Run) { update(plan => plan.remove_line(run.route.name, run.line)) }
 
 pub fn put_route(route: Route, replaced: Route?) {
-  change(plan => match replaced {
+  update(plan => match replaced {
     some(earlier) => plan.change_route(earlier, route)
     none => plan.add_route(route)
   })
@@ -123,27 +123,27 @@ pub fn put_route(route: Route, replaced: Route?) {
   if replaced is some(earlier) { @route_ids.rename(earlier.name, route.name) }
 }
 
-pub fn remove_route(name: Str) { change(plan => plan.remove_route(name)) }
+pub fn remove_route(name: Str) { update(plan => plan.remove_route(name)) }
 
 pub fn put_scenario(scenario: Scenario, replaced: Scenario?) {
-  change(plan => plan.put_scenario(scenario, replaced: replaced))
+  update(plan => plan.put_scenario(scenario, replaced: replaced))
 }
 
-pub fn remove_scenario(scenario: Scenario) { change(plan => plan.remove_scenario(scenario)) }
+pub fn remove_scenario(scenario: Scenario) { update(plan => plan.remove_scenario(scenario)) }
 
 // A row of No extra bus is the one thing that isn't adopted through `adopt_as_shown`. It names the
 // lines that it replaces, so it's refused if another tab has changed one of those, and can't
 // overwrite that tab's work. A change to anything else lets it through, at a price that may be out
 // of date. README.md has that among its limits.
 pub fn adopt_row(proposal: Proposal, name: Str) {
-  change(plan => proposal.adopt(edit plan))
+  update(plan => proposal.adopt(edit plan))
   announce("Adopted {name}.")
 }
 
 // A price is for the plan on the screen, so nothing is adopted if another tab has just changed it.
-pub fn adopt_as_shown<E>(name: Str, make_change: pure fn(edit Plan) fails E) {
+pub fn adopt_as_shown<E>(name: Str, make_edit: pure fn(edit Plan) fails E) {
   shown = copy @plan
-  change(plan => if plan == shown { make_change(edit plan) } else { fail Refusal.gone }) catch _ {
+  update(plan => if plan == shown { make_edit(edit plan) } else { fail Refusal.gone }) catch _ {
     toasts.show("The plan has just changed. Check the new price, and try again.", kind: :error)
     return
   }

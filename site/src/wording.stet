@@ -32,9 +32,9 @@ pub fn peak(peak: Peak) -> Text {
 
 pub fn number(count: Int) -> Text { count.with_commas() }
 
-pub fn signed(change: Int, write: fn(Int) -> Text) -> Text {
-  if change == 0 { return write(0) }
-  if change < 0 { "−{write(-change)}" } else { "+{write(change)}" }
+pub fn signed(amount: Int, write: fn(Int) -> Text) -> Text {
+  if amount == 0 { return write(0) }
+  if amount < 0 { "−{write(-amount)}" } else { "+{write(amount)}" }
 }
 
 pub fn pesos(amount: Int) -> Text { "${amount.with_commas()}" }
@@ -51,18 +51,18 @@ pub fn round_pesos(amount: Int) -> Text {
   "{with_two_places((amount + 5_000) / 10_000)} M"
 }
 
-pub fn fleet_change(change: Int) -> Text {
-  if change == 0 { return "no extra bus" }
-  if change < 0 { "{buses(-change)} fewer" } else { change.with_noun("more bus", "more buses") }
+pub fn extra_buses(added: Int) -> Text {
+  if added == 0 { return "no extra bus" }
+  if added < 0 { "{buses(-added)} fewer" } else { added.with_noun("more bus", "more buses") }
 }
 
-pub fn cost_change(change: Int) -> Text {
-  if change == 0 { return "no extra cost" }
-  "{round_pesos(change.abs())} {if change < 0 { "less" } else { "more" }} a year"
+pub fn extra_cost(added: Int) -> Text {
+  if added == 0 { return "no extra cost" }
+  "{round_pesos(added.abs())} {if added < 0 { "less" } else { "more" }} a year"
 }
 
-pub fn effect(change: Difference) -> Text {
-  "{fleet_change(change.fleet)}, and {cost_change(change.total)}"
+pub fn effect(adds: Difference) -> Text {
+  "{extra_buses(adds.fleet)}, and {extra_cost(adds.total)}"
 }
 
 pub fn change(change: Change) -> Text {

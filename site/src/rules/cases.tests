@@ -142,7 +142,7 @@ test "a lone trip that gets its neighbor's gap makes two trips, and then pairs" 
   first = improvements_on(:weekday, schedule_of(plan), plan.assumptions)[0]
   expect (first.runs, first.gap) == (runs_of(plan)[..1], 60)
   expect first.source is :new_pair
-  expect (first.change.fleet, first.change.paid_hours, first.change.total) == (-1, -285, -398_158)
+  expect (first.adds.fleet, first.adds.paid_hours, first.adds.total) == (-1, -285, -398_158)
   first.proposal().adopt(edit plan)
   expect figures(Budget.of_plan(plan)) == [1, 569, 21_336, 1_304_310]
 }

@@ -11,7 +11,7 @@ import ./trial { Source, Trials }
 import ./workday { no_line_is_invented }
 
 // A row of No extra bus: one line, or the two of a pair, at a shorter gap.
-pub data Improvement { runs: List<Run>, gap: Gap, source: Source, change: Difference }
+pub data Improvement { runs: List<Run>, gap: Gap, source: Source, adds: Difference }
 
 pub fn Improvement.proposal(self) -> Proposal { Proposal(@runs, @gap) }
 
@@ -19,7 +19,7 @@ pub fn Improvement.proposal(self) -> Proposal { Proposal(@runs, @gap) }
 pub fn improvements_on(day: Day, schedule: Schedule, assumed: Assumptions) -> List<Improvement> {
   claim every found in result {
     if Schedule(found.proposal().applied_to(schedule.runs)) returns after {
-      found.change == Budget(after, assumed).minus(Budget(schedule, assumed))
+      found.adds == Budget(after, assumed).minus(Budget(schedule, assumed))
         and Budget(after, assumed).fleet <= Budget(schedule, assumed).fleet
     }
   }
@@ -35,7 +35,7 @@ pub fn improvements_on(day: Day, schedule: Schedule, assumed: Assumptions) -> Li
   for (runs, gap, source) in shorter_gaps_on(day, schedule) {
     after = Proposal(runs, gap).budget(schedule, assumed)
     if after.fleet > before.fleet { panic("the search counts every bus that a proposal takes") }
-    improvements.push(Improvement { runs, gap, source, change: after.minus(before) })
+    improvements.push(Improvement { runs, gap, source, adds: after.minus(before) })
   }
 
   improvements
@@ -52,7 +52,7 @@ pub fn adopting_keeps_the_promise(take plan: Plan, day: Day, position: Int) -> B
   chosen.proposal().adopt(edit plan)
   after = Budget.of_plan(plan)
   after.fleet <= before.fleet
-    and chosen.change == Difference {
+    and chosen.adds == Difference {
       fleet: after.fleet - before.fleet,
       paid_hours: after.paid_hours - before.paid_hours,
       kilometers: after.kilometers - before.kilometers,

@@ -30,7 +30,7 @@ test "a pair is improved together, where either line alone would lose the bus th
 
 test "matching a neighbor's gap can free a bus" {
   plan = north_and_south(a_line("06:00-09:00", 40, 10), a_line("06:00-09:00", 40, 11))
-  expect improvements(plan).any(it => it.gap == 10 and it.change.fleet == -1)
+  expect improvements(plan).any(it => it.gap == 10 and it.adds.fleet == -1)
 }
 
 // At 19 minutes, N would have the same 7 buses, but 5 would still be out at 09:40, and not 4.
@@ -64,8 +64,8 @@ test "adopting an improvement does just what it said" (
   for found in Day.all.flat_map(day => improvements(plan, day: day)) {
     var improved = copy plan
     found.proposal().adopt(edit improved)
-    expect improved != plan and found.change.fleet <= 0
-    expect Budget.of_plan(improved).minus(Budget.of_plan(plan)) == found.change
+    expect improved != plan and found.adds.fleet <= 0
+    expect Budget.of_plan(improved).minus(Budget.of_plan(plan)) == found.adds
   }
 }
 

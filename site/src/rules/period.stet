@@ -75,8 +75,6 @@ pub data Stretch { start: Int, end: Int } where 0 <= start < end <= minutes_coun
 
 pub fn Stretch.has(self, minute: Int) -> Bool { @start <= minute < @end }
 
-pub fn Stretch.overlaps(self, other: Stretch) -> Bool { @start < other.end and other.start < @end }
-
 pub fn Stretch.covers(self, other: Stretch) -> Bool { @start <= other.start and other.end <= @end }
 
 pub fn Stretch.hours(self) -> Text { "{clock(@start)}–{clock(@end)}" }

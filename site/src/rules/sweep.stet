@@ -8,13 +8,13 @@ pub data Match { one: Size, other: Size, stretch: Stretch, ended_by: Event }
 
 // At each minute members leave, then their partners are added again, and then others arrive. Within
 // each of those, members go in order of their numbers. A match keeps the event that ended it only
-// for `Match.turn`.
+// for `Match.ending`.
 pub type EventKind = leaving | staying | arriving
 pub data Event { kind: EventKind, member: Size }
 
 // Sorting by this puts the matches of separate sweeps in the order that one sweep of all their
 // members would list them.
-pub fn Match.turn(self) -> (Int, Int, Size) {
+pub fn Match.ending(self) -> (Int, Int, Size) {
   (@stretch.end, Int(@ended_by.kind), @ended_by.member)
 }
 

@@ -243,7 +243,7 @@ pub fn Workday.pairs_as_they_end(self) -> List<Pair> {
   matches = @districts.matches()
   List
     .filled_by(@pairs.size, at => Size(at))
-    .sorted_by(at => matches[at].turn())
+    .sorted_by(at => matches[at].ending())
     .map(at => @pairs[at])
 }
 

@@ -118,8 +118,8 @@ fn row_for(improvement: Improvement, position: Int) -> Row {
     position,
     name: name_of(improvement),
     gap: improvement.gap,
-    hours: improvement.change.paid_hours,
-    cost: improvement.change.total,
+    hours: improvement.adds.paid_hours,
+    cost: improvement.adds.total,
   }
 }
 
@@ -128,7 +128,7 @@ fn name_of(improvement: Improvement) -> Text {
 }
 
 view Cell(improvement: Improvement, field: Str) {
-  (runs, gap, change) = (improvement.runs, improvement.gap, improvement.change)
+  (runs, gap, adds) = (improvement.runs, improvement.gap, improvement.adds)
 
   match field {
     "name" => <span class="names">
@@ -136,8 +136,8 @@ view Cell(improvement: Improvement, field: Str) {
         <span><Badge route={run.route}/>" {run.line.period.hours()} "</span>
       }
       if runs is [run] { <small class="muted">{run.route.terminals()}</small> }
-      if change.fleet < 0 {
-        <span class="badge success">{wording.fleet_change(change.fleet)}</span>
+      if adds.fleet < 0 {
+        <span class="badge success">{wording.extra_buses(adds.fleet)}</span>
       }
     </span>
     "departures" => <div class="color-{runs[0].route.color}" aria-hidden="true">
@@ -145,8 +145,8 @@ view Cell(improvement: Improvement, field: Str) {
       <Departures gap={gap} class="proposed"/>
     </div>
     "gap" => <span>"{runs[0].line.gap} → " <strong>"{gap} min"</strong></span>
-    "hours" => "{signed(change.paid_hours, wording.number)}"
-    "cost" => <span class.success={change.total < 0}>{signed(change.total, wording.pesos)}</span>
+    "hours" => "{signed(adds.paid_hours, wording.number)}"
+    "cost" => <span class.success={adds.total < 0}>{signed(adds.total, wording.pesos)}</span>
     else => <button
       class="small"
       aria-label="Adopt {name_of(improvement)}"

@@ -34,7 +34,7 @@ pub view TickedBar(ticked: List<Proposal>, on.clear) {
       </dl>
       if @adds.fleet > 0 {
         <p class="danger">
-          "Together these need {wording.fleet_change(@adds.fleet)}. Untick some to fit the fleet of {desk.budget.fleet}."
+          "Together these need {wording.extra_buses(@adds.fleet)}. Untick some to fit the fleet of {desk.budget.fleet}."
         </p>
       }
     </div>

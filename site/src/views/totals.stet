@@ -10,7 +10,7 @@ pub view Totals() {
 }
 
 view Total(figure: Figure) {
-  added = figure.of_difference(desk.last_change)
+  added = figure.of_difference(desk.last_difference)
 
   <div>
     <dt>{figure.on_sign}</dt>

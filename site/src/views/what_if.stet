@@ -148,21 +148,21 @@ view Shifts(after: Budget) {
 }
 
 view PriceBars(hours: Hours) {
-  live changes: List<Difference> =
+  live differences: List<Difference> =
     compared_gaps.map(it => price(change_for(it, hours)).minus(desk.budget))
-  live tallest = max(1, @changes.map(change => change.total).max() else 0)
+  live tallest = max(1, @differences.map(adds => adds.total).max() else 0)
 
   <div class="bars">
     for index, compared in compared_gaps key index {
-      change = @changes[index]
+      adds = @differences[index]
       <button class="plain" aria-pressed={compared == @gap} on.click={@gap = compared}>
         <span class="column">
-          <strong>{signed(change.total, round_pesos)}</strong>
-          <span class="bar" style.--length="{percent(max(0, change.total), @tallest)}%"></span>
+          <strong>{signed(adds.total, round_pesos)}</strong>
+          <span class="bar" style.--length="{percent(max(0, adds.total), @tallest)}%"></span>
         </span>
         <span class="gap">
           <b>"{compared} min"</b>
-          <small>{wording.fleet_change(change.fleet)}</small>
+          <small>{wording.extra_buses(adds.fleet)}</small>
         </span>
       </button>
     }
