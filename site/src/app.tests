@@ -1,8 +1,6 @@
 import test_tabs { css, open_tab, wait }
 import ./page { open_scenarios, open_with, small_town_totals, totals }
-import ./rules/helpers {
-  a_change, a_line, a_plan, a_route, big_city, example_with_package, small_town,
-}
+import ./rules/helpers { a_change, big_city, dearest, example_with_package, small_town }
 import ./rules/scenario { Scenario }
 
 with test_tabs
@@ -42,12 +40,7 @@ test "every screen fits a phone and a tablet" {
 
 test "every screen copes with the longest trip and the highest prices" {
   set_time_limit(120s)
-  var plan =
-    a_plan([(a_route("A", "Centro", "Centro", distance: 999.9), [a_line("04:00-04:00", 720, 1)])])
-  plan.assumptions.rest.percent = 100
-  plan.assumptions.wage_per_hour = 10_000
-  plan.assumptions.fuel_per_km = 10_000
-  plan.assumptions.bus_per_year = 100_000_000
+  var plan = dearest("Centro")
   plan.put_scenario(Scenario { name: "All week", changes: [a_change(:extend(1), day: none)] })
   tab = open_with(plan)
   for item in Screen.all { tab.click(item.label) }
@@ -61,7 +54,7 @@ test "no screen breaks under random use" {
   tab.run_random_steps(60)
 }
 
-test "nor does a scenario" {
+test "a scenario doesn't break under random use" {
   set_time_limit(180s)
   open_scenarios(example_with_package()).run_random_steps(60)
 }

@@ -1,5 +1,5 @@
 import test_tabs { BrowserTab, css, open_tab }
-import ./page { open_with }
+import ./page { open_with, saved_plan }
 import ./rules/helpers { small_town }
 
 with test_tabs
@@ -12,8 +12,6 @@ test "a toast doesn't take back the second of two changes that cancel out" {
   tab.click("Undo that")
   expect tab.texts(css(".stepper strong")) == ["20 min", "10 min"]
 }
-
-fn saved_plan(tab: BrowserTab) -> Plan? { read_plan(try tab.stored(:local, "plan")) }
 
 type Step = shorten | lengthen | undo | redo
 

@@ -2,6 +2,7 @@
 import json
 import test_tabs { BrowserTab, css, open_blank_tab }
 import ./rules/plan { Plan }
+import ./rules/saved { read_plan }
 
 pub fn open_with(plan: Plan) -> BrowserTab {
   tab = open_blank_tab()
@@ -14,6 +15,10 @@ pub fn open_scenarios(plan: Plan) -> BrowserTab {
   tab = open_with(plan)
   tab.click("Scenarios")
   tab
+}
+
+pub fn saved_plan(tab: BrowserTab) -> Plan {
+  read_plan(tab.stored(:local, "plan") else panic("none is saved")) else panic("it's refused")
 }
 
 // The buses, hours, kilometers and cost at the top of the page.

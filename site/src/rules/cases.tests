@@ -2,7 +2,7 @@
 import ./budget { Budget, Difference }
 import ./example { example_plan }
 import ./forecast { Forecast }
-import ./helpers { a_change, a_line, a_plan, a_route }
+import ./helpers { a_change, a_line, a_plan, a_route, figures, from_centro, schedule_of }
 import ./improvements { improvements_on }
 import ./ledger { shares_of }
 import ./line { Line }
@@ -10,14 +10,6 @@ import ./period { Day, Period }
 import ./plan { Plan }
 import ./route { Route }
 import ./run { runs_of }
-import ./schedule { Schedule }
-
-// Each list is a route's lines. They're all 20 km, and meet at Centro.
-fn from_centro(routes: List<List<Line>>) -> Plan {
-  a_plan(List.filled_by(routes.size, at => (a_route("{at}", "Centro", "Sur {at}"), routes[at])))
-}
-
-fn schedule_of(plan: Plan) -> Schedule { Schedule(runs_of(plan)) }
 
 fn fleet_and_minutes(plan: Plan, day: Day = :weekday) -> (Int, Int) {
   (Budget.of_plan(plan).fleet, schedule_of(plan).workday(day).paid_minutes)
@@ -96,10 +88,6 @@ test "the example needs a 27th bus for two minutes, while R5's last one rests" {
   expect Budget.of_plan(plan).fleet == 26
 }
 
-fn figures(budget: Budget) -> List<Int> {
-  [budget.fleet, budget.paid_hours, budget.kilometers, budget.total]
-}
-
 fn totals(routes: List<List<Line>>) -> List<Int> { figures(Budget.of_plan(from_centro(routes))) }
 
 test "two school trips that leave together take two buses" {
@@ -150,7 +138,7 @@ test "a lone trip that gets its neighbor's gap makes two trips, and then pairs" 
 test "a stop that leaves a lone trip parts its pair, and so adds a bus" {
   line = a_line("07:00-09:10", 50, 120)
   plan = from_centro([[line], [line]])
-  stop = a_change(:stop, hours: "08:00-10:00", routes: [plan.services[0].route.name])
+  stop = a_change(:stop, hours: "08:00-10:00", routes: ["A"])
   forecast = Forecast(plan, [stop], schedule_of(plan))
   expect forecast.before.fleet == 1
   expect forecast.effects[0].adds

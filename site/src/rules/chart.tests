@@ -1,13 +1,12 @@
 import ./circuit { circuits_at }
-import ./helpers { Piece, plan_in_pieces }
-import ./run { runs_of }
+import ./helpers { Piece, plan_in_pieces, schedule_of }
 import ./track { places_at }
 
 test "the chart and the tracks have each bus once, at every minute" (
   pieces: [Piece; 20],
   day: Day,
 ) {
-  schedule = Schedule(runs_of(plan_in_pieces(pieces)))
+  schedule = schedule_of(plan_in_pieces(pieces))
   steps = blocks_of(schedule, day).flat_map(block => block.steps)
   for minute in 0..minutes_a_day {
     var height = 0

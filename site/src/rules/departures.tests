@@ -19,7 +19,7 @@ test "the next line's first bus follows by the shorter gap, whichever line was e
     == ["06:00", "06:30", "06:40", "06:50"]
 }
 
-test "it never leaves before its own period" {
+test "a line's first bus never leaves before its own period" {
   expect times([a_line("06:00-06:25", 40, 30), a_line("06:25-06:40", 40, 10)])
     == ["06:00", "06:25", "06:35"]
 }

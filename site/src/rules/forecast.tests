@@ -1,29 +1,21 @@
 // These are mostly the owner's worked cases for scenarios.
 import ./example { example_plan }
-import ./helpers { a_change, a_line, a_plan, a_route, council_package, example_with_package }
+import ./helpers {
+  a_change, a_line, a_route, council_package, example_with_package, figures, from_centro,
+  schedule_of,
+}
 import ./line { Line }
 import ./period { clock }
 import ./plan { Refusal }
 import ./scenario { Scenario }
 import ./stages { TooLong }
 
-// Each list is a route's lines. The routes are A, B and so on, are all 20 km, and meet at Centro.
-fn from_centro(routes: List<List<Line>>) -> Plan {
-  a_plan(
-    List.filled_by(routes.size, at => (a_route(["A", "B"][at], "Centro", "Sur {at}"), routes[at]))
-  )
-}
-
 fn forecast_of(plan: Plan, changes: [Change]) -> Forecast {
-  Forecast(plan, changes, Schedule(runs_of(plan)))
+  Forecast(plan, changes, schedule_of(plan))
 }
 
 fn Forecast.rows(self) -> List<(Int, Int, Int, Int)> {
   @effects.map(it => (it.adds.fleet, it.adds.paid_hours, it.adds.kilometers, it.adds.total))
-}
-
-fn figures(budget: Budget) -> (Int, Int, Int, Int) {
-  (budget.fleet, budget.paid_hours, budget.kilometers, budget.total)
 }
 
 fn Forecast.new_lines(self) -> List<Line> { @coming.map(it => it.line) }
@@ -34,7 +26,7 @@ const ten_minutes = a_change(:more_often(10), hours: "07:00-19:00")
 
 test "ten minutes from 07:00 to 19:00 makes three lines of one, and takes three more buses" {
   forecast = forecast_of(one_route(), [ten_minutes])
-  expect figures(forecast.before) == (3, 13_656, 256_032, 7_280_270)
+  expect figures(forecast.before) == [3, 13_656, 256_032, 7_280_270]
   expect forecast.rows() == [(3, 10_383, 192_024, 5_474_669)]
   expect forecast.new_lines()
     == [a_line("06:00-07:00", 54, 20), a_line("07:00-19:00", 54, 10), a_line("19:00-22:00", 54, 20)]
@@ -127,7 +119,7 @@ test "the example city's package is priced, and adopted at that price" {
     (0, -427, -7_068, -156_022),
     (-1, -4_808, 0, -946_901),
   ]
-  expect figures(forecast.after) == (26, 121_544, 1_640_457, 51_668_710)
+  expect figures(forecast.after) == [26, 121_544, 1_640_457, 51_668_710]
   busiest = forecast.schedule.busiest().period
   expect busiest.day == :weekday and clock(busiest.start) == "14:15"
   expect (forecast.going.size, forecast.coming.size) == (9, 12)

@@ -1,13 +1,17 @@
-// Short ways to write a plan in a test.
+// Short ways to write a plan in a test, and to count it.
 import ./assumptions { Assumptions }
+import ./budget { Budget }
 import ./change { Action, Change }
 import ./example { example_plan }
 import ./line { Gap, Line, RestRule, RoundTrip }
 import ./period { Day, Hours, Period }
 import ./plan { Plan }
 import ./route { Distance, Overlap, Route }
+import ./run { Run, runs_of }
 import ./scenario { Scenario }
+import ./schedule { Schedule }
 import ./suggestions { next_color }
+import ./workday { Workday }
 
 pub fn a_route(name: Str, from: Str, to: Str, distance: Distance = 20) -> Route {
   Route { name, from, to, distance }
@@ -25,6 +29,31 @@ pub fn a_plan(services: [(Route, List<Line>)]) -> Plan {
   }
 
   plan
+}
+
+// Each list is a route's lines. The routes are A, B and C, are all 20 km, and meet at Centro.
+pub fn from_centro(routes: List<List<Line>>) -> Plan {
+  a_plan(
+    List.filled_by(
+      routes.size,
+      at => (a_route(["A", "B", "C"][at], "Centro", "Sur {at}"), routes[at]),
+    )
+  )
+}
+
+pub fn schedule_of(plan: Plan) -> Schedule { Schedule(runs_of(plan)) }
+
+pub fn figures(budget: Budget) -> List<Int> {
+  [budget.fleet, budget.paid_hours, budget.kilometers, budget.total]
+}
+
+// Each line by itself, and then each pair.
+pub fn groups_of(workday: Workday) -> List<List<Run>> {
+  var groups = List<List<Run>>()
+  for run in workday.runs { groups.push([run]) }
+  for pair in workday.pairs { groups.push([pair.first, pair.second]) }
+
+  groups
 }
 
 pub fn a_change(
@@ -108,6 +137,18 @@ pub fn rivals_for_a_bus() -> Plan {
     (a_route("N", "Centro", "Norte"), [a_line("06:00-09:00", 54, 12), sunday]),
     (a_route("S", "Playa", "Sur"), [sunday]),
   ])
+}
+
+// The longest trip and the shortest gap, at the highest prices. The route starts from Centro.
+pub fn dearest(to: Str) -> Plan {
+  var plan = a_plan([
+    (a_route("Periférico", "Centro", to, distance: 999.9), [a_line("04:00-04:00", 720, 1)]),
+  ])
+  plan.assumptions.rest.percent = 100
+  plan.assumptions.wage_per_hour = 10_000
+  plan.assumptions.fuel_per_km = 10_000
+  plan.assumptions.bus_per_year = 100_000_000
+  plan
 }
 
 // The owner's worked scenario for the example city.

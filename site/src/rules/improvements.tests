@@ -1,10 +1,12 @@
-import ./helpers { Entry, Piece, a_line, a_plan, a_route, plan_from, plan_in_pieces, small_town }
+import ./helpers {
+  Entry, Piece, a_line, a_plan, a_route, plan_from, plan_in_pieces, schedule_of, small_town,
+}
 import ./line { Line }
 import ./plan { Plan }
 import ./run { runs_of }
 
 fn improvements(plan: Plan, day: Day = :weekday) -> List<Improvement> {
-  improvements_on(day, Schedule(runs_of(plan)), plan.assumptions)
+  improvements_on(day, schedule_of(plan), plan.assumptions)
 }
 
 fn told(plan: Plan, day: Day = :weekday) -> List<Text> {

@@ -1,12 +1,12 @@
 import ./assumptions { Holidays }
 import ./helpers {
-  Entry, Piece, a_line, a_plan, a_route, own_assumptions, plan_from, plan_in_pieces, small_town,
+  Entry, Piece, a_line, a_plan, a_route, own_assumptions, plan_from, plan_in_pieces, schedule_of,
+  small_town,
 }
 import ./plan { Plan }
-import ./run { runs_of }
 
 fn shares(plan: Plan) -> List<Share> {
-  shares_of(Schedule(runs_of(plan)), Budget.of_plan(plan), plan.assumptions)
+  shares_of(schedule_of(plan), Budget.of_plan(plan), plan.assumptions)
 }
 
 test "each line of a pair is charged for four and a half buses" {
@@ -96,7 +96,7 @@ test "each line's hours follow its buses, and its kilometers its trips" (
   var plan = each(plan_from(entries), plan_in_pieces(pieces))
   plan.assumptions = Assumptions { ..own_assumptions, holidays }
   (budget, all) = (Budget.of_plan(plan), shares(plan))
-  schedule = Schedule(runs_of(plan))
+  schedule = schedule_of(plan)
   var times = List<Int>(), distances = List<Int>()
   for share in all {
     (run, day) = (share.run, share.run.line.period.day)

@@ -190,7 +190,7 @@ test "any plan, at any prices, costs what a walk through its week does" (
   expect_the_same_budget(plan_from(entries), assumed)
 }
 
-test "so does a plan of short lines, late at night and early in the morning" (
+test "short lines, late at night and early in the morning, cost what a walk through their week does" (
   pieces: [Piece; 20],
   assumed: Assumptions,
 ) {

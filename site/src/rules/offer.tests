@@ -1,8 +1,6 @@
 import ./district { windows_in }
-import ./helpers { Entry, Piece, plan_from, plan_in_pieces }
+import ./helpers { Entry, Piece, plan_from, plan_in_pieces, schedule_of }
 import ./period { Day }
-import ./run { runs_of }
-import ./schedule { Schedule }
 
 fn are_linked(links: Links, one: Size, other: Size) -> Bool {
   own = links.members[other].own
@@ -14,7 +12,7 @@ test "windows are linked just when they're open together and can_pair allows, an
   pieces: [Piece; 16],
   day: Day,
 ) {
-  schedule = Schedule(runs_of(each(plan_from(entries), plan_in_pieces(pieces))))
+  schedule = schedule_of(each(plan_from(entries), plan_in_pieces(pieces)))
   windows = windows_in(schedule.workday(day).rosters)
   links = links_among(windows)
   for at, one in windows {

@@ -1,7 +1,8 @@
 import ./budget { Difference }
 import ./example { example_plan }
 import ./helpers {
-  Entry, OneOfFour, Piece, a_line, plan_from, plan_in_pieces, rivals_for_a_bus, small_town,
+  Entry, OneOfFour, Piece, a_line, figures, plan_from, plan_in_pieces, rivals_for_a_bus,
+  schedule_of, small_town,
 }
 import ./improvements { Improvement, improvements_on }
 import ./period { Day }
@@ -33,8 +34,6 @@ test "if one of its lines has changed since it was priced, none is adopted" {
   expect proposal.adopt(edit plan) fails Refusal.gone
   expect plan == before
 }
-
-fn schedule_of(plan: Plan) -> Schedule { Schedule(runs_of(plan)) }
 
 fn listed(plan: Plan, day: Day) -> List<Improvement> {
   improvements_on(day, schedule_of(plan), plan.assumptions)
@@ -70,10 +69,7 @@ fn adopted(ticked: [Improvement]) -> (List<Text>, List<Int>) {
   before = runs_of(plan)
   together(ticked).adopt_within_fleet(edit plan, Schedule(before))
   (changed, budget) = (runs_of(plan).filter(run => not before.has(run)), Budget.of_plan(plan))
-  (
-    changed.map(run => told([run], run.line.gap)),
-    [budget.fleet, budget.paid_hours, budget.kilometers, budget.total],
-  )
+  (changed.map(run => told([run], run.line.gap)), figures(budget))
 }
 
 test "one row adds what it lists, and two change two lines" {

@@ -1,8 +1,6 @@
-import ./helpers { Entry, Piece, plan_from, plan_in_pieces }
+import ./helpers { Entry, Piece, groups_of, plan_from, plan_in_pieces, schedule_of }
 import ./period { Day }
 import ./proposal { Proposal }
-import ./run { runs_of }
-import ./schedule { Schedule }
 
 // Each is given a fleet that's only just enough, so it fails if it finds one bus too many.
 test "neither shortcut finds more buses than a fresh count does" (
@@ -10,12 +8,10 @@ test "neither shortcut finds more buses than a fresh count does" (
   pieces: [Piece; 16],
   day: Day,
 ) {
-  schedule = Schedule(runs_of(each(plan_from(entries), plan_in_pieces(pieces))))
+  schedule = schedule_of(each(plan_from(entries), plan_in_pieces(pieces)))
   workday = schedule.workday(day)
   districts = workday.districts.by_route()
-  groups = workday.runs.chunks(1).map(it => it.list())
-    + workday.pairs.map(it => [it.first, it.second].list())
-  for group in groups {
+  for group in groups_of(workday) {
     var snapshots = Snapshots(workday.districts.all[districts[group[0].route.name]])
     for gap in [9, 10, 12, 20].filter(it => it < group[0].line.gap) {
       tried = group.map(run => TriedLine(run, gap, workday))

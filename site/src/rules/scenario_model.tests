@@ -142,7 +142,7 @@ test "any changes leave the lines that a walk through each minute does" (
   expect_the_same_lines(each(plan, with_long_trips(plan)), wishes)
 }
 
-test "so do changes to short lines with breaks between them" (
+test "changes to short lines with breaks between them leave what a walk through each minute does" (
   pieces: [Piece; 20],
   wishes: [Wish; 5],
 ) {

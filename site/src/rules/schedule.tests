@@ -1,4 +1,4 @@
-import ./helpers { Piece, a_line, a_plan, a_route, plan_in_pieces }
+import ./helpers { Piece, a_line, a_plan, a_route, plan_in_pieces, schedule_of }
 import ./line { Line }
 import ./run { runs_of }
 
@@ -65,7 +65,7 @@ test "the night's buses add to the next morning's, and only Sunday follows Satur
 }
 
 test "the busiest time has the whole fleet out" (pieces: [Piece; 12]) {
-  schedule = Schedule(runs_of(plan_in_pieces(pieces)))
+  schedule = schedule_of(plan_in_pieces(pieces))
   period = schedule.busiest().period
   for minute in period.start..period.end {
     expect schedule.buses_at(period.day, minute) == schedule.fleet()

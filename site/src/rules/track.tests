@@ -1,10 +1,8 @@
 import ./circuit { circuits_at }
-import ./helpers { small_town }
-import ./run { runs_of }
-import ./schedule { Schedule }
+import ./helpers { schedule_of, small_town }
 
 test "a paired bus goes to one end, rests, goes to the other, and rests again" {
-  schedule = Schedule(runs_of(small_town()))
+  schedule = schedule_of(small_town())
 
   // The pair begins at 06:40, as its fifth bus leaves.
   journey = [0, 20, 40, 44, 55, 65, 85, 90].map(after => {

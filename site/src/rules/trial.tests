@@ -1,22 +1,12 @@
-import ./helpers { Entry, Piece, plan_from, plan_in_pieces }
+import ./helpers { Entry, Piece, groups_of, plan_from, plan_in_pieces, schedule_of }
 import ./proposal { Proposal }
-import ./run { runs_of }
-import ./workday { Workday }
-
-fn groups_of(workday: Workday) -> List<List<Run>> {
-  var groups = List<List<Run>>()
-  for run in workday.runs { groups.push([run]) }
-  for pair in workday.pairs { groups.push([pair.first, pair.second]) }
-
-  groups
-}
 
 test "a trial finds a proposal's buses where the whole week does" (
   entries: [Entry; 12],
   pieces: [Piece; 16],
   day: Day,
 ) {
-  schedule = Schedule(runs_of(each(plan_from(entries), plan_in_pieces(pieces))))
+  schedule = schedule_of(each(plan_from(entries), plan_in_pieces(pieces)))
   workday = schedule.workday(day)
   var trials = Trials(schedule, day)
   for group in groups_of(workday) {

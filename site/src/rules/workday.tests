@@ -1,14 +1,10 @@
-import ./helpers { a_line, a_plan, a_route }
+import ./helpers { a_line, a_plan, a_route, from_centro }
 import ./offer { links_among }
 import ./line { Line }
 import ./run { runs_of }
 import ./sweep { matches_through }
 
-// Each list is a route's lines, and they all meet at Centro.
-fn workday_of(routes: List<List<Line>>) -> Workday {
-  services = List.filled_by(routes.size, at => (a_route("{at}", "Centro", "Sur {at}"), routes[at]))
-  Workday(runs_of(a_plan(services)))
-}
+fn workday_of(routes: List<List<Line>>) -> Workday { Workday(runs_of(from_centro(routes))) }
 
 fn told(workday: Workday) -> List<Text> {
   workday.pairs.map(it => "{it.first.route.name}+{it.second.route.name} {it.stretch.hours()}")
@@ -19,7 +15,7 @@ test "a pair saves a bus from when both routes have their full numbers, until on
     [a_line("05:30-09:00", 74, 10), a_line("09:00-16:00", 64, 15)],
     [a_line("05:30-09:00", 58, 10), a_line("09:00-16:00", 48, 20)],
   ])
-  expect told(workday) == ["0+1 06:50–09:12"]
+  expect told(workday) == ["A+B 06:50–09:12"]
   expect workday.rosters.map(roster => roster.buses_at(300)) == [9, 7]
   expect workday.buses[300] == 15 and workday.buses.max() == 15 and workday.unpaired.max() == 16
   expect workday.paid_minutes == 6_540
@@ -33,15 +29,15 @@ test "a pair that's counted for 90 minutes is paid for all four of its trips" {
 
 test "a line that's finishing can pair with one that has just begun" {
   workday = workday_of([[a_line("06:00-07:10", 25, 60)], [a_line("07:10-09:00", 25, 60)]])
-  expect told(workday) == ["0+1 07:10–07:30"]
+  expect told(workday) == ["A+B 07:10–07:30"]
 }
 
 // From 07:10 to 07:30, both of the first route's lines are under way, and each has a partner.
 test "a route is in one pair at a time, and never with itself" {
   both: List<Line> = [a_line("06:00-07:10", 25, 60), a_line("07:10-07:50", 25, 70)]
   workday = workday_of([both, [a_line("06:00-07:30", 25, 60)], [a_line("05:50-07:50", 25, 70)]])
-  expect [1, 2].any(either => {
-    told(workday) == ["0+1 06:00–07:10", "0+{either} 07:10–07:30", "0+2 07:30–07:50"]
+  expect ["B", "C"].any(either => {
+    told(workday) == ["A+B 06:00–07:10", "A+{either} 07:10–07:30", "A+C 07:30–07:50"]
   })
 
   expect told(workday_of([[a_line("06:00-07:10", 25, 60), a_line("07:10-09:00", 25, 60)]])) == []
@@ -57,7 +53,7 @@ test "no line of a lone trip's stretch pairs, but the route's other stretches do
   (lone, empty) = (a_line("06:00-06:05", 25, 60), a_line("06:05-06:50", 25, 60))
   workday =
     workday_of([[lone, empty, a_line("06:51-08:00", 25, 60)], [a_line("06:00-12:00", 25, 60)]])
-  expect told(workday) == ["0+1 06:51–08:21"]
+  expect told(workday) == ["A+B 06:51–08:21"]
 }
 
 type Few = Int where 0 <= it <= 2

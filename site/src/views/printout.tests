@@ -2,7 +2,7 @@
 // sheets of paper.
 import test_tabs { BrowserTab, css }
 import ../page { open_scenarios, open_with }
-import ../rules/helpers { a_change, a_line, a_plan, a_route, port_town }
+import ../rules/helpers { a_change, a_line, a_plan, a_route, dearest, port_town }
 import ../rules/plan { Plan }
 import ../rules/scenario { Scenario }
 
@@ -35,24 +35,13 @@ fn one_route(name: Str) -> Plan {
   plan
 }
 
-fn dearest() -> Plan {
-  var plan = a_plan([
-    (a_route("Periférico", "Centro", "Sur", distance: 999.9), [a_line("04:00-04:00", 720, 1)]),
-  ])
-  plan.assumptions.rest.percent = 100
-  plan.assumptions.wage_per_hour = 10_000
-  plan.assumptions.fuel_per_km = 10_000
-  plan.assumptions.bus_per_year = 100_000_000
-  plan
-}
-
 test "no figure is cut off, or pushed over the paper's edge by a long name" {
   set_time_limit(120s)
   var plan = each(
     port_town(),
     one_route("Circuito Ciudad Universitaria – Central de Autobuses por Periférico"),
     one_route("Troncal".repeat(20)),
-    dearest(),
+    dearest("Sur"),
   )
   routes = plan.services.map(service => service.route.name)
   changes = [a_change(:traffic(-50), day: none, routes: routes), a_change(:extend(1), day: none)]
@@ -68,7 +57,7 @@ test "no figure is cut off, or pushed over the paper's edge by a long name" {
 }
 
 test "a scenario that can't be priced prints the reason" {
-  var plan = dearest()
+  var plan = dearest("Sur")
   plan.put_scenario(Scenario { name: "Jams", changes: [a_change(:traffic(1))] })
   tab = open_scenarios(plan)
   show_on_paper(tab)

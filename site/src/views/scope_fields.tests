@@ -1,12 +1,11 @@
 // The Routes field, in What if? and in a scenario's form.
 import random
 import test_tabs { BrowserTab, css, open_tab, role }
-import ../page { open_scenarios, totals }
+import ../page { open_scenarios, saved_plan, totals }
 import ../rules/budget { Budget }
 import ../rules/example { example_plan }
 import ../rules/helpers { a_change }
 import ../rules/plan { Plan }
-import ../rules/saved { read_plan }
 import ../rules/scenario { Scenario }
 import ../rules/stages { plan_after }
 import ../wording
@@ -36,10 +35,6 @@ fn chips(tab: BrowserTab) -> List<Text> {
 }
 
 fn answer(tab: BrowserTab) -> List<Text> { tab.texts(css(".answer h3")) }
-
-fn saved_plan(tab: BrowserTab) -> Plan {
-  read_plan(tab.stored(:local, "plan") else "") else panic("a plan has been saved")
-}
 
 fn every_ten_minutes(routes: List<Text>?) -> Plan {
   plan_after(example_plan(), [a_change(:more_often(10), day: none, routes: routes)])

@@ -1,13 +1,10 @@
 import test_tabs { BrowserTab, css, open_tab, wait }
-import ../page { open_with, rows, totals }
+import ../page { open_with, rows, saved_plan, totals }
 import ../rules/budget { Budget }
 import ../rules/example { example_plan }
-import ../rules/helpers { a_line, big_city, rivals_for_a_bus }
+import ../rules/helpers { a_line, big_city, rivals_for_a_bus, schedule_of }
 import ../rules/improvements { improvements_on }
 import ../rules/plan { Plan }
-import ../rules/run { runs_of }
-import ../rules/saved { read_plan }
-import ../rules/schedule { Schedule }
 
 with test_tabs
 
@@ -34,10 +31,6 @@ fn has_no_ticks(tab: BrowserTab) -> Bool {
   bar(tab) == ["0", "0", "$0"]
     and tab.count(css(".improvements input:checked")) == 0
     and tab.is_disabled("Adopt ticked")
-}
-
-fn saved_plan(tab: BrowserTab) -> Plan {
-  read_plan(tab.stored(:local, "plan") else panic("none is saved")) else panic("it's refused")
 }
 
 fn saved_cost(tab: BrowserTab) -> Int { Budget.of_plan(saved_plan(tab)).total }
@@ -111,7 +104,7 @@ test "Tick all takes in its own list, and Clear ticks clears both" {
 test "Tick all takes in rows that are out of sight" {
   set_time_limit(120s)
   plan = big_city()
-  listed = improvements_on(:weekday, Schedule(runs_of(plan)), plan.assumptions).size
+  listed = improvements_on(:weekday, schedule_of(plan), plan.assumptions).size
   tab = open_lists(plan)
   for button in [tick_first_list, tick_second_list] { tab.click(button) }
   expect bar(tab)[0] == "{listed}" and rows(tab, ".improvements").size < listed
