@@ -26,33 +26,19 @@ const plan = JSON.stringify({ title: "Presupuesto de León", assumptions: {}, se
 // A PDF has no spaces between cells or lines, and may join "fl" into one letter.
 const squeeze = (text) => text.normalize("NFKC").replace(/\s/g, "");
 
-await withTab(process.env.SITE, async (send, address) => {
-  async function run(expression) {
-    const reply = await send("Runtime.evaluate", { expression, returnByValue: true });
-    assert.equal(reply.exceptionDetails, undefined);
-    return reply.result.value;
-  }
-
+await withTab(process.env.SITE, async ({ send, run, waitFor, open }) => {
   // Waits for the elements to be drawn.
   async function texts(selector) {
-    const query = `[...document.querySelectorAll("${selector}")].map(it => it.innerText)`;
-    for (let tries = 0; tries < 600; tries++) {
-      const found = await run(query);
-      if (found.length > 0) return found.map(squeeze);
-      await new Promise((resolve) => setTimeout(resolve, 100));
-    }
-    assert.fail(`the page has no ${selector}`);
+    await waitFor(`document.querySelector("${selector}")`);
+    const found = await run(`[...document.querySelectorAll("${selector}")].map(it => it.innerText)`);
+    return found.map(squeeze);
   }
 
   // The screen is dark, since its pale text would be lost on white paper.
   await send("Emulation.setEmulatedMedia", {
     features: [{ name: "prefers-color-scheme", value: "dark" }],
   });
-  await send("Page.enable");
-  await send("Page.addScriptToEvaluateOnNewDocument", {
-    source: `localStorage.setItem("plan", ${JSON.stringify(plan)})`,
-  });
-  await send("Page.navigate", { url: address });
+  await open(plan);
 
   // `table` picks the tables of lines, and `rest` all else that's on the sheet.
   async function print(screen, table, lineCount, rest) {

@@ -1,4 +1,5 @@
 // Serves the built site on the loopback address, and drives a headless Chromium through a pipe.
+import assert from "node:assert/strict";
 import { spawn } from "node:child_process";
 import { once } from "node:events";
 import { mkdtemp, readFile, rm } from "node:fs/promises";
@@ -40,7 +41,35 @@ function connect(chromium) {
   });
 }
 
-// Calls `steps` with a way to send commands to a new tab, and with the site's address.
+// What a script can do in a tab. `send` takes any DevTools command.
+function tabFor(send, address) {
+  async function run(expression) {
+    const reply = await send("Runtime.evaluate", { expression, returnByValue: true });
+    assert.equal(reply.exceptionDetails, undefined);
+    return reply.result.value;
+  }
+
+  async function waitFor(condition) {
+    for (let tries = 0; tries < 600; tries++) {
+      if (await run(`Boolean(${condition})`)) return;
+      await new Promise((resolve) => setTimeout(resolve, 100));
+    }
+    assert.fail(`the page never had ${condition}`);
+  }
+
+  // Loads the page, with this JSON as the plan that the browser has kept.
+  async function open(plan) {
+    await send("Page.enable");
+    await send("Page.addScriptToEvaluateOnNewDocument", {
+      source: `localStorage.setItem("plan", ${JSON.stringify(plan)})`,
+    });
+    await send("Page.navigate", { url: address });
+  }
+
+  return { send, run, waitFor, open };
+}
+
+// Calls `steps` with a new tab, and returns what that does.
 export async function withTab(site, steps) {
   const server = await serve(site);
   const profile = await mkdtemp(join(tmpdir(), "print-test-"));
@@ -58,7 +87,7 @@ export async function withTab(site, steps) {
     const { targetId } = await send("Target.createTarget", { url: "about:blank" });
     const { sessionId } = await send("Target.attachToTarget", { targetId, flatten: true });
     const address = `http://127.0.0.1:${server.address().port}/`;
-    await steps((method, params) => send(method, params, sessionId), address);
+    return await steps(tabFor((method, params) => send(method, params, sessionId), address));
   } finally {
     chromium.kill();
     await stopped;

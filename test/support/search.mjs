@@ -24,34 +24,15 @@ export function city(routeCount, describe) {
 }
 
 // Returns the fleet, and the bar's rows, hours, cost and warning once both lists are ticked.
-export async function expectListsInTime(name, plan) {
-  let figures;
-  await withTab(process.env.SITE, async (send, address) => {
-    async function run(expression) {
-      const reply = await send("Runtime.evaluate", { expression, returnByValue: true });
-      assert.equal(reply.exceptionDetails, undefined);
-      return reply.result.value;
-    }
-
-    async function waitFor(condition) {
-      for (let tries = 0; tries < 600; tries++) {
-        if (await run(`Boolean(${condition})`)) return;
-        await new Promise((resolve) => setTimeout(resolve, 100));
-      }
-      assert.fail(`${name}: the page never had ${condition}`);
-    }
-
+export function expectListsInTime(name, plan) {
+  return withTab(process.env.SITE, async ({ send, run, waitFor, open }) => {
     // This is the time that the page itself is at work, which other tests beside it don't add to.
     async function secondsBusy() {
       const { metrics } = await send("Performance.getMetrics");
       return metrics.find((metric) => metric.name === "TaskDuration").value;
     }
 
-    await send("Page.enable");
-    await send("Page.addScriptToEvaluateOnNewDocument", {
-      source: `localStorage.setItem("plan", ${JSON.stringify(plan)})`,
-    });
-    await send("Page.navigate", { url: address });
+    await open(plan);
     await waitFor(`document.querySelector("[aria-label='Route R0']")`);
 
     await send("Performance.enable", { timeDomain: "threadTicks" });
@@ -64,10 +45,9 @@ export async function expectListsInTime(name, plan) {
 
     await run(`document.querySelectorAll("[aria-label^='Tick all:']").forEach(it => it.click())`);
     await waitFor(`document.querySelector(".ticked-bar dd").innerText !== "0"`);
-    figures = await run(`[
+    return run(`[
       document.querySelector(".totals .figure"),
       ...document.querySelectorAll(".ticked-bar :is(dd, p)"),
     ].map(it => it.innerText)`);
   });
-  return figures;
 }
