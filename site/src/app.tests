@@ -1,5 +1,5 @@
 import test_tabs { css, open_tab, wait }
-import ./page { open_scenarios, open_with, small_town_totals, totals }
+import ./page { open_scenarios, open_with, rows, small_town_totals, totals }
 import ./rules/helpers { a_change, big_city, dearest, example_with_package, small_town }
 import ./rules/scenario { Scenario }
 
@@ -77,4 +77,29 @@ test "on every screen, whatever has a tooltip can be reached with Tab" {
     expect tab.count(css("[data-tip], [title]"))
       == tab.count(css(`[data-tip]:is(button, [tabindex="0"])`))
   }
+}
+
+test "the example in README.md runs as shown" {
+  tab = open_tab("/")
+  for control in ["New", "An empty plan", "Add a route"] { tab.click(control) }
+  tab.type("Number or short name", "R1")
+  tab.type("Kilometers, there and back", "20")
+  tab.type("One terminal", "Centro")
+  tab.type("The other terminal", "Norte")
+  tab.click("Save route")
+
+  expect tab.is_checked("Weekdays")
+  tab.type("From", "06:00")
+  tab.type("Until", "22:00")
+  tab.type("Round trip, in minutes", "54")
+  tab.type("Minutes between buses", "20")
+  tab.click("Save line")
+  expect totals(tab) == ["3", "13,656", "256,032", "$7.28 M"]
+  tab.click("Budget")
+  expect rows(tab, ".costs").last() == "Total for the year | $7,280,270"
+
+  tab.click("What if?")
+  expect tab.is_visible("It would take 3 more buses, and $6.83 M more a year.")
+  tab.click("Put this in the plan")
+  expect totals(tab) == ["6", "27,311", "512,064", "$14.11 M"]
 }
