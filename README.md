@@ -77,8 +77,8 @@ Each rule is proved, apart from what the words in italics leave out.
    charges plus administration, and the rows of costs have those figures. *Each line's share is only
    tested, and so is that the shares add up.*
 8. **Whatever is edited or adopted, a route's lines never overlap, and the plan opens again just as
-   it was saved.** No name or terminal is blank, no two routes' or scenarios' names are alike, and no
-   scenario chooses a route that isn't there. A saved plan that breaks any of this is refused.
+   it was saved.** No terminal is blank, no route's or scenario's name is blank or like another's,
+   and no scenario chooses a route that isn't there. A saved plan that breaks any of this is refused.
    *Overlaps and numbers' limits are checked each time that a plan is read. Which names count as
    alike or blank is only tested.*
 9. **Adding, changing or removing a line or a route loses no other, and leaves the prices alone.** A
@@ -102,14 +102,14 @@ Each rule is proved, apart from what the words in italics leave out.
     changes nothing else. A line that's in several ticked rows gets the shortest of their gaps. *It's
     only tested that every line which can be improved by itself is listed, which list it goes in, and
     that Adopt accepts each row.*
-15. **Nothing that's adopted from No extra bus makes the fleet larger,** and ticked rows are refused
-    for no other reason. *This is checked on every call, for each row as it's listed and for the
-    ticks as they're adopted. What's proved is that none skips the check, and that it agrees with
-    counting the whole week afresh.*
+15. **Nothing that's adopted from No extra bus makes the fleet larger.** Ticked rows are refused for
+    no other reason, unless another tab has changed the plan. *This is checked on every call, for
+    each row as it's listed and for the ticks as they're adopted. What's proved is that none skips
+    the check, and that it agrees with counting the whole week afresh.*
 
 ### Only tested
 
-16. **Pairs save as many buses as they can.**
+16. **Routes that can pair do, so as to save as many buses as they can.**
 17. **Splitting a line in two, with the same round trip and gap, changes no total.**
 18. **What if? and a scenario's form price, adopt and save just the routes that they show.**
 19. **Ticking, by itself, changes nothing in the plan.**

@@ -3,6 +3,8 @@
 //
 // A district is the routes that meet at their terminals, directly or by way of others. No pair
 // leaves its district, so a change to one route leaves the other districts' matches as they were.
+//
+// To follow a district's matching, read offer.stet, sweep.stet and matching.stet, in that order.
 import graph
 import ./offer { links_among }
 import ./roster { Roster, Window }

@@ -1,4 +1,5 @@
-// Keeps as many matches as there can be, among members that come and go.
+// Keeps as many matches as there can be, among members that come and go. For the page, a member is
+// a window in which a route can pair, and a match is a pair.
 //
 // It rests on two facts. A matching is still the largest once a whole match is taken out of it. And
 // if one more member allows one more match, a chain of swaps that ends with that member makes it.
